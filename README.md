@@ -1,0 +1,3 @@
+# knitpass
+
+Splits a multicolor sweater chart into packed needle selections, one for each pass of a yarn.
