@@ -2,25 +2,66 @@
 import cli
 import io
 import system
+import ./backing { Backing }
 import ./chart
+import ./splitter
 
 // Splits a color chart into needle selections for a knitting machine with two beds.
 type Command =
-  | split(chart: cli.FileOrDash)  // read a chart, and say how large it is
+  | split(chart: cli.FileOrDash, SplitOptions)  // write the passes that knit a chart
 
-Command is cli.Cli
-
-// Each case holds the message for the user.
-type Failure = bad_input(Text) | unreadable(Text)
-
-fn read_input(file: cli.FileOrDash) -> List<u8> {
-  io.reader_or_stdin(file.path()).read_all() catch e { fail Failure.unreadable("{e}") }
+data SplitOptions {
+  out: cli.File,                 // where to write the passes
+  backing: Backing = :birdseye,  // the pattern on the back
 }
 
-fn split_chart(file: cli.FileOrDash) {
-  text = read_input(file)
-  design = chart.parse(text) catch e { fail Failure.bad_input("{file.text()}: {e}") }
-  Console.print("{design.width} x {design.height} stitches")
+Command is cli.Cli
+SplitOptions is cli.Cli { out as "-o --out PASSES", backing as "--backing" }
+
+// Each case holds the message for the user.
+type Failure = bad_input(Text) | cannot_start(Text) | write_failed(Text)
+
+// `source` says which file the bytes came from, even if standard input was redirected from it.
+data Input { bytes: List<u8>, source: io.Stat? }
+
+fn read_input(file: cli.FileOrDash) -> Input {
+  read_path_or_stdin(file.path()) catch e { fail Failure.cannot_start("{e}") }
+}
+
+fn read_path_or_stdin(file: Path?) -> Input {
+  if file is some(path) {
+    return Input { bytes: io.reader(path).read_all(), source: io.stat(path) }
+  }
+
+  redirected = io.open_stdin() else return Input { bytes: io.read_stdin(), source: none }
+
+  Input { bytes: redirected.read_all(), source: redirected.stat() }
+}
+
+fn stat_output(path: Path) -> io.Stat? {
+  io.stat(path) catch e { fail Failure.write_failed("{e}") }
+}
+
+fn refuse_overwrite(kept: io.Stat?, output: Path, message: Str) {
+  if kept is some(file) and stat_output(output) is some(target) and file.is_same_file(target) {
+    fail Failure.cannot_start(message)
+  }
+}
+
+fn save(path: Path, bytes: [u8]) {
+  io.save_or_print(path, add => add(bytes)) catch e { fail Failure.write_failed("{e}") }
+}
+
+fn split_chart(file: cli.FileOrDash, options: SplitOptions) {
+  input = read_input(file)
+  refuse_overwrite(input.source, options.out.path(), "--out is the chart itself")
+
+  design = chart.parse(input.bytes) catch e { fail Failure.bad_input("{file.text()}: {e}") }
+  split = splitter.split(design, options.backing)
+  save(options.out.path(), split.file)
+  io.print_error(
+    "{design.width} x {design.height} stitches, {split.passes.with_noun("pass", "passes")}, {split.empty_moves.with_noun("empty move", "empty moves")}"
+  )
 }
 
 fn report_error(exit_code: u8, message: Str) -> u8 {
@@ -29,7 +70,7 @@ fn report_error(exit_code: u8, message: Str) -> u8 {
 
 fn run(command: Command) {
   match command {
-    :split(file) => split_chart(file)
+    :split(file, options) => split_chart(file, options)
   }
 }
 
@@ -38,7 +79,8 @@ fn main() -> u8 {
   run(command) catch failure {
     return match failure {
       :bad_input(message) => report_error(1, message)
-      :unreadable(message) => report_error(2, message)
+      :cannot_start(message) => report_error(2, message)
+      :write_failed(message) => report_error(3, message)
     }
   }
 

@@ -1,5 +1,7 @@
 // These tests run the real main on a simulated machine.
-import server/scenarios { CommandResult, run_command }
+import server/scenarios {
+  CommandResult, check_all_or_nothing, read_file, read_file_bytes, run_command,
+}
 
 const stars = "yarn . #ffffff left\nyarn x #1d3557 left\nchart\n.x.x.\nxx...\n"
 
@@ -7,20 +9,46 @@ fn with_tool(scene: fn()) {
   scenarios.run(main, autostart: false, files: [("stars", stars), ("bad", "chart\nx\n")], scene)
 }
 
-test "split reads a chart" with scenarios {
+test "split saves the passes, with the backing that was asked for" with scenarios {
   with_tool(() => {
-    expect run_command("split stars") == CommandResult { stdout: "5 x 2 stitches\n" }
+    summary = CommandResult { stderr: "5 x 2 stitches, 4 passes, 2 empty moves\n" }
+    expect run_command("split stars -o a") == summary
+    expect run_command("split - -o b --backing checks", input: stars) == summary
+    expect read_file_bytes("a") == splitter.split(chart.parse(stars), :birdseye).file
+    expect read_file_bytes("b") == splitter.split(chart.parse(stars), :checks).file
   })
 }
 
 test "a chart that's wrong or missing is reported" with scenarios {
   with_tool(() => {
-    expect run_command("split bad") == CommandResult {
+    expect run_command("split bad -o a") == CommandResult {
       exit_code: 1,
       stderr: "knitpass: bad: line 2: no yarn has the symbol in column 1\n",
     }
 
-    expect run_command("split x")
+    expect run_command("split x -o a")
       == CommandResult { exit_code: 2, stderr: "knitpass: \"x\": no such file or folder\n" }
+  })
+}
+
+test "the chart is never overwritten" with scenarios {
+  with_tool(() => {
+    expect run_command("split stars -o ./stars")
+      == CommandResult { exit_code: 2, stderr: "knitpass: --out is the chart itself\n" }
+    expect read_file("stars") == stars
+  })
+}
+
+test "output that can't be saved is reported" with scenarios {
+  with_tool(() => {
+    expect run_command("split stars -o no/a")
+      == CommandResult { exit_code: 3, stderr: "knitpass: \"no/a\": no such file or folder\n" }
+  })
+}
+
+test "whatever fails, the pass file is the old one or the new one" with scenarios {
+  with_tool(() => {
+    expect run_command("split stars -o a --backing checks").exit_code == 0
+    check_all_or_nothing("split stars -o a")
   })
 }

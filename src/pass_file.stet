@@ -1,0 +1,157 @@
+// The file that the machine knits from. Numbers are little-endian.
+//
+//   8 bytes   "KNITPASS"
+//   8 bytes   the width in stitches
+//   8 bytes   the number of rows
+//   1 byte    the number of yarns
+//   5 bytes   for each yarn: its symbol, red, green and blue, and "L" or "R" for its starting side
+//
+// Then come the rows, from the bottom up. A row is its moves and a line feed, and a move is:
+//
+//   1 byte    ">" if the carriage goes from left to right, or "<" if it returns
+//   1 byte    the yarn's symbol, or 0 for an empty move
+//   the rest  a selection as needles.stet describes it, unless the move is empty
+
+import cursor { Cursor }
+import ./chart { Side, Symbol, Yarn }
+import ./needles { Needles }
+
+const magic = "KNITPASS"
+const no_yarn: u8 = 0
+const row_end: u8 = '\n'
+
+pub data Header { width: Size, height: Size, yarns: List<Yarn> }
+
+fn side_letter(side: Side) -> u8 {
+  if side is :left { 'L' } else { 'R' }
+}
+
+// The direction of a move that starts on this side.
+pub fn arrow(from: Side) -> u8 {
+  if from is :left { '>' } else { '<' }
+}
+
+pub fn put_header(edit out: List<u8>, header: Header) {
+  out.extend(magic)
+  out.put_le64(u64(header.width))
+  out.put_le64(u64(header.height))
+  out.push(u8(header.yarns.size))
+  for yarn in header.yarns {
+    out.push(yarn.symbol)
+    out.extend(yarn.color)
+    out.push(side_letter(yarn.start))
+  }
+}
+
+pub fn put_pass(edit out: List<u8>, from: Side, symbol: Symbol, row: Needles) {
+  out.extend([arrow(from), symbol])
+  row.append_selection(symbol, from, edit out)
+}
+
+pub fn put_empty_move(edit out: List<u8>, from: Side) { out.extend([arrow(from), no_yarn]) }
+
+pub fn put_row_end(edit out: List<u8>) { out.push(row_end) }
+
+pub data Pass { from: Side, symbol: u8, selection: [u8] }
+
+// An empty move holds the side that it starts on.
+pub type Step = pass(Pass) | empty(Side) | end_of_row
+
+// The first six are about the format, and the rest are moves that the machine can't make.
+pub table Fault      | message: Str {
+  not_a_pass_file    | "this isn't a pass file"
+  truncated          | "the file is cut short"
+  bad_header         | "the size or the list of yarns is impossible"
+  bad_move           | "expected a move or the end of a row"
+  needle_past_end    | "the pass selects a needle that the bed doesn't have"
+  trailing_bytes     | "there's more after the last row"
+  carriage_elsewhere | "the carriage is on the other side"
+  unknown_yarn       | "the pass uses a yarn that isn't listed"
+  yarn_elsewhere     | "the yarn last stopped on the other side"
+  missed_needle      | "a needle wasn't knitted in the row that ends here"
+  doubled_needle     | "a needle was knitted twice in the row that ends here"
+}
+
+pub data Damaged { offset: Int, fault: Fault }
+
+Damaged is Shown {
+  fn text(self) -> Text { "byte {@offset}: {@fault.message}" }
+}
+
+pub type Reader { input: Cursor, pub readonly header: Header }
+
+pub fn Reader.new(file: [u8]) -> Reader {
+  if not file.starts_with(magic) { fail Damaged { offset: 0, fault: :not_a_pass_file } }
+
+  var input = cursor.new(file)
+  header = read_header(edit input) catch cursor.Error(_) {
+    fail Damaged { offset: file.size, fault: :truncated }
+  }
+
+  Reader { input, header }
+}
+
+fn read_header(edit input: Cursor) -> Header {
+  _ = input.bytes(magic.size)
+  width = read_size(edit input)
+  height = read_size(edit input)
+  var yarns = List<Yarn>()
+  for _ in 0..input.u8() {
+    offset = input.position()
+    yarns.push(read_yarn(input.bytes(5), yarns) else fail Damaged { offset, fault: :bad_header })
+  }
+
+  // Every row needs a pass, so a short file can't make its reader set aside a huge fabric.
+  if height > input.remaining() / needles.selection_size(width) {
+    fail Damaged { offset: input.position() + input.remaining(), fault: :truncated }
+  }
+
+  Header { width, height, yarns }
+}
+
+fn read_size(edit input: Cursor) -> Size {
+  offset = input.position()
+  if Size.of(input.le64()) is some(size) and size > 0 { return size }
+
+  fail Damaged { offset, fault: :bad_header }
+}
+
+fn read_yarn(bytes: [u8], earlier: [Yarn]) -> Yarn? {
+  symbol = try Symbol.of(bytes[0])
+  if earlier.any(yarn => yarn.symbol == symbol) { return none }
+  start = try Side.all.first_where(side => side_letter(side) == bytes[4])
+
+  Yarn { symbol, color: [bytes[1], bytes[2], bytes[3]], start }
+}
+
+pub fn Reader.offset(self) -> Size { @input.position() }
+
+pub fn Reader.next_step(edit self) -> Step {
+  offset = @offset()
+  first = @read(1)[0]
+  if first == row_end { return :end_of_row }
+  from = Side.all.first_where(side => arrow(side) == first)
+    else fail Damaged { offset, fault: :bad_move }
+
+  symbol = @read(1)[0]
+  if symbol == no_yarn { return :empty(from) }
+
+  selection = @read(needles.selection_size(@header.width))
+  spare_bits = 8 * selection.size - 2 * @header.width
+  if selection[selection.size - 1].leading_zeros() < spare_bits {
+    fail Damaged { offset, fault: :needle_past_end }
+  }
+
+  :pass(Pass { from, symbol, selection })
+}
+
+// Call this after the last row.
+pub fn Reader.finish(self) {
+  if not @input.is_at_end() { fail Damaged { offset: @offset(), fault: :trailing_bytes } }
+}
+
+fn Reader.read(edit self, count: Size) -> [u8] {
+  @input.bytes(count) catch _ {
+    fail Damaged { offset: @offset() + @input.remaining(), fault: :truncated }
+  }
+}

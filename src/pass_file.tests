@@ -1,0 +1,79 @@
+import ./samples { Recipe }
+
+const navy = Yarn { symbol: 'x', color: [0x1d, 0x35, 0x57], start: :right }
+
+// A header of 30 bytes for one row of five stitches, and then `moves`.
+fn file_of(moves: [u8]) -> List<u8> {
+  var file = List<u8>()
+  put_header(edit file, Header { width: 5, height: 1, yarns: [navy] })
+  file.extend(moves)
+  file
+}
+
+fn read_row(file: [u8]) {
+  var reader = Reader(file)
+  while reader.next_step() is not :end_of_row {}
+  reader.finish()
+}
+
+test "each kind of step reads back" {
+  var moves = List<u8>(), row = Needles(5)
+  row.load("xx...", "x.x.x")
+  put_empty_move(edit moves, :left)
+  put_pass(edit moves, :right, 'x', row)
+  put_row_end(edit moves)
+
+  file = file_of(moves)
+  var reader = Reader(file)
+  expect reader.next_step() is :empty(:left)
+  expect reader.next_step()
+    is :pass(Pass { from: :right, symbol: 'x', selection: [0b1001_0001, 0b11] })
+  expect reader.next_step() is :end_of_row
+  reader.finish()
+}
+
+test "a header reads back" (recipe: Recipe) {
+  header = Header { width: recipe.width, height: recipe.height, yarns: recipe.chart().yarns }
+  var file = List<u8>()
+  put_header(edit file, header)
+  file.grow_by(recipe.width * recipe.height, 0)
+  expect Reader(file).header == header
+}
+
+expect read_row("yarn x #000000") fails Damaged { offset: 0, fault: :not_a_pass_file }
+expect read_row(file_of("?\n")) fails Damaged { offset: 30, fault: :bad_move }
+
+expect read_row(file_of(['<', 'x', 0xff, 0b111, '\n'])) fails Damaged {
+  offset: 30,
+  fault: :needle_past_end,
+}
+
+expect read_row(file_of(['<', 'x', 0xff, 0b11, '\n', 0])) fails Damaged {
+  offset: 35,
+  fault: :trailing_bytes,
+}
+
+test "a file that's cut anywhere is refused" {
+  size = each(8..35)
+  expect read_row(file_of(['<', 'x', 0xff, 0b11, '\n'])[..size]) fails Damaged {
+    offset: size,
+    fault: :truncated,
+  }
+}
+
+fn with_byte(at: Int, byte: u8) -> List<u8> {
+  var file = file_of(['<', 'x', 0xff, 0b11, '\n'])
+  file[at] = byte
+  file
+}
+
+expect Reader(with_byte(8, 0)) fails Damaged { offset: 8, fault: :bad_header }
+expect Reader(with_byte(23, 0xff)) fails Damaged { offset: 16, fault: :bad_header }
+expect Reader(with_byte(each(14, 22), 0xff)) fails Damaged { offset: 35, fault: :truncated }
+expect Reader(with_byte(each(25, 29), ' ')) fails Damaged { offset: 25, fault: :bad_header }
+
+test "two yarns can't share a symbol" {
+  var file = List<u8>()
+  put_header(edit file, Header { width: 1, height: 1, yarns: [navy, navy] })
+  expect Reader(file) fails Damaged { offset: 30, fault: :bad_header }
+}
