@@ -4,15 +4,21 @@ import io
 import system
 import ./backing { Backing }
 import ./chart
+import ./machine
 import ./splitter
 
 // Splits a color chart into needle selections for a knitting machine with two beds.
 type Command =
-  | split(chart: cli.FileOrDash, SplitOptions)  // write the passes that knit a chart
+  | split(chart: cli.FileOrDash, SplitOptions)     // write the passes that knit a chart
+  | replay(passes: cli.FileOrDash, ReplayOptions)  // print the chart that some passes knit
 
 data SplitOptions {
   out: cli.File,                 // where to write the passes
   backing: Backing = :birdseye,  // the pattern on the back
+}
+
+data ReplayOptions {
+  back: Bool,  // print the backing instead
 }
 
 Command is cli.Cli
@@ -64,6 +70,13 @@ fn split_chart(file: cli.FileOrDash, options: SplitOptions) {
   )
 }
 
+fn replay_passes(file: cli.FileOrDash, options: ReplayOptions) {
+  input = read_input(file)
+  fabric = machine.replay(input.bytes) catch e { fail Failure.bad_input("{file.text()}: {e}") }
+  text = if options.back { fabric.back.to_text() } else { fabric.front.to_text() }
+  io.with_stdout(add => add(text)) catch e { fail Failure.write_failed("{e}") }
+}
+
 fn report_error(exit_code: u8, message: Str) -> u8 {
   io.report(exit_code, "knitpass: {system.unquoted_line(message)}")
 }
@@ -71,6 +84,7 @@ fn report_error(exit_code: u8, message: Str) -> u8 {
 fn run(command: Command) {
   match command {
     :split(file, options) => split_chart(file, options)
+    :replay(file, options) => replay_passes(file, options)
   }
 }
 

@@ -52,3 +52,13 @@ test "whatever fails, the pass file is the old one or the new one" with scenario
     check_all_or_nothing("split stars -o a")
   })
 }
+
+test "replay prints the chart, or its backing" with scenarios {
+  with_tool(() => {
+    expect run_command("split stars -o a").exit_code == 0
+    expect run_command("replay a") == CommandResult { stdout: stars }
+    expect run_command("replay a --back").stdout.ends_with("chart\nx.x.x\n.x.x.\n")
+    expect run_command("replay stars")
+      == CommandResult { exit_code: 1, stderr: "knitpass: stars: byte 0: this isn't a pass file\n" }
+  })
+}

@@ -11,7 +11,10 @@
 //   1 byte    ">" if the carriage goes from left to right, or "<" if it returns
 //   1 byte    the yarn's symbol, or 0 for an empty move
 //   the rest  a selection as needles.stet describes it, unless the move is empty
+//
+// The last 4 bytes are the CRC-32 of all the others.
 
+import crc
 import cursor { Cursor }
 import ./chart { Side, Symbol, Yarn }
 import ./needles { Needles }
@@ -52,19 +55,22 @@ pub fn put_empty_move(edit out: List<u8>, from: Side) { out.extend([arrow(from),
 
 pub fn put_row_end(edit out: List<u8>) { out.push(row_end) }
 
+pub fn put_checksum(edit out: List<u8>) { out.put_le32(crc.crc32(0, out)) }
+
 pub data Pass { from: Side, symbol: u8, selection: [u8] }
 
 // An empty move holds the side that it starts on.
 pub type Step = pass(Pass) | empty(Side) | end_of_row
 
-// The first six are about the format, and the rest are moves that the machine can't make.
+// The first seven are about the format, and the rest are moves that the machine can't make.
 pub table Fault      | message: Str {
   not_a_pass_file    | "this isn't a pass file"
   truncated          | "the file is cut short"
   bad_header         | "the size or the list of yarns is impossible"
   bad_move           | "expected a move or the end of a row"
   needle_past_end    | "the pass selects a needle that the bed doesn't have"
-  trailing_bytes     | "there's more after the last row"
+  bad_checksum       | "the checksum is wrong, so the file is damaged"
+  trailing_bytes     | "there's more after the checksum"
   carriage_elsewhere | "the carriage is on the other side"
   unknown_yarn       | "the pass uses a yarn that isn't listed"
   yarn_elsewhere     | "the yarn last stopped on the other side"
@@ -78,7 +84,7 @@ Damaged is Shown {
   fn text(self) -> Text { "byte {@offset}: {@fault.message}" }
 }
 
-pub type Reader { input: Cursor, pub readonly header: Header }
+pub type Reader { file: [u8], input: Cursor, pub readonly header: Header }
 
 pub fn Reader.new(file: [u8]) -> Reader {
   if not file.starts_with(magic) { fail Damaged { offset: 0, fault: :not_a_pass_file } }
@@ -88,7 +94,7 @@ pub fn Reader.new(file: [u8]) -> Reader {
     fail Damaged { offset: file.size, fault: :truncated }
   }
 
-  Reader { input, header }
+  Reader { file, input, header }
 }
 
 fn read_header(edit input: Cursor) -> Header {
@@ -146,7 +152,12 @@ pub fn Reader.next_step(edit self) -> Step {
 }
 
 // Call this after the last row.
-pub fn Reader.finish(self) {
+pub fn Reader.finish(edit self) {
+  offset = @offset()
+  if @read(4).load_le32(0) != crc.crc32(0, @file[..offset]) {
+    fail Damaged { offset, fault: :bad_checksum }
+  }
+
   if not @input.is_at_end() { fail Damaged { offset: @offset(), fault: :trailing_bytes } }
 }
 

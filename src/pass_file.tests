@@ -2,11 +2,12 @@ import ./samples { Recipe }
 
 const navy = Yarn { symbol: 'x', color: [0x1d, 0x35, 0x57], start: :right }
 
-// A header of 30 bytes for one row of five stitches, and then `moves`.
+// A header of 30 bytes for one row of five stitches, and then `moves` and a checksum.
 fn file_of(moves: [u8]) -> List<u8> {
   var file = List<u8>()
   put_header(edit file, Header { width: 5, height: 1, yarns: [navy] })
   file.extend(moves)
+  put_checksum(edit file)
   file
 }
 
@@ -48,13 +49,15 @@ expect read_row(file_of(['<', 'x', 0xff, 0b111, '\n'])) fails Damaged {
   fault: :needle_past_end,
 }
 
-expect read_row(file_of(['<', 'x', 0xff, 0b11, '\n', 0])) fails Damaged {
-  offset: 35,
+expect read_row(concat([with_byte(31, 'x'), "?"])) fails Damaged {
+  offset: 39,
   fault: :trailing_bytes,
 }
 
+expect read_row(with_byte(31, 'y')) fails Damaged { offset: 35, fault: :bad_checksum }
+
 test "a file that's cut anywhere is refused" {
-  size = each(8..35)
+  size = each(8..39)
   expect read_row(file_of(['<', 'x', 0xff, 0b11, '\n'])[..size]) fails Damaged {
     offset: size,
     fault: :truncated,
@@ -69,7 +72,7 @@ fn with_byte(at: Int, byte: u8) -> List<u8> {
 
 expect Reader(with_byte(8, 0)) fails Damaged { offset: 8, fault: :bad_header }
 expect Reader(with_byte(23, 0xff)) fails Damaged { offset: 16, fault: :bad_header }
-expect Reader(with_byte(each(14, 22), 0xff)) fails Damaged { offset: 35, fault: :truncated }
+expect Reader(with_byte(each(14, 22), 0xff)) fails Damaged { offset: 39, fault: :truncated }
 expect Reader(with_byte(each(25, 29), ' ')) fails Damaged { offset: 25, fault: :bad_header }
 
 test "two yarns can't share a symbol" {

@@ -22,6 +22,7 @@ pub fn split(design: Chart, pattern: Backing) -> Split {
     out.add_row(edit machine, symbols, row)
   }
 
+  pass_file.put_checksum(edit out.file)
   out
 }
 

@@ -9,6 +9,7 @@ test "a whole file, worked by hand" {
       // The front is xx... and the back is .x.x.
       ['>', '.', 0b0111_0010, 0b11, '<', 0, '>', 'x', 0b1000_1101, 0b00, '\n'],
       ['<', 'x', 0b1111_1111, 0b11, '\n'],
+      u32(0xa7d535ac).le_bytes(),
     ]),
     passes: 3,
     empty_moves: 1,

@@ -6,6 +6,7 @@ printf 'yarn . #ffffff left\nyarn x #1d3557 right\nchart\n.x.x.\nxx...\n' > star
 "$PROGRAM" split - -o passes < stars 2> summary
 test "$(cat summary)" = '5 x 2 stitches, 4 passes, 0 empty moves'
 test "$(head -c 8 passes)" = KNITPASS
+"$PROGRAM" replay passes | cmp - stars
 "$PROGRAM" --help | grep -q usage
 
 # The chart is safe even if it comes by redirection.

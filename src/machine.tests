@@ -1,0 +1,65 @@
+import ./backing { Backing }
+import ./samples { Recipe }
+import ./splitter
+
+// One row of two stitches, with yarn a on the left and b on the right. Its moves start at byte 35.
+fn file_of(moves: [u8]) -> List<u8> {
+  var file = List<u8>()
+  yarns = chart.parse("yarn a #000000\nyarn b #ffffff\nchart\na").yarns
+  pass_file.put_header(edit file, Header { width: 2, height: 1, yarns })
+  file.extend(moves)
+  pass_file.put_row_end(edit file)
+  pass_file.put_checksum(edit file)
+  file
+}
+
+test "a returning pass is read from the right" {
+  fabric = replay(file_of(['>', 'a', 0b0001, '<', 'b', 0b0111]))
+  expect fabric.front.cells == "ab".bytes
+  expect fabric.back.cells == "bb".bytes
+}
+
+fn fault_of(moves: [u8]) -> (Int, Fault)? {
+  _ = replay(file_of(moves)) catch Damaged(e) { return (e.offset, e.fault) }
+  none
+}
+
+expect fault_of(['>', 0, '<', 'b', 0b1111]) is none
+expect fault_of(['<', 'b', 0b1111]) == (35, :carriage_elsewhere)
+expect fault_of(['>', 0, '>', 0]) == (37, :carriage_elsewhere)
+expect fault_of(['>', 'b', 0b1111]) == (35, :yarn_elsewhere)
+expect fault_of(['>', 'a', 0b0011, '<', 0, '>', 'a', 0b1100]) == (40, :yarn_elsewhere)
+expect fault_of(['>', 'c', 0b1111]) == (35, :unknown_yarn)
+expect fault_of(['>', 'a', 0b0111]) == (38, :missed_needle)
+expect fault_of(['>', 'a', 0b0011, '<', 'b', 0b0101]) == (41, :missed_needle)
+expect fault_of(['>', 'a', 0b0011, '<', 'b', 0b0111]) == (41, :doubled_needle)
+expect fault_of(['>', 'a', 0b1111, '<', 'a', 0b0001]) == (41, :doubled_needle)
+
+test "replaying the passes reproduces the chart and its backing" (
+  recipe: Recipe,
+  pattern: Backing,
+) {
+  design = recipe.chart()
+  fabric = replay(splitter.split(design, pattern).file)
+  expect fabric.front == design
+
+  var back = List.filled(design.width, u8(0))
+  for number in 0..design.height {
+    pattern.fill_row(number, design.symbols_in(number), edit back)
+    expect fabric.back.row(number) == back
+  }
+}
+
+test "a flipped bit is always noticed" (recipe: Recipe, position: u16, bit: u8) {
+  var file = splitter.split(recipe.chart(), :birdseye).file
+  file[Int(position) % file.size] ^= u8(1) << (bit % 8)
+  expect replay(file) fails Damaged { .. }
+}
+
+test "a flipped bit is noticed even if it names another yarn on the same side" {
+  design = chart.parse("yarn p #000000 left\nyarn q #ffffff left\nchart\npp")
+  var file = splitter.split(design, :birdseye).file
+  expect file[36] == 'p'
+  file[36] = 'q'
+  expect replay(file) fails Damaged { offset: 39, fault: :bad_checksum }
+}
