@@ -4,13 +4,15 @@ import io
 import system
 import ./backing { Backing }
 import ./chart
+import ./listing
 import ./machine
 import ./splitter
 
 // Splits a color chart into needle selections for a knitting machine with two beds.
 type Command =
-  | split(chart: cli.FileOrDash, SplitOptions)     // write the passes that knit a chart
+  | split(chart: cli.FileOrDash, SplitOptions)  // write the passes that knit a chart
   | replay(passes: cli.FileOrDash, ReplayOptions)  // print the chart that some passes knit
+  | list(passes: cli.FileOrDash)  // print each move, and the needles that it selects
 
 data SplitOptions {
   out: cli.File,                 // where to write the passes
@@ -70,11 +72,20 @@ fn split_chart(file: cli.FileOrDash, options: SplitOptions) {
   )
 }
 
+fn print(text: [u8]) {
+  io.with_stdout(add => add(text)) catch e { fail Failure.write_failed("{e}") }
+}
+
 fn replay_passes(file: cli.FileOrDash, options: ReplayOptions) {
   input = read_input(file)
   fabric = machine.replay(input.bytes) catch e { fail Failure.bad_input("{file.text()}: {e}") }
-  text = if options.back { fabric.back.to_text() } else { fabric.front.to_text() }
-  io.with_stdout(add => add(text)) catch e { fail Failure.write_failed("{e}") }
+  print(if options.back { fabric.back.to_text() } else { fabric.front.to_text() })
+}
+
+fn list_passes(file: cli.FileOrDash) {
+  input = read_input(file)
+  text = listing.list(input.bytes) catch e { fail Failure.bad_input("{file.text()}: {e}") }
+  print(text)
 }
 
 fn report_error(exit_code: u8, message: Str) -> u8 {
@@ -85,6 +96,7 @@ fn run(command: Command) {
   match command {
     :split(file, options) => split_chart(file, options)
     :replay(file, options) => replay_passes(file, options)
+    :list(file) => list_passes(file)
   }
 }
 

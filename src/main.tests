@@ -62,3 +62,12 @@ test "replay prints the chart, or its backing" with scenarios {
       == CommandResult { exit_code: 1, stderr: "knitpass: stars: byte 0: this isn't a pass file\n" }
   })
 }
+
+test "list prints the moves" with scenarios {
+  with_tool(() => {
+    expect run_command("split stars -o a").exit_code == 0
+    expect run_command("list a").stdout.ends_with("row 2\n  < . fbfbf\n  > empty\n  < x bfbfb\n")
+    expect run_command("list -", input: "KNITPASS")
+      == CommandResult { exit_code: 1, stderr: "knitpass: -: byte 8: the file is cut short\n" }
+  })
+}
