@@ -5,7 +5,8 @@ import system
 import ./backing { Backing }
 import ./chart
 import ./listing
-import ./machine
+import ./machine { Fabric }
+import ./preview
 import ./splitter
 
 // Splits a color chart into needle selections for a knitting machine with two beds.
@@ -16,6 +17,7 @@ type Command =
 
 data SplitOptions {
   out: cli.File,                 // where to write the passes
+  preview: cli.File?,            // where to draw both faces of the knitted fabric
   backing: Backing = :birdseye,  // the pattern on the back
 }
 
@@ -24,7 +26,12 @@ data ReplayOptions {
 }
 
 Command is cli.Cli
-SplitOptions is cli.Cli { out as "-o --out PASSES", backing as "--backing" }
+
+SplitOptions is cli.Cli {
+  out as "-o --out PASSES", preview as "-p --preview PNG", backing as "--backing"
+}
+
+const one_output = "--out and --preview are the same file"
 
 // Each case holds the message for the user.
 type Failure = bad_input(Text) | cannot_start(Text) | write_failed(Text)
@@ -62,14 +69,36 @@ fn save(path: Path, bytes: [u8]) {
 
 fn split_chart(file: cli.FileOrDash, options: SplitOptions) {
   input = read_input(file)
-  refuse_overwrite(input.source, options.out.path(), "--out is the chart itself")
+  out = options.out.path()
+  refuse_overwrite(input.source, out, "--out is the chart itself")
+  if options.preview?.path() is some(path) {
+    refuse_overwrite(input.source, path, "--preview is the chart itself")
+    refuse_overwrite(stat_output(out), path, one_output)
+  }
 
   design = chart.parse(input.bytes) catch e { fail Failure.bad_input("{file.text()}: {e}") }
   split = splitter.split(design, options.backing)
-  save(options.out.path(), split.file)
-  io.print_error(
-    "{design.width} x {design.height} stitches, {split.passes.with_noun("pass", "passes")}, {split.empty_moves.with_noun("empty move", "empty moves")}"
-  )
+  fabric = machine.replay(split.file) catch e { panic("the machine refused the passes: {e}") }
+  if fabric.front != design { panic("the passes don't reproduce the chart") }
+
+  save(out, split.file)
+  if options.preview?.path() is some(path) {
+    // Two names for a new file can only be told from two files once it exists.
+    refuse_overwrite(stat_output(out), path, one_output)
+    save_preview(path, fabric)
+  }
+
+  passes = split.passes.with_noun("pass", "passes")
+  empty_moves = split.empty_moves.with_noun("empty move", "empty moves")
+  io.print_error("{design.width} x {design.height} stitches, {passes}, {empty_moves}")
+}
+
+fn save_preview(path: Path, fabric: Fabric) {
+  picture = preview.to_png(fabric) catch _ {
+    fail Failure.write_failed("the preview is too large for a PNG file")
+  }
+
+  save(path, picture)
 }
 
 fn print(text: [u8]) {

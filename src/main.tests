@@ -71,3 +71,29 @@ test "list prints the moves" with scenarios {
       == CommandResult { exit_code: 1, stderr: "knitpass: -: byte 8: the file is cut short\n" }
   })
 }
+
+test "the preview is drawn from the passes that were saved" with scenarios {
+  with_tool(() => {
+    expect run_command("split stars -o a -p a.png --backing checks").exit_code == 0
+    passes = read_file_bytes("a") else panic("no passes were saved")
+    expect read_file_bytes("a.png") == preview.to_png(machine.replay(passes))
+  })
+}
+
+test "the preview never overwrites the chart or the passes" with scenarios {
+  with_tool(() => {
+    expect run_command("split stars -o a -p stars")
+      == CommandResult { exit_code: 2, stderr: "knitpass: --preview is the chart itself\n" }
+    expect read_file("stars") == stars
+
+    // The file is new the first time, and is left alone the second.
+    clash = CommandResult {
+      exit_code: 2,
+      stderr: "knitpass: --out and --preview are the same file\n",
+    }
+
+    expect run_command("split stars -o a -p ./a") == clash
+    expect run_command("split stars -o a -p ./a --backing checks") == clash
+    expect read_file_bytes("a") == splitter.split(chart.parse(stars), :birdseye).file
+  })
+}
