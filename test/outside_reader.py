@@ -1,0 +1,95 @@
+#!/usr/bin/env python3
+"""Checks the built program's files with a reader that shares none of its code."""
+import os
+import random
+import struct
+import subprocess
+import zlib
+
+PROGRAM = os.environ["PROGRAM"]
+rng = random.Random(1)
+
+
+def make_chart(width, height, yarn_count):
+    """Writes a random chart, and returns its rows from the bottom up."""
+    symbols = bytes(range(33, 33 + yarn_count))
+    rows = []
+    for _ in range(height):
+        used = bytes(rng.sample(symbols, rng.randint(1, yarn_count)))
+        rows.append(rng.randbytes(width).translate((used * 256)[:256]))
+
+    with open("chart", "wb") as file:
+        for symbol in symbols:
+            side = rng.choice([b"left", b"right"])
+            file.write(b"yarn %c #%06x %s\n" % (symbol, rng.randrange(1 << 24), side))
+        file.write(b"chart\n" + b"\n".join(reversed(rows)) + b"\n")
+    return rows
+
+
+def knit(data):
+    """Follows a pass file one needle at a time, and returns the front's rows."""
+    assert data[:8] == b"KNITPASS" and data[-4:] == struct.pack("<I", zlib.crc32(data[:-4]))
+    width, height, yarn_count = struct.unpack_from("<QQB", data, 8)
+    at = 25 + 5 * yarn_count
+    parked = {data[i]: chr(data[i + 4]) for i in range(25, at, 5)}
+    carriage, rows = "L", []
+    for _ in range(height):
+        stitches = [[] for _ in range(2 * width)]
+        while data[at] != ord("\n"):
+            start, end = {">": "LR", "<": "RL"}[chr(data[at])]
+            symbol = data[at + 1]
+            at += 2
+            assert carriage == start
+            carriage = end
+            if symbol == 0:
+                continue
+
+            assert parked[symbol] == start
+            parked[symbol] = end
+            for i, needle in enumerate(stitches if start == "L" else reversed(stitches)):
+                if data[at + i // 8] >> i % 8 & 1:
+                    needle.append(symbol)
+            at += (width + 3) // 4
+
+        at += 1
+        assert all(len(needle) == 1 for needle in stitches)
+        rows.append(bytes(needle[0] for needle in stitches[::2]))
+
+    assert at == len(data) - 4
+    return rows
+
+
+def check_png(data):
+    assert data[:8] == b"\x89PNG\r\n\x1a\n"
+    at, chunks = 8, {}
+    while at < len(data):
+        size, kind = struct.unpack_from(">I4s", data, at)
+        end = at + 8 + size
+        assert data[end:end + 4] == struct.pack(">I", zlib.crc32(data[at + 4:end]))
+        chunks.setdefault(kind, []).append(data[at + 8:end])
+        at = end + 4
+
+    width, height = struct.unpack_from(">II", chunks[b"IHDR"][0])
+    pixels = zlib.decompress(b"".join(chunks[b"IDAT"]))
+    assert len(pixels) == (width + 1) * height
+    assert not pixels.translate(None, bytes(range(len(chunks[b"PLTE"][0]) // 3)))
+
+
+def split(backing):
+    subprocess.run([PROGRAM, "split", "chart", "-o", "passes", "-p", "png", "--backing", backing], check=True)
+    check_png(open("png", "rb").read())
+
+
+# The widths fall on both sides of each vector's size. The last chart is a whole sweater front.
+sizes = [(width, 9, 5) for width in (1, 2, 3, 15, 16, 17, 31, 32, 33, 127, 128, 129)]
+for size in sizes + [(300, 4, 94), (200, 300, 6)]:
+    for backing in ("birdseye", "stripes", "checks"):
+        rows = make_chart(*size)
+        split(backing)
+        assert knit(open("passes", "rb").read()) == rows
+
+# Far more than any garment: very wide, very tall, and 25 million stitches.
+for size in [(2_000_000, 2, 6), (2, 200_000, 6), (5000, 5000, 6)]:
+    make_chart(*size)
+    split("birdseye")
+    assert subprocess.check_output([PROGRAM, "replay", "passes"]) == open("chart", "rb").read()
