@@ -12,5 +12,14 @@ The spec is a short brief and the machine is invented, so these were decided her
 3. Replaying the passes reproduces the chart.
 4. The backing has no holes and no doubled stitches: every back needle is knitted exactly once in each row.
 5. No other order of the yarns would need fewer empty moves.
-6. A damaged chart or pass file is refused with the place of the fault, and is never knitted as something else.
+6. A chart with a mistake in its form, or a damaged pass file, is refused with the place of the fault, and never knitted as something else.
 7. My chart is never overwritten, and I never get half a pass file.
+
+## Other rules
+- Yarns that wait on the same side take their passes in the order of the legend, and the backing's turns go in that order too. A row of one color has a plain back.
+- Starting sides are taken as given, and aren't searched for the best choice.
+- A yarn that the chart lists and never uses makes no pass.
+- Spaces at the end of a line, blank lines after the last row, CR LF and a byte-order mark are ignored. A blank line among the rows is refused.
+- `split` only draws a preview if `--preview` is given. It saves the passes first, so if the preview fails, they're still saved and the exit code isn't 0. Its summary goes to standard error.
+- The preview shows the back turned over, and `replay --back` charts it as seen through the front. A large fabric is drawn with smaller stitches, down to one pixel each.
+- `list` checks a file's format and checksum, but not the machine's rules, so that it can show a file that `replay` refuses.
