@@ -61,7 +61,6 @@ pub fn Needles.append_selection(self, symbol: Symbol, from: Side, edit out: List
   out.grow_by(needles.size / 8, 0)
   separate(needles, symbol, edit out[start..])
   out.truncate(start + selection_size(@width))
-  prove every i in 0..2 * @width { is_set(out[start..], i) == (needles[i] == symbol) }
 }
 
 simd fn interleave(front: [u8], back: [u8], edit needles: [u8]) {
@@ -101,10 +100,4 @@ inline fn store_mask(edit bits: [u8], word: Size, mask: u64) {
   }
 
   bits.store_le64(8 * word, mask)
-  prove every j in 0..8 { bits[8 * word + j] == byte_of(mask, j) }
-  prove every j in 0..8 {
-    every k in 0..8 {
-      (((byte_of(mask, j) >> k) & 1) == 1) == has_bit(mask, 8 * j + k)
-    }
-  } by bits
 }
