@@ -1,6 +1,5 @@
 // Draws a knitted fabric: its front on the left, and its back on the right, turned over.
 
-import arrays
 import ./chart { Chart, Yarn }
 import ./machine { Fabric }
 import ./png
@@ -68,7 +67,9 @@ fn draw(fabric: Fabric, scale: Scale) -> Picture {
 // Shade 0 is the yarn's own color, and the last is a little over half as bright.
 fn darken(yarn: Yarn, shade: Int, shades: Int) -> [u8; 3] {
   percent = 100 - 45 * shade / (shades - 1)
-  arrays.map(yarn.color, level => u8(level * percent / 100))
+  var color = yarn.color
+  for edit level in color { level = u8(level * percent / 100) }
+  color
 }
 
 // A pixel of a stitch. `offset` is how far it is in the picture from the stitch's top left corner.
