@@ -35,6 +35,7 @@ pub fn Needles.new(width: Size) -> Needles {
 
 pub fn Needles.load(edit self, front: [u8], back: [u8]) {
   require front.size == @width, back.size == @width
+  claim @width == old @width
   claim every x in 0..@width { @front(x) == front[x] and @back(x) == back[x] }
 
   interleave(front, back, edit @from_left[..2 * @width])
