@@ -1,11 +1,12 @@
 // Draws a knitted fabric: its front on the left, and its back on the right, turned over.
 
+import ./bands { Bands, Stitch, margin }
 import ./chart { Chart, Yarn }
 import ./machine { Fabric }
 import ./png
 
 // The size of a stitch in pixels.
-data Scale { width: Int, height: Int }
+data Scale { width: Size, height: Size }
 
 // A large fabric gets smaller stitches, down to a single pixel each.
 const scales = [
@@ -16,11 +17,7 @@ const scales = [
 
 const comfortable_pixels = 32_000_000
 
-// Around each face, in stitches.
-const margin = 2
 const paper: [u8; 3] = [0x8a, 0x8d, 0x91]
-
-data Picture { width: Size, palette: List<[u8; 3]>, pixels: List<u8> }
 
 // PNG can't describe a picture with a side of 2^31 pixels.
 pub data TooLarge {}
@@ -30,8 +27,7 @@ pub fn to_png(fabric: Fabric) -> List<u8> {
   rows = fabric.front.height + 2 * margin
   if max(columns, rows) > png.max_side { fail TooLarge {} }
 
-  picture = draw(fabric, scale_for(columns * rows))
-  png.encode(picture.width, picture.palette, picture.pixels)
+  draw(fabric, scale_for(columns * rows))
 }
 
 fn scale_for(stitches: Int) -> Scale {
@@ -39,29 +35,35 @@ fn scale_for(stitches: Int) -> Scale {
     else Scale { width: 1, height: 1 }
 }
 
-fn draw(fabric: Fabric, scale: Scale) -> Picture {
+fn draw(fabric: Fabric, scale: Scale) -> List<u8> {
   Chart { yarns, width, height, .. } = fabric.front
   shades = min(8, 255 / yarns.size)
-  var palette: List<[u8; 3]> = [paper], brightest = [u8(0); 256]
+  var palette: List<[u8; 3]> = [paper], inks = [u8(0); 256]
   for yarn in yarns {
-    brightest[yarn.symbol] = u8(palette.size)
+    inks[yarn.symbol] = u8(palette.size)
     for shade in 0..shades { palette.push(darken(yarn, shade, shades)) }
   }
 
-  line_width = (2 * width + 3 * margin) * scale.width
-  var pixels = List.filled(line_width * (height + 2 * margin) * scale.height, u8(0))
-  dots = stitch_dots(scale, shades, line_width)
-  for row in 0..height {
-    top = (margin + height - 1 - row) * scale.height * line_width
-    colors = concat([fabric.front.row(row), [0; margin], fabric.back.row(row).reversed()])
-    for column, symbol in colors {
-      if symbol == 0 { continue }
-      corner = top + (margin + column) * scale.width
-      for dot in dots { pixels[corner + dot.offset] = brightest[symbol] + dot.shade }
-    }
+  var picture = Bands(stitch_of(scale, shades), width, height, palette)
+  blank = List.filled(width, u8(0))
+  picture.begin(is_knitted: false, is_above_knitted: false)
+  for _ in 0..margin { picture.add(blank, blank) }
+
+  for down in 0..height {
+    if down < 2 { picture.begin(is_knitted: true, is_above_knitted: down > 0) }
+    row = height - 1 - down
+    picture.add(
+      fabric.front.row(row).map(symbol => inks[symbol]),
+      fabric.back.row(row).map(symbol => inks[symbol]),
+    )
   }
 
-  Picture { width: line_width, palette, pixels }
+  for down in 0..margin {
+    picture.begin(is_knitted: false, is_above_knitted: down == 0)
+    picture.add(blank, blank)
+  }
+
+  picture.finish()
 }
 
 // Shade 0 is the yarn's own color, and the last is a little over half as bright.
@@ -72,25 +74,21 @@ fn darken(yarn: Yarn, shade: Int, shades: Int) -> [u8; 3] {
   color
 }
 
-// A pixel of a stitch. `offset` is how far it is in the picture from the stitch's top left corner.
-data Dot { offset: Int, shade: u8 }
-
 // A stitch is a V of two rounded legs, whose point dips into the notch of the stitch below.
-fn stitch_dots(scale: Scale, shades: Int, line_width: Int) -> List<Dot> {
-  if scale.width == 1 { return [Dot { offset: 0, shade: 0 }] }
+fn stitch_of(scale: Scale, shades: Int) -> Stitch {
+  Scale { width, height } = scale
+  if width == 1 { return Stitch { width, height, drops: [0], shades: [[0]] } }
 
-  var dots = List<Dot>()
-  leg = scale.width / 2
-  for y in 0..scale.height {
-    for x in 0..scale.width {
-      from_edge = min(x, scale.width - 1 - x)
-      roundness = off_center(from_edge, leg) + off_center(y, scale.height)
-      shade = min(roundness * roundness * shades / 22_000, shades - 1)
-      dots.push(Dot { offset: (y + from_edge) * line_width + x, shade: u8(shade) })
-    }
+  drops = List.filled_by(width, x => Size(min(x, width - 1 - x)))
+  Stitch {
+    width,
+    height,
+    drops,
+    shades: List.filled_by(height, y => drops.map(from_edge => {
+      roundness = off_center(from_edge, width / 2) + off_center(y, height)
+      u8(min(roundness * roundness * shades / 22_000, shades - 1))
+    })),
   }
-
-  dots
 }
 
 // The square of a pixel's distance from the middle of `size` pixels, as a percentage of the edge's.

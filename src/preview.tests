@@ -1,27 +1,34 @@
+import ./backing { Backing }
+import ./deflate
+import ./png { Picture }
 import ./samples { Recipe }
 import ./splitter
+
+const one_pixel = Scale { width: 1, height: 1 }
+const every_scale = [scales[0], scales[1], scales[2], one_pixel]
 
 test "each stitch is drawn in its yarn's color, with the back turned over" (recipe: Recipe) {
   design = Recipe { ..recipe, width: 1 + recipe.width % 12 }.chart()
   fabric = machine.replay(splitter.split(design, :birdseye).file)
-  for scale in [scales[0], scales[1], scales[2], Scale { width: 1, height: 1 }] {
-    picture = draw(fabric, scale)
+  for scale in every_scale {
+    picture = png.decode(draw(fabric, scale))
     for row in 0..design.height {
       for column in 0..design.width {
         down = margin + design.height - 1 - row
         behind = 2 * margin + 2 * design.width - 1 - column
-        expect picture.color_at(margin + column, down, scale) == color_of(fabric.front, row, column)
-        expect picture.color_at(behind, down, scale) == color_of(fabric.back, row, column)
+        expect color_at(picture, margin + column, down, scale)
+          == color_of(fabric.front, row, column)
+        expect color_at(picture, behind, down, scale) == color_of(fabric.back, row, column)
       }
     }
   }
 }
 
 // Looks at the middle of a stitch's left leg.
-fn Picture.color_at(self, across: Int, down: Int, scale: Scale) -> [u8; 3] {
+fn color_at(picture: Picture, across: Int, down: Int, scale: Scale) -> [u8; 3] {
   x = across * scale.width + scale.width / 4
   y = down * scale.height + scale.height / 2 + scale.width / 4
-  @palette[@pixels[y * @width + x]]
+  picture.palette[picture.pixels[y * picture.width + x]]
 }
 
 fn color_of(face: Chart, row: Int, column: Int) -> [u8; 3]? {
@@ -31,3 +38,69 @@ fn color_of(face: Chart, row: Int, column: Int) -> [u8; 3]? {
 expect scale_for(406 * 304).width == 16
 expect scale_for(1_000_000).width == 4
 expect scale_for(1_000_000_000).width == 1
+
+// The plain version, which sets every pixel.
+fn plain_draw(fabric: Fabric, scale: Scale) -> Picture {
+  Chart { yarns, width, height, .. } = fabric.front
+  shades = min(8, 255 / yarns.size)
+  var palette: List<[u8; 3]> = [paper], brightest = [u8(0); 256]
+  for yarn in yarns {
+    brightest[yarn.symbol] = u8(palette.size)
+    for shade in 0..shades { palette.push(darken(yarn, shade, shades)) }
+  }
+
+  line_width = (2 * width + 3 * margin) * scale.width
+  var pixels = List.filled(line_width * (height + 2 * margin) * scale.height, u8(0))
+  dots = stitch_dots(scale, shades, line_width)
+  for row in 0..height {
+    top = (margin + height - 1 - row) * scale.height * line_width
+    colors = concat([fabric.front.row(row), [0; margin], fabric.back.row(row).reversed()])
+    for column, symbol in colors {
+      if symbol == 0 { continue }
+      corner = top + (margin + column) * scale.width
+      for dot in dots { pixels[corner + dot.offset] = brightest[symbol] + dot.shade }
+    }
+  }
+
+  Picture { width: line_width, palette, pixels }
+}
+
+// A pixel of a stitch. `offset` is how far it is in the picture from the stitch's top left corner.
+data Dot { offset: Int, shade: u8 }
+
+// A stitch is a V of two rounded legs, whose point dips into the notch of the stitch below.
+fn stitch_dots(scale: Scale, shades: Int, line_width: Int) -> List<Dot> {
+  if scale.width == 1 { return [Dot { offset: 0, shade: 0 }] }
+
+  var dots = List<Dot>()
+  leg = scale.width / 2
+  for y in 0..scale.height {
+    for x in 0..scale.width {
+      from_edge = min(x, scale.width - 1 - x)
+      roundness = off_center(from_edge, leg) + off_center(y, scale.height)
+      shade = min(roundness * roundness * shades / 22_000, shades - 1)
+      dots.push(Dot { offset: (y + from_edge) * line_width + x, shade: u8(shade) })
+    }
+  }
+
+  dots
+}
+
+fn expect_plain_pixels(design: Chart, pattern: Backing, scale: Scale) {
+  fabric = machine.replay(splitter.split(design, pattern).file)
+  expect png.decode(draw(fabric, scale)) == plain_draw(fabric, scale)
+}
+
+test "the pixels match the plain version's" (recipe: Recipe, pattern: Backing, scale: u8) {
+  expect_plain_pixels(recipe.chart(), pattern, every_scale[scale % 4])
+}
+
+test "a real chart's pixels match the plain version's" {
+  expect_plain_pixels(chart.parse(samples.winter), :checks, every_scale[each(1..4)])
+}
+
+test "a stitch isn't copied from beyond the window" {
+  gap = ".".repeat(deflate.max_distance / 4 + each(-2, -1, 0))
+  design = chart.parse("yarn . #ffffff\nyarn x #000000\nchart\nx{gap}x")
+  expect_plain_pixels(design, :birdseye, scales[2])
+}

@@ -2,6 +2,8 @@
 import random
 import ./chart { Chart, Symbol, Yarn }
 
+pub const winter: [u8] = embed "../examples/winter.chart"
+
 // A recipe for a chart. Widths reach past several vectors, and each row uses only some of the
 // yarns.
 pub data Recipe { width: Width, yarn_count: YarnCount, height: Height, seed: u32 }

@@ -70,9 +70,18 @@ def check_png(data):
         at = end + 4
 
     width, height = struct.unpack_from(">II", chunks[b"IHDR"][0])
-    pixels = zlib.decompress(b"".join(chunks[b"IDAT"]))
-    assert len(pixels) == (width + 1) * height
-    assert not pixels.translate(None, bytes(range(len(chunks[b"PLTE"][0]) // 3)))
+    lines = zlib.decompress(b"".join(chunks[b"IDAT"]))
+    assert len(lines) == (width + 1) * height
+
+    # Each line is added to the one above, all of its bytes at once, with no carry between them.
+    palette = bytes(range(len(chunks[b"PLTE"][0]) // 3))
+    low_bits, pixels = int.from_bytes(b"\x7f" * width, "big"), 0
+    for at in range(0, len(lines), width + 1):
+        assert lines[at] == 2
+        changes = int.from_bytes(lines[at + 1:at + 1 + width], "big")
+        pixels = ((pixels & low_bits) + (changes & low_bits)) ^ ((pixels ^ changes) & ~low_bits)
+        assert not pixels.to_bytes(width, "big").translate(None, palette)
+    assert pixels == 0  # The last line is paper.
 
 
 def split(backing):
