@@ -1,4 +1,7 @@
+import ./backing { Backing }
 import ./chart
+import ./plain
+import ./samples { Damage, Recipe, outcome_of }
 import ./splitter
 
 test "passes in both directions line up with the chart" {
@@ -16,4 +19,14 @@ test "passes in both directions line up with the chart" {
       < x fB.b.
 
     """
+}
+
+test "a listing is the plain version's, even of a damaged file" (
+  recipe: Recipe,
+  pattern: Backing,
+  changes: List<Damage>,
+  is_sealed: Bool,
+) {
+  file = samples.damage(splitter.split(recipe.chart(), pattern).file, changes, is_sealed)
+  expect outcome_of(() => list(file)) == outcome_of(() => plain.list(file))
 }

@@ -1,5 +1,6 @@
 import ./backing { Backing }
-import ./samples { Recipe }
+import ./plain
+import ./samples { Damage, Recipe, outcome_of }
 import ./splitter
 
 // One row of two stitches, with yarn a on the left and b on the right. Its moves start at byte 35.
@@ -62,4 +63,17 @@ test "a flipped bit is noticed even if it names another yarn on the same side" {
   expect file[36] == 'p'
   file[36] = 'q'
   expect replay(file) fails Damaged { offset: 39, fault: :bad_checksum }
+}
+
+test "a replay is the plain version's, even of a damaged file" (
+  recipe: Recipe,
+  pattern: Backing,
+  changes: List<Damage>,
+  is_sealed: Bool,
+) {
+  file = samples.damage(splitter.split(recipe.chart(), pattern).file, changes, is_sealed)
+  expect outcome_of(() => replay(file).front.to_text())
+    == outcome_of(() => plain.replay(file).front.to_text())
+  expect outcome_of(() => replay(file).back.to_text())
+    == outcome_of(() => plain.replay(file).back.to_text())
 }

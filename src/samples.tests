@@ -1,6 +1,8 @@
 // Charts for the tests of other modules.
+import crc
 import random
 import ./chart { Chart, Symbol, Yarn }
+import ./pass_file { Damaged }
 
 pub const winter: [u8] = embed "../examples/winter.chart"
 
@@ -26,4 +28,33 @@ pub fn Recipe.chart(self) -> Chart {
   }
 
   Chart { yarns, width: @width, height: @height, cells }
+}
+
+// A change to a pass file. A `flip` is of one bit, and a `cut` takes a byte out.
+pub type Damage = flip(at: u16, bit: u8) | set(at: u16, byte: u8) | cut(at: u16) | end(at: u16)
+
+// If the file `is_sealed`, it gets a checksum to match, so that only its moves can give it away.
+pub fn damage(take file: List<u8>, changes: [Damage], is_sealed: Bool) -> List<u8> {
+  for change in changes.first_items(2) {
+    if file.is_empty() { break }
+    match change {
+      :flip(at, bit) => file[Int(at) % file.size] ^= u8(1) << (bit % 8)
+      :set(at, byte) => file[Int(at) % file.size] = "\n<>\0~}".get(byte % 12) else byte
+      :cut(at) => file.remove(Int(at) % file.size)
+      :end(at) => file.truncate(Int(at) % file.size)
+    }
+  }
+
+  if is_sealed and file.size >= 4 {
+    file.store_le32(file.size - 4, crc.crc32(0, file[..file.size - 4]))
+  }
+
+  file
+}
+
+// What a reader printed, or why it refused.
+pub type Outcome = printed(List<u8>) | refused(Damaged)
+
+pub fn outcome_of(read: fn() -> List<u8> fails Damaged) -> Outcome {
+  :printed(read() catch e { return :refused(e) })
 }

@@ -1,0 +1,144 @@
+// The plain version of the pass file's readers, which go a byte and a needle at a time. The tests
+// compare the real ones with these, on good files and damaged ones.
+import crc
+import ./chart { Chart, Side, Symbol, Yarn }
+import ./pass_file { Damaged, Header }
+
+type Input { file: [u8], at: Size = 0 }
+
+// `needles` says which are selected, from the left: front 0, back 0, front 1 and so on.
+type Step = pass(from: Side, symbol: u8, needles: List<Bool>) | empty(Side) | end_of_row
+
+fn Input.read(edit self, count: Int) -> [u8] {
+  if count > @file.size - @at { fail Damaged { offset: @file.size, fault: :truncated } }
+
+  @at += count
+  @file[@at - count..@at]
+}
+
+fn Input.read_size(edit self) -> Size {
+  if Size.of(@read(8).load_le64(0)) is some(size) and size > 0 { return size }
+
+  fail Damaged { offset: @at - 8, fault: :bad_header }
+}
+
+fn Input.read_header(edit self) -> Header {
+  if not @file.starts_with("KNITPASS") { fail Damaged { offset: 0, fault: :not_a_pass_file } }
+
+  @at = 8
+  width = @read_size()
+  height = @read_size()
+  var yarns = List<Yarn>()
+  for _ in 0..@read(1)[0] {
+    bytes = @read(5)
+    if bytes[0] is not '!'..='~'
+        or bytes[4] is not 'L' | 'R'
+        or yarns.any(yarn => yarn.symbol == bytes[0]) {
+      fail Damaged { offset: @at - 5, fault: :bad_header }
+    }
+
+    start: Side = if bytes[4] == 'L' { :left } else { :right }
+    yarns.push(Yarn { symbol: Symbol(bytes[0]), color: [bytes[1], bytes[2], bytes[3]], start })
+  }
+
+  if height > (@file.size - @at) / width.ceil_div(4) {
+    fail Damaged { offset: @file.size, fault: :truncated }
+  }
+
+  Header { width, height, yarns }
+}
+
+fn Input.read_step(edit self, width: Size) -> Step {
+  offset = @at
+  from: Side = match @read(1)[0] {
+    '\n' => return :end_of_row
+    '>' => :left
+    '<' => :right
+    else => fail Damaged { offset, fault: :bad_move }
+  }
+
+  symbol = @read(1)[0]
+  if symbol == 0 { return :empty(from) }
+
+  bytes = @read(width.ceil_div(4))
+  var needles = List.filled_by(8 * bytes.size, i => ((bytes[i / 8] >> (i % 8)) & 1) == 1)
+  if needles.split_off(2 * width).has(true) { fail Damaged { offset, fault: :needle_past_end } }
+  if from is :right { needles.reverse() }
+  :pass(from, symbol, needles)
+}
+
+fn Input.finish(edit self) {
+  offset = @at
+  if @read(4).load_le32(0) != crc.crc32(0, @file[..offset]) {
+    fail Damaged { offset, fault: :bad_checksum }
+  }
+
+  if @at < @file.size { fail Damaged { offset: @at, fault: :trailing_bytes } }
+}
+
+pub data Fabric { front: Chart, back: Chart }
+
+pub fn replay(file: [u8]) -> Fabric {
+  var input = Input { file }, carriage = Side.left, front = List<u8>(), back = List<u8>()
+  Header { width, height, yarns } = input.read_header()
+  var parked = Map.of(yarns, yarn => (u8(yarn.symbol), yarn.start))
+  var counts = List.filled(2 * width, 0), stitches = List.filled(2 * width, u8(0))
+  while front.size < width * height {
+    offset = input.at
+    step = input.read_step(width)
+    if step is :empty(from) | :pass(from, _, _) {
+      if from != carriage { fail Damaged { offset, fault: :carriage_elsewhere } }
+      carriage = from.opposite()
+    }
+
+    if step is :pass(from, symbol, needles) {
+      side = parked.get(symbol) else fail Damaged { offset, fault: :unknown_yarn }
+      if side != from { fail Damaged { offset, fault: :yarn_elsewhere } }
+      parked[symbol] = carriage
+      for i, is_selected in needles {
+        if is_selected { (counts[i], stitches[i]) = (counts[i] + 1, symbol) }
+      }
+    }
+
+    if step is :end_of_row {
+      if counts.has(0) { fail Damaged { offset, fault: :missed_needle } }
+      if counts.any(count => count > 1) { fail Damaged { offset, fault: :doubled_needle } }
+      for x in 0..width {
+        front.push(stitches[2 * x])
+        back.push(stitches[2 * x + 1])
+      }
+
+      counts.fill(0)
+    }
+  }
+
+  input.finish()
+  Fabric {
+    front: Chart { yarns, width, height, cells: front },
+    back: Chart { yarns, width, height, cells: back },
+  }
+}
+
+pub fn list(file: [u8]) -> List<u8> {
+  var input = Input { file }, text = List<u8>()
+  Header { width, height, yarns } = input.read_header()
+  for yarn in yarns { text.extend("{yarn.legend_line()}\n") }
+
+  for row in 1..=height {
+    text.extend("row {row}\n")
+    loop {
+      match input.read_step(width) {
+        :pass(from, symbol, needles) => {
+          text.extend("  {if from is :left { ">" } else { "<" }} {Char(symbol)} ")
+          for pair in needles.chunks(2) { text.push(".fbB"[Int(pair[0]) + 2 * Int(pair[1])]) }
+          text.push('\n')
+        }
+        :empty(from) => text.extend("  {if from is :left { ">" } else { "<" }} empty\n")
+        :end_of_row => break
+      }
+    }
+  }
+
+  input.finish()
+  text
+}
