@@ -142,9 +142,7 @@ fn row_problem(row: [u8], width: Size, known: AsciiSet) -> Problem? {
 
 // Returns text that `parse` reads back as the same chart.
 pub fn Chart.to_text(self) -> List<u8> {
-  var text = List<u8>()
-  for yarn in @yarns { text.extend("{yarn.legend_line()}\n") }
-  text.extend("chart\n")
+  var text = concat([legend(@yarns), "chart\n"])
   text.reserve(@cells.size + @height)
   for number in reverse 0..@height {
     text.extend(@row(number))
@@ -153,5 +151,7 @@ pub fn Chart.to_text(self) -> List<u8> {
 
   text
 }
+
+pub fn legend(yarns: [Yarn]) -> Text { yarns.map(yarn => "{yarn.legend_line()}\n").join("") }
 
 pub fn Yarn.legend_line(self) -> Text { "yarn {Char(@symbol)} #{codec.hex(@color)} {@start.name}" }

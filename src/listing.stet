@@ -1,39 +1,90 @@
 // Shows a pass file as text, with a line for each move.
 
 import ./pass_file { Pass, Reader }
+import ./source { Window }
+import ./unpack { Lanes, block }
 
 // A pass's needles are drawn from left to right whichever way it goes, so that they line up with
 // the chart. A pair is "f" if the front needle knits, "b" for the back, "B" for both, and "." if
-// neither does.
-pub fn list(file: [u8]) -> List<u8> {
-  var reader = Reader(file), text = List<u8>()
-  (width, height) = (reader.header.width, reader.header.height)
-  for yarn in reader.header.yarns { text.extend("{yarn.legend_line()}\n") }
+// neither does. These have the mark for a pair's bits in either half of four, from each side.
+const marks: [[u8; 16]; 2] = [marks_of(".fbB"), marks_of(".bfB")]
 
-  for row in 1..=height {
-    text.extend("row {row}\n")
+fn marks_of(pairs: Str) -> [u8; 16] {
+  var by_bits = [u8(0); 16]
+  for pair, mark in pairs.bytes {
+    by_bits[pair] = mark
+    by_bits[pair << 2] = mark
+  }
+
+  by_bits
+}
+
+// Lists the window's rows, which a survey has checked.
+pub simd fn lines(window: Window, width: Size, first_row: Size, rows: Size) -> List<u8> {
+  lanes = [Lanes(width, :left, none), Lanes(width, :right, none)]
+  var reader = Reader(window, width), heading = Heading(first_row + 1), at: Size = 0
+
+  // Lines are written in whole blocks, and the next line covers any excess.
+  room = width.round_up(block) + 2 * block
+  var text = List.filled(4 * window.bytes().size + rows * heading.size + room, u8(0))
+  for _ in 0..rows {
+    if text.size - at < room { text.grow_by(room + at / 8, 0) }
+    text[at..at + block].copy_from(heading.line)
+    at += heading.size
+    heading.count_up()
+
     loop {
-      match reader.next_step() {
-        :pass(pass) => add_pass(edit text, pass, width)
-        :empty(from) => text.extend("  {Char(pass_file.arrow(from))} empty\n")
+      if text.size - at < room { text.grow_by(room + at / 8, 0) }
+      edit line = text[at..at + room]
+      match reader.next_step() catch e { panic("the survey missed a fault: {e}") } {
+        :pass(pass) => {
+          put_pass(edit line, pass, lanes[Int(pass.from)], width)
+          at += width + 7
+        }
+        :empty(from) => {
+          line[..10].copy_from("  ? empty\n")
+          line[2] = pass_file.arrow(from)
+          at += 10
+        }
         :end_of_row => break
       }
     }
   }
 
-  reader.finish()
+  text.truncate(at)
   text
 }
 
-fn add_pass(edit text: List<u8>, pass: Pass, width: Size) {
-  text.extend("  {Char(pass_file.arrow(pass.from))} {Char(pass.symbol)} ")
+inline fn put_pass(edit line: [u8], pass: Pass, lanes: Lanes, width: Size) {
+  line[..8].copy_from("  ? ?   ")
+  (line[2], line[4]) = (pass_file.arrow(pass.from), pass.symbol)
 
-  // A returning pass meets each pair's back needle first.
-  marks = if pass.from is :left { ".fbB" } else { ".bfB" }
-  for column in 0..width {
-    pair = if pass.from is :left { column } else { width - 1 - column }
-    text.push(marks[(pass.selection[pair / 4] >> (2 * (pair % 4))) & 3])
+  var by_bits = [u8(0); 16]
+  for k in 0..16 { by_bits[k] = marks[Int(pass.from)][k] }
+  lanes.unpack(pass, edit line[6..6 + width.round_up(block)], (bits, _) => {
+    by_bits[(bits | (bits >> 4)) & 15]
+  })
+
+  line[6 + width] = '\n'
+}
+
+// The line "row N", which is counted up as text, since formatting it takes as long as a pass.
+type Heading { number: Int, line: [u8; block], size: Size }
+
+fn Heading.new(number: Int) -> Heading {
+  text = "row {number}\n"
+  var line = [u8(0); block]
+  line[..text.size].copy_from(text)
+  Heading { number, line, size: text.size }
+}
+
+inline fn Heading.count_up(edit self) {
+  @number += 1
+  var at = @size - 2
+  while @line[at] == '9' {
+    @line[at] = '0'
+    at -= 1
   }
 
-  text.push('\n')
+  if @line[at] == ' ' { self = Heading(@number) } else { @line[at] += 1 }
 }

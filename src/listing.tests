@@ -1,12 +1,10 @@
-import ./backing { Backing }
 import ./chart
-import ./plain
-import ./samples { Damage, Recipe, outcome_of }
+import ./printer
 import ./splitter
 
 test "passes in both directions line up with the chart" {
   design = chart.parse("yarn o #ffffff left\nyarn x #1d3557 left\nchart\nxxooo\nxxooo\n")
-  expect list(splitter.split(design, :stripes).file).utf8() == """
+  expect printer.text(splitter.split(design, :stripes).file, :moves).utf8() == """
     yarn o #ffffff left
     yarn x #1d3557 left
     row 1
@@ -21,12 +19,10 @@ test "passes in both directions line up with the chart" {
     """
 }
 
-test "a listing is the plain version's, even of a damaged file" (
-  recipe: Recipe,
-  pattern: Backing,
-  changes: List<Damage>,
-  is_sealed: Bool,
-) {
-  file = samples.damage(splitter.split(recipe.chart(), pattern).file, changes, is_sealed)
-  expect outcome_of(() => list(file)) == outcome_of(() => plain.list(file))
+test "headings count up through each power of ten" {
+  var heading = Heading(1)
+  for number in 1..1100 {
+    expect heading.line[..heading.size] == "row {number}\n".bytes
+    heading.count_up()
+  }
 }

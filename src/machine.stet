@@ -1,122 +1,118 @@
-// A simulated knitting machine, which replays a pass file and refuses any move that the real one
-// couldn't make. It's the check on the splitter, so it shares none of the code that orders yarns or
-// packs selections.
+// A simulated knitting machine, which refuses any move that the real one couldn't make. It's the
+// check on the splitter, so it shares none of the code that orders yarns or packs selections.
 
-import ./chart { Chart, Side }
-import ./pass_file { Damaged, Fault, Header, Pass, Reader }
+import masks
+import ./chart { Side, Yarn }
+import ./pass_file { Damaged, Fault, Pass, Reader }
+import ./source { slack }
 
-// Both faces are charted as seen from the front, so a column is the same needle pair in each.
-pub data Fabric { front: Chart, back: Chart }
+// Where the carriage is, and each yarn by its symbol.
+pub data Threading { carriage: Side, parked: [Side?; 256] }
 
-pub fn replay(file: [u8]) -> Fabric {
-  var reader = Reader(file)
-  Header { width, height, yarns } = copy reader.header
-  var machine = Machine(reader.header)
-  var front = List.filled(width * height, u8(0)), back = List.filled(width * height, u8(0))
+pub fn Threading.new(yarns: [Yarn]) -> Threading {
+  var parked: [Side?; 256] = [none; 256]
+  for yarn in yarns { parked[yarn.symbol] = yarn.start }
 
-  var row = 0
-  while row < height {
+  Threading { carriage: :left, parked }
+}
+
+inline fn Threading.cross(edit self, from: Side) {
+  if from != @carriage { fail Fault.carriage_elsewhere }
+  @carriage = from.opposite()
+}
+
+inline fn Threading.carry(edit self, from: Side, symbol: u8) {
+  // A pass is accepted exactly when its yarn and the carriage are both on the side where it starts.
+  claim succeeds == (old @carriage == from and (old @parked)[symbol] == from)
+  claim if succeeds { @carriage != from and @parked[symbol] == @carriage }
+
+  @cross(from)
+  side = @parked[symbol] else fail Fault.unknown_yarn
+  if side != from { fail Fault.yarn_elsewhere }
+  @parked[symbol] = @carriage
+}
+
+// Bytes of a selection that are handled at once.
+const block = 32
+
+// Each list has a bit for each needle, in whole blocks. `real` has the needles that exist.
+// `knitted` has those that this row's passes from the left have selected, then a block of zeros,
+// then the same for passes from the right, in their own order, and another block of zeros.
+pub type Machine { pub threading: Threading, width: Size, real: List<u8>, knitted: List<u8> }
+
+pub fn Machine.new(width: Size, threading: Threading) -> Machine {
+  var real = List.filled(width / 4, u8(0xff))
+  if width % 4 > 0 { real.push(u8((1 << (2 * (width % 4))) - 1)) }
+  real.grow_to(real.size.round_up(block), 0)
+
+  Machine { threading, width, real, knitted: List.filled(2 * (real.size + block), u8(0)) }
+}
+
+// Makes the moves of the reader's next row, and shows `watch` each pass.
+pub inline fn Machine.knit_row(edit self, edit reader: Reader, watch: fn(Pass)) {
+  var doubled = [u8(0); block]
+  loop {
     offset = reader.offset()
     step = reader.next_step()
-    (start, end) = (row * width, (row + 1) * width)
     {
       match step {
-        :empty(from) => machine.cross(from)
-        :pass(pass) => machine.knit(pass)
+        :empty(from) => @threading.cross(from)
+        :pass(pass) => {
+          @threading.carry(pass.from, pass.symbol)
+          start = Int(pass.from) * (@real.size + block)
+          select(pass.padded[slack..], @real, edit @knitted[start..], edit doubled)
+          watch(pass)
+        }
         :end_of_row => {
-          machine.finish_row(edit front[start..end], edit back[start..end])
-          row += 1
+          finish_row(@width, @real, edit @knitted, edit doubled)
+          return
         }
       }
     } catch fault {
       fail Damaged { offset, fault }
     }
   }
+}
 
-  reader.finish()
-  Fabric {
-    front: Chart { yarns, width, height, cells: front },
-    back: Chart { yarns, width, height, cells: back },
+inline fn select(selection: [u8], real: [u8], edit knitted: [u8], edit doubled: [u8; block]) {
+  require selection.size >= real.size, knitted.size >= real.size
+
+  for number in 0..real.size / block {
+    at = block * number
+    var chosen = [u8(0); block]
+    for k in 0..block { chosen[k] = selection[at + k] & real[at + k] }
+    for k in 0..block { doubled[k] |= chosen[k] & knitted[at + k] }
+    for k in 0..block { knitted[at + k] |= chosen[k] }
   }
 }
 
-// The two lists have the symbol that each needle has knitted in this row, or 0, in the order of a
-// pass from that side. `stitches` counts the row's stitches so far.
-type Machine {
-  carriage: Side,
-  parked: [Side?; 256],
-  from_left: List<u8>,
-  from_right: List<u8>,
-  stitches: Int,
-}
+// Turns the passes from the right around, and lays them over those from the left.
+inline fn finish_row(width: Size, real: [u8], edit knitted: [u8], edit doubled: [u8; block]) {
+  require knitted.size == 2 * (real.size + block), width / 4 <= real.size
 
-fn Machine.new(header: Header) -> Machine {
-  var parked: [Side?; 256] = [none; 256]
-  for yarn in header.yarns { parked[yarn.symbol] = yarn.start }
-  zeros = List.filled((2 * header.width).round_up(64), u8(0))
-
-  Machine { carriage: :left, parked, from_left: zeros, from_right: zeros, stitches: 0 }
-}
-
-fn Machine.cross(edit self, from: Side) {
-  if from != @carriage { fail Fault.carriage_elsewhere }
-  @carriage = from.opposite()
-}
-
-fn Machine.knit(edit self, pass: Pass) {
-  // A pass is accepted exactly when its yarn and the carriage are both on the side where it starts.
-  claim succeeds == (old @carriage == pass.from and (old @parked)[pass.symbol] == pass.from)
-  claim if succeeds { @carriage != pass.from and @parked[pass.symbol] == @carriage }
-
-  @cross(pass.from)
-  side = @parked[pass.symbol] else fail Fault.unknown_yarn
-  if side != pass.from { fail Fault.yarn_elsewhere }
-  @parked[pass.symbol] = @carriage
-
-  edit needles = if pass.from is :left { @from_left } else { @from_right }
-  @stitches += knit_selected(pass.selection, pass.symbol, edit needles)
-}
-
-// If no needle was missed, and there were only as many stitches as needles, each has exactly one.
-fn Machine.finish_row(edit self, edit front: [u8], edit back: [u8]) {
-  needle_count = 2 * front.size
-  merge(edit @from_left[..needle_count], @from_right[..needle_count])
-  if @from_left[..needle_count].has(0) { fail Fault.missed_needle }
-  if @stitches != needle_count { fail Fault.doubled_needle }
-
-  split_beds(@from_left[..needle_count], edit front, edit back)
-  @from_left.fill(0)
-  @from_right.fill(0)
-  @stitches = 0
-}
-
-// Returns how many needles were selected.
-simd fn knit_selected(selection: [u8], symbol: u8, edit needles: [u8]) -> Int {
-  require needles.size == 8 * selection.size.round_up(8)
-
-  var count = 0
-  for at in 0..selection.size by 8 {
-    bits = selection[at..].load_le64_padded()
-    count += bits.count_ones()
-    for k in 0..64 {
-      needles[8 * at + k] = if ((bits >> k) & 1) == 1 { symbol } else { needles[8 * at + k] }
+  var missed = [u8(0); block]
+  (end, shift) = (real.size + block + width / 4, 2 * (width % 4))
+  for number in 0..real.size / block {
+    (at, far) = (block * number, end - block * (number + 1))
+    var bits = [u8(0); block], turned = [u8(0); block]
+    for k in 0..block {
+      bits[k] = u8.wrap(((u16(knitted[far + k + 1]) << 8) | u16(knitted[far + k])) >> shift)
     }
+
+    for k in 0..block { turned[k] = bits[block - 1 - k].reverse_bits() }
+    for k in 0..block { missed[k] |= real[at + k] ^ (knitted[at + k] | turned[k]) }
+    for k in 0..block { doubled[k] |= knitted[at + k] & turned[k] }
   }
 
-  count
-}
+  for number in 0..real.size / block {
+    for k in 0..block { knitted[block * number + k] = 0 }
+    for k in 0..block { knitted[real.size + block + block * number + k] = 0 }
+  }
 
-simd fn merge(edit from_left: [u8], from_right: [u8]) {
-  require from_right.size == from_left.size
-
-  for i in 0..from_left.size { from_left[i] |= from_right[from_right.size - 1 - i] }
-}
-
-simd fn split_beds(needles: [u8], edit front: [u8], edit back: [u8]) {
-  require back.size == front.size, needles.size == 2 * front.size
-
-  for i in 0..front.size {
-    front[i] = needles[2 * i]
-    back[i] = needles[2 * i + 1]
+  if masks.bitmask_x32(k => (missed[k] | doubled[k]) != 0) == 0 { return }
+  fail if masks.bitmask_x32(k => missed[k] != 0) != 0 {
+    Fault.missed_needle
+  } else {
+    Fault.doubled_needle
   }
 }

@@ -1,7 +1,17 @@
 import ./backing { Backing }
-import ./plain
-import ./samples { Damage, Recipe, outcome_of }
+import ./chart
+import ./pass_file { Header }
+import ./plain { Fabric }
+import ./printer
+import ./samples { Recipe }
 import ./splitter
+
+fn replay(file: [u8]) -> Fabric {
+  face = [printer.text(file, :knitted(:front)), printer.text(file, :knitted(:back))].map(
+    text => chart.parse(text) catch e { panic("the replay isn't a chart: {e}") }
+  )
+  Fabric { front: face[0], back: face[1] }
+}
 
 // One row of two stitches, with yarn a on the left and b on the right. Its moves start at byte 35.
 fn file_of(moves: [u8]) -> List<u8> {
@@ -63,17 +73,4 @@ test "a flipped bit is noticed even if it names another yarn on the same side" {
   expect file[36] == 'p'
   file[36] = 'q'
   expect replay(file) fails Damaged { offset: 39, fault: :bad_checksum }
-}
-
-test "a replay is the plain version's, even of a damaged file" (
-  recipe: Recipe,
-  pattern: Backing,
-  changes: List<Damage>,
-  is_sealed: Bool,
-) {
-  file = samples.damage(splitter.split(recipe.chart(), pattern).file, changes, is_sealed)
-  expect outcome_of(() => replay(file).front.to_text())
-    == outcome_of(() => plain.replay(file).front.to_text())
-  expect outcome_of(() => replay(file).back.to_text())
-    == outcome_of(() => plain.replay(file).back.to_text())
 }

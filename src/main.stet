@@ -4,10 +4,13 @@ import io
 import system
 import ./backing { Backing }
 import ./chart
-import ./listing
-import ./machine { Fabric }
+import ./fabric
+import ./pass_file { Damaged }
 import ./preview
+import ./printer { View }
+import ./source { Source }
 import ./splitter
+import ./survey { Survey }
 
 // Splits a color chart into needle selections for a knitting machine with two beds.
 type Command =
@@ -30,6 +33,8 @@ Command is cli.Cli
 SplitOptions is cli.Cli {
   out as "-o --out PASSES", preview as "-p --preview PNG", backing as "--backing"
 }
+
+const piece_size = 1 << 14
 
 const one_output = "--out and --preview are the same file"
 
@@ -78,14 +83,25 @@ fn split_chart(file: cli.FileOrDash, options: SplitOptions) {
 
   design = chart.parse(input.bytes) catch e { fail Failure.bad_input("{file.text()}: {e}") }
   split = splitter.split(design, options.backing)
-  fabric = machine.replay(split.file) catch e { panic("the machine refused the passes: {e}") }
-  if fabric.front != design { panic("the passes don't reproduce the chart") }
+  saved = Source.memory(split.file)
+  checked = survey.of(saved, :knitting, piece_size) catch e {
+    panic("the machine refused the passes: {e}")
+  }
+
+  var knitted = concat([chart.legend(checked.header.yarns), "chart\n"])
+  for piece in reverse checked.pieces {
+    knitted.extend(
+      fabric.lines(piece.read(saved), design.width, piece.rows, :front, fabric.symbols)
+    )
+  }
+
+  if knitted != design.to_text() { panic("the passes don't reproduce the chart") }
 
   save(out, split.file)
   if options.preview?.path() is some(path) {
     // Two names for a new file can only be told from two files once it exists.
     refuse_overwrite(stat_output(out), path, one_output)
-    save_preview(path, fabric)
+    save_preview(path, saved, checked)
   }
 
   passes = split.passes.with_noun("pass", "passes")
@@ -93,28 +109,22 @@ fn split_chart(file: cli.FileOrDash, options: SplitOptions) {
   io.print_error("{design.width} x {design.height} stitches, {passes}, {empty_moves}")
 }
 
-fn save_preview(path: Path, fabric: Fabric) {
-  picture = preview.to_png(fabric) catch _ {
+fn save_preview(path: Path, passes: Source, checked: Survey) {
+  picture = preview.to_png(passes, checked) catch _ {
     fail Failure.write_failed("the preview is too large for a PNG file")
   }
 
   save(path, picture)
 }
 
-fn print(text: [u8]) {
-  io.with_stdout(add => add(text)) catch e { fail Failure.write_failed("{e}") }
-}
-
-fn replay_passes(file: cli.FileOrDash, options: ReplayOptions) {
-  input = read_input(file)
-  fabric = machine.replay(input.bytes) catch e { fail Failure.bad_input("{file.text()}: {e}") }
-  print(if options.back { fabric.back.to_text() } else { fabric.front.to_text() })
-}
-
-fn list_passes(file: cli.FileOrDash) {
-  input = read_input(file)
-  text = listing.list(input.bytes) catch e { fail Failure.bad_input("{file.text()}: {e}") }
-  print(text)
+fn print(file: cli.FileOrDash, view: View) {
+  passes = Source.memory(read_input(file).bytes)
+  io.with_stdout(add => printer.print(passes, view, piece_size, add)) catch e {
+    match e {
+      Damaged(fault) => fail Failure.bad_input("{file.text()}: {fault}")
+      io.Error(reason) => fail Failure.write_failed("{reason}")
+    }
+  }
 }
 
 fn report_error(exit_code: u8, message: Str) -> u8 {
@@ -124,8 +134,8 @@ fn report_error(exit_code: u8, message: Str) -> u8 {
 fn run(command: Command) {
   match command {
     :split(file, options) => split_chart(file, options)
-    :replay(file, options) => replay_passes(file, options)
-    :list(file) => list_passes(file)
+    :replay(file, options) => print(file, :knitted(if options.back { :back } else { :front }))
+    :list(file) => print(file, :moves)
   }
 }
 

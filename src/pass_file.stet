@@ -18,6 +18,7 @@ import crc
 import cursor { Cursor }
 import ./chart { Side, Symbol, Yarn }
 import ./needles { Needles }
+import ./source { Source, Window, slack }
 
 const magic = "KNITPASS"
 const no_yarn: u8 = 0
@@ -57,7 +58,8 @@ pub fn put_row_end(edit out: List<u8>) { out.push(row_end) }
 
 pub fn put_checksum(edit out: List<u8>) { out.put_le32(crc.crc32(0, out)) }
 
-pub data Pass { from: Side, symbol: u8, selection: [u8] }
+// `padded` is the selection, with a window's slack on both sides.
+pub data Pass { from: Side, symbol: u8, padded: [u8] }
 
 // An empty move holds the side that it starts on.
 pub type Step = pass(Pass) | empty(Side) | end_of_row
@@ -84,20 +86,26 @@ Damaged is Shown {
   fn text(self) -> Text { "byte {@offset}: {@fault.message}" }
 }
 
-pub type Reader { file: [u8], input: Cursor, pub readonly header: Header }
+// The offset of the first row.
+pub fn Header.size(self) -> Size { magic.size + 17 + 5 * @yarns.size }
 
-pub fn Reader.new(file: [u8]) -> Reader {
-  if not file.starts_with(magic) { fail Damaged { offset: 0, fault: :not_a_pass_file } }
+pub fn read_header(file: Source) -> Header {
+  top = file.window(0, magic.size + 17 + 5 * 255)
+  if not top.bytes().starts_with(magic) { fail Damaged { offset: 0, fault: :not_a_pass_file } }
 
-  var input = cursor.new(file)
-  header = read_header(edit input) catch cursor.Error(_) {
-    fail Damaged { offset: file.size, fault: :truncated }
+  cut_short = Damaged { offset: file.size(), fault: :truncated }
+  var input = cursor.new(top.bytes())
+  header = read_fields(edit input) catch cursor.Error(_) { fail cut_short }
+
+  // Every row needs a pass, so a short file can't make its reader set aside a huge row.
+  if header.height > (file.size() - header.size()) / needles.selection_size(header.width) {
+    fail cut_short
   }
 
-  Reader { file, input, header }
+  header
 }
 
-fn read_header(edit input: Cursor) -> Header {
+fn read_fields(edit input: Cursor) -> Header {
   _ = input.bytes(magic.size)
   width = read_size(edit input)
   height = read_size(edit input)
@@ -105,11 +113,6 @@ fn read_header(edit input: Cursor) -> Header {
   for _ in 0..input.u8() {
     offset = input.position()
     yarns.push(read_yarn(input.bytes(5), yarns) else fail Damaged { offset, fault: :bad_header })
-  }
-
-  // Every row needs a pass, so a short file can't make its reader set aside a huge fabric.
-  if height > input.remaining() / needles.selection_size(width) {
-    fail Damaged { offset: input.position() + input.remaining(), fault: :truncated }
   }
 
   Header { width, height, yarns }
@@ -130,39 +133,63 @@ fn read_yarn(bytes: [u8], earlier: [Yarn]) -> Yarn? {
   Yarn { symbol, color: [bytes[1], bytes[2], bytes[3]], start }
 }
 
-pub fn Reader.offset(self) -> Size { @input.position() }
+// Reads the rows in a window. `at` is a place in `padded`, and `spare_bits` are those of a
+// selection's last byte that have no needle.
+pub type Reader { padded: [u8], start: Size, at: Size, selection_size: Size, spare_bits: u8 }
 
-pub fn Reader.next_step(edit self) -> Step {
-  offset = @offset()
-  first = @read(1)[0]
-  if first == row_end { return :end_of_row }
-  from = Side.all.first_where(side => arrow(side) == first)
-    else fail Damaged { offset, fault: :bad_move }
-
-  symbol = @read(1)[0]
-  if symbol == no_yarn { return :empty(from) }
-
-  selection = @read(needles.selection_size(@header.width))
-  spare_bits = 8 * selection.size - 2 * @header.width
-  if selection[selection.size - 1].leading_zeros() < spare_bits {
-    fail Damaged { offset, fault: :needle_past_end }
+pub inline fn Reader.new(window: Window, width: Size) -> Reader {
+  Reader {
+    padded: window.padded,
+    start: window.start,
+    at: slack,
+    selection_size: needles.selection_size(width),
+    spare_bits: u8.wrap(0xfc << (2 * ((width + 3) % 4))),
   }
-
-  :pass(Pass { from, symbol, selection })
 }
 
-// Call this after the last row.
-pub fn Reader.finish(edit self) {
-  offset = @offset()
-  if @read(4).load_le32(0) != crc.crc32(0, @file[..offset]) {
-    fail Damaged { offset, fault: :bad_checksum }
+// Where the next step is in the file.
+pub inline fn Reader.offset(self) -> Int { @start + @at - slack }
+
+// A step that runs past the window is `truncated`, even if the file goes on.
+pub inline fn Reader.next_step(edit self) -> Step {
+  (at, end) = (@at, @padded.size - slack)
+  if at >= end { fail @cut_short() }
+
+  first = @padded[at]
+  if first == row_end {
+    @at = at + 1
+    return :end_of_row
   }
 
-  if not @input.is_at_end() { fail Damaged { offset: @offset(), fault: :trailing_bytes } }
+  // The two arrows differ in one bit, so this takes no branch on the direction.
+  if (first | 2) != arrow(:left) { fail Damaged { offset: @offset(), fault: :bad_move } }
+  if at + 2 > end { fail @cut_short() }
+
+  from: Side = if first == arrow(:left) { :left } else { :right }
+  symbol = @padded[at + 1]
+  if symbol == no_yarn {
+    @at = at + 2
+    return :empty(from)
+  }
+
+  next = at + 2 + @selection_size
+  if next > end { fail @cut_short() }
+  if (@padded[next - 1] & @spare_bits) != 0 {
+    fail Damaged { offset: @offset(), fault: :needle_past_end }
+  }
+
+  @at = next
+  :pass(Pass { from, symbol, padded: @padded[at + 2 - slack..next + slack] })
 }
 
-fn Reader.read(edit self, count: Size) -> [u8] {
-  @input.bytes(count) catch _ {
-    fail Damaged { offset: @offset() + @input.remaining(), fault: :truncated }
-  }
+inline fn Reader.cut_short(self) -> Damaged {
+  Damaged { offset: @start + @padded.size - 2 * slack, fault: :truncated }
+}
+
+// Checks what follows the last row, which ends at `offset`.
+pub fn read_ending(file: Source, offset: Size, checksum: u32) {
+  ending = file.window(offset, offset + 4)
+  stored = ending.bytes().le32(0) else fail Damaged { offset: file.size(), fault: :truncated }
+  if stored != checksum { fail Damaged { offset, fault: :bad_checksum } }
+  if file.size() > offset + 4 { fail Damaged { offset: offset + 4, fault: :trailing_bytes } }
 }

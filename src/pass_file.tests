@@ -1,4 +1,5 @@
 import ./samples { Recipe }
+import ./survey
 
 const navy = Yarn { symbol: 'x', color: [0x1d, 0x35, 0x57], start: :right }
 
@@ -11,11 +12,9 @@ fn file_of(moves: [u8]) -> List<u8> {
   file
 }
 
-fn read_row(file: [u8]) {
-  var reader = Reader(file)
-  while reader.next_step() is not :end_of_row {}
-  reader.finish()
-}
+fn read_row(file: [u8]) { _ = survey.of(:memory(copy file), :format, 100) }
+
+fn header_of(file: [u8]) -> Header { read_header(:memory(copy file)) }
 
 test "each kind of step reads back" {
   var moves = List<u8>(), row = Needles(5)
@@ -25,12 +24,13 @@ test "each kind of step reads back" {
   put_row_end(edit moves)
 
   file = file_of(moves)
-  var reader = Reader(file)
+  window = Source.memory(file).window(30, file.size)
+  var reader = Reader(window, 5)
   expect reader.next_step() is :empty(:left)
-  expect reader.next_step()
-    is :pass(Pass { from: :right, symbol: 'x', selection: [0b1001_0001, 0b11] })
+  expect reader.next_step() is :pass(Pass { from: :right, symbol: 'x', padded })
+    and padded[slack..padded.size - slack] == [0b1001_0001, 0b11]
   expect reader.next_step() is :end_of_row
-  reader.finish()
+  read_row(file)
 }
 
 test "a header reads back" (recipe: Recipe) {
@@ -38,7 +38,7 @@ test "a header reads back" (recipe: Recipe) {
   var file = List<u8>()
   put_header(edit file, header)
   file.grow_by(recipe.width * recipe.height, 0)
-  expect Reader(file).header == header
+  expect header_of(file) == header
 }
 
 expect read_row("yarn x #000000") fails Damaged { offset: 0, fault: :not_a_pass_file }
@@ -70,13 +70,13 @@ fn with_byte(at: Int, byte: u8) -> List<u8> {
   file
 }
 
-expect Reader(with_byte(8, 0)) fails Damaged { offset: 8, fault: :bad_header }
-expect Reader(with_byte(23, 0xff)) fails Damaged { offset: 16, fault: :bad_header }
-expect Reader(with_byte(each(14, 22), 0xff)) fails Damaged { offset: 39, fault: :truncated }
-expect Reader(with_byte(each(25, 29), ' ')) fails Damaged { offset: 25, fault: :bad_header }
+expect header_of(with_byte(8, 0)) fails Damaged { offset: 8, fault: :bad_header }
+expect header_of(with_byte(23, 0xff)) fails Damaged { offset: 16, fault: :bad_header }
+expect header_of(with_byte(each(14, 22), 0xff)) fails Damaged { offset: 39, fault: :truncated }
+expect header_of(with_byte(each(25, 29), ' ')) fails Damaged { offset: 25, fault: :bad_header }
 
 test "two yarns can't share a symbol" {
   var file = List<u8>()
   put_header(edit file, Header { width: 1, height: 1, yarns: [navy, navy] })
-  expect Reader(file) fails Damaged { offset: 30, fault: :bad_header }
+  expect header_of(file) fails Damaged { offset: 30, fault: :bad_header }
 }

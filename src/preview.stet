@@ -1,9 +1,12 @@
 // Draws a knitted fabric: its front on the left, and its back on the right, turned over.
 
 import ./bands { Bands, Stitch, margin }
-import ./chart { Chart, Yarn }
-import ./machine { Fabric }
+import ./chart { Yarn }
+import ./fabric
+import ./pass_file { Header }
 import ./png
+import ./source { Source }
+import ./survey { Survey }
 
 // The size of a stitch in pixels.
 data Scale { width: Size, height: Size }
@@ -22,12 +25,12 @@ const paper: [u8; 3] = [0x8a, 0x8d, 0x91]
 // PNG can't describe a picture with a side of 2^31 pixels.
 pub data TooLarge {}
 
-pub fn to_png(fabric: Fabric) -> List<u8> {
-  columns = 2 * fabric.front.width + 3 * margin
-  rows = fabric.front.height + 2 * margin
+pub fn to_png(file: Source, checked: Survey) -> List<u8> {
+  columns = 2 * checked.header.width + 3 * margin
+  rows = checked.header.height + 2 * margin
   if max(columns, rows) > png.max_side { fail TooLarge {} }
 
-  draw(fabric, scale_for(columns * rows))
+  draw(file, checked, scale_for(columns * rows))
 }
 
 fn scale_for(stitches: Int) -> Scale {
@@ -35,8 +38,8 @@ fn scale_for(stitches: Int) -> Scale {
     else Scale { width: 1, height: 1 }
 }
 
-fn draw(fabric: Fabric, scale: Scale) -> List<u8> {
-  Chart { yarns, width, height, .. } = fabric.front
+fn draw(file: Source, checked: Survey, scale: Scale) -> List<u8> {
+  Header { yarns, width, height } = checked.header
   shades = min(8, 255 / yarns.size)
   var palette: List<[u8; 3]> = [paper], inks = [u8(0); 256]
   for yarn in yarns {
@@ -49,13 +52,15 @@ fn draw(fabric: Fabric, scale: Scale) -> List<u8> {
   picture.begin(is_knitted: false, is_above_knitted: false)
   for _ in 0..margin { picture.add(blank, blank) }
 
-  for down in 0..height {
-    if down < 2 { picture.begin(is_knitted: true, is_above_knitted: down > 0) }
-    row = height - 1 - down
-    picture.add(
-      fabric.front.row(row).map(symbol => inks[symbol]),
-      fabric.back.row(row).map(symbol => inks[symbol]),
-    )
+  for piece in reverse checked.pieces {
+    window = piece.read(file)
+    front = fabric.lines(window, width, piece.rows, :front, inks)
+    back = fabric.lines(window, width, piece.rows, :back, inks)
+    for line in 0..piece.rows {
+      down = height - piece.first_row - piece.rows + line
+      if down < 2 { picture.begin(is_knitted: true, is_above_knitted: down > 0) }
+      picture.add(front.chunk(line, width + 1)[..width], back.chunk(line, width + 1)[..width])
+    }
   }
 
   for down in 0..margin {

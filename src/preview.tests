@@ -1,5 +1,7 @@
 import ./backing { Backing }
+import ./chart { Chart }
 import ./deflate
+import ./plain { Fabric }
 import ./png { Picture }
 import ./samples { Recipe }
 import ./splitter
@@ -7,11 +9,17 @@ import ./splitter
 const one_pixel = Scale { width: 1, height: 1 }
 const every_scale = [scales[0], scales[1], scales[2], one_pixel]
 
+fn picture_of(file: [u8], scale: Scale) -> Picture {
+  passes = Source.memory(copy file)
+  png.decode(draw(passes, survey.of(passes, :knitting, 60), scale))
+}
+
 test "each stitch is drawn in its yarn's color, with the back turned over" (recipe: Recipe) {
   design = Recipe { ..recipe, width: 1 + recipe.width % 12 }.chart()
-  fabric = machine.replay(splitter.split(design, :birdseye).file)
+  file = splitter.split(design, :birdseye).file
+  fabric = plain.replay(file)
   for scale in every_scale {
-    picture = png.decode(draw(fabric, scale))
+    picture = picture_of(file, scale)
     for row in 0..design.height {
       for column in 0..design.width {
         down = margin + design.height - 1 - row
@@ -87,8 +95,8 @@ fn stitch_dots(scale: Scale, shades: Int, line_width: Int) -> List<Dot> {
 }
 
 fn expect_plain_pixels(design: Chart, pattern: Backing, scale: Scale) {
-  fabric = machine.replay(splitter.split(design, pattern).file)
-  expect png.decode(draw(fabric, scale)) == plain_draw(fabric, scale)
+  file = splitter.split(design, pattern).file
+  expect picture_of(file, scale) == plain_draw(plain.replay(file), scale)
 }
 
 test "the pixels match the plain version's" (recipe: Recipe, pattern: Backing, scale: u8) {

@@ -9,7 +9,7 @@ pub const winter: [u8] = embed "../examples/winter.chart"
 // A recipe for a chart. Widths reach past several vectors, and each row uses only some of the
 // yarns.
 pub data Recipe { width: Width, yarn_count: YarnCount, height: Height, seed: u32 }
-pub type Width = Int where 1 <= it <= 140
+pub type Width = Int where 1 <= it <= 270
 pub type Height = Int where 1 <= it <= 6
 pub type YarnCount = Int where 1 <= it <= 94
 

@@ -1,0 +1,54 @@
+import ./backing { Backing }
+import ./pass_file { Header }
+import ./plain
+import ./samples { Damage, Recipe, outcome_of }
+import ./splitter
+
+pub fn text(file: [u8], view: View, piece_size: Size = 1000) -> List<u8> {
+  var printed = List<u8>()
+  print(:memory(copy file), view, piece_size, part => printed.extend(part))
+  printed
+}
+
+fn expect_plain_text(file: [u8], piece_size: Size) {
+  expect outcome_of(() => text(file, :moves, piece_size)) == outcome_of(() => plain.list(file))
+  expect outcome_of(() => text(file, :knitted(:front), piece_size))
+    == outcome_of(() => plain.replay(file).front.to_text())
+  expect outcome_of(() => text(file, :knitted(:back), piece_size))
+    == outcome_of(() => plain.replay(file).back.to_text())
+}
+
+test "the text is the plain version's, even of a damaged file" (
+  recipe: Recipe,
+  pattern: Backing,
+  changes: List<Damage>,
+  is_sealed: Bool,
+  piece_size: u8,
+) {
+  file = splitter.split(recipe.chart(), pattern).file
+  expect_plain_text(samples.damage(file, changes, is_sealed), 1 + Int(piece_size))
+}
+
+test "the text is the plain version's at every width up to several blocks" {
+  for width in 1..=270 {
+    design = Recipe { width, yarn_count: 3, height: 2, seed: u32(width) }.chart()
+    expect_plain_text(splitter.split(design, :checks).file, 50)
+  }
+}
+
+test "a real chart's text is the plain version's" {
+  file = splitter.split(chart.parse(samples.winter), :birdseye).file
+  expect_plain_text(file, each(1, 300, 10_000))
+}
+
+test "rows may be far longer than the splitter's, and mostly empty moves" {
+  var file = List<u8>()
+  yarns = chart.parse("yarn a #000000\nchart\na").yarns
+  pass_file.put_header(edit file, Header { width: 1, height: 2, yarns })
+  wandering = ">\0<\0".repeat(200)
+  file.extend("{wandering}>a\u{1}<a\u{1}\n>a\u{3}<\0{wandering}\n")
+  pass_file.put_checksum(edit file)
+
+  expect text(file, :knitted(:front)).ends_with("chart\na\na\n")
+  expect_plain_text(file, each(1, 900))
+}

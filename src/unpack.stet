@@ -1,0 +1,86 @@
+// The vector code that spreads a packed selection out to a byte for each stitch, from left to right
+// whichever way its pass goes.
+
+import ./chart { Side }
+import ./pass_file { Pass }
+import ./source { slack }
+
+// Stitches that are unpacked at once.
+pub const block = 32
+
+pub type Bed = front | back
+
+// How to find some needles in a pass from one side. A block's needles are among 16 bytes, which for
+// block 0 start at `first` in the padded selection, and move by `step` for each block after it. Of
+// those, stitch k has the `bits[k]` of byte `byte_of[k]`.
+pub type Lanes { first: Int, step: Int, byte_of: [u8; block], bits: [u8; block] }
+
+// Picks the needles of one bed, or of both.
+pub fn Lanes.new(width: Size, from: Side, bed: Bed?) -> Lanes {
+  // A returning pass meets each pair's back needle first.
+  pair_bits: u8 = match bed {
+    none => 3
+    some(one) => if (one is :front) == (from is :left) { 1 } else { 2 }
+  }
+
+  first = if from is :left { 0 } else { (width - 1).floor_div(4) - 8 }
+  var byte_of = [u8(0); block], bits = [u8(0); block]
+  for k in 0..block {
+    pair = if from is :left { k } else { width - 1 - k }
+    byte_of[k] = u8(pair.floor_div(4) - first)
+    bits[k] = pair_bits << (2 * pair.floor_mod(4))
+  }
+
+  Lanes { first: slack + first, step: if from is :left { 8 } else { -8 }, byte_of, bits }
+}
+
+// Sets each stitch to `show(its selected bits, what it was)`. The bits aren't shifted down.
+// `stitches` is a row that's filled out to whole blocks.
+pub inline fn Lanes.unpack(self, pass: Pass, edit stitches: [u8], show: fn(u8, u8) -> u8) {
+  var byte_of = [u8(0); block], bits = [u8(0); block], from = @first
+  for k in 0..block { byte_of[k] = @byte_of[k] & 15 }
+  for k in 0..block { bits[k] = @bits[k] }
+  step = @step
+  for number in 0..stitches.size / block {
+    bytes = pass.padded[from..from + 16]
+    var near = [u8(0); 16], picked = [u8(0); block]
+    for k in 0..16 { near[k] = bytes[k] }
+    for k in 0..block { picked[k] = near[byte_of[k] & 15] & bits[k] }
+    for k in 0..block {
+      stitches[block * number + k] = show(picked[k], stitches[block * number + k])
+    }
+
+    from += step
+  }
+}
+
+// One bed's stitches in the row that's being knitted. Both beds are seen from the front, so a
+// column is the same needle pair in each.
+pub type Face { width: Size, lanes: [Lanes; 2], stitches: List<u8>, is_blank: Bool = true }
+
+pub fn Face.new(width: Size, bed: Bed) -> Face {
+  Face {
+    width,
+    lanes: [Lanes(width, :left, bed), Lanes(width, :right, bed)],
+    stitches: List.filled(width.round_up(block), u8(0)),
+  }
+}
+
+// A row's first pass gets every stitch that no later pass takes. So the row is only right if the
+// machine agrees that each needle was knitted once.
+pub inline fn Face.paint(edit self, pass: Pass, ink: u8) {
+  if replace(edit @is_blank, false) {
+    @lanes[Int(pass.from)].unpack(pass, edit @stitches, (_, _) => ink)
+  } else {
+    @lanes[Int(pass.from)].unpack(pass, edit @stitches, (bits, was) => if bits != 0 {
+      ink
+    } else {
+      was
+    })
+  }
+}
+
+pub inline fn Face.finish_row(edit self) -> edit [u8] {
+  @is_blank = true
+  @stitches[..@width]
+}
