@@ -1,4 +1,4 @@
-// The knitpass command. This is the only module that reads or writes files.
+// The knitpass command. This is the only module that opens or saves files.
 import cli
 import io
 import system
@@ -8,7 +8,7 @@ import ./fabric
 import ./pass_file { Damaged }
 import ./preview
 import ./printer { View }
-import ./source { Source }
+import ./source { Source, Unreadable }
 import ./splitter
 import ./survey { Survey }
 
@@ -41,21 +41,21 @@ const one_output = "--out and --preview are the same file"
 // Each case holds the message for the user.
 type Failure = bad_input(Text) | cannot_start(Text) | write_failed(Text)
 
-// `source` says which file the bytes came from, even if standard input was redirected from it.
-data Input { bytes: List<u8>, source: io.Stat? }
+// `stat` says which file it is, even if standard input was redirected from it.
+data Input { source: Source, stat: io.Stat? }
 
-fn read_input(file: cli.FileOrDash) -> Input {
-  read_path_or_stdin(file.path()) catch e { fail Failure.cannot_start("{e}") }
+fn open_input(file: cli.FileOrDash) -> Input {
+  open_path_or_stdin(file.path()) catch e { fail Failure.cannot_start("{e}") }
 }
 
-fn read_path_or_stdin(file: Path?) -> Input {
+fn open_path_or_stdin(file: Path?) -> Input {
   if file is some(path) {
-    return Input { bytes: io.reader(path).read_all(), source: io.stat(path) }
+    return Input { source: Source.of(io.open(path)), stat: io.stat(path) }
   }
 
-  redirected = io.open_stdin() else return Input { bytes: io.read_stdin(), source: none }
-
-  Input { bytes: redirected.read_all(), source: redirected.stat() }
+  redirected = io.open_stdin() else return Input { source: :memory(io.read_stdin()), stat: none }
+  stat = redirected.stat()
+  Input { source: Source.of(redirected), stat }
 }
 
 fn stat_output(path: Path) -> io.Stat? {
@@ -73,15 +73,16 @@ fn save(path: Path, bytes: [u8]) {
 }
 
 fn split_chart(file: cli.FileOrDash, options: SplitOptions) {
-  input = read_input(file)
+  input = open_input(file)
   out = options.out.path()
-  refuse_overwrite(input.source, out, "--out is the chart itself")
+  refuse_overwrite(input.stat, out, "--out is the chart itself")
   if options.preview?.path() is some(path) {
-    refuse_overwrite(input.source, path, "--preview is the chart itself")
+    refuse_overwrite(input.stat, path, "--preview is the chart itself")
     refuse_overwrite(stat_output(out), path, one_output)
   }
 
-  design = chart.parse(input.bytes) catch e { fail Failure.bad_input("{file.text()}: {e}") }
+  text = input.source.window(0, input.source.size())
+  design = chart.parse(text.bytes()) catch e { fail Failure.bad_input("{file.text()}: {e}") }
   split = splitter.split(design, options.backing)
   saved = Source.memory(split.file)
   checked = survey.of(saved, :knitting, piece_size) catch e {
@@ -110,7 +111,7 @@ fn split_chart(file: cli.FileOrDash, options: SplitOptions) {
 }
 
 fn save_preview(path: Path, passes: Source, checked: Survey) {
-  picture = preview.to_png(passes, checked) catch _ {
+  picture = preview.to_png(passes, checked) catch preview.TooLarge(_) {
     fail Failure.write_failed("the preview is too large for a PNG file")
   }
 
@@ -118,10 +119,11 @@ fn save_preview(path: Path, passes: Source, checked: Survey) {
 }
 
 fn print(file: cli.FileOrDash, view: View) {
-  passes = Source.memory(read_input(file).bytes)
-  io.with_stdout(add => printer.print(passes, view, piece_size, add)) catch e {
+  input = open_input(file)
+  io.with_stdout(add => printer.print(input.source, view, piece_size, add)) catch e {
     match e {
       Damaged(fault) => fail Failure.bad_input("{file.text()}: {fault}")
+      Unreadable(failure) => fail failure
       io.Error(reason) => fail Failure.write_failed("{reason}")
     }
   }
@@ -143,9 +145,10 @@ fn main() -> u8 {
   command = cli.read<Command>("knitpass") catch e { return cli.report(e) }
   run(command) catch failure {
     return match failure {
-      :bad_input(message) => report_error(1, message)
-      :cannot_start(message) => report_error(2, message)
-      :write_failed(message) => report_error(3, message)
+      Failure(:bad_input(message)) => report_error(1, message)
+      Failure(:cannot_start(message)) => report_error(2, message)
+      Unreadable(input) => report_error(2, input.reason)
+      Failure(:write_failed(message)) => report_error(3, message)
     }
   }
 

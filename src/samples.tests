@@ -3,6 +3,7 @@ import crc
 import random
 import ./chart { Chart, Symbol, Yarn }
 import ./pass_file { Damaged }
+import ./source { Unreadable }
 
 pub const winter: [u8] = embed "../examples/winter.chart"
 
@@ -55,6 +56,6 @@ pub fn damage(take file: List<u8>, changes: [Damage], is_sealed: Bool) -> List<u
 // What a reader printed, or why it refused.
 pub type Outcome = printed(List<u8>) | refused(Damaged)
 
-pub fn outcome_of(read: fn() -> List<u8> fails Damaged) -> Outcome {
-  :printed(read() catch e { return :refused(e) })
+pub fn outcome_of(read: fn() -> List<u8> fails Damaged | Unreadable) -> Outcome {
+  :printed(read() catch Damaged(e) { return :refused(e) })
 }

@@ -1,19 +1,42 @@
 // An input that's read a part at a time, in any order.
 
+import io
+
 // Vector code reads whole blocks, which may reach this far past either end of what it needs.
 pub const slack = 32
+
+// The size that files in /sys claim to have, whatever is in them.
+const page = 4096
 
 // The input from offset `start` on, with `slack` bytes of no meaning before and after it.
 pub data Window { start: Size, padded: List<u8> } where padded.size >= 2 * slack
 
 pub fn Window.bytes(self) -> [u8] { @padded[slack..@padded.size - slack] }
 
-pub type Source = memory(List<u8>)
+// A file is read as far as the size that it had when it was opened.
+pub type Source = memory(List<u8>) | file(io.File, Size)
+
+// A file that has no fixed size, such as a pipe or one in /proc, can only be read once.
+pub fn Source.of(take file: io.File) -> Source {
+  stat = file.stat()
+  if stat.kind is :file and stat.size > page { return :file(file, stat.size) }
+
+  :memory(file.into_reader().read_all())
+}
 
 pub fn Source.size(self) -> Size {
   match self {
     :memory(bytes) => bytes.size
+    :file(_, size) => size
   }
+}
+
+pub data Unreadable { reason: Text }
+
+// The failure for a file that didn't read the same way twice.
+pub fn Source.changed(self) -> Unreadable {
+  :file(file, _) = self else panic("bytes in memory can't change")
+  Unreadable { reason: "{file.error(:changed)}" }
 }
 
 // The window stops short of `end` if the input does.
@@ -25,6 +48,10 @@ pub fn Source.window(self, start: Size, end: Int) -> Window {
   (from, to) = (max(start - slack, 0), min(start + size + slack, @size()))
   var padded = match self {
     :memory(bytes) => copy bytes[from..to]
+    :file(file, _) => {
+      part = file.read_exact(from, to - from) catch e { fail Unreadable { reason: "{e}" } }
+      part else fail @changed()
+    }
   }
 
   if start < slack { padded = List.filled(slack - start, u8(0)) + padded }

@@ -1,6 +1,7 @@
 // Checks a whole pass file before any of it is shown, and notes where it can be cut into pieces.
 
 import crc
+import ./checksums
 import ./machine { Machine, Threading }
 import ./needles
 import ./pass_file { Damaged, Header, Reader }
@@ -9,8 +10,8 @@ import ./source { Source, Window }
 // With `knitting`, the moves also have to be ones that the machine can make.
 pub type Checks = format | knitting
 
-// Some whole rows of a file.
-pub data Piece { start: Size, end: Size, first_row: Size, rows: Size }
+// Some whole rows of a file, and the CRC-32 of their bytes.
+pub data Piece { start: Size, end: Size, first_row: Size, rows: Size, checksum: u32 }
 
 pub type Survey { pub readonly header: Header, pub readonly pieces: List<Piece> }
 
@@ -33,7 +34,12 @@ pub fn of(file: Source, checks: Checks, piece_size: Size) -> Survey {
   Survey { header, pieces: progress.pieces }
 }
 
-pub fn Piece.read(self, file: Source) -> Window { file.window(@start, @end) }
+// Returns the very bytes that were checked, or fails.
+pub fn Piece.read(self, file: Source) -> Window {
+  window = file.window(@start, @end)
+  if crc.crc32(0, window.bytes()) != @checksum { fail file.changed() }
+  window
+}
 
 // The file is good up to `at`, where a row starts.
 type Progress {
@@ -58,8 +64,16 @@ fn Progress.advance(edit self, file: Source, header: Header, checks: Checks, sto
       continue
     }
 
-    @pieces.push(Piece { start: @at, end: stretch.end, first_row: @rows, rows: stretch.rows })
-    @checksum = crc.crc32(@checksum, window.bytes()[..stretch.end - @at])
+    checksum = crc.crc32(0, window.bytes()[..stretch.end - @at])
+    @pieces.push(Piece {
+      start: @at,
+      end: stretch.end,
+      first_row: @rows,
+      rows: stretch.rows,
+      checksum,
+    })
+
+    @checksum = checksums.join(@checksum, checksum, stretch.end - @at)
     (@at, @rows, @threading) = (stretch.end, @rows + stretch.rows, machine.threading)
     return
   }

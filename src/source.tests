@@ -1,0 +1,35 @@
+import system { FakeDisk }
+import ./chart
+import ./splitter
+import ./survey
+
+with Fs, Disk, FileInfo, FileControl = FakeDisk.new()
+
+fn on_disk(bytes: [u8]) -> Source {
+  io.save("input", bytes)
+  Source.of(io.open("input"))
+}
+
+test "a window has the input's bytes, at its ends too" {
+  bytes = List.filled_by(page + 100, i => u8(i % 251))
+  input = if each(true, false) { on_disk(bytes) } else { Source.memory(bytes) }
+  start = each(0, 1, slack, bytes.size - slack - 1, bytes.size)
+  size = each(0, 40, 9000)
+  expect input.window(start, start + size).bytes() == bytes[start..].first_items(size)
+}
+
+test "a file that's cut short while it's open is refused" {
+  input = on_disk(List.filled(2 * page, u8(0)))
+  io.open_to_write("input").resize(page)
+  expect input.window(0, 2 * page) fails Unreadable { .. }
+}
+
+test "passes that change after their survey are refused" {
+  design = chart.parse("yarn a #000000\nchart\n{"aaaa\n".repeat(2000)}")
+  input = on_disk(splitter.split(design, :birdseye).file)
+  piece = survey.of(input, :knitting, 1000).pieces[1]
+  expect piece.read(input).bytes()[1] == 'a'
+
+  io.open_to_write("input").write_at(piece.start + 1, "b")
+  expect piece.read(input) fails Unreadable { .. }
+}
