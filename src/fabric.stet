@@ -13,7 +13,7 @@ pub simd fn lines(window: Window, width: Size, rows: Size, bed: Bed, inks: [u8])
   require inks.size == 256
 
   var text = List.filled(rows * (width + 1), u8('\n'))
-  var reader = Reader(window, width), face = Face(width, bed)
+  var reader = Reader(window, width, window.start), face = Face(width, bed)
   for line in reverse 0..rows {
     loop {
       match reader.next_step() catch e { panic("the survey missed a fault: {e}") } {

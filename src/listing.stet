@@ -22,7 +22,7 @@ fn marks_of(pairs: Str) -> [u8; 16] {
 // Lists the window's rows, which a survey has checked.
 pub simd fn lines(window: Window, width: Size, first_row: Size, rows: Size) -> List<u8> {
   lanes = [Lanes(width, :left, none), Lanes(width, :right, none)]
-  var reader = Reader(window, width), heading = Heading(first_row + 1), at: Size = 0
+  var reader = Reader(window, width, window.start), heading = Heading(first_row + 1), at: Size = 0
 
   // Lines are written in whole blocks, and the next line covers any excess.
   room = width.round_up(block) + 2 * block

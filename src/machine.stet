@@ -3,8 +3,8 @@
 
 import masks
 import ./chart { Side, Yarn }
-import ./pass_file { Damaged, Fault, Pass, Reader }
-import ./source { slack }
+import ./pass_file { Damaged, Fault, Header, Pass, Reader }
+import ./source { Window, slack }
 
 // Where the carriage is, and each yarn by its symbol.
 pub data Threading { carriage: Side, parked: [Side?; 256] }
@@ -14,6 +14,43 @@ pub fn Threading.new(yarns: [Yarn]) -> Threading {
   for yarn in yarns { parked[yarn.symbol] = yarn.start }
 
   Threading { carriage: :left, parked }
+}
+
+// Takes the word of the moves from offset `start` on: the carriage is where the first one starts,
+// and each yarn where its first pass does. A yarn that makes no pass is nowhere.
+pub fn Threading.guess(window: Window, header: Header, start: Size) -> Threading {
+  var reader = Reader(window, header.width, start), carriage: Side? = none
+  var parked: [Side?; 256] = [none; 256], found = 0
+  while found < header.yarns.size {
+    match reader.next_step() catch _ { break } {
+      :empty(from) => carriage = carriage else from
+      :pass(pass) => {
+        carriage = carriage else pass.from
+        if parked[pass.symbol] is none {
+          parked[pass.symbol] = pass.from
+          found += 1
+        }
+      }
+      :end_of_row => {}
+    }
+  }
+
+  Threading { carriage: carriage else :left, parked }
+}
+
+// Makes some moves that were tried from `before` and led to `after`. Returns false, and changes
+// nothing, unless the carriage and each yarn that `before` has are really there.
+pub fn Threading.follow(edit self, before: Threading, after: Threading) -> Bool {
+  if before.carriage != @carriage { return false }
+  for symbol in 0..256 {
+    if before.parked[symbol] is not none and before.parked[symbol] != @parked[symbol] {
+      return false
+    }
+  }
+
+  @carriage = after.carriage
+  for symbol in 0..256 { @parked[symbol] = after.parked[symbol] else @parked[symbol] }
+  true
 }
 
 inline fn Threading.cross(edit self, from: Side) {

@@ -5,6 +5,7 @@ import system
 import ./backing { Backing }
 import ./chart
 import ./fabric
+import ./pace { Pace }
 import ./pass_file { Damaged }
 import ./preview
 import ./printer { View }
@@ -33,8 +34,6 @@ Command is cli.Cli
 SplitOptions is cli.Cli {
   out as "-o --out PASSES", preview as "-p --preview PNG", backing as "--backing"
 }
-
-const piece_size = 1 << 14
 
 const one_output = "--out and --preview are the same file"
 
@@ -85,7 +84,7 @@ fn split_chart(file: cli.FileOrDash, options: SplitOptions) {
   design = chart.parse(text.bytes()) catch e { fail Failure.bad_input("{file.text()}: {e}") }
   split = splitter.split(design, options.backing)
   saved = Source.memory(split.file)
-  checked = survey.of(saved, :knitting, piece_size) catch e {
+  checked = survey.of(saved, :knitting, Pace(saved.size(), growth: 2)) catch e {
     panic("the machine refused the passes: {e}")
   }
 
@@ -120,7 +119,14 @@ fn save_preview(path: Path, passes: Source, checked: Survey) {
 
 fn print(file: cli.FileOrDash, view: View) {
   input = open_input(file)
-  io.with_stdout(add => printer.print(input.source, view, piece_size, add)) catch e {
+  pace = Pace(input.source.size(), growth: if view is :moves { 4 } else { 2 })
+  printer.print(
+    input.source,
+    view,
+    pace,
+    (),
+    (edit _, text) => io.with_stdout(add => add(text)),
+  ) catch e {
     match e {
       Damaged(fault) => fail Failure.bad_input("{file.text()}: {fault}")
       Unreadable(failure) => fail failure

@@ -137,11 +137,13 @@ fn read_yarn(bytes: [u8], earlier: [Yarn]) -> Yarn? {
 // selection's last byte that have no needle.
 pub type Reader { padded: [u8], start: Size, at: Size, selection_size: Size, spare_bits: u8 }
 
-pub inline fn Reader.new(window: Window, width: Size) -> Reader {
+pub inline fn Reader.new(window: Window, width: Size, offset: Size) -> Reader {
+  require offset >= window.start
+
   Reader {
     padded: window.padded,
     start: window.start,
-    at: slack,
+    at: slack + offset - window.start,
     selection_size: needles.selection_size(width),
     spare_bits: u8.wrap(0xfc << (2 * ((width + 3) % 4))),
   }
@@ -184,6 +186,27 @@ pub inline fn Reader.next_step(edit self) -> Step {
 
 inline fn Reader.cut_short(self) -> Damaged {
   Damaged { offset: @start + @padded.size - 2 * slack, fault: :truncated }
+}
+
+// Nothing marks a row's start for certain, since a selection can hold any bytes. But a walk that
+// skips whatever isn't a move soon falls into step with the real ones. Returns the first start that
+// it comes to from offset `from` on.
+pub fn guess_row_start(window: Window, header: Header, from: Int) -> Size? {
+  if from == header.size() { return from }
+
+  bytes = window.bytes()
+  var at = 0
+  while at + 1 < bytes.size {
+    is_move = bytes[at] == arrow(:left) or bytes[at] == arrow(:right)
+    if is_move and header.yarns.any(yarn => yarn.symbol == bytes[at + 1]) {
+      at += 2 + needles.selection_size(header.width)
+    } else {
+      at += 1
+      if bytes[at - 1] == row_end and window.start + at >= from { return window.start + at }
+    }
+  }
+
+  none
 }
 
 // Checks what follows the last row, which ends at `offset`.

@@ -1,3 +1,4 @@
+import ./pace { Pace }
 import ./samples { Recipe }
 import ./survey
 
@@ -12,7 +13,9 @@ fn file_of(moves: [u8]) -> List<u8> {
   file
 }
 
-fn read_row(file: [u8]) { _ = survey.of(:memory(copy file), :format, 100) }
+fn read_row(file: [u8]) {
+  _ = survey.of(:memory(copy file), :format, Pace(file.size, 1))
+}
 
 fn header_of(file: [u8]) -> Header { read_header(:memory(copy file)) }
 
@@ -25,7 +28,7 @@ test "each kind of step reads back" {
 
   file = file_of(moves)
   window = Source.memory(file).window(30, file.size)
-  var reader = Reader(window, 5)
+  var reader = Reader(window, 5, 30)
   expect reader.next_step() is :empty(:left)
   expect reader.next_step() is :pass(Pass { from: :right, symbol: 'x', padded })
     and padded[slack..padded.size - slack] == [0b1001_0001, 0b11]

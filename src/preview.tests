@@ -11,7 +11,7 @@ const every_scale = [scales[0], scales[1], scales[2], one_pixel]
 
 fn picture_of(file: [u8], scale: Scale) -> Picture {
   passes = Source.memory(copy file)
-  png.decode(draw(passes, survey.of(passes, :knitting, 60), scale))
+  png.decode(draw(passes, survey.of(passes, :knitting, samples.alone(60)), scale))
 }
 
 test "each stitch is drawn in its yarn's color, with the back turned over" (recipe: Recipe) {

@@ -3,6 +3,7 @@
 import ./chart
 import ./fabric
 import ./listing
+import ./pace { Pace }
 import ./source { Source }
 import ./survey { Piece }
 import ./unpack { Bed }
@@ -10,14 +11,25 @@ import ./unpack { Bed }
 // The chart that a bed knits, or the list of moves.
 pub type View = knitted(Bed) | moves
 
-pub fn print<E>(file: Source, view: View, piece_size: Size, add: fn([u8]) fails E) {
-  checked = survey.of(file, if view is :moves { :format } else { :knitting }, piece_size)
-  add(chart.legend(checked.header.yarns))
-  if view is :knitted(_) { add("chart\n") }
+// Gives `add` the text in order, along with `out`, which it then returns.
+pub fn print<S: Owned, E: Copy>(
+  file: Source,
+  view: View,
+  pace: Pace,
+  take out: S,
+  add: concurrent fn(edit S, [u8]) fails E,
+) -> S {
+  checked = survey.of(file, if view is :moves { :format } else { :knitting }, pace)
+  add(edit out, chart.legend(checked.header.yarns) + if view is :moves { "" } else { "chart\n" })
 
   // A chart's top row is the last in the file.
   pieces = if view is :moves { checked.pieces } else { checked.pieces.reversed() }
-  for piece in pieces { add(text_of(file, checked.header.width, view, piece)) }
+  pace.fold(
+    pieces,
+    out,
+    piece => text_of(file, checked.header.width, view, piece),
+    (edit so_far, take text) => add(edit so_far, text),
+  )
 }
 
 fn text_of(file: Source, width: Size, view: View, piece: Piece) -> List<u8> {

@@ -4,18 +4,20 @@ import ./plain
 import ./samples { Damage, Recipe, outcome_of }
 import ./splitter
 
-pub fn text(file: [u8], view: View, piece_size: Size = 1000) -> List<u8> {
-  var printed = List<u8>()
-  print(:memory(copy file), view, piece_size, part => printed.extend(part))
-  printed
+pub fn text(file: [u8], view: View, pace: Pace = samples.alone(1000)) -> List<u8> {
+  print(:memory(copy file), view, pace, List<u8>(), (edit printed, part) => printed.extend(part))
 }
 
 fn expect_plain_text(file: [u8], piece_size: Size) {
-  expect outcome_of(() => text(file, :moves, piece_size)) == outcome_of(() => plain.list(file))
-  expect outcome_of(() => text(file, :knitted(:front), piece_size))
-    == outcome_of(() => plain.replay(file).front.to_text())
-  expect outcome_of(() => text(file, :knitted(:back), piece_size))
-    == outcome_of(() => plain.replay(file).back.to_text())
+  moves = outcome_of(() => plain.list(file))
+  front = outcome_of(() => plain.replay(file).front.to_text())
+  back = outcome_of(() => plain.replay(file).back.to_text())
+  for is_shared in [false, true] {
+    pace = Pace { piece_size, is_shared }
+    expect outcome_of(() => text(file, :moves, pace)) == moves
+    expect outcome_of(() => text(file, :knitted(:front), pace)) == front
+    expect outcome_of(() => text(file, :knitted(:back), pace)) == back
+  }
 }
 
 test "the text is the plain version's, even of a damaged file" (
@@ -51,4 +53,14 @@ test "rows may be far longer than the splitter's, and mostly empty moves" {
 
   expect text(file, :knitted(:front)).ends_with("chart\na\na\n")
   expect_plain_text(file, each(1, 900))
+}
+
+test "a long file's text is the plain version's, even if it's damaged" (
+  seed: u32,
+  width: u8,
+  changes: List<Damage>,
+  is_sealed: Bool,
+) {
+  design = Recipe { width: 1 + width % 20, yarn_count: 3, height: 6, seed }.taller(10)
+  expect_plain_text(samples.damage(splitter.split(design, :checks).file, changes, is_sealed), 1)
 }

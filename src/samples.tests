@@ -2,6 +2,7 @@
 import crc
 import random
 import ./chart { Chart, Symbol, Yarn }
+import ./pace { Pace }
 import ./pass_file { Damaged }
 import ./source { Unreadable }
 
@@ -14,7 +15,10 @@ pub type Width = Int where 1 <= it <= 270
 pub type Height = Int where 1 <= it <= 6
 pub type YarnCount = Int where 1 <= it <= 94
 
-pub fn Recipe.chart(self) -> Chart {
+pub fn Recipe.chart(self) -> Chart { @taller(1) }
+
+// A chart that's this many times as tall.
+pub fn Recipe.taller(self, times: Size) -> Chart {
   var rng = random.new(@seed)
   yarns = List.filled_by(@yarn_count, i => Yarn {
     symbol: Symbol(u8('~' - i)),
@@ -23,12 +27,12 @@ pub fn Recipe.chart(self) -> Chart {
   })
 
   var cells = List<u8>()
-  for _ in 0..@height {
+  for _ in 0..@height * times {
     palette = List.filled_by(1 + rng.below(@yarn_count), _ => yarns[rng.below(@yarn_count)].symbol)
     for _ in 0..@width { cells.push(palette[rng.below(palette.size)]) }
   }
 
-  Chart { yarns, width: @width, height: @height, cells }
+  Chart { yarns, width: @width, height: @height * times, cells }
 }
 
 // A change to a pass file. A `flip` is of one bit, and a `cut` takes a byte out.
@@ -59,3 +63,5 @@ pub type Outcome = printed(List<u8>) | refused(Damaged)
 pub fn outcome_of(read: fn() -> List<u8> fails Damaged | Unreadable) -> Outcome {
   :printed(read() catch Damaged(e) { return :refused(e) })
 }
+
+pub fn alone(piece_size: Int) -> Pace { Pace { piece_size, is_shared: false } }

@@ -1,5 +1,6 @@
 import system { FakeDisk }
 import ./chart
+import ./samples
 import ./splitter
 import ./survey
 
@@ -27,7 +28,7 @@ test "a file that's cut short while it's open is refused" {
 test "passes that change after their survey are refused" {
   design = chart.parse("yarn a #000000\nchart\n{"aaaa\n".repeat(2000)}")
   input = on_disk(splitter.split(design, :birdseye).file)
-  piece = survey.of(input, :knitting, 1000).pieces[1]
+  piece = survey.of(input, :knitting, samples.alone(1000)).pieces[1]
   expect piece.read(input).bytes()[1] == 'a'
 
   io.open_to_write("input").write_at(piece.start + 1, "b")

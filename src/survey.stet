@@ -4,6 +4,7 @@ import crc
 import ./checksums
 import ./machine { Machine, Threading }
 import ./needles
+import ./pace { Pace }
 import ./pass_file { Damaged, Header, Reader }
 import ./source { Source, Window }
 
@@ -15,10 +16,8 @@ pub data Piece { start: Size, end: Size, first_row: Size, rows: Size, checksum: 
 
 pub type Survey { pub readonly header: Header, pub readonly pieces: List<Piece> }
 
-// Each piece has the rows that start in a stretch of `piece_size` bytes.
-pub fn of(file: Source, checks: Checks, piece_size: Size) -> Survey {
-  require piece_size > 0
-
+// Each piece has the rows that start in a stretch of the file.
+pub fn of(file: Source, checks: Checks, pace: Pace) -> Survey {
   header = pass_file.read_header(file)
   var progress = Progress {
     at: header.size(),
@@ -26,8 +25,25 @@ pub fn of(file: Source, checks: Checks, piece_size: Size) -> Survey {
     threading: Threading(header.yarns),
   }
 
+  // A core can't know how its stretch begins until those before it are done. So it guesses, and if
+  // it was wrong or found a fault, the stretch is checked again in its turn.
+  stretch = max(pace.piece_size, longest_row(header))
+  if pace.is_shared {
+    stops =
+      List.filled_by((file.size() - progress.at) / stretch, i => progress.at + (i + 1) * stretch)
+    progress = pace.fold(
+      stops,
+      progress,
+      stop => (stop, guess_rows(file, header, checks, stop - stretch, stop)),
+      (edit so_far, take found) => {
+        if found.1 is some(rows) { _ = so_far.accept(header, rows) }
+        so_far.advance(file, header, checks, found.0)
+      },
+    )
+  }
+
   while progress.rows < header.height {
-    progress.advance(file, header, checks, progress.at + piece_size)
+    progress.advance(file, header, checks, progress.at + stretch)
   }
 
   pass_file.read_ending(file, progress.at, progress.checksum)
@@ -50,31 +66,48 @@ type Progress {
   pieces: List<Piece> = [],
 }
 
-// Checks the rows that start before `stop`.
+// Rows that are good, if one does start at `start`, with everything where it is in `before`.
+data Rows {
+  start: Size,
+  end: Size,
+  count: Size,
+  checksum: u32,
+  before: Threading,
+  after: Threading,
+}
+
+// Returns false if the rows don't follow on from here.
+fn Progress.accept(edit self, header: Header, rows: Rows) -> Bool {
+  if rows.start != @at or not 0 < rows.count <= header.height - @rows { return false }
+  if not @threading.follow(rows.before, rows.after) { return false }
+
+  Rows { start, end, count, checksum, .. } = rows
+  @pieces.push(Piece { start, end, first_row: @rows, rows: count, checksum })
+  (@at, @rows, @checksum) = (end, @rows + count, checksums.join(@checksum, checksum, end - start))
+  true
+}
+
+// Checks any rows that are left and start before `stop`.
 fn Progress.advance(edit self, file: Source, header: Header, checks: Checks, stop: Int) {
+  if @at >= stop or @rows == header.height { return }
+
   // Other programs may write longer rows than this one does, so a window can be too short.
   var end = stop + longest_row(header)
   loop {
-    window = file.window(@at, end)
-    var machine = Machine(header.width, @threading)
-    rows = header.height - @rows
-    stretch = check_rows(window, header.width, checks, edit machine, stop, rows) catch e {
+    limits = Limits { start: @at, stop, rows: header.height - @rows }
+    rows = check_rows(
+      file.window(@at, end),
+      header.width,
+      checks,
+      @threading,
+      limits,
+    ) catch Damaged(e) {
       if e.fault is not :truncated or end >= file.size() { fail e }
       end += end - @at
       continue
     }
 
-    checksum = crc.crc32(0, window.bytes()[..stretch.end - @at])
-    @pieces.push(Piece {
-      start: @at,
-      end: stretch.end,
-      first_row: @rows,
-      rows: stretch.rows,
-      checksum,
-    })
-
-    @checksum = checksums.join(@checksum, checksum, stretch.end - @at)
-    (@at, @rows, @threading) = (stretch.end, @rows + stretch.rows, machine.threading)
+    if not @accept(header, rows) { panic("the rows were checked from the wrong place") }
     return
   }
 }
@@ -84,25 +117,42 @@ fn longest_row(header: Header) -> Int {
   header.yarns.size * (needles.selection_size(header.width) + 4) + 1
 }
 
-data Stretch { end: Size, rows: Size }
+// Checks what seem to be the rows that start from `from` up to `stop`.
+fn guess_rows(file: Source, header: Header, checks: Checks, from: Int, stop: Int) -> Rows? {
+  reach = longest_row(header)
+  window = file.window(max(from - reach, header.size()), stop + reach) catch _ { return none }
+  start = try pass_file.guess_row_start(window, header, from)
+  threading = if checks is :knitting {
+    Threading.guess(window, header, start)
+  } else {
+    Threading(header.yarns)
+  }
+
+  limits = Limits { start, stop, rows: header.height }
+  check_rows(window, header.width, checks, threading, limits) catch _ { return none }
+}
+
+// At most `rows` rows, of which the first starts at `start`, and the last before `stop`.
+data Limits { start: Size, stop: Int, rows: Int }
 
 simd fn check_rows(
   window: Window,
   width: Size,
   checks: Checks,
-  edit machine: Machine,
-  stop: Int,
-  max_rows: Int,
-) -> Stretch {
-  var reader = Reader(window, width), rows = 0
-  while rows < max_rows and reader.offset() < stop {
+  before: Threading,
+  limits: Limits,
+) -> Rows {
+  var reader = Reader(window, width, limits.start), machine = Machine(width, before), count = 0
+  while count < limits.rows and reader.offset() < limits.stop {
     match checks {
       :format => while reader.next_step() is not :end_of_row {}
       :knitting => machine.knit_row(edit reader, _ => {})
     }
 
-    rows += 1
+    count += 1
   }
 
-  Stretch { end: reader.offset(), rows }
+  (start, end) = (limits.start, reader.offset())
+  checksum = crc.crc32(0, window.bytes()[start - window.start..end - window.start])
+  Rows { start, end, count, checksum, before, after: machine.threading }
 }

@@ -1,0 +1,33 @@
+import ./chart
+import ./samples
+import ./splitter
+
+const on_cores = Pace { piece_size: 300, is_shared: true }
+
+// A wrong guess only costs time, so no other test would notice one.
+test "guesses about a real chart's passes are right" {
+  file = Source.memory(splitter.split(chart.parse(samples.winter), :checks).file)
+  header = pass_file.read_header(file)
+  var progress = Progress { at: header.size(), checksum: 0, threading: Threading(header.yarns) }
+  for from in header.size()..file.size() - 300 by 300 {
+    rows = guess_rows(file, header, :knitting, from, from + 300) else panic("no guess")
+    expect progress.accept(header, rows)
+  }
+}
+
+// Each row is good by itself, so only the place where two cores' rows meet is wrong.
+test "a yarn that jumps across between two rows is noticed, wherever the stretches end" {
+  yarns = chart.parse("yarn a #000000\nyarn b #ffffff\nchart\na").yarns
+  var file = List<u8>()
+  pass_file.put_header(edit file, Header { width: 1, height: 122, yarns })
+  file.extend(">a\u{3}<\0\n")
+  file.extend(">\0<b\u{3}\n>b\u{3}<\0\n".repeat(each(0..60)))
+  jump = file.size
+  file.extend(">a\u{3}\n<a\u{3}\n".repeat(100))
+  pass_file.put_checksum(edit file)
+
+  expect of(:memory(file), :knitting, on_cores) fails Damaged {
+    offset: jump,
+    fault: :yarn_elsewhere,
+  }
+}
