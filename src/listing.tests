@@ -4,7 +4,7 @@ import ./splitter
 
 test "passes in both directions line up with the chart" {
   design = chart.parse("yarn o #ffffff left\nyarn x #1d3557 left\nchart\nxxooo\nxxooo\n")
-  expect printer.text(splitter.split(design, :stripes).file, :moves).utf8() == """
+  expect printer.text(splitter.file_of(design, :stripes), :moves).utf8() == """
     yarn o #ffffff left
     yarn x #1d3557 left
     row 1

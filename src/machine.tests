@@ -51,7 +51,7 @@ test "replaying the passes reproduces the chart and its backing" (
   pattern: Backing,
 ) {
   design = recipe.chart()
-  fabric = replay(splitter.split(design, pattern).file)
+  fabric = replay(splitter.file_of(design, pattern))
   expect fabric.front == design
 
   var back = List.filled(design.width, u8(0))
@@ -62,14 +62,14 @@ test "replaying the passes reproduces the chart and its backing" (
 }
 
 test "a flipped bit is always noticed" (recipe: Recipe, position: u16, bit: u8) {
-  var file = splitter.split(recipe.chart(), :birdseye).file
+  var file = splitter.file_of(recipe.chart(), :birdseye)
   file[Int(position) % file.size] ^= u8(1) << (bit % 8)
   expect replay(file) fails Damaged { .. }
 }
 
 test "a flipped bit is noticed even if it names another yarn on the same side" {
   design = chart.parse("yarn p #000000 left\nyarn q #ffffff left\nchart\npp")
-  var file = splitter.split(design, :birdseye).file
+  var file = splitter.file_of(design, :birdseye)
   expect file[36] == 'p'
   file[36] = 'q'
   expect replay(file) fails Damaged { offset: 39, fault: :bad_checksum }

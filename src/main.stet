@@ -1,17 +1,18 @@
 // The knitpass command. This is the only module that opens or saves files.
 import cli
+import file_changes
 import io
 import system
 import ./backing { Backing }
-import ./chart
-import ./fabric
+import ./chart { Chart }
 import ./pace { Pace }
 import ./pass_file { Damaged }
 import ./preview
 import ./printer { View }
+import ./sheet { Sheet, Untidy }
 import ./source { Source, Unreadable }
-import ./splitter
-import ./survey { Survey }
+import ./splitter { Counts }
+import ./survey
 
 // Splits a color chart into needle selections for a knitting machine with two beds.
 type Command =
@@ -80,36 +81,78 @@ fn split_chart(file: cli.FileOrDash, options: SplitOptions) {
     refuse_overwrite(stat_output(out), path, one_output)
   }
 
-  text = input.source.window(0, input.source.size())
-  design = chart.parse(text.bytes()) catch e { fail Failure.bad_input("{file.text()}: {e}") }
-  split = splitter.split(design, options.backing)
-  saved = Source.memory(split.file)
-  checked = survey.of(saved, :knitting, Pace(saved.size(), growth: 2)) catch e {
-    panic("the machine refused the passes: {e}")
+  split_tidy(input.source, options) catch e {
+    // A mistake in the chart is reported before any trouble with the output.
+    design = read_chart(file, input.source)
+    match e {
+      Untidy(_) => split_tidy(:memory(design.to_text()), options) catch Untidy(_) {
+        panic("a chart's own text is tidy")
+      }
+      Failure(failure) => fail failure
+      Unreadable(failure) => fail failure
+    }
   }
+}
 
-  var knitted = concat([chart.legend(checked.header.yarns), "chart\n"])
-  for piece in reverse checked.pieces {
-    knitted.extend(
-      fabric.lines(piece.read(saved), design.width, piece.rows, :front, fabric.symbols)
+fn read_chart(file: cli.FileOrDash, text: Source) -> Chart {
+  whole = text.window(0, text.size())
+  chart.parse(whole.bytes()) catch e { fail Failure.bad_input("{file.text()}: {e}") }
+}
+
+// If the text is untidy, this fails and has saved nothing.
+fn split_tidy(text: Source, options: SplitOptions) {
+  design = Sheet.of(text)
+  pace = Pace(text.size(), growth: 1)
+  out = options.out.path()
+  var counts = Counts {}
+  if pace.is_shared and options.preview is none and is_plain_file(out) {
+    file_changes.save_by_writer(out, (edit writer) => {
+      (writer, counts) = splitter.split(
+        text,
+        design,
+        options.backing,
+        pace,
+        writer.take(),
+        (edit to, bytes) => to.add(bytes),
+      )
+    }) catch io.Error(e) {
+      fail Failure.write_failed("{e}")
+    }
+  } else {
+    var passes = List<u8>()
+    passes.reserve(text.size())
+    (passes, counts) = splitter.split(
+      text,
+      design,
+      options.backing,
+      pace,
+      passes,
+      (edit to, bytes) => to.extend(bytes),
     )
+    save(out, passes)
+    if options.preview?.path() is some(path) {
+      // Two names for a new file can only be told from two files once it exists.
+      refuse_overwrite(stat_output(out), path, one_output)
+      save_preview(path, :memory(passes))
+    }
   }
 
-  if knitted != design.to_text() { panic("the passes don't reproduce the chart") }
-
-  save(out, split.file)
-  if options.preview?.path() is some(path) {
-    // Two names for a new file can only be told from two files once it exists.
-    refuse_overwrite(stat_output(out), path, one_output)
-    save_preview(path, saved, checked)
-  }
-
-  passes = split.passes.with_noun("pass", "passes")
-  empty_moves = split.empty_moves.with_noun("empty move", "empty moves")
+  passes = counts.passes.with_noun("pass", "passes")
+  empty_moves = counts.empty_moves.with_noun("empty move", "empty moves")
   io.print_error("{design.width} x {design.height} stitches, {passes}, {empty_moves}")
 }
 
-fn save_preview(path: Path, passes: Source, checked: Survey) {
+// What's written to anything else, such as a pipe, might not be possible to take back.
+fn is_plain_file(path: Path) -> Bool {
+  stat = io.stat_no_follow(path) catch e { fail Failure.write_failed("{e}") }
+  stat is none or stat?.kind == :file
+}
+
+fn save_preview(path: Path, passes: Source) {
+  checked = survey.of(passes, :knitting, Pace(passes.size(), growth: 4)) catch e {
+    panic("the machine refused the passes: {e}")
+  }
+
   picture = preview.to_png(passes, checked) catch preview.TooLarge(_) {
     fail Failure.write_failed("the preview is too large for a PNG file")
   }

@@ -14,8 +14,15 @@ test "split saves the passes, with the backing that was asked for" with scenario
     summary = CommandResult { stderr: "5 x 2 stitches, 4 passes, 2 empty moves\n" }
     expect run_command("split stars -o a") == summary
     expect run_command("split - -o b --backing checks", input: stars) == summary
-    expect read_file_bytes("a") == splitter.split(chart.parse(stars), :birdseye).file
-    expect read_file_bytes("b") == splitter.split(chart.parse(stars), :checks).file
+    expect read_file_bytes("a") == splitter.file_of(chart.parse(stars), :birdseye)
+    expect read_file_bytes("b") == splitter.file_of(chart.parse(stars), :checks)
+  })
+}
+
+test "a chart whose rows end in different ways is split the same" with scenarios {
+  with_tool(() => {
+    expect run_command("split - -o a", input: stars.replace(".x.x.", ".x.x. \t\r")).exit_code == 0
+    expect read_file_bytes("a") == splitter.file_of(chart.parse(stars), :birdseye)
   })
 }
 
@@ -95,6 +102,6 @@ test "the preview never overwrites the chart or the passes" with scenarios {
 
     expect run_command("split stars -o a -p ./a") == clash
     expect run_command("split stars -o a -p ./a --backing checks") == clash
-    expect read_file_bytes("a") == splitter.split(chart.parse(stars), :birdseye).file
+    expect read_file_bytes("a") == splitter.file_of(chart.parse(stars), :birdseye)
   })
 }

@@ -1,3 +1,4 @@
+import ./plain
 import ./samples { Recipe }
 
 fn Needles.selection(self, symbol: Symbol, from: Side) -> List<u8> {
@@ -15,34 +16,21 @@ test "five stitches, worked by hand" {
   expect needles.selection('o', :right) == [0, 0]
 }
 
-// The plain version, which sets one bit at a time.
-fn plain_selection(front: [u8], back: [u8], symbol: u8, from: Side) -> List<u8> {
-  var choices = List<Bool>(), bytes = List<u8>()
-  for i in 0..front.size { choices.extend([front[i] == symbol, back[i] == symbol]) }
-  if from is :right { choices.reverse() }
-  for i, is_chosen in choices {
-    if i % 8 == 0 { bytes.push(0) }
-    if is_chosen { bytes[i / 8] += u8(1) << (i % 8) }
-  }
-
-  bytes
-}
-
 fn expect_plain_selections(recipe: Recipe) {
   chart = recipe.chart()
-  var needles = Needles(chart.width), packed = List<u8>(), plain = List<u8>()
+  var needles = Needles(chart.width), packed = List<u8>(), expected = List<u8>()
   for number in 0..chart.height {
     (front, back) = (chart.row(number), chart.row(chart.height - 1 - number))
     needles.load(front, back)
     for yarn in chart.yarns {
       for from in Side.all {
         needles.append_selection(yarn.symbol, from, edit packed)
-        plain.extend(plain_selection(front, back, yarn.symbol, from))
+        expected.extend(plain.selection(front, back, yarn.symbol, from))
       }
     }
   }
 
-  expect packed == plain
+  expect packed == expected
 }
 
 test "selections match the plain version's" (recipe: Recipe) { expect_plain_selections(recipe) }

@@ -35,3 +35,21 @@ pub inline fn Pace.fold<T: Any, S: Owned, R: Copy + Owned, E: Copy>(
   for item in items { add(edit total, work(item)) }
   total
 }
+
+// The same, for items that `next` makes in turn from `source`, which is returned too.
+pub inline fn Pace.fold_stream<T: Owned, Q: Owned, S: Owned, R: Copy + Owned, E: Copy>(
+  self,
+  take source: Q,
+  next: concurrent fn(edit Q) -> T? fails E,
+  take initial: S,
+  work: concurrent fn(take T) -> R fails E,
+  add: concurrent fn(edit S, take R) fails E,
+) -> (S, Q) {
+  if @is_shared {
+    return cores.fold_stream(source, next, :in_order, initial, work, add)
+  }
+
+  var total = initial
+  while next(edit source) is some(item) { add(edit total, work(item)) }
+  (total, source)
+}

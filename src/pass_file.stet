@@ -14,7 +14,6 @@
 //
 // The last 4 bytes are the CRC-32 of all the others.
 
-import crc
 import cursor { Cursor }
 import ./chart { Side, Symbol, Yarn }
 import ./needles { Needles }
@@ -55,8 +54,6 @@ pub fn put_pass(edit out: List<u8>, from: Side, symbol: Symbol, row: Needles) {
 pub fn put_empty_move(edit out: List<u8>, from: Side) { out.extend([arrow(from), no_yarn]) }
 
 pub fn put_row_end(edit out: List<u8>) { out.push(row_end) }
-
-pub fn put_checksum(edit out: List<u8>) { out.put_le32(crc.crc32(0, out)) }
 
 // `padded` is the selection, with a window's slack on both sides.
 pub data Pass { from: Side, symbol: u8, padded: [u8] }

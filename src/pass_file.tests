@@ -1,6 +1,9 @@
+import crc
 import ./pace { Pace }
 import ./samples { Recipe }
 import ./survey
+
+pub fn put_checksum(edit out: List<u8>) { out.put_le32(crc.crc32(0, out)) }
 
 const navy = Yarn { symbol: 'x', color: [0x1d, 0x35, 0x57], start: :right }
 

@@ -1,8 +1,47 @@
-// The plain version of the pass file's readers, which go a byte and a needle at a time. The tests
-// compare the real ones with these, on good files and damaged ones.
+// The plain versions of splitting, replaying and listing, which go a byte and a needle at a time.
+// The tests compare the real ones with these, on good input and bad.
 import crc
+import ./backing { Backing }
+import ./carriage { Carriage }
 import ./chart { Chart, Side, Symbol, Yarn }
 import ./pass_file { Damaged, Header }
+
+pub fn selection(front: [u8], back: [u8], symbol: u8, from: Side) -> List<u8> {
+  var choices = List<Bool>(), bytes = List<u8>()
+  for i in 0..front.size { choices.extend([front[i] == symbol, back[i] == symbol]) }
+  if from is :right { choices.reverse() }
+  for i, is_chosen in choices {
+    if i % 8 == 0 { bytes.push(0) }
+    if is_chosen { bytes[i / 8] += u8(1) << (i % 8) }
+  }
+
+  bytes
+}
+
+pub fn split(design: Chart, pattern: Backing) -> List<u8> {
+  Chart { yarns, width, height, .. } = design
+  var file = List<u8>(), carriage = Carriage(yarns), back = List.filled(width, u8(0))
+  pass_file.put_header(edit file, Header { width, height, yarns })
+  for number in 0..height {
+    symbols = design.symbols_in(number)
+    pattern.fill_row(number, symbols, edit back)
+    var from = carriage.side
+    for move in carriage.plan_row(symbols) {
+      file.push(if from is :left { '>' } else { '<' })
+      file.extend(match move {
+        :pass(symbol) => concat([[symbol], selection(design.row(number), back, symbol, from)])
+        :empty => [0]
+      })
+
+      from = from.opposite()
+    }
+
+    file.push('\n')
+  }
+
+  pass_file.put_checksum(edit file)
+  file
+}
 
 type Input { file: [u8], at: Size = 0 }
 

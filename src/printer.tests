@@ -27,19 +27,19 @@ test "the text is the plain version's, even of a damaged file" (
   is_sealed: Bool,
   piece_size: u8,
 ) {
-  file = splitter.split(recipe.chart(), pattern).file
+  file = splitter.file_of(recipe.chart(), pattern)
   expect_plain_text(samples.damage(file, changes, is_sealed), 1 + Int(piece_size))
 }
 
 test "the text is the plain version's at every width up to several blocks" {
   for width in 1..=270 {
     design = Recipe { width, yarn_count: 3, height: 2, seed: u32(width) }.chart()
-    expect_plain_text(splitter.split(design, :checks).file, 50)
+    expect_plain_text(splitter.file_of(design, :checks), 50)
   }
 }
 
 test "a real chart's text is the plain version's" {
-  file = splitter.split(chart.parse(samples.winter), :birdseye).file
+  file = splitter.file_of(chart.parse(samples.winter), :birdseye)
   expect_plain_text(file, each(1, 300, 10_000))
 }
 
@@ -62,5 +62,5 @@ test "a long file's text is the plain version's, even if it's damaged" (
   is_sealed: Bool,
 ) {
   design = Recipe { width: 1 + width % 20, yarn_count: 3, height: 6, seed }.taller(10)
-  expect_plain_text(samples.damage(splitter.split(design, :checks).file, changes, is_sealed), 1)
+  expect_plain_text(samples.damage(splitter.file_of(design, :checks), changes, is_sealed), 1)
 }

@@ -35,7 +35,7 @@ pub fn Recipe.taller(self, times: Size) -> Chart {
   Chart { yarns, width: @width, height: @height * times, cells }
 }
 
-// A change to a pass file. A `flip` is of one bit, and a `cut` takes a byte out.
+// A change to a file. A `flip` is of one bit, and a `cut` takes a byte out.
 pub type Damage = flip(at: u16, bit: u8) | set(at: u16, byte: u8) | cut(at: u16) | end(at: u16)
 
 // If the file `is_sealed`, it gets a checksum to match, so that only its moves can give it away.
@@ -44,7 +44,7 @@ pub fn damage(take file: List<u8>, changes: [Damage], is_sealed: Bool) -> List<u
     if file.is_empty() { break }
     match change {
       :flip(at, bit) => file[Int(at) % file.size] ^= u8(1) << (bit % 8)
-      :set(at, byte) => file[Int(at) % file.size] = "\n<>\0~}".get(byte % 12) else byte
+      :set(at, byte) => file[Int(at) % file.size] = "\n<>\0~} \r".get(byte % 16) else byte
       :cut(at) => file.remove(Int(at) % file.size)
       :end(at) => file.truncate(Int(at) % file.size)
     }

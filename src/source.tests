@@ -27,7 +27,7 @@ test "a file that's cut short while it's open is refused" {
 
 test "passes that change after their survey are refused" {
   design = chart.parse("yarn a #000000\nchart\n{"aaaa\n".repeat(2000)}")
-  input = on_disk(splitter.split(design, :birdseye).file)
+  input = on_disk(splitter.file_of(design, :birdseye))
   piece = survey.of(input, :knitting, samples.alone(1000)).pieces[1]
   expect piece.read(input).bytes()[1] == 'a'
 

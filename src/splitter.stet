@@ -1,47 +1,134 @@
-// Splits a chart into passes.
+// Splits a chart into passes, a batch of rows at a time. The simulated machine knits each batch
+// before it's passed on.
 
+import crc
 import ./backing { Backing }
 import ./carriage { Carriage }
-import ./chart { Chart }
+import ./chart
+import ./machine { Machine, Threading }
 import ./needles { Needles }
-import ./pass_file { Header }
+import ./pace { Pace }
+import ./pass_file { Header, Reader }
+import ./sheet { Rows, Sheet }
+import ./source { Source, Window, slack }
+import ./unpack { Face }
+import ./yarn_set { YarnSet }
 
-// `file` is a whole pass file.
-pub data Split { file: List<u8> = [], passes: Int = 0, empty_moves: Int = 0 }
+pub data Counts { passes: Int = 0, empty_moves: Int = 0 }
 
-pub fn split(design: Chart, pattern: Backing) -> Split {
-  var out = Split {}, machine = Carriage(design.yarns), row = Needles(design.width)
-  var back = List.filled(design.width, u8(0))
+// Gives `add` a whole pass file in order, along with `out`, which it then returns. If the text
+// turns out to be untidy, that's only part of a file.
+pub fn split<S: Owned, E: Copy>(
+  text: Source,
+  design: Sheet,
+  pattern: Backing,
+  pace: Pace,
+  take out: S,
+  add: concurrent fn(edit S, [u8]) fails E,
+) -> (S, Counts) {
   header = Header { width: design.width, height: design.height, yarns: design.yarns }
-  pass_file.put_header(edit out.file, header)
+  var top = List<u8>()
+  pass_file.put_header(edit top, header)
+  add(edit out, top)
 
-  for number in 0..design.height {
-    symbols = design.symbols_in(number)
-    pattern.fill_row(number, symbols, edit back)
-    row.load(design.row(number), back)
-    out.add_row(edit machine, symbols, row)
-  }
+  rows_per_batch = max(pace.piece_size / design.stride, 1)
+  var (file, plan) = pace.fold_stream(
+    Plan { carriage: Carriage(design.yarns) },
+    (edit so_far) => so_far.next_batch(text, design, rows_per_batch),
+    Output { out, checksum: crc.crc32(0, top), threading: Threading(header.yarns) },
+    (take batch) => {
+      moves = pack(batch, header, pattern)
+      check(moves, header, batch.rows) catch e { panic("the machine refused the passes: {e}") }
+    },
+    (edit so_far, take knitted) => {
+      if not so_far.threading.follow(knitted.before, knitted.after) {
+        panic("the machine refused the passes: a yarn or the carriage is on the other side")
+      }
 
-  pass_file.put_checksum(edit out.file)
-  out
+      so_far.checksum = crc.crc32(so_far.checksum, knitted.moves.bytes())
+      add(edit so_far.out, knitted.moves.bytes())
+    },
+  )
+
+  add(edit file.out, file.checksum.le_bytes())
+  (take file.out, plan.counts)
 }
 
-fn Split.add_row(edit self, edit machine: Carriage, symbols: [u8], row: Needles) {
-  var from = machine.side
-  for move in machine.plan_row(symbols) {
-    match move {
-      :pass(symbol) => {
-        pass_file.put_pass(edit @file, from, symbol, row)
-        @passes += 1
-      }
-      :empty => {
-        pass_file.put_empty_move(edit @file, from)
-        @empty_moves += 1
-      }
-    }
+// The file so far, and where its moves leave the machine.
+data Output<S> { out: S, checksum: u32, threading: Threading }
 
-    from = from.opposite()
+// Rows have to be planned in order, but can then be packed in any.
+data Plan { carriage: Carriage, rows: Size = 0, counts: Counts = Counts {} }
+
+// `carriage` is as it is before the first row.
+data Batch { rows: Rows, carriage: Carriage }
+
+fn symbols_of(set: YarnSet, yarns: [chart.Yarn]) -> List<u8> {
+  var symbols = List<u8>()
+  for place, yarn in yarns {
+    if set.has(place) { symbols.push(yarn.symbol) }
   }
 
-  pass_file.put_row_end(edit @file)
+  symbols
+}
+
+fn Plan.next_batch(edit self, text: Source, design: Sheet, max_rows: Size) -> Batch? {
+  if @rows == design.height { return none }
+
+  rows = design.read(text, @rows, min(max_rows, design.height - @rows))
+  carriage = @carriage
+  for yarns in rows.yarns {
+    for move in @carriage.plan_row(symbols_of(yarns, design.yarns)) {
+      if move is :empty { @counts.empty_moves += 1 } else { @counts.passes += 1 }
+    }
+  }
+
+  @rows += rows.yarns.size
+  Batch { rows, carriage }
+}
+
+fn pack(batch: Batch, header: Header, pattern: Backing) -> Window {
+  var out = List.filled(slack, u8(0)), carriage = batch.carriage, row = Needles(header.width)
+  var back = List.filled(header.width, u8(0))
+  for number, yarns in batch.rows.yarns {
+    symbols = symbols_of(yarns, header.yarns)
+    pattern.fill_row(batch.rows.first + number, symbols, edit back)
+    row.load(batch.rows.padded(number)[slack..slack + header.width], back)
+
+    var from = carriage.side
+    for move in carriage.plan_row(symbols) {
+      match move {
+        :pass(symbol) => pass_file.put_pass(edit out, from, symbol, row)
+        :empty => pass_file.put_empty_move(edit out, from)
+      }
+
+      from = from.opposite()
+    }
+
+    pass_file.put_row_end(edit out)
+  }
+
+  out.grow_by(slack, 0)
+  Window { start: 0, padded: out }
+}
+
+// Moves that knit their rows, if everything is where `before` has it.
+data Knitted { moves: Window, before: Threading, after: Threading }
+
+data NotTheChart {}
+
+simd fn check(take moves: Window, header: Header, rows: Rows) -> Knitted {
+  width = header.width
+  before = Threading.guess(moves, header, 0)
+  var reader = Reader(moves, width, 0)
+  var knitter = Machine(width, before)
+  var front = Face(width, :front)
+  for number in 0..rows.yarns.size {
+    knitter.knit_row(edit reader, pass => front.paint(pass, pass.symbol))
+    if front.finish_row() != rows.padded(number)[slack..slack + width] { fail NotTheChart {} }
+  }
+
+  if reader.offset() != moves.bytes().size { fail NotTheChart {} }
+
+  Knitted { moves, before, after: knitter.threading }
 }

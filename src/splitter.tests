@@ -1,6 +1,23 @@
+import ./chart { Chart }
+import ./plain
+import ./samples { Recipe }
+
+data Split { file: List<u8>, passes: Int, empty_moves: Int }
+
+fn split_text(text: [u8], pattern: Backing, pace: Pace) -> Split {
+  input = Source.memory(copy text)
+  (file, counts) =
+    split(input, Sheet.of(input), pattern, pace, List<u8>(), (edit to, bytes) => to.extend(bytes))
+  Split { file, passes: counts.passes, empty_moves: counts.empty_moves }
+}
+
+pub fn file_of(design: Chart, pattern: Backing) -> List<u8> {
+  split_text(design.to_text(), pattern, samples.alone(1000)).file catch e { panic("{e}") }
+}
+
 test "a whole file, worked by hand" {
   design = chart.parse("yarn . #ffffff left\nyarn x #1d3557 left\nchart\nxxxxx\nxx...\n")
-  expect split(design, :birdseye) == Split {
+  expect split_text(design.to_text(), :birdseye, samples.alone(1)) == Split {
     file: concat([
       "KNITPASS",
       u64(5).le_bytes(),
@@ -14,4 +31,51 @@ test "a whole file, worked by hand" {
     passes: 3,
     empty_moves: 1,
   }
+}
+
+test "the file is the plain version's" (
+  recipe: Recipe,
+  pattern: Backing,
+  piece_size: u8,
+  is_shared: Bool,
+) {
+  design = recipe.taller(3)
+  pace = Pace { piece_size: 1 + 4 * Int(piece_size), is_shared }
+  split = split_text(design.to_text(), pattern, pace)
+  expect split.file == plain.split(design, pattern)
+
+  moves = plain.list(split.file).lines().filter(line => line.starts_with("  "))
+  expect split.empty_moves == moves.count(line => line[4..] == "empty".bytes)
+  expect split.passes == moves.size - split.empty_moves
+}
+
+test "a real chart's file is the plain version's" {
+  pattern = each(Backing.all)
+  pace = Pace { piece_size: 200, is_shared: each(true, false) }
+  expect split_text(samples.winter, pattern, pace).file
+    == plain.split(chart.parse(samples.winter), pattern)
+}
+
+test "the file is the plain version's at every width up to several blocks" {
+  for width in 1..=270 {
+    design = Recipe { width, yarn_count: 5, height: 3, seed: u32(width) }.chart()
+    pattern = Backing.all[width % 3]
+    expect file_of(design, pattern) == plain.split(design, pattern)
+  }
+}
+
+// Runs the check on the passes for one chart, as if they were for another.
+fn check_against(text: Str, other: Str) {
+  design = chart.parse(text)
+  header = Header { width: design.width, height: design.height, yarns: design.yarns }
+  file = plain.split(design, :birdseye)
+  input = Source.memory(copy other.bytes)
+  moves = Source.memory(copy file[header.size()..file.size - 4]).window(0, file.size)
+  _ = check(moves, header, Sheet.of(input).read(input, 0, design.height))
+}
+
+test "the check stops passes that knit something else" {
+  two_yarns = "yarn a #000000\nyarn b #ffffff\nchart\n"
+  check_against("{two_yarns}ab\nba", "{two_yarns}ab\nba")
+  expect check_against("{two_yarns}ab\nba", "{two_yarns}aa\nba") fails NotTheChart {}
 }

@@ -6,7 +6,7 @@ const on_cores = Pace { piece_size: 300, is_shared: true }
 
 // A wrong guess only costs time, so no other test would notice one.
 test "guesses about a real chart's passes are right" {
-  file = Source.memory(splitter.split(chart.parse(samples.winter), :checks).file)
+  file = Source.memory(splitter.file_of(chart.parse(samples.winter), :checks))
   header = pass_file.read_header(file)
   var progress = Progress { at: header.size(), checksum: 0, threading: Threading(header.yarns) }
   for from in header.size()..file.size() - 300 by 300 {

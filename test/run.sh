@@ -15,3 +15,44 @@ code=0
 test $code = 2
 test "$(cat error)" = 'knitpass: --out is the chart itself'
 grep -q '^chart$' stars
+
+# A long chart is saved as it's split. A mistake that's found late still leaves the old passes, and
+# is reported before any trouble with the output.
+{ head -3 stars; yes '.x.x.xx...xxx.x..x.x.xx...xxx.x..' | head -200000; } > long
+"$PROGRAM" split long -o passes 2> summary
+"$PROGRAM" replay passes | cmp - long
+cp passes kept
+sed '5s/x/?/' long > bad
+for out in passes no/folder /dev/stdout; do
+  code=0
+  "$PROGRAM" split bad -o $out > printed 2> error || code=$?
+  test $code = 1
+  test "$(cat error)" = 'knitpass: bad: line 5: no yarn has the symbol in column 2'
+  test ! -s printed
+done
+cmp passes kept
+
+# So is one that's untidy, or that comes and goes by pipes.
+sed '5s/$/  /' long > untidy
+"$PROGRAM" split untidy -o passes 2> summary
+cmp passes kept
+cat long | "$PROGRAM" split - -o /dev/stdout 2> summary | cmp - kept
+cat kept | "$PROGRAM" replay - | cmp - long
+
+# Nothing is printed of a long file that's damaged at its end.
+echo >> kept
+for command in replay list; do
+  code=0
+  "$PROGRAM" $command kept > printed 2> error || code=$?
+  test $code = 1
+  test ! -s printed
+done
+
+# Output that's lost is reported, and a reader that stops early ends the program quietly.
+code=0
+"$PROGRAM" list passes > /dev/full 2> error || code=$?
+test $code = 3
+test "$(cat error)" = 'knitpass: "standard output": the disk is full'
+{ "$PROGRAM" list passes 2> error || echo $? > code; } | head -1 > printed
+test "$(cat code)" = 141
+test ! -s error

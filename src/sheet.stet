@@ -1,0 +1,100 @@
+// Reads a chart's rows where they lie in its text, from the bottom up.
+//
+// That works if the text is tidy, which means that it's a good chart, and all its rows end alike.
+// For any other text, `chart.parse` either says what's wrong or returns a chart that can be written
+// tidily.
+
+import ./chart { Yarn }
+import ./source { Source, Window, slack }
+import ./yarn_set { Finder, YarnSet }
+
+pub data Untidy {}
+
+// The top row is at offset `top`. Rows are `stride` bytes apart, and a line feed comes just before
+// each. If there's one more byte between them, such as a CR, it's `after_row`.
+pub type Sheet {
+  pub readonly yarns: List<Yarn>,
+  pub readonly width: Size,
+  pub readonly height: Size,
+  pub readonly stride: Size,
+  top: Size,
+  after_row: u8,
+  finder: Finder,
+}
+
+// How much is read from either end of the text at first.
+const glance = 4096
+
+// This only reads the ends of the text. The rest is checked by `read`.
+pub fn Sheet.of(text: Source) -> Sheet {
+  (head, top) = read_head(text)
+  start = chart.parse(head) catch _ { fail Untidy {} }
+  after_row = head.get(top + start.width) else '\n'
+  stride = max(head.size - top, start.width + 1)
+
+  tail = text.window(max(text.size() - glance, 0), text.size())
+  size = tail.start + tail.bytes().trim_end().size - top + (stride - start.width)
+  if stride > start.width + 2 or size < stride or size % stride != 0 { fail Untidy {} }
+
+  Sheet {
+    yarns: start.yarns,
+    width: start.width,
+    height: size / stride,
+    stride,
+    top,
+    after_row,
+    finder: Finder(start.yarns, start.width),
+  }
+}
+
+// Returns the text to the end of the line after "chart", and where that line starts.
+fn read_head(text: Source) -> (List<u8>, Size) {
+  var size = glance
+  loop {
+    window = text.window(0, size)
+    bytes = window.bytes()
+    var at = 0
+    while bytes[at..].find('\n') is some(length) {
+      is_chart = bytes[at..at + length].trim() == "chart".bytes
+      at += length + 1
+      if not is_chart { continue }
+      if bytes[at..].find('\n') is some(row) { return (copy bytes[..=at + row], at) }
+      if size >= text.size() { return (copy bytes, at) }
+    }
+
+    if size >= text.size() { fail Untidy {} }
+    size *= 2
+  }
+}
+
+// Some rows of a chart, from the bottom up, and the yarns that each one shows.
+pub data Rows { first: Size, yarns: List<YarnSet>, window: Window, stride: Size, width: Size }
+
+// Has a window's slack on both sides.
+pub inline fn Rows.padded(self, number: Int) -> [u8] {
+  start = (@yarns.size - 1 - number) * @stride
+  @window.padded[start..start + @width + 2 * slack]
+}
+
+pub fn Sheet.read(self, text: Source, first: Size, count: Size) -> Rows {
+  require count > 0, first + count <= @height
+
+  start = @top + (@height - first - count) * @stride
+  window = text.window(start, start + count * @stride)
+  yarns = @find_yarns(window, count, is_bottom: first == 0) else fail Untidy {}
+  Rows { first, yarns, window, stride: @stride, width: @width }
+}
+
+simd fn Sheet.find_yarns(self, window: Window, count: Size, is_bottom: Bool) -> List<YarnSet>? {
+  var yarns = List.filled(count, YarnSet {})
+  for line in 0..count {
+    row = window.padded[slack + line * @stride..]
+    yarns[count - 1 - line] = try @finder.yarns_in(row)
+    if row[@width] != @after_row or row[@stride - 1] != '\n' {
+      // Only blank space follows the bottom row.
+      if not is_bottom or line < count - 1 { return none }
+    }
+  }
+
+  yarns
+}

@@ -1,0 +1,47 @@
+import ./chart { Chart }
+import ./samples { Damage, Recipe }
+
+// Returns none if the text is untidy.
+fn read_whole(text: [u8], rows_at_once: Size) -> Chart? {
+  input = Source.memory(copy text)
+  design = Sheet.of(input) catch Untidy(_) { return none }
+  var cells = List<u8>()
+  for first in 0..design.height by rows_at_once {
+    count = min(rows_at_once, design.height - first)
+    rows = design.read(input, first, count) catch Untidy(_) { return none }
+    for number, shown in rows.yarns {
+      row = rows.padded(number)[slack..slack + design.width]
+      for place, yarn in design.yarns { expect shown.has(place) == row.has(yarn.symbol) }
+      cells.extend(row)
+    }
+  }
+
+  Chart { yarns: design.yarns, width: design.width, height: design.height, cells }
+}
+
+test "a chart's own text is tidy, with either line ending" (recipe: Recipe, is_crlf: Bool) {
+  design = recipe.chart()
+  text = if is_crlf { design.to_text().replace("\n", "\r\n") } else { design.to_text() }
+  expect read_whole(text, 2) == design
+}
+
+test "a long legend, a wide row and blank space at the end are tidy" {
+  comment = "#".repeat(each(1, glance - 25, glance - 23, 3 * glance))
+  rows = "{"x".repeat(each(1, glance))}\n".repeat(each(1, 2)).trim_end()
+  text = "{comment}\nyarn x #000000\nchart\n{rows}{each("", "\n", "\r", "\n \n\n")}"
+  expect read_whole(text, 1) == chart.parse(text)
+}
+
+expect read_whole("yarn x #000000\nchart\n{each("x\nx \nx", "x\r\nx\nx", "x\n\nx")}", 9) is none
+expect read_whole("yarn x #000000\nchart\n{each("xx\nxxxxx", "xx\nx\nxxx", "x\no", "")}", 9) is none
+
+test "a text that's taken as tidy is read as the plain parser reads it" (
+  recipe: Recipe,
+  changes: List<Damage>,
+  is_crlf: Bool,
+) {
+  small = Recipe { ..recipe, width: 1 + recipe.width % 40, yarn_count: 1 + recipe.yarn_count % 10 }
+  text = small.taller(3).to_text().replace("\n", if is_crlf { "\r\n" } else { "\n" })
+  damaged = samples.damage(text, changes, is_sealed: false)
+  if read_whole(damaged, 4) is some(design) { expect chart.parse(damaged) == design }
+}

@@ -1,0 +1,86 @@
+// Sets of a chart's yarns, and the vector code that finds which a row uses.
+
+import masks
+import ./chart { Yarn }
+import ./source { slack }
+
+// Has a bit for each yarn, by its place in the legend. There are only 94 symbols.
+pub data YarnSet { low: u64 = 0, high: u64 = 0 }
+
+pub type Place = Int where 0 <= it < 128
+
+pub inline fn YarnSet.has(self, place: Place) -> Bool {
+  (((if place < 64 { @low } else { @high }) >> (place % 64)) & 1) == 1
+}
+
+// Symbols that are looked up at once.
+const block = 32
+
+// A byte's bits are those that its two halves have in common.
+data Lookup { by_low: [u8; 16] = [0; 16], by_high: [u8; 16] = [0; 16] }
+
+fn Lookup.add(edit self, symbol: u8, bit: Int) {
+  @by_low[symbol & 15] |= u8(1) << bit
+  @by_high[symbol >> 4] |= u8(1) << bit
+}
+
+// Each of `eights` gives eight yarns a bit each, and `known` gives some bit to every yarn. `tail`
+// has ones for the stitches of a row's last block.
+pub type Finder { width: Size, eights: List<Lookup>, known: Lookup, tail: [u8; block] }
+
+pub fn Finder.new(yarns: [Yarn], width: Size) -> Finder {
+  var eights = List.filled(yarns.size.ceil_div(8), Lookup {}), known = Lookup {}
+  for place, yarn in yarns {
+    eights[place / 8].add(yarn.symbol, place % 8)
+    known.add(yarn.symbol, yarn.symbol >> 4)
+  }
+
+  var tail = [u8(0); block]
+  tail[..=(width - 1) % block].fill(0xff)
+  Finder { width, eights, known, tail }
+}
+
+// `row` has slack after it. Returns none if a stitch isn't one of the yarns.
+pub inline fn Finder.yarns_in(self, row: [u8]) -> YarnSet? {
+  require row.size >= @width + slack
+
+  if @eights.size == 1 {
+    (bits, is_whole) = @scan(row, @eights[0])
+    return if is_whole { YarnSet { low: bits } } else { none }
+  }
+
+  if not @scan(row, @known).1 { return none }
+
+  var found = YarnSet {}
+  for number, eight in @eights {
+    bits = u64(@scan(row, eight).0) << (8 * (number % 8))
+    if number < 8 { found.low |= bits } else { found.high |= bits }
+  }
+
+  found
+}
+
+// Returns all the bits that the row's stitches have, and whether each has one.
+inline fn Finder.scan(self, row: [u8], lookup: Lookup) -> (u8, Bool) {
+  require row.size >= @width + slack
+
+  var seen = [u8(0); block], least = [u8(0); block]
+  last = max(@width - 1, 0) / block
+  for k in 0..block {
+    bits = lookup.bits_of(row[block * last + k])
+    (seen[k], least[k]) = (bits & @tail[k], bits | ~@tail[k])
+  }
+
+  for number in 0..last {
+    for k in 0..block {
+      bits = lookup.bits_of(row[block * number + k])
+      (seen[k], least[k]) = (seen[k] | bits, min(least[k], bits))
+    }
+  }
+
+  var all: u8 = 0
+  for k in 0..block { all |= seen[k] }
+  (all, masks.bitmask_x32(k => least[k] == 0) == 0)
+}
+
+inline fn Lookup.bits_of(self, byte: u8) -> u8 { @by_low[byte & 15] & @by_high[byte >> 4] }
