@@ -3,12 +3,12 @@
 
 import crc
 import ./backing { Backing }
-import ./carriage { Carriage }
 import ./chart
 import ./machine { Machine, Threading }
 import ./needles { Needles }
 import ./pace { Pace }
 import ./pass_file { Header, Reader }
+import ./planner { Planner }
 import ./sheet { Rows, Sheet }
 import ./source { Source, Window, slack }
 import ./unpack { Face }
@@ -33,7 +33,7 @@ pub fn split<S: Owned, E: Copy>(
 
   rows_per_batch = max(pace.piece_size / design.stride, 1)
   var (file, plan) = pace.fold_stream(
-    Plan { carriage: Carriage(design.yarns) },
+    Plan { planner: Planner(design.yarns) },
     (edit so_far) => so_far.next_batch(text, design, rows_per_batch),
     Output { out, checksum: crc.crc32(0, top), threading: Threading(header.yarns) },
     (take batch) => {
@@ -58,10 +58,10 @@ pub fn split<S: Owned, E: Copy>(
 data Output<S> { out: S, checksum: u32, threading: Threading }
 
 // Rows have to be planned in order, but can then be packed in any.
-data Plan { carriage: Carriage, rows: Size = 0, counts: Counts = Counts {} }
+data Plan { planner: Planner, rows: Size = 0, counts: Counts = Counts {} }
 
-// `carriage` is as it is before the first row.
-data Batch { rows: Rows, carriage: Carriage }
+// `planner` is as it is before the first row.
+data Batch { rows: Rows, planner: Planner }
 
 fn symbols_of(set: YarnSet, yarns: [chart.Yarn]) -> List<u8> {
   var symbols = List<u8>()
@@ -72,38 +72,32 @@ fn symbols_of(set: YarnSet, yarns: [chart.Yarn]) -> List<u8> {
   symbols
 }
 
-fn Plan.next_batch(edit self, text: Source, design: Sheet, max_rows: Size) -> Batch? {
+simd fn Plan.next_batch(edit self, text: Source, design: Sheet, max_rows: Size) -> Batch? {
   if @rows == design.height { return none }
 
   rows = design.read(text, @rows, min(max_rows, design.height - @rows))
-  carriage = @carriage
+  planner = @planner
   for yarns in rows.yarns {
-    for move in @carriage.plan_row(symbols_of(yarns, design.yarns)) {
-      if move is :empty { @counts.empty_moves += 1 } else { @counts.passes += 1 }
-    }
+    @counts.passes += yarns.count()
+    @counts.empty_moves += @planner.plan_row(yarns).moves - yarns.count()
   }
 
   @rows += rows.yarns.size
-  Batch { rows, carriage }
+  Batch { rows, planner }
 }
 
 fn pack(batch: Batch, header: Header, pattern: Backing) -> Window {
-  var out = List.filled(slack, u8(0)), carriage = batch.carriage, row = Needles(header.width)
+  var out = List.filled(slack, u8(0)), planner = batch.planner, row = Needles(header.width)
   var back = List.filled(header.width, u8(0))
   for number, yarns in batch.rows.yarns {
     symbols = symbols_of(yarns, header.yarns)
     pattern.fill_row(batch.rows.first + number, symbols, edit back)
     row.load(batch.rows.padded(number)[slack..slack + header.width], back)
 
-    var from = carriage.side
-    for move in carriage.plan_row(symbols) {
-      match move {
-        :pass(symbol) => pass_file.put_pass(edit out, from, symbol, row)
-        :empty => pass_file.put_empty_move(edit out, from)
-      }
-
-      from = from.opposite()
-    }
+    planner.plan_row(yarns).each_move((from, yarn) => match yarn {
+      some(place) => pass_file.put_pass(edit out, from, header.yarns[place].symbol, row)
+      none => pass_file.put_empty_move(edit out, from)
+    })
 
     pass_file.put_row_end(edit out)
   }

@@ -13,6 +13,51 @@ pub inline fn YarnSet.has(self, place: Place) -> Bool {
   (((if place < 64 { @low } else { @high }) >> (place % 64)) & 1) == 1
 }
 
+pub inline fn YarnSet.count(self) -> Size { @low.count_ones() + @high.count_ones() }
+
+pub inline fn YarnSet.within(self, other: YarnSet) -> YarnSet {
+  YarnSet { low: @low & other.low, high: @high & other.high }
+}
+
+// The yarns that are in one set and not in both.
+pub inline fn YarnSet.toggled(self, other: YarnSet) -> YarnSet {
+  YarnSet { low: @low ^ other.low, high: @high ^ other.high }
+}
+
+pub inline fn YarnSet.before(self, place: Place) -> YarnSet {
+  below = (u64(1) << (place % 64)) - 1
+  if place < 64 {
+    YarnSet { low: @low & below }
+  } else {
+    YarnSet { low: @low, high: @high & below }
+  }
+}
+
+// Removes and returns the yarn that comes first in the legend.
+pub inline fn YarnSet.take_first(edit self) -> Place? {
+  if @low != 0 {
+    place = masks.first_set_bit(@low)
+    @low = masks.clear_first_set_bit(@low)
+    return place
+  }
+
+  if @high == 0 { return none }
+
+  place = 64 + masks.first_set_bit(@high)
+  @high = masks.clear_first_set_bit(@high)
+  place
+}
+
+pub fn YarnSet.of(yarns: [Yarn], is_wanted: fn(Yarn) -> Bool) -> YarnSet {
+  var set = YarnSet {}
+  for place, yarn in yarns {
+    bit = u64(Int(is_wanted(yarn))) << (place % 64)
+    if place < 64 { set.low |= bit } else { set.high |= bit }
+  }
+
+  set
+}
+
 // Symbols that are looked up at once.
 const block = 32
 
