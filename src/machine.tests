@@ -19,7 +19,7 @@ fn file_of(moves: [u8]) -> List<u8> {
   yarns = chart.parse("yarn a #000000\nyarn b #ffffff\nchart\na").yarns
   pass_file.put_header(edit file, Header { width: 2, height: 1, yarns })
   file.extend(moves)
-  pass_file.put_row_end(edit file)
+  file.push(pass_file.row_end)
   pass_file.put_checksum(edit file)
   file
 }

@@ -1,42 +1,59 @@
+import ./backing { Backing, Repeat }
 import ./plain
 import ./samples { Recipe }
 
-fn Needles.selection(self, symbol: Symbol, from: Side) -> List<u8> {
-  var out = List<u8>()
-  @append_selection(symbol, from, edit out)
+// `symbols` are the yarns that share the backing. The slack is full of stitches that mustn't count.
+fn selection(
+  front: [u8],
+  symbols: [u8],
+  turn: Size,
+  from: Side,
+  pattern: Backing,
+  y: Size,
+) -> List<u8> {
+  var needles = Needles(front.size), out = List.filled(selection_size(front.size) + block, u8(0xff))
+  back = Repeat(pattern, symbols.size, front.size)
+  edge = List.filled(slack, symbols[turn])
+  share = back.share(back.first_turn(y), turn, from)
+  needles.select(concat([edge, front, edge]), symbols[turn], from, share, edit out)
+  out.truncate(selection_size(front.size))
   out
 }
 
 test "five stitches, worked by hand" {
-  var needles = Needles(5)
-  needles.load("xx...", "x.x.x")
-  expect needles.selection('x', :left) == [0b0010_0111, 0b10]
-  expect needles.selection('x', :right) == [0b1001_0001, 0b11]
-  expect needles.selection('.', :left) == [0b1101_1000, 0b01]
-  expect needles.selection('o', :right) == [0, 0]
+  // The back is x.x.x
+  expect selection("xx...", "x.", 0, :left, :stripes, 0) == [0b0010_0111, 0b10]
+  expect selection("xx...", "x.", 0, :right, :stripes, 0) == [0b1001_0001, 0b11]
+  expect selection("xx...", "x.", 1, :left, :stripes, 0) == [0b1101_1000, 0b01]
+  expect selection("xx...", "x.abco", 5, :right, :stripes, 0) == [0, 0]
 }
 
-fn expect_plain_selections(recipe: Recipe) {
+fn expect_plain_selections(recipe: Recipe, pattern: Backing, y: Size) {
   chart = recipe.chart()
-  var needles = Needles(chart.width), packed = List<u8>(), expected = List<u8>()
+  symbols = chart.yarns.map(yarn => u8(yarn.symbol))
+  var back = List.filled(chart.width, u8(0))
   for number in 0..chart.height {
-    (front, back) = (chart.row(number), chart.row(chart.height - 1 - number))
-    needles.load(front, back)
-    for yarn in chart.yarns {
+    pattern.fill_row(y + number, symbols, edit back)
+    for turn, symbol in symbols {
       for from in Side.all {
-        needles.append_selection(yarn.symbol, from, edit packed)
-        expected.extend(plain.selection(front, back, yarn.symbol, from))
+        expect selection(chart.row(number), symbols, turn, from, pattern, y + number)
+          == plain.selection(chart.row(number), back, symbol, from)
       }
     }
   }
-
-  expect packed == expected
 }
 
-test "selections match the plain version's" (recipe: Recipe) { expect_plain_selections(recipe) }
+test "selections match the plain version's" (recipe: Recipe, pattern: Backing, y: u32) {
+  expect_plain_selections(Recipe { ..recipe, height: min(recipe.height, 2) }, pattern, y)
+}
 
 test "selections match the plain version's at every width up to several blocks" {
-  for width in 1..=140 {
-    expect_plain_selections(Recipe { width, yarn_count: 3, height: 2, seed: u32(width) })
+  pattern = each(Backing.all)
+  for width in 1..=270 {
+    expect_plain_selections(
+      Recipe { width, yarn_count: 3, height: 2, seed: u32(width) },
+      pattern,
+      width,
+    )
   }
 }

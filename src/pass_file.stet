@@ -16,12 +16,12 @@
 
 import cursor { Cursor }
 import ./chart { Side, Symbol, Yarn }
-import ./needles { Needles }
+import ./needles
 import ./source { Source, Window, slack }
 
 const magic = "KNITPASS"
 const no_yarn: u8 = 0
-const row_end: u8 = '\n'
+pub const row_end: u8 = '\n'
 
 pub data Header { width: Size, height: Size, yarns: List<Yarn> }
 
@@ -46,14 +46,10 @@ pub fn put_header(edit out: List<u8>, header: Header) {
   }
 }
 
-pub fn put_pass(edit out: List<u8>, from: Side, symbol: Symbol, row: Needles) {
-  out.extend([arrow(from), symbol])
-  row.append_selection(symbol, from, edit out)
+// Writes the two bytes that a move begins with.
+pub inline fn put_move(edit out: [u8], from: Side, symbol: Symbol?) {
+  (out[0], out[1]) = (arrow(from), if symbol is some(yarn) { u8(yarn) } else { no_yarn })
 }
-
-pub fn put_empty_move(edit out: List<u8>, from: Side) { out.extend([arrow(from), no_yarn]) }
-
-pub fn put_row_end(edit out: List<u8>) { out.push(row_end) }
 
 // `padded` is the selection, with a window's slack on both sides.
 pub data Pass { from: Side, symbol: u8, padded: [u8] }

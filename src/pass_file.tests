@@ -23,11 +23,9 @@ fn read_row(file: [u8]) {
 fn header_of(file: [u8]) -> Header { read_header(:memory(copy file)) }
 
 test "each kind of step reads back" {
-  var moves = List<u8>(), row = Needles(5)
-  row.load("xx...", "x.x.x")
-  put_empty_move(edit moves, :left)
-  put_pass(edit moves, :right, 'x', row)
-  put_row_end(edit moves)
+  var moves: List<u8> = [0, 0, 0, 0, 0b1001_0001, 0b11, row_end]
+  put_move(edit moves, :left, none)
+  put_move(edit moves[2..], :right, 'x')
 
   file = file_of(moves)
   window = Source.memory(file).window(30, file.size)

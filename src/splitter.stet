@@ -2,8 +2,7 @@
 // before it's passed on.
 
 import crc
-import ./backing { Backing }
-import ./chart
+import ./backing { Backing, Repeat }
 import ./machine { Machine, Threading }
 import ./needles { Needles }
 import ./pace { Pace }
@@ -12,7 +11,6 @@ import ./planner { Planner }
 import ./sheet { Rows, Sheet }
 import ./source { Source, Window, slack }
 import ./unpack { Face }
-import ./yarn_set { YarnSet }
 
 pub data Counts { passes: Int = 0, empty_moves: Int = 0 }
 
@@ -31,13 +29,14 @@ pub fn split<S: Owned, E: Copy>(
   pass_file.put_header(edit top, header)
   add(edit out, top)
 
+  repeats = List.filled_by(header.yarns.size, i => Repeat(pattern, i + 1, header.width))
   rows_per_batch = max(pace.piece_size / design.stride, 1)
   var (file, plan) = pace.fold_stream(
     Plan { planner: Planner(design.yarns) },
     (edit so_far) => so_far.next_batch(text, design, rows_per_batch),
     Output { out, checksum: crc.crc32(0, top), threading: Threading(header.yarns) },
     (take batch) => {
-      moves = pack(batch, header, pattern)
+      moves = pack(batch, header, repeats)
       check(moves, header, batch.rows) catch e { panic("the machine refused the passes: {e}") }
     },
     (edit so_far, take knitted) => {
@@ -61,48 +60,53 @@ data Output<S> { out: S, checksum: u32, threading: Threading }
 data Plan { planner: Planner, rows: Size = 0, counts: Counts = Counts {} }
 
 // `planner` is as it is before the first row.
-data Batch { rows: Rows, planner: Planner }
-
-fn symbols_of(set: YarnSet, yarns: [chart.Yarn]) -> List<u8> {
-  var symbols = List<u8>()
-  for place, yarn in yarns {
-    if set.has(place) { symbols.push(yarn.symbol) }
-  }
-
-  symbols
-}
+data Batch { rows: Rows, planner: Planner, counts: Counts }
 
 simd fn Plan.next_batch(edit self, text: Source, design: Sheet, max_rows: Size) -> Batch? {
   if @rows == design.height { return none }
 
   rows = design.read(text, @rows, min(max_rows, design.height - @rows))
   planner = @planner
+  var counts = Counts {}
   for yarns in rows.yarns {
-    @counts.passes += yarns.count()
-    @counts.empty_moves += @planner.plan_row(yarns).moves - yarns.count()
+    counts.passes += yarns.count()
+    counts.empty_moves += @planner.plan_row(yarns).moves - yarns.count()
   }
 
   @rows += rows.yarns.size
-  Batch { rows, planner }
+  @counts.passes += counts.passes
+  @counts.empty_moves += counts.empty_moves
+  Batch { rows, planner, counts }
 }
 
-fn pack(batch: Batch, header: Header, pattern: Backing) -> Window {
-  var out = List.filled(slack, u8(0)), planner = batch.planner, row = Needles(header.width)
-  var back = List.filled(header.width, u8(0))
-  for number, yarns in batch.rows.yarns {
-    symbols = symbols_of(yarns, header.yarns)
-    pattern.fill_row(batch.rows.first + number, symbols, edit back)
-    row.load(batch.rows.padded(number)[slack..slack + header.width], back)
-
-    planner.plan_row(yarns).each_move((from, yarn) => match yarn {
-      some(place) => pass_file.put_pass(edit out, from, header.yarns[place].symbol, row)
-      none => pass_file.put_empty_move(edit out, from)
+// `repeats` has the backing for each number of yarns, from one up.
+simd fn pack(batch: Batch, header: Header, repeats: [Repeat]) -> Window {
+  size = needles.selection_size(header.width)
+  rows = batch.rows.yarns
+  total = rows.size + (2 + size) * batch.counts.passes + 2 * batch.counts.empty_moves
+  var out = List.filled(total + 2 * slack, u8(0)), at: Size = slack
+  var planner = batch.planner, bed = Needles(header.width)
+  for number, yarns in rows {
+    row = batch.rows.padded(number)
+    back = repeats[yarns.count() - 1]
+    first_turn = back.first_turn(batch.rows.first + number)
+    planner.plan_row(yarns).each_move((from, yarn) => {
+      if yarn is some(place) {
+        symbol = header.yarns[place].symbol
+        pass_file.put_move(edit out[at..], from, symbol)
+        share = back.share(first_turn, yarns.before(place).count(), from)
+        bed.select(row, symbol, from, share, edit out[at + 2..])
+        at += 2 + size
+      } else {
+        pass_file.put_move(edit out[at..], from, none)
+        at += 2
+      }
     })
 
-    pass_file.put_row_end(edit out)
+    out[at] = pass_file.row_end
+    at += 1
   }
 
-  out.grow_by(slack, 0)
   Window { start: 0, padded: out }
 }
 
