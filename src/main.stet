@@ -102,33 +102,19 @@ fn read_chart(file: cli.FileOrDash, text: Source) -> Chart {
 // If the text is untidy, this fails and has saved nothing.
 fn split_tidy(text: Source, options: SplitOptions) {
   design = Sheet.of(text)
-  pace = Pace(text.size(), growth: 1)
+  pace = Pace(text.size())
   out = options.out.path()
   var counts = Counts {}
   if pace.is_shared and options.preview is none and is_plain_file(out) {
     file_changes.save_by_writer(out, (edit writer) => {
-      (writer, counts) = splitter.split(
-        text,
-        design,
-        options.backing,
-        pace,
-        writer.take(),
-        (edit to, bytes) => to.add(bytes),
-      )
+      counts = splitter.split(text, design, options.backing, pace, bytes => writer.add(bytes))
     }) catch io.Error(e) {
       fail Failure.write_failed("{e}")
     }
   } else {
     var passes = List<u8>()
     passes.reserve(text.size())
-    (passes, counts) = splitter.split(
-      text,
-      design,
-      options.backing,
-      pace,
-      passes,
-      (edit to, bytes) => to.extend(bytes),
-    )
+    counts = splitter.split(text, design, options.backing, pace, bytes => passes.extend(bytes))
     save(out, passes)
     if options.preview?.path() is some(path) {
       // Two names for a new file can only be told from two files once it exists.
@@ -149,7 +135,7 @@ fn is_plain_file(path: Path) -> Bool {
 }
 
 fn save_preview(path: Path, passes: Source) {
-  checked = survey.of(passes, :knitting, Pace(passes.size(), growth: 4)) catch e {
+  checked = survey.of(passes, :knitting, Pace(passes.size())) catch e {
     panic("the machine refused the passes: {e}")
   }
 
@@ -162,7 +148,7 @@ fn save_preview(path: Path, passes: Source) {
 
 fn print(file: cli.FileOrDash, view: View) {
   input = open_input(file)
-  pace = Pace(input.source.size(), growth: if view is :moves { 4 } else { 2 })
+  pace = Pace(input.source.size())
   printer.print(
     input.source,
     view,

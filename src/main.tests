@@ -83,8 +83,7 @@ test "the preview is drawn from the passes that were saved" with scenarios {
   with_tool(() => {
     expect run_command("split stars -o a -p a.png --backing checks").exit_code == 0
     passes = Source.memory(read_file_bytes("a") else panic("no passes were saved"))
-    expect read_file_bytes("a.png")
-      == preview.to_png(passes, survey.of(passes, :knitting, Pace(1, 1)))
+    expect read_file_bytes("a.png") == preview.to_png(passes, survey.of(passes, :knitting, Pace(1)))
   })
 }
 

@@ -1,24 +1,19 @@
 // How a job is cut into pieces, and whether cores share them.
 
 import cores
+import parallel
 
 pub data Pace { piece_size: Size, is_shared: Bool } where piece_size > 0
 
 // Starting the cores takes about as long as this many bytes do.
 const worth_sharing = 1 << 21
 
-// Handing a piece to another core takes a while, so shared ones are large. A core that works alone
-// is better off with small ones, as it's slow to touch memory for the first time.
-const shared_output = 480_000
-const lone_size = 1 << 14
-
-// For a job that reads `size` bytes, and writes up to `growth` times as many.
-pub fn Pace.new(size: Size, growth: Size) -> Pace {
-  require 1 <= growth <= 4
-
-  if size < worth_sharing { return Pace { piece_size: lone_size, is_shared: false } }
-
-  Pace { piece_size: shared_output / growth, is_shared: true }
+// For a job that reads this many bytes. Handing a piece to another core takes a while, so shared
+// ones are large. A core that works alone is better off with small ones, as it's slow to touch
+// memory for the first time.
+pub fn Pace.new(size: Size) -> Pace {
+  is_shared = size >= worth_sharing
+  Pace { piece_size: if is_shared { 240_000 } else { 1 << 14 }, is_shared }
 }
 
 // Passes what `work` makes of each item to `add`, in order.
@@ -36,20 +31,44 @@ pub inline fn Pace.fold<T: Any, S: Owned, R: Copy + Owned, E: Copy>(
   total
 }
 
-// The same, for items that `next` makes in turn from `source`, which is returned too.
-pub inline fn Pace.fold_stream<T: Owned, Q: Owned, S: Owned, R: Copy + Owned, E: Copy>(
+// Has `work`, which may read files, change each item.
+pub inline fn Pace.each<T: Copy + Owned, E: Copy>(
   self,
-  take source: Q,
-  next: concurrent fn(edit Q) -> T? fails E,
-  take initial: S,
-  work: concurrent fn(take T) -> R fails E,
-  add: concurrent fn(edit S, take R) fails E,
-) -> (S, Q) {
-  if @is_shared {
-    return cores.fold_stream(source, next, :in_order, initial, work, add)
+  edit items: List<T>,
+  work: concurrent fn(Int, edit T) fails E,
+) {
+  if not @is_shared {
+    for i in 0..items.size { work(i, edit items[i]) }
+    return
   }
 
-  var total = initial
-  while next(edit source) is some(item) { add(edit total, work(item)) }
-  (total, source)
+  // An item has to be moved to the core that changes it, and back.
+  count = items.size
+  items.reverse()
+  (items, _) = cores.fold_stream(
+    items.take(),
+    (edit left) => (count - left.size, try left.pop()),
+    :in_order,
+    List<T>(),
+    (take numbered) => {
+      work(numbered.0, edit numbered.1)
+      take numbered.1
+    },
+    (edit done, take item) => done.push(item),
+  )
+}
+
+// Runs `task` on this core, while the others have `work` change each item.
+pub inline fn Pace.beside<T: Owned, E>(
+  self,
+  task: nonblocking fn() fails E,
+  edit items: [T],
+  work: pure fn(Int, edit T),
+) {
+  if @is_shared {
+    _ = parallel.both_complete(task, () => items.parallel_each(work))
+  } else {
+    task()
+    for i in 0..items.size { work(i, edit items[i]) }
+  }
 }

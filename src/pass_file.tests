@@ -16,9 +16,7 @@ fn file_of(moves: [u8]) -> List<u8> {
   file
 }
 
-fn read_row(file: [u8]) {
-  _ = survey.of(:memory(copy file), :format, Pace(file.size, 1))
-}
+fn read_row(file: [u8]) { _ = survey.of(:memory(copy file), :format, Pace(file.size)) }
 
 fn header_of(file: [u8]) -> Header { read_header(:memory(copy file)) }
 

@@ -19,7 +19,12 @@ pub fn print<S: Owned, E: Copy>(
   take out: S,
   add: concurrent fn(edit S, [u8]) fails E,
 ) -> S {
-  checked = survey.of(file, if view is :moves { :format } else { :knitting }, pace)
+  // A listing is about twice as long as a chart, so its pieces are half the size.
+  checked = match view {
+    :knitted(_) => survey.of(file, :knitting, pace)
+    :moves => survey.of(file, :format, Pace { ..pace, piece_size: pace.piece_size.ceil_div(2) })
+  }
+
   add(edit out, chart.legend(checked.header.yarns) + if view is :moves { "" } else { "chart\n" })
 
   // A chart's top row is the last in the file.

@@ -68,33 +68,33 @@ fn read_head(text: Source) -> (List<u8>, Size) {
 }
 
 // Some rows of a chart, from the bottom up, and the yarns that each one shows.
-pub data Rows { first: Size, yarns: List<YarnSet>, window: Window, stride: Size, width: Size }
+pub data Rows { first: Size = 0, yarns: List<YarnSet> = [], window: Window = Window {} }
 
-// Has a window's slack on both sides.
-pub inline fn Rows.padded(self, number: Int) -> [u8] {
-  start = (@yarns.size - 1 - number) * @stride
-  @window.padded[start..start + @width + 2 * slack]
+// Row `number` of these, with a window's slack on both sides.
+pub inline fn Sheet.padded_row(self, rows: Rows, number: Int) -> [u8] {
+  start = (rows.yarns.size - 1 - number) * @stride
+  rows.window.padded[start..start + @width + 2 * slack]
 }
 
-pub fn Sheet.read(self, text: Source, first: Size, count: Size) -> Rows {
+// Replaces `rows` with the `count` from row `first` up.
+pub fn Sheet.read(self, text: Source, first: Size, count: Size, edit rows: Rows) {
   require count > 0, first + count <= @height
 
   start = @top + (@height - first - count) * @stride
-  window = text.window(start, start + count * @stride)
-  yarns = @find_yarns(window, count, is_bottom: first == 0) else fail Untidy {}
-  Rows { first, yarns, window, stride: @stride, width: @width }
+  text.read_into(start, start + count * @stride, edit rows.window)
+  rows.first = first
+  rows.yarns.truncate(count)
+  rows.yarns.grow_to(count, YarnSet {})
+  @find_yarns(rows.window, first == 0, edit rows.yarns)
 }
 
-simd fn Sheet.find_yarns(self, window: Window, count: Size, is_bottom: Bool) -> List<YarnSet>? {
-  var yarns = List.filled(count, YarnSet {})
-  for line in 0..count {
+simd fn Sheet.find_yarns(self, window: Window, is_bottom: Bool, edit yarns: [YarnSet]) {
+  for line in 0..yarns.size {
     row = window.padded[slack + line * @stride..]
-    yarns[count - 1 - line] = try @finder.yarns_in(row)
+    yarns[yarns.size - 1 - line] = @finder.yarns_in(row) else fail Untidy {}
     if row[@width] != @after_row or row[@stride - 1] != '\n' {
       // Only blank space follows the bottom row.
-      if not is_bottom or line < count - 1 { return none }
+      if not is_bottom or line < yarns.size - 1 { fail Untidy {} }
     }
   }
-
-  yarns
 }

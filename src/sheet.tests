@@ -5,12 +5,12 @@ import ./samples { Damage, Recipe }
 fn read_whole(text: [u8], rows_at_once: Size) -> Chart? {
   input = Source.memory(copy text)
   design = Sheet.of(input) catch Untidy(_) { return none }
-  var cells = List<u8>()
+  var cells = List<u8>(), rows = Rows {}
   for first in 0..design.height by rows_at_once {
     count = min(rows_at_once, design.height - first)
-    rows = design.read(input, first, count) catch Untidy(_) { return none }
+    design.read(input, first, count, edit rows) catch Untidy(_) { return none }
     for number, shown in rows.yarns {
-      row = rows.padded(number)[slack..slack + design.width]
+      row = design.padded_row(rows, number)[slack..slack + design.width]
       for place, yarn in design.yarns { expect shown.has(place) == row.has(yarn.symbol) }
       cells.extend(row)
     }

@@ -9,9 +9,16 @@ pub const slack = 32
 const page = 4096
 
 // The input from offset `start` on, with `slack` bytes of no meaning before and after it.
-pub data Window { start: Size, padded: List<u8> } where padded.size >= 2 * slack
+pub data Window { start: Size = 0, padded: List<u8> = List.filled(2 * slack, 0) }
+  where padded.size >= 2 * slack
 
 pub fn Window.bytes(self) -> [u8] { @padded[slack..@padded.size - slack] }
+
+// Leaves the bytes with no meaning, and only clears those that are new.
+pub fn Window.resize(edit self, size: Size) {
+  @padded.truncate(size + 2 * slack)
+  @padded.grow_to(size + 2 * slack, 0)
+}
 
 // A file is read as far as the size that it had when it was opened.
 pub type Source = memory(List<u8>) | file(io.File, Size)
@@ -41,20 +48,26 @@ pub fn Source.changed(self) -> Unreadable {
 
 // The window stops short of `end` if the input does.
 pub fn Source.window(self, start: Size, end: Int) -> Window {
+  var part = Window {}
+  @read_into(start, end, edit part)
+  part
+}
+
+// The same, in the memory of a window that's no longer needed.
+pub fn Source.read_into(self, start: Size, end: Int, edit part: Window) {
   require start <= min(end, @size())
 
-  // Where it can be, the slack is the input's own bytes, so that nothing has to be moved.
   size = min(end, @size()) - start
-  (from, to) = (max(start - slack, 0), min(start + size + slack, @size()))
-  var padded = match self {
-    :memory(bytes) => copy bytes[from..to]
+  part.resize(size)
+  part.start = start
+  match self {
+    :memory(bytes) => part.padded[slack..slack + size].copy_from(bytes[start..start + size])
     :file(file, _) => {
-      part = file.read_exact(from, to - from) catch e { fail Unreadable { reason: "{e}" } }
-      part else fail @changed()
+      count = file.read_at(start, edit part.padded[slack..slack + size]) catch e {
+        fail Unreadable { reason: "{e}" }
+      }
+
+      if count < size { fail @changed() }
     }
   }
-
-  if start < slack { padded = List.filled(slack - start, u8(0)) + padded }
-  padded.grow_to(size + 2 * slack, 0)
-  Window { start, padded }
 }

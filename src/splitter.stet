@@ -3,6 +3,7 @@
 
 import crc
 import ./backing { Backing, Repeat }
+import ./checksums
 import ./machine { Machine, Threading }
 import ./needles { Needles }
 import ./pace { Pace }
@@ -12,87 +13,119 @@ import ./sheet { Rows, Sheet }
 import ./source { Source, Window, slack }
 import ./unpack { Face }
 
+const batches_per_round = 16
+
 pub data Counts { passes: Int = 0, empty_moves: Int = 0 }
 
-// Gives `add` a whole pass file in order, along with `out`, which it then returns. If the text
-// turns out to be untidy, that's only part of a file.
-pub fn split<S: Owned, E: Copy>(
+// Gives `add` a whole pass file in order. If the text turns out to be untidy, it's only a part.
+pub fn split<E>(
   text: Source,
   design: Sheet,
   pattern: Backing,
   pace: Pace,
-  take out: S,
-  add: concurrent fn(edit S, [u8]) fails E,
-) -> (S, Counts) {
+  add: nonblocking fn([u8]) fails E,
+) -> Counts {
   header = Header { width: design.width, height: design.height, yarns: design.yarns }
   var top = List<u8>()
   pass_file.put_header(edit top, header)
-  add(edit out, top)
+  add(top)
 
   repeats = List.filled_by(header.yarns.size, i => Repeat(pattern, i + 1, header.width))
-  rows_per_batch = max(pace.piece_size / design.stride, 1)
-  var (file, plan) = pace.fold_stream(
-    Plan { planner: Planner(design.yarns) },
-    (edit so_far) => so_far.next_batch(text, design, rows_per_batch),
-    Output { out, checksum: crc.crc32(0, top), threading: Threading(header.yarns) },
-    (take batch) => {
-      moves = pack(batch, header, repeats)
-      check(moves, header, batch.rows) catch e { panic("the machine refused the passes: {e}") }
-    },
-    (edit so_far, take knitted) => {
-      if not so_far.threading.follow(knitted.before, knitted.after) {
-        panic("the machine refused the passes: a yarn or the carriage is on the other side")
+  var output = Output { checksum: crc.crc32(0, top), threading: Threading(header.yarns) }
+  var planner = Planner(header.yarns), counts = Counts {}
+  batch_rows = max(pace.piece_size / design.stride, 1)
+  round_rows = batch_rows * if pace.is_shared { batches_per_round } else { 1 }
+
+  // One round's passes are written while the next are packed. A fold could do that too, but the
+  // runtime only starts the disk early for writes from outside one, which saves a third of the
+  // time.
+  var batches = List<Rows>(), packed = List<Passes>(), waiting = List<Passes>()
+  for start in 0..header.height by round_rows {
+    count = min(round_rows, header.height - start).ceil_div(batch_rows)
+    batches.truncate(count)
+    batches.grow_to(count, Rows {})
+    packed.truncate(count)
+    packed.grow_to(count, Passes { before: output.threading, after: output.threading })
+
+    pace.each(edit batches, (i, edit rows) => {
+      first = start + i * batch_rows
+      design.read(text, first, min(batch_rows, header.height - first), edit rows)
+    })
+
+    plans = batches.map(rows => plan(edit planner, rows, edit counts))
+    pace.beside(() => output.write(waiting, add), edit packed, (i, edit passes) => {
+      pack(design, batches[i], plans[i], repeats, edit passes.moves)
+      passes.check(design, header, batches[i]) catch e {
+        panic("the machine refused the passes: {e}")
       }
+    })
 
-      so_far.checksum = crc.crc32(so_far.checksum, knitted.moves.bytes())
-      add(edit so_far.out, knitted.moves.bytes())
-    },
-  )
-
-  add(edit file.out, file.checksum.le_bytes())
-  (take file.out, plan.counts)
-}
-
-// The file so far, and where its moves leave the machine.
-data Output<S> { out: S, checksum: u32, threading: Threading }
-
-// Rows have to be planned in order, but can then be packed in any.
-data Plan { planner: Planner, rows: Size = 0, counts: Counts = Counts {} }
-
-// `planner` is as it is before the first row.
-data Batch { rows: Rows, planner: Planner, counts: Counts }
-
-simd fn Plan.next_batch(edit self, text: Source, design: Sheet, max_rows: Size) -> Batch? {
-  if @rows == design.height { return none }
-
-  rows = design.read(text, @rows, min(max_rows, design.height - @rows))
-  planner = @planner
-  var counts = Counts {}
-  for yarns in rows.yarns {
-    counts.passes += yarns.count()
-    counts.empty_moves += @planner.plan_row(yarns).moves - yarns.count()
+    swap(edit packed, edit waiting)
   }
 
-  @rows += rows.yarns.size
-  @counts.passes += counts.passes
-  @counts.empty_moves += counts.empty_moves
-  Batch { rows, planner, counts }
+  output.write(waiting, add)
+  add(output.checksum.le_bytes())
+  counts
 }
 
+// A batch's moves. They knit its rows if everything is where `before` has it.
+data Passes { moves: Window = Window {}, checksum: u32 = 0, before: Threading, after: Threading }
+
+// The checksum of the file so far, and where its moves leave the machine.
+data Output { checksum: u32, threading: Threading }
+
+inline fn Output.write<E>(edit self, batches: [Passes], add: nonblocking fn([u8]) fails E) {
+  for batch in batches {
+    if not @threading.follow(batch.before, batch.after) {
+      panic("the machine refused the passes: a yarn or the carriage is on the other side")
+    }
+
+    @checksum = checksums.join(@checksum, batch.checksum, batch.moves.bytes().size)
+    add(batch.moves.bytes())
+  }
+}
+
+// Batches have to be planned in order, but can then be packed in any. `planner` is as it is before
+// the batch's first row.
+data Plan { planner: Planner, counts: Counts }
+
+simd fn plan(edit planner: Planner, rows: Rows, edit total: Counts) -> Plan {
+  before = planner
+  var passes = 0, moves = 0
+  for yarns in rows.yarns {
+    passes += yarns.count()
+    moves += planner.plan_row(yarns).moves
+  }
+
+  total.passes += passes
+  total.empty_moves += moves - passes
+  Plan { planner: before, counts: Counts { passes, empty_moves: moves - passes } }
+}
+
+// Another core may have read the rows, so each is fetched this many bytes before it's needed.
+const fetch_ahead = 4096
+
 // `repeats` has the backing for each number of yarns, from one up.
-simd fn pack(batch: Batch, header: Header, repeats: [Repeat]) -> Window {
-  size = needles.selection_size(header.width)
-  rows = batch.rows.yarns
-  total = rows.size + (2 + size) * batch.counts.passes + 2 * batch.counts.empty_moves
-  var out = List.filled(total + 2 * slack, u8(0)), at: Size = slack
-  var planner = batch.planner, bed = Needles(header.width)
-  for number, yarns in rows {
-    row = batch.rows.padded(number)
+simd fn pack(design: Sheet, batch: Rows, planned: Plan, repeats: [Repeat], edit moves: Window) {
+  size = needles.selection_size(design.width)
+  moves.resize(
+    batch.yarns.size + (2 + size) * planned.counts.passes + 2 * planned.counts.empty_moves
+  )
+  edit out = moves.padded[slack..]
+  var planner = planned.planner, bed = Needles(design.width), at: Size = 0
+  var fetched = batch.window.padded.size
+  for number, yarns in batch.yarns {
+    while fetched > (batch.yarns.size - 1 - number) * design.stride - fetch_ahead {
+      fetched -= 64
+      batch.window.padded.prefetch(fetched)
+    }
+
+    row = design.padded_row(batch, number)
     back = repeats[yarns.count() - 1]
-    first_turn = back.first_turn(batch.rows.first + number)
+    first_turn = back.first_turn(batch.first + number)
     planner.plan_row(yarns).each_move((from, yarn) => {
       if yarn is some(place) {
-        symbol = header.yarns[place].symbol
+        symbol = design.yarns[place].symbol
         pass_file.put_move(edit out[at..], from, symbol)
         share = back.share(first_turn, yarns.before(place).count(), from)
         bed.select(row, symbol, from, share, edit out[at + 2..])
@@ -106,27 +139,24 @@ simd fn pack(batch: Batch, header: Header, repeats: [Repeat]) -> Window {
     out[at] = pass_file.row_end
     at += 1
   }
-
-  Window { start: 0, padded: out }
 }
-
-// Moves that knit their rows, if everything is where `before` has it.
-data Knitted { moves: Window, before: Threading, after: Threading }
 
 data NotTheChart {}
 
-simd fn check(take moves: Window, header: Header, rows: Rows) -> Knitted {
+// Has the machine knit the moves, and compares what it knits with the rows.
+simd fn Passes.check(edit self, design: Sheet, header: Header, rows: Rows) {
   width = header.width
-  before = Threading.guess(moves, header, 0)
-  var reader = Reader(moves, width, 0)
-  var knitter = Machine(width, before)
+  @before = Threading.guess(@moves, header, 0)
+  var reader = Reader(@moves, width, 0), knitter = Machine(width, @before)
   var front = Face(width, :front)
   for number in 0..rows.yarns.size {
     knitter.knit_row(edit reader, pass => front.paint(pass, pass.symbol))
-    if front.finish_row() != rows.padded(number)[slack..slack + width] { fail NotTheChart {} }
+    if front.finish_row() != design.padded_row(rows, number)[slack..slack + width] {
+      fail NotTheChart {}
+    }
   }
 
-  if reader.offset() != moves.bytes().size { fail NotTheChart {} }
+  if reader.offset() != @moves.bytes().size { fail NotTheChart {} }
 
-  Knitted { moves, before, after: knitter.threading }
+  (@after, @checksum) = (knitter.threading, crc.crc32(0, @moves.bytes()))
 }

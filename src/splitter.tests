@@ -6,8 +6,8 @@ data Split { file: List<u8>, passes: Int, empty_moves: Int }
 
 fn split_text(text: [u8], pattern: Backing, pace: Pace) -> Split {
   input = Source.memory(copy text)
-  (file, counts) =
-    split(input, Sheet.of(input), pattern, pace, List<u8>(), (edit to, bytes) => to.extend(bytes))
+  var file = List<u8>()
+  counts = split(input, Sheet.of(input), pattern, pace, bytes => file.extend(bytes))
   Split { file, passes: counts.passes, empty_moves: counts.empty_moves }
 }
 
@@ -71,11 +71,20 @@ fn check_against(text: Str, other: Str) {
   file = plain.split(design, :birdseye)
   input = Source.memory(copy other.bytes)
   moves = Source.memory(copy file[header.size()..file.size - 4]).window(0, file.size)
-  _ = check(moves, header, Sheet.of(input).read(input, 0, design.height))
+  expected = Sheet.of(input)
+  var rows = Rows {}, passes = Passes { moves, before: Threading([]), after: Threading([]) }
+  expected.read(input, 0, design.height, edit rows)
+  passes.check(expected, header, rows)
 }
 
 test "the check stops passes that knit something else" {
   two_yarns = "yarn a #000000\nyarn b #ffffff\nchart\n"
   check_against("{two_yarns}ab\nba", "{two_yarns}ab\nba")
   expect check_against("{two_yarns}ab\nba", "{two_yarns}aa\nba") fails NotTheChart {}
+}
+
+test "a file of several rounds is the plain version's" (seed: u32, times: u8) {
+  design = Recipe { width: 9, yarn_count: 4, height: 1, seed }.taller(1 + Int(times) / 2)
+  expect split_text(design.to_text(), :checks, Pace { piece_size: 20, is_shared: true }).file
+    == plain.split(design, :checks)
 }

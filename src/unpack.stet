@@ -13,7 +13,7 @@ pub type Bed = front | back
 // How to find some needles in a pass from one side. A block's needles are among 16 bytes, which for
 // block 0 start at `first` in the padded selection, and move by `step` for each block after it. Of
 // those, stitch k has the `bits[k]` of byte `byte_of[k]`.
-pub type Lanes { first: Int, step: Int, byte_of: [u8; block], bits: [u8; block] }
+pub type Lanes { first: Size, step: i8, byte_of: [u8; block], bits: [u8; block] }
 
 // Picks the needles of one bed, or of both.
 pub fn Lanes.new(width: Size, from: Side, bed: Bed?) -> Lanes {
@@ -37,11 +37,12 @@ pub fn Lanes.new(width: Size, from: Side, bed: Bed?) -> Lanes {
 // Sets each stitch to `show(its selected bits, what it was)`. The bits aren't shifted down.
 // `stitches` is a row that's filled out to whole blocks.
 pub inline fn Lanes.unpack(self, pass: Pass, edit stitches: [u8], show: fn(u8, u8) -> u8) {
-  var byte_of = [u8(0); block], bits = [u8(0); block], from = @first
-  for k in 0..block { byte_of[k] = @byte_of[k] & 15 }
+  var byte_of = [u8(0); block], bits = [u8(0); block]
+  for k in 0..block { byte_of[k] = @byte_of[k] }
   for k in 0..block { bits[k] = @bits[k] }
-  step = @step
+  (first, step) = (@first, Int(@step))
   for number in 0..stitches.size / block {
+    from = first + step * number
     bytes = pass.padded[from..from + 16]
     var near = [u8(0); 16], picked = [u8(0); block]
     for k in 0..16 { near[k] = bytes[k] }
@@ -49,8 +50,6 @@ pub inline fn Lanes.unpack(self, pass: Pass, edit stitches: [u8], show: fn(u8, u
     for k in 0..block {
       stitches[block * number + k] = show(picked[k], stitches[block * number + k])
     }
-
-    from += step
   }
 }
 
