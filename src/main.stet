@@ -1,5 +1,6 @@
 // The knitpass command. This is the only module that opens or saves files.
 import cli
+import cores
 import file_changes
 import io
 import system
@@ -68,8 +69,24 @@ fn refuse_overwrite(kept: io.Stat?, output: Path, message: Str) {
   }
 }
 
-fn save(path: Path, bytes: [u8]) {
-  io.save_or_print(path, add => add(bytes)) catch e { fail Failure.write_failed("{e}") }
+// What's written to anything else, such as a pipe, can't be taken back.
+fn is_plain_file(path: Path) -> Bool {
+  stat = io.stat_no_follow(path) catch e { fail Failure.write_failed("{e}") }
+  stat is none or stat?.kind == :file
+}
+
+// `name` is the path as it was typed.
+data Output { path: Path, name: Text }
+
+fn save(output: Output, bytes: [u8]) {
+  // `io.save` spares a copy of the bytes, but in these two folders it isn't all or nothing.
+  path = output.path
+  is_ordinary = not ["/dev/", "/sys/"].any(folder => output.name.starts_with(folder))
+  if is_ordinary and is_plain_file(path) {
+    io.save(path, bytes) catch e { fail Failure.write_failed("{e}") }
+  } else {
+    io.save_or_print(path, add => add(bytes)) catch e { fail Failure.write_failed("{e}") }
+  }
 }
 
 fn split_chart(file: cli.FileOrDash, options: SplitOptions) {
@@ -103,10 +120,10 @@ fn read_chart(file: cli.FileOrDash, text: Source) -> Chart {
 fn split_tidy(text: Source, options: SplitOptions) {
   design = Sheet.of(text)
   pace = Pace(text.size())
-  out = options.out.path()
+  out = Output { path: options.out.path(), name: options.out.text() }
   var counts = Counts {}
-  if pace.is_shared and options.preview is none and is_plain_file(out) {
-    file_changes.save_by_writer(out, (edit writer) => {
+  if pace.is_shared and options.preview is none and is_plain_file(out.path) {
+    file_changes.save_by_writer(out.path, (edit writer) => {
       counts = splitter.split(text, design, options.backing, pace, bytes => writer.add(bytes))
     }) catch io.Error(e) {
       fail Failure.write_failed("{e}")
@@ -115,11 +132,10 @@ fn split_tidy(text: Source, options: SplitOptions) {
     var passes = List<u8>()
     passes.reserve(text.size())
     counts = splitter.split(text, design, options.backing, pace, bytes => passes.extend(bytes))
-    save(out, passes)
-    if options.preview?.path() is some(path) {
-      // Two names for a new file can only be told from two files once it exists.
-      refuse_overwrite(stat_output(out), path, one_output)
-      save_preview(path, :memory(passes))
+    if options.preview is some(picture) {
+      save_with_preview(passes, out, Output { path: picture.path(), name: picture.text() })
+    } else {
+      save(out, passes)
     }
   }
 
@@ -128,22 +144,31 @@ fn split_tidy(text: Source, options: SplitOptions) {
   io.print_error("{design.width} x {design.height} stitches, {passes}, {empty_moves}")
 }
 
-// What's written to anything else, such as a pipe, might not be possible to take back.
-fn is_plain_file(path: Path) -> Bool {
-  stat = io.stat_no_follow(path) catch e { fail Failure.write_failed("{e}") }
-  stat is none or stat?.kind == :file
+fn save_with_preview(take passes: List<u8>, out: Output, picture: Output) {
+  // Another core draws while this one waits for the disk.
+  made = Source.memory(passes)
+  cores.at_most(2)
+  results = cores.map([Job.save_passes, Job.draw], job => {
+    if job is :draw { return draw(made) }
+    if made is :memory(bytes) { save(out, bytes) }
+    none
+  })
+
+  // Two names for a new file can only be told from two files once it exists.
+  refuse_overwrite(stat_output(out.path), picture.path, one_output)
+  png = results[1] else fail Failure.write_failed("the preview is too large for a PNG file")
+  save(picture, png)
 }
 
-fn save_preview(path: Path, passes: Source) {
-  checked = survey.of(passes, :knitting, Pace(passes.size())) catch e {
+type Job = save_passes | draw
+
+// Returns none if the picture is too large.
+fn draw(passes: Source) -> List<u8>? {
+  checked = survey.of(passes, :knitting, Pace.alone()) catch e {
     panic("the machine refused the passes: {e}")
   }
 
-  picture = preview.to_png(passes, checked) catch preview.TooLarge(_) {
-    fail Failure.write_failed("the preview is too large for a PNG file")
-  }
-
-  save(path, picture)
+  preview.to_png(passes, checked) catch preview.TooLarge(_) { return none }
 }
 
 fn print(file: cli.FileOrDash, view: View) {

@@ -87,6 +87,22 @@ test "the preview is drawn from the passes that were saved" with scenarios {
   })
 }
 
+test "the passes are saved even if the preview can't be" with scenarios {
+  with_tool(() => {
+    expect run_command("split stars -o a -p no/a.png")
+      == CommandResult { exit_code: 3, stderr: "knitpass: \"no/a.png\": no such file or folder\n" }
+    expect read_file_bytes("a") == splitter.file_of(chart.parse(stars), :birdseye)
+  })
+}
+
+test "there's no preview of passes that couldn't be saved" with scenarios {
+  with_tool(() => {
+    expect run_command("split stars -o no/a -p a.png")
+      == CommandResult { exit_code: 3, stderr: "knitpass: \"no/a\": no such file or folder\n" }
+    expect read_file_bytes("a.png") is none
+  })
+}
+
 test "the preview never overwrites the chart or the passes" with scenarios {
   with_tool(() => {
     expect run_command("split stars -o a -p stars")

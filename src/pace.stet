@@ -12,9 +12,10 @@ const worth_sharing = 1 << 21
 // ones are large. A core that works alone is better off with small ones, as it's slow to touch
 // memory for the first time.
 pub fn Pace.new(size: Size) -> Pace {
-  is_shared = size >= worth_sharing
-  Pace { piece_size: if is_shared { 240_000 } else { 1 << 14 }, is_shared }
+  if size >= worth_sharing { Pace { piece_size: 240_000, is_shared: true } } else { Pace.alone() }
 }
+
+pub fn Pace.alone() -> Pace { Pace { piece_size: 1 << 14, is_shared: false } }
 
 // Passes what `work` makes of each item to `add`, in order.
 pub inline fn Pace.fold<T: Any, S: Owned, R: Copy + Owned, E: Copy>(
