@@ -41,6 +41,18 @@ pub fn Threading.guess(window: Window, header: Header, start: Size) -> Threading
 // Makes some moves that were tried from `before` and led to `after`. Returns false, and changes
 // nothing, unless the carriage and each yarn that `before` has are really there.
 pub fn Threading.follow(edit self, before: Threading, after: Threading) -> Bool {
+  claim result
+    == (before.carriage == old @carriage and every symbol in 0..256 {
+      before.parked[symbol] is none or before.parked[symbol] == (old @parked)[symbol]
+    })
+
+  claim if result { @carriage == after.carriage } else { self == old self }
+  claim if result {
+    every symbol in 0..256 {
+      @parked[symbol] == (after.parked[symbol] else (old @parked)[symbol])
+    }
+  }
+
   if before.carriage != @carriage { return false }
   for symbol in 0..256 {
     if before.parked[symbol] is not none and before.parked[symbol] != @parked[symbol] {

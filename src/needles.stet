@@ -17,6 +17,8 @@ pub fn selection_size(width: Size) -> Size { (width + 3) / 4 }
 // `real` has the bits of a selection that stand for needles, in whole blocks. `fronts` is scratch
 // space, with a bit for each stitch.
 pub type Needles { pub readonly width: Size, real: List<u8>, fronts: List<u8> }
+  claim @real.size % block == 0 and @real.size == 2 * @fronts.size
+  claim every i in 0..2 * @width { is_set(@real, i) }
 
 pub fn Needles.new(width: Size) -> Needles {
   size = selection_size(width).round_up(block)
@@ -43,10 +45,13 @@ pub inline fn Needles.select(
 ) {
   require row.size == @width + 2 * slack, out.size >= @real.size
 
-  // A front needle is selected exactly if its stitch has this yarn's color, in either direction.
-  tested claim every x in 0..@width {
-    is_set(out, if from is :left { 2 * x } else { 2 * (@width - x) - 1 })
-      == (row[slack + x] == symbol)
+  // A front needle is selected exactly if its stitch has this yarn's color, in either direction. A
+  // `Repeat` only sets even bits.
+  tested claim if back.blocks.all(byte => (byte & 0xaa) == 0) {
+    every x in 0..@width {
+      is_set(out, if from is :left { 2 * x } else { 2 * (@width - x) - 1 })
+        == (row[slack + x] == symbol)
+    }
   }
 
   if from is :left {

@@ -22,15 +22,15 @@ pub data Order { from: Side, near: YarnSet, far: YarnSet, moves: Size }
 // Returns the moves that knit a row of these yarns, and leaves everything where those moves end.
 pub inline fn Planner.plan_row(edit self, yarns: YarnSet) -> Order {
   // Each of the row's yarns is in one group, by the side where it last stopped, and no other is.
-  tested claim result.from == old @side
-  tested claim every yarn: Place {
+  claim result.from == old @side
+  claim every yarn: Place {
     result.near.has(yarn) == (yarns.has(yarn) and (old self).side_of(yarn) == result.from)
       and result.far.has(yarn) == (yarns.has(yarn) and (old self).side_of(yarn) != result.from)
   }
 
   // The next row is planned from where this one really ends.
-  tested claim (@side == old @side) == (result.moves % 2 == 0)
-  tested claim every yarn: Place {
+  claim (@side == old @side) == (result.moves % 2 == 0)
+  claim every yarn: Place {
     (@side_of(yarn) != (old self).side_of(yarn)) == yarns.has(yarn)
   }
 
