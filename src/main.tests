@@ -60,6 +60,17 @@ test "whatever fails, the pass file is the old one or the new one" with scenario
   })
 }
 
+test "so is one that's saved as it's split" with scenarios {
+  set_time_limit(120s)
+  with_tool(() => {
+    // A long text is split on all cores, however few its stitches.
+    scenarios.write_file("long", "#{" ".repeat(1 << 21)}\n{stars}")
+    expect run_command("split long -o a --backing checks").exit_code == 0
+    expect read_file_bytes("a") == splitter.file_of(chart.parse(stars), :checks)
+    check_all_or_nothing("split long -o a")
+  })
+}
+
 test "replay prints the chart, or its backing" with scenarios {
   with_tool(() => {
     expect run_command("split stars -o a").exit_code == 0

@@ -98,6 +98,13 @@ pub fn read_header(file: Source) -> Header {
   header
 }
 
+// Whether these bytes are read as exactly this header.
+pub fn Header.is_written_as(self, bytes: [u8]) -> Bool {
+  var input = cursor.new(bytes)
+  found = read_fields(edit input) catch _ { return false }
+  bytes.starts_with(magic) and input.is_at_end() and found == self
+}
+
 fn read_fields(edit input: Cursor) -> Header {
   _ = input.bytes(magic.size)
   width = read_size(edit input)

@@ -39,6 +39,9 @@ test "a header reads back" (recipe: Recipe) {
   header = Header { width: recipe.width, height: recipe.height, yarns: recipe.chart().yarns }
   var file = List<u8>()
   put_header(edit file, header)
+  expect header.is_written_as(file)
+  expect not Header { ..header, height: header.height + 1 }.is_written_as(file)
+
   file.grow_by(recipe.width * recipe.height, 0)
   expect header_of(file) == header
 }

@@ -28,6 +28,7 @@ pub fn split<E>(
   header = Header { width: design.width, height: design.height, yarns: design.yarns }
   var top = List<u8>()
   pass_file.put_header(edit top, header)
+  if not header.is_written_as(top) { panic("the header doesn't read back") }
   add(top)
 
   repeats = List.filled_by(header.yarns.size, i => Repeat(pattern, i + 1, header.width))
