@@ -5,6 +5,7 @@ The spec is a short brief and the machine is invented, so these were decided her
 - **Which yarns make a pass in a row?** Only those that the row shows on the front, and they share its backing. The other reading, where every yarn of the chart knits in every row, would make a thicker fabric and many more passes.
 - **What does an empty move carry?** Nothing. There's one carriage, and it crosses alone to fetch a yarn that's parked on the far side. No yarn moves without knitting.
 - **Are pieces shaped?** No. A chart is a rectangle, since the brief gives the machine no way to add or drop a stitch.
+- **Is a preview its picture, or its file's bytes?** Its picture: the size, the palette and every pixel. How it's compressed may change between versions.
 
 ## Rules that must always hold
 1. Every front stitch is knitted exactly once, in its charted color.
@@ -22,4 +23,5 @@ The spec is a short brief and the machine is invented, so these were decided her
 - Spaces at the end of a line, blank lines after the last row, CR LF and a byte-order mark are ignored. A blank line among the rows is refused.
 - `split` only draws a preview if `--preview` is given. It saves the passes first, so if the preview fails, they're still saved and the exit code isn't 0. Its summary goes to standard error.
 - The preview shows the back turned over, and `replay --back` charts it as seen through the front. A large fabric is drawn with smaller stitches, down to one pixel each.
+- `replay` and `list` check the whole file before they print any of it, and then read it again. If it has changed by then, they stop with exit code 2, and may have printed a part.
 - `list` checks a file's format and checksum, but not the machine's rules, so that it can show a file that `replay` refuses.

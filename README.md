@@ -36,16 +36,31 @@ It has a front and a back row of needles, and one carriage, which starts on the 
 
 A selection has a bit for each needle, in the order that the pass meets them: front, back, front, back from the left, and the exact reverse on the way home. [src/pass_file.stet](src/pass_file.stet) describes the file, and [src/needles.stet](src/needles.stet) has the vector code.
 
-A sweater front of 200 by 300 stitches takes 3 ms, or 0.1 s with its preview. A chart of 100 million stitches in six colors takes 0.4 s and 450 MB, or 2.6 s with its preview.
+## Speed
+On four cores, with the text going to a file:
+
+| | `split` | `replay` | `list` | Memory |
+|-|-|-|-|-|
+| A sweater panel, with its preview | 5 ms | 2 ms | 2 ms | 3 MB |
+| A million rows of 420 stitches, with none | 0.3 s | 0.3 s | 0.5 s | 18 MB |
+
+Most of a panel's time goes on starting the program and waiting for the disk, and most of the long chart's on writing.
+
+Long files are handled in pieces, on all cores. Input from a pipe is held in memory, and so is a chart whose rows don't all end alike, as when some have trailing spaces. So are the passes, if they get a preview or don't go straight to an ordinary file. The preview is compressed from its stitches, without drawing its pixels ([src/bands.stet](src/bands.stet)).
 
 ## What's proved
-- Given a row's front and back, a selection picks a needle exactly if its stitch has that yarn's color, in either direction.
-- In a row's plan, each yarn that it's given makes exactly one pass, which starts with the carriage on the side where that yarn last stopped. The next row is planned from where this one ends.
+- The planner sorts a row's yarns, and no others, into those that last stopped beside the carriage and those across from it. It plans the next row with just those yarns on the other side, and the carriage where the row's number of moves leaves it.
+- The simulated machine accepts a pass exactly when its yarn and the carriage are on the side where it starts.
+- Where rows were checked apart from the rest, on a guess of where the carriage and their yarns start, the machine takes them exactly when that guess was right.
+
+These are proved of plain versions, which the program doesn't run. That its fast code agrees with them is only tested.
+- In a row's plan, each yarn that it's given makes exactly one pass, which starts with the carriage on the side where that yarn last stopped.
 - From where a row starts, no other order would knit it in fewer moves.
 - The backing gives every back needle one of the row's yarns.
-- The simulated machine accepts a pass exactly when its yarn and the carriage are on the side where it starts.
 
-The code that finds a row's yarns, joins these parts and writes the file isn't proved. Instead, **every split is checked as it runs:** before anything is saved, the simulated machine replays the file. Every needle has to be knitted exactly once in each row, every yarn has to start where it stopped, and the front has to equal the chart.
+The code that finds a row's yarns, lays out its moves and packs the selections isn't proved. Instead, **every split is checked as it runs:** the simulated machine knits each batch of rows before it's written. Every needle has to be knitted exactly once in each row, every yarn has to start where it stopped, and the front has to equal the chart.
 
 ## What's only tested
-Reading charts, refusing damaged files, the machine's count of stitches, the backing's patterns, the listing, the preview, and saving safely through a crash. So is the rule that no order needs fewer moves over a whole chart, which is compared with a search of every order of four yarns. A script also knits the built program's files with a separate reader, in Python.
+That a selection has exactly its yarn's needles, reading charts, refusing damaged files, the checksums, the machine's count of stitches, the backing's patterns, the replayed chart, the listing, the preview, and saving safely through a crash. So is the rule that no order needs fewer moves over a whole chart, which is compared with a search of every order of four yarns.
+
+The tests compare the passes, the printed text, the faults and the preview's pixels with those of plain versions ([src/plain.tests](src/plain.tests), [src/preview.tests](src/preview.tests)), on real, generated and damaged input. Scripts also knit the built program's files with a separate reader, in Python, and run a million rows through it.
