@@ -37,10 +37,7 @@ pub simd fn lines(window: Window, width: Size, first_row: Size, rows: Size) -> L
       if text.size - at < room { text.grow_by(room + at / 8, 0) }
       edit line = text[at..at + room]
       match reader.next_step() catch e { panic("the survey missed a fault: {e}") } {
-        :pass(pass) => {
-          put_pass(edit line, pass, lanes[Int(pass.from)], width)
-          at += width + 7
-        }
+        :pass(pass) => at += put_pass(edit line, pass, lanes[Int(pass.from)], width)
         :empty(from) => {
           line[..10].copy_from("  ? empty\n")
           line[2] = pass_file.arrow(from)
@@ -55,7 +52,8 @@ pub simd fn lines(window: Window, width: Size, first_row: Size, rows: Size) -> L
   text
 }
 
-inline fn put_pass(edit line: [u8], pass: Pass, lanes: Lanes, width: Size) {
+// Returns the size of the line.
+inline fn put_pass(edit line: [u8], pass: Pass, lanes: Lanes, width: Size) -> Size {
   line[..8].copy_from("  ? ?   ")
   (line[2], line[4]) = (pass_file.arrow(pass.from), pass.symbol)
 
@@ -66,6 +64,12 @@ inline fn put_pass(edit line: [u8], pass: Pass, lanes: Lanes, width: Size) {
   })
 
   line[6 + width] = '\n'
+  if pass.symbol < 0x80 { return width + 7 }
+
+  // No yarn has such a symbol, but a file that `replay` refuses may. It takes two bytes in UTF-8.
+  line.copy_items(5, 6, width + 2)
+  line[4..6].copy_from("{Char(pass.symbol)}")
+  width + 8
 }
 
 // The line "row N", which is counted up as text, since formatting it takes as long as a pass.

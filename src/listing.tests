@@ -1,4 +1,5 @@
 import ./chart
+import ./pass_file { Header }
 import ./printer
 import ./splitter
 
@@ -25,4 +26,12 @@ test "headings count up through each power of ten" {
     expect heading.line[..heading.size] == "row {number}\n".bytes
     heading.count_up()
   }
+}
+
+test "a symbol that isn't ASCII is listed as UTF-8" {
+  var file = List<u8>()
+  pass_file.put_header(edit file, Header { width: 2, height: 1, yarns: [] })
+  file.extend(['>', 0xfc, 0b0111, '<', 0, '\n'])
+  pass_file.put_checksum(edit file)
+  expect printer.text(file, :moves).utf8() == "row 1\n  > ü Bf\n  < empty\n"
 }
