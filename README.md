@@ -41,7 +41,7 @@ On four cores, with the text going to a file:
 
 | | `split` | `replay` | `list` | Memory |
 |-|-|-|-|-|
-| A sweater panel, with its preview | 5 ms | 2 ms | 2 ms | 3 MB |
+| A sweater panel, with its preview | 5 to 9 ms | 2 to 3 ms | 2 to 3 ms | 3 MB |
 | A million rows of 420 stitches, with none | 0.3 s | 0.3 s | 0.5 s | 18 MB |
 
 Most of a panel's time goes on starting the program and waiting for the disk, and most of the long chart's on writing.
