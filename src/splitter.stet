@@ -128,7 +128,7 @@ simd fn pack(design: Sheet, batch: Rows, planned: Plan, repeats: [Repeat], edit 
       if yarn is some(place) {
         symbol = design.yarns[place].symbol
         pass_file.put_move(edit out[at..], from, symbol)
-        share = back.share(first_turn, yarns.before(place).count(), from)
+        share = back.share(first_turn, yarns.turn_of(place), from)
         bed.select(row, symbol, from, share, edit out[at + 2..])
         at += 2 + size
       } else {

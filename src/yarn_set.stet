@@ -1,5 +1,7 @@
 // Sets of a chart's yarns, and the vector code that finds which a row uses.
 
+part proofs/yarn_set
+
 import masks
 import ./chart { Yarn }
 import ./source { slack }
@@ -13,7 +15,48 @@ pub inline fn YarnSet.has(self, place: Place) -> Bool {
   (((if place < 64 { @low } else { @high }) >> (place % 64)) & 1) == 1
 }
 
-pub inline fn YarnSet.count(self) -> Size { @low.count_ones() + @high.count_ones() }
+// What `has` says, of any number.
+pub spec fn YarnSet.holds(self, place: Int) -> Bool {
+  if place < 64 { has_bit(@low, place) } else { has_bit(@high, place - 64) }
+}
+
+// The set's yarns, in the order of the legend.
+pub spec fn YarnSet.places(self) -> [Int] { @places_below(128) }
+
+pub spec fn YarnSet.places_below(self, end: Int) -> [Int] {
+  decreases end
+  claim every place in result { 0 <= place < end and @holds(place) }
+  claim every place in 0..end {
+    if @holds(place) { result.has(place) }
+  }
+
+  claim every j in 0..result.size {
+    every i in 0..j { result[i] < result[j] }
+  }
+
+  if end <= 0 { return [] }
+  if @holds(end - 1) { @places_below(end - 1) + [end - 1] } else { @places_below(end - 1) }
+}
+
+pub inline fn YarnSet.count(self) -> Size {
+  claim result == @places().size
+
+  proof bits_are_counted(self, 128)
+  @low.count_ones() + @high.count_ones()
+}
+
+// How many of the set's yarns come before this one.
+pub inline fn YarnSet.turn_of(self, place: Place) -> Size {
+  claim if @holds(place) { result < @places().size and @places()[result] == place }
+
+  proof {
+    bits_are_counted(self, place)
+    places_grow(self, place + 1, 128)
+  }
+
+  earlier = @before(place)
+  earlier.low.count_ones() + earlier.high.count_ones()
+}
 
 pub inline fn YarnSet.within(self, other: YarnSet) -> YarnSet {
   YarnSet { low: @low & other.low, high: @high & other.high }
@@ -35,9 +78,17 @@ pub inline fn YarnSet.before(self, place: Place) -> YarnSet {
 
 // Removes and returns the yarn that comes first in the legend.
 pub inline fn YarnSet.take_first(edit self) -> Place? {
+  claim if result is some(place) {
+    (old self).places() == [Int(place)] + @places()
+  } else {
+    (old self).places().is_empty() and self == old self
+  }
+
+  spec whole = self
   if @low != 0 {
     place = masks.first_set_bit(@low)
     @low = masks.clear_first_set_bit(@low)
+    proof first_is_removed(whole, self, place, 128)
     return place
   }
 
@@ -45,12 +96,23 @@ pub inline fn YarnSet.take_first(edit self) -> Place? {
 
   place = 64 + masks.first_set_bit(@high)
   @high = masks.clear_first_set_bit(@high)
+  proof first_is_removed(whole, self, place, 128)
   place
 }
 
 pub fn YarnSet.of(yarns: [Yarn], is_wanted: fn(Yarn) -> Bool) -> YarnSet {
+  claim if yarns.size <= 128 {
+    every place in 0..128 {
+      result.holds(place) == (place < yarns.size and is_wanted(yarns[place]))
+    }
+  }
+
   var set = YarnSet {}
   for place, yarn in yarns {
+    invariant if yarns.size <= 128 {
+      every each in 0..128 { set.holds(each) == (each < place and is_wanted(yarns[each])) }
+    }
+
     bit = u64(Int(is_wanted(yarn))) << (place % 64)
     if place < 64 { set.low |= bit } else { set.high |= bit }
   }
