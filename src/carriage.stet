@@ -1,4 +1,4 @@
-// Orders each row's yarns to limit empty travel. This is the plain version, which has the proofs.
+// Orders each row's yarns to limit empty travel. This is the plain version.
 // The program runs planner.stet, and the tests compare the two.
 //
 // The carriage crosses the machine in every move, and can only take a yarn that's parked on its own

@@ -20,6 +20,11 @@ pub fn Side.opposite(self) -> Side {
   if self is :left { :right } else { :left }
 }
 
+// Where a carriage that starts here is after it has crossed this many times.
+pub spec fn Side.after(self, crossings: Int) -> Side {
+  if crossings % 2 == 0 { self } else if self is :left { :right } else { :left }
+}
+
 // `start` is the side where the yarn is parked before the first row.
 pub data Yarn { symbol: Symbol, color: [u8; 3], start: Side }
 

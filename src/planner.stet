@@ -1,5 +1,7 @@
-// Orders each row's yarns as carriage.stet does, which explains the order and proves it the best.
-// This works on sets of bits instead of lists.
+// Orders each row's yarns to limit empty travel, with sets of bits. carriage.stet explains the
+// order.
+
+part proofs/planner
 
 import ./chart { Side, Yarn }
 import ./yarn_set { Place, YarnSet }
@@ -8,16 +10,40 @@ import ./yarn_set { Place, YarnSet }
 pub type Planner { pub readonly side: Side, pub readonly on_right: YarnSet }
 
 pub fn Planner.new(yarns: [Yarn]) -> Planner {
+  claim result.side is :left
+  claim if yarns.size <= 128 {
+    every place, yarn in yarns { result.side_of(place) == yarn.start }
+  }
+
   Planner { side: :left, on_right: YarnSet.of(yarns, yarn => yarn.start is :right) }
 }
 
-spec fn Planner.side_of(self, yarn: Place) -> Side {
-  if @on_right.has(yarn) { :right } else { :left }
+pub spec fn Planner.side_of(self, yarn: Int) -> Side {
+  if @on_right.holds(yarn) { :right } else { :left }
+}
+
+// Whether these moves knit a row of `yarns` from here. A move holds its yarn, unless it's empty.
+// Each of the row's yarns makes exactly one pass, from the side where it stopped, and no other
+// does.
+pub spec fn Planner.can_knit(self, yarns: YarnSet, moves: [Int?]) -> Bool {
+  (every yarn in yarns.places() { moves.has(some(yarn)) }) and every i, move in moves {
+    if move is some(yarn) {
+      yarns.holds(yarn)
+        and @side_of(yarn) == @side.after(i)
+        and every j in 0..i { moves[j] != move }
+    }
+  }
 }
 
 // A row's moves, of which the first starts on side `from`. The `near` yarns take the even ones and
 // the `far` yarns the odd ones, and any gaps are empty moves.
 pub data Order { from: Side, near: YarnSet, far: YarnSet, moves: Size }
+
+pub spec fn Order.yarn_at(self, move: Int) -> Int? {
+  (if move % 2 == 0 { @near } else { @far }).places().get(move / 2)
+}
+
+pub spec fn Order.list(self) -> [Int?] { range_list(0, @moves).map(move => @yarn_at(move)) }
 
 // Returns the moves that knit a row of these yarns, and leaves everything where those moves end.
 pub inline fn Planner.plan_row(edit self, yarns: YarnSet) -> Order {
@@ -34,11 +60,20 @@ pub inline fn Planner.plan_row(edit self, yarns: YarnSet) -> Order {
     (@side_of(yarn) != (old self).side_of(yarn)) == yarns.has(yarn)
   }
 
+  // The moves knit the row, and no others would do it in fewer.
+  claim (old self).can_knit(yarns, result.list())
+  claim every other: List<Int?> {
+    if (old self).can_knit(yarns, other) { result.moves <= other.size }
+  } by {
+    no_order_is_shorter(old self, yarns, result, other)
+  }
+
   // The choice of side is a mask, since a branch on it would often be mispredicted.
   flip = u64.wrap(-Int(@side))
   far = yarns.within(@on_right.toggled(YarnSet { low: flip, high: flip }))
   near = yarns.toggled(far)
   order = Order { from: @side, near, far, moves: max(2 * near.count() - 1, 2 * far.count()) }
+  proof order_knits(self, yarns, order)
 
   @on_right = @on_right.toggled(yarns)
   @side = Side.all[(Int(@side) + order.moves) % 2]
@@ -47,9 +82,25 @@ pub inline fn Planner.plan_row(edit self, yarns: YarnSet) -> Order {
 
 // Gives `make` the side where each move starts, and its yarn unless it's empty.
 pub inline fn Order.each_move(self, make: fn(Side, Place?)) {
+  // It makes just the moves of `list`, in order, from each side in turn.
+  claim before make_move(from, yarn, _) {
+    from == @from.after(make_move.calls.size) and yarn == @yarn_at(make_move.calls.size)
+  }
+
+  claim make_move.calls.size == @moves
+
   var from = @from, waiting = @near, opposite = @far
-  for _ in 0..@moves {
-    make(from, waiting.take_first())
+  for move in 0..@moves {
+    invariant from == @from.after(move) and make_move.calls.size == move
+    invariant waiting.places()
+      == without_first((if move % 2 == 0 { @near } else { @far }).places(), move / 2)
+    invariant opposite.places()
+      == without_first((if move % 2 == 0 { @far } else { @near }).places(), (move + 1) / 2)
+
+    make_move(from, waiting.take_first(), make)
     (from, waiting, opposite) = (from.opposite(), opposite, waiting)
   }
 }
+
+// A claim can't name a parameter's calls, but it can name these.
+inline fn make_move(from: Side, yarn: Place?, make: fn(Side, Place?)) { make(from, yarn) }
