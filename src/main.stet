@@ -10,9 +10,10 @@ import ./pace { Pace }
 import ./pass_file { Damaged }
 import ./preview
 import ./printer { View }
+import ./schedule { Counts }
 import ./sheet { Sheet, Untidy }
 import ./source { Source, Unreadable }
-import ./splitter { Counts }
+import ./splitter
 import ./survey
 
 // Splits a color chart into needle selections for a knitting machine with two beds.

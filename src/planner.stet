@@ -45,6 +45,55 @@ pub spec fn Order.yarn_at(self, move: Int) -> Int? {
 
 pub spec fn Order.list(self) -> [Int?] { range_list(0, @moves).map(move => @yarn_at(move)) }
 
+// The order that `plan_row` chooses.
+pub spec fn Planner.order_for(self, yarns: YarnSet) -> Order {
+  claim @is_order_of(yarns, result)
+
+  on_right = yarns.within(@on_right)
+  far = if @side is :left { on_right } else { yarns.toggled(on_right) }
+  near = yarns.toggled(far)
+  Order { from: @side, near, far, moves: max(2 * near.places().size - 1, 2 * far.places().size) }
+}
+
+// Where everything is once these rows have been knitted, in any order that takes this many moves.
+pub spec fn Planner.moved(self, rows: [YarnSet], moves: Int) -> Planner {
+  Planner { side: @side.after(moves), on_right: crossed(@on_right, rows) }
+}
+
+spec fn crossed(on_right: YarnSet, rows: [YarnSet]) -> YarnSet {
+  last = rows.last() else return on_right
+  crossed(on_right, rows[..rows.size - 1]).toggled(last)
+}
+
+// The number of moves that `plan_row` takes for these rows, one after another.
+pub spec fn Planner.moves_for(self, rows: [YarnSet]) -> Int {
+  claim result >= 0
+
+  last = rows.last() else return 0
+  earlier = rows[..rows.size - 1]
+  @moves_for(earlier) + @moved(earlier, @moves_for(earlier)).order_for(last).moves
+}
+
+pub spec fn Planner.after(self, rows: [YarnSet]) -> Planner { @moved(rows, @moves_for(rows)) }
+
+pub spec fn passes_for(rows: [YarnSet]) -> Int { rows.sum(yarns => yarns.places().size) }
+
+// Whether `orders` has moves for each of these rows, which knit it from where the last one ended.
+pub spec fn Planner.can_knit_all(self, rows: [YarnSet], orders: [[Int?]]) -> Bool {
+  orders.size == rows.size and every n in 0..rows.size {
+    @moved(rows[..n], orders[..n].sum(moves => moves.size)).can_knit(rows[n], orders[n])
+  }
+}
+
+// Over a whole chart, no other order has fewer empty moves than the planner's.
+pub proof fn no_order_has_fewer_empty_moves(start: Planner, rows: [YarnSet], orders: [[Int?]]) {
+  require start.can_knit_all(rows, orders)
+  claim start.moves_for(rows) - passes_for(rows)
+    <= orders.sum(moves => moves.count(move => move is none))
+
+  never_behind(start, rows, orders, rows.size)
+}
+
 // Returns the moves that knit a row of these yarns, and leaves everything where those moves end.
 pub inline fn Planner.plan_row(edit self, yarns: YarnSet) -> Order {
   // Each of the row's yarns is in one group, by the side where it last stopped, and no other is.
@@ -68,11 +117,14 @@ pub inline fn Planner.plan_row(edit self, yarns: YarnSet) -> Order {
     no_order_is_shorter(old self, yarns, result, other)
   }
 
+  claim result == (old self).order_for(yarns) and self == (old self).moved([yarns], result.moves)
+
   // The choice of side is a mask, since a branch on it would often be mispredicted.
   flip = u64.wrap(-Int(@side))
   far = yarns.within(@on_right.toggled(YarnSet { low: flip, high: flip }))
   near = yarns.toggled(far)
   order = Order { from: @side, near, far, moves: max(2 * near.count() - 1, 2 * far.count()) }
+  prove near == @order_for(yarns).near and far == @order_for(yarns).far
   proof order_knits(self, yarns, order)
 
   @on_right = @on_right.toggled(yarns)

@@ -8,14 +8,12 @@ import ./machine { Machine, Threading }
 import ./needles { Needles }
 import ./pace { Pace }
 import ./pass_file { Header, Reader }
-import ./planner { Planner }
+import ./schedule { Counts, Plan, Schedule }
 import ./sheet { Rows, Sheet }
 import ./source { Source, Window, slack }
 import ./unpack { Face }
 
 const batches_per_round = 16
-
-pub data Counts { passes: Int = 0, empty_moves: Int = 0 }
 
 // Gives `add` a whole pass file in order. If the text turns out to be untidy, it's only a part.
 pub fn split<E>(
@@ -33,7 +31,7 @@ pub fn split<E>(
 
   repeats = List.filled_by(header.yarns.size, i => Repeat(pattern, i + 1, header.width))
   var output = Output { checksum: crc.crc32(0, top), threading: Threading(header.yarns) }
-  var planner = Planner(header.yarns), counts = Counts {}
+  var course = Schedule(header.yarns)
   batch_rows = max(pace.piece_size / design.stride, 1)
   round_rows = batch_rows * if pace.is_shared { batches_per_round } else { 1 }
 
@@ -53,7 +51,7 @@ pub fn split<E>(
       design.read(text, first, min(batch_rows, header.height - first), edit rows)
     })
 
-    plans = batches.map(rows => plan(edit planner, rows, edit counts))
+    plans = batches.map(rows => course.plan(rows.yarns))
     pace.beside(() => output.write(waiting, add), edit packed, (i, edit passes) => {
       pack(design, batches[i], plans[i], repeats, edit passes.moves)
       passes.check(design, header, batches[i]) catch e {
@@ -66,7 +64,7 @@ pub fn split<E>(
 
   output.write(waiting, add)
   add(output.checksum.le_bytes())
-  counts
+  course.counts
 }
 
 // A batch's moves. They knit its rows if everything is where `before` has it.
@@ -84,23 +82,6 @@ inline fn Output.write<E>(edit self, batches: [Passes], add: nonblocking fn([u8]
     @checksum = checksums.join(@checksum, batch.checksum, batch.moves.bytes().size)
     add(batch.moves.bytes())
   }
-}
-
-// Batches have to be planned in order, but can then be packed in any. `planner` is as it is before
-// the batch's first row.
-data Plan { planner: Planner, counts: Counts }
-
-simd fn plan(edit planner: Planner, rows: Rows, edit total: Counts) -> Plan {
-  before = planner
-  var passes = 0, moves = 0
-  for yarns in rows.yarns {
-    passes += yarns.count()
-    moves += planner.plan_row(yarns).moves
-  }
-
-  total.passes += passes
-  total.empty_moves += moves - passes
-  Plan { planner: before, counts: Counts { passes, empty_moves: moves - passes } }
 }
 
 // Another core may have read the rows, so each is fetched this many bytes before it's needed.

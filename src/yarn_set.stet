@@ -25,6 +25,7 @@ pub spec fn YarnSet.places(self) -> [Int] { @places_below(128) }
 
 pub spec fn YarnSet.places_below(self, end: Int) -> [Int] {
   decreases end
+  claim result.size <= max(end, 0)
   claim every place in result { 0 <= place < end and @holds(place) }
   claim every place in 0..end {
     if @holds(place) { result.has(place) }
