@@ -9,6 +9,7 @@
 
 import masks
 import ./backing { Share, block }
+import ./bits { is_set }
 import ./chart { Side }
 import ./source { slack }
 
@@ -29,10 +30,6 @@ pub fn Needles.new(width: Size) -> Needles {
   Needles { width, real, fronts: List.filled(size / 2, u8(0)) }
 }
 
-spec fn is_set(bits: [u8], at: Int) -> Bool {
-  0 <= at < 8 * bits.size and ((bits[at / 8] >> (at % 8)) & 1) == 1
-}
-
 // Writes the selection for a pass of this yarn that starts on side `from`, and zeros to the end of
 // its last block. `row` has slack on both sides.
 pub inline fn Needles.select(
@@ -45,13 +42,10 @@ pub inline fn Needles.select(
 ) {
   require row.size == @width + 2 * slack, out.size >= @real.size
 
-  // A front needle is selected exactly if its stitch has this yarn's color, in either direction. A
-  // `Repeat` only sets even bits.
-  tested claim if back.blocks.all(byte => (byte & 0xaa) == 0) {
-    every x in 0..@width {
-      is_set(out, if from is :left { 2 * x } else { 2 * (@width - x) - 1 })
-        == (row[slack + x] == symbol)
-    }
+  // A front needle is selected exactly if its stitch has this yarn's color, in either direction.
+  tested claim every x in 0..@width {
+    is_set(out, if from is :left { 2 * x } else { 2 * (@width - x) - 1 })
+      == (row[slack + x] == symbol)
   }
 
   if from is :left {
@@ -95,8 +89,10 @@ inline fn interleave(
 
   var phase = back.phase
   for number in 0..real.size / block {
+    invariant phase == back.phase_of(number)
+
     at = block * number
-    behind = back.blocks[block * phase..block * phase + block]
+    behind = back.next_block(number, edit phase)
     var bits = [u16(0); 16]
     for k in 0..16 { bits[k] = u16(fronts[16 * number + k]) }
     for k in 0..16 { bits[k] = (bits[k] | (bits[k] <<% 4)) & 0x0f0f }
@@ -107,6 +103,5 @@ inline fn interleave(
     }
 
     for k in 0..16 { out.store_le16(at + 2 * k, bits[k]) }
-    phase = back.next_phase(phase)
   }
 }
