@@ -91,7 +91,7 @@ pub fn Repeat.new(pattern: Backing, yarns: Size, width: Size) -> Repeat {
 }
 
 fn pack_block(phase: Size, period: Size, run: Int) -> [u8; block] {
-  proved require phase < period, 0 < run <= period
+  require phase < period, 0 < run <= period
   claim is_block(result, phase, period, run)
 
   var packed = [u8(0); block], start = -phase
