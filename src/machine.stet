@@ -1,7 +1,10 @@
 // A simulated knitting machine, which refuses any move that the real one couldn't make. It's the
 // check on the splitter, so it shares none of the code that orders yarns or packs selections.
 
+part proofs/machine
+
 import masks
+import ./bits { bit_of, is_set }
 import ./chart { Side, Yarn }
 import ./pass_file { Damaged, Fault, Header, Pass, Reader }
 import ./source { Window, slack }
@@ -87,9 +90,20 @@ const block = 32
 // Each list has a bit for each needle, in whole blocks. `real` has the needles that exist.
 // `knitted` has those that this row's passes from the left have selected, then a block of zeros,
 // then the same for passes from the right, in their own order, and another block of zeros.
-pub type Machine { pub threading: Threading, width: Size, real: List<u8>, knitted: List<u8> }
+pub type Machine {
+  pub threading: Threading,
+  pub readonly width: Size,
+  real: List<u8>,
+  knitted: List<u8>,
+}
+  claim has_needles(@real, @width) and @knitted.size == 2 * (@real.size + block)
+
+// True unless it has refused a row.
+pub spec fn Machine.is_between_rows(self) -> Bool { is_clear(@knitted) }
 
 pub fn Machine.new(width: Size, threading: Threading) -> Machine {
+  claim result.width == width and result.threading == threading and result.is_between_rows()
+
   var real = List.filled(width / 4, u8(0xff))
   if width % 4 > 0 { real.push(u8((1 << (2 * (width % 4))) - 1)) }
   real.grow_to(real.size.round_up(block), 0)
@@ -97,10 +111,37 @@ pub fn Machine.new(width: Size, threading: Threading) -> Machine {
   Machine { threading, width, real, knitted: List.filled(2 * (real.size + block), u8(0)) }
 }
 
+// How many of these passes select a needle.
+pub spec fn stitches_on(needle: Int, width: Int, passes: [Pass]) -> Int {
+  passes.count(pass => pass.selects(needle, width))
+}
+
 // Makes the moves of the reader's next row, and shows `watch` each pass.
 pub inline fn Machine.knit_row(edit self, edit reader: Reader, watch: fn(Pass)) {
+  proved require @is_between_rows() and reader.selection_size == (@width + 3) / 4
+  claim @width == old @width and reader.selection_size == old reader.selection_size
+
+  // A row is only accepted if its passes select every needle exactly once, front and back.
+  spec row = (old reader).passes()
+  claim if succeeds {
+    @is_between_rows() and every needle in 0..2 * @width { stitches_on(needle, @width, row) == 1 }
+  }
+
+  // It's only refused for a missed or a doubled needle if it has one.
+  claim if fails Damaged { fault: :missed_needle, .. } {
+    any needle in 0..2 * @width { stitches_on(needle, @width, row) == 0 }
+  }
+
+  claim if fails Damaged { fault: :doubled_needle, .. } {
+    any needle in 0..2 * @width { stitches_on(needle, @width, row) > 1 }
+  }
+
   var doubled = [u8(0); block]
+  spec var done = List<Pass>()
   loop {
+    invariant row == done + reader.passes()
+    invariant is_record_of(done, @width, @knitted, doubled)
+
     offset = reader.offset()
     step = reader.next_step()
     {
@@ -109,10 +150,16 @@ pub inline fn Machine.knit_row(edit self, edit reader: Reader, watch: fn(Pass)) 
         :pass(pass) => {
           @threading.carry(pass.from, pass.symbol)
           start = Int(pass.from) * (@real.size + block)
+          spec (knitted_before, doubled_before) = (@knitted, doubled)
           select(pass.padded[slack..], @real, edit @knitted[start..], edit doubled)
+          proof pass_is_recorded(
+            done, pass, @width, @real, knitted_before, doubled_before, @knitted, doubled,
+          )
+          spec done = done + [pass]
           watch(pass)
         }
         :end_of_row => {
+          proof both_sides_add_up(done, @width)
           finish_row(@width, @real, edit @knitted, edit doubled)
           return
         }
@@ -123,14 +170,49 @@ pub inline fn Machine.knit_row(edit self, edit reader: Reader, watch: fn(Pass)) 
   }
 }
 
+// Adds a selection's needles to `knitted`, and leaves a mark in `doubled` if it had any of them.
 inline fn select(selection: [u8], real: [u8], edit knitted: [u8], edit doubled: [u8; block]) {
   require selection.size >= real.size, knitted.size >= real.size
+  proved require real.size % block == 0
+  claim every i in 0..knitted.size {
+    knitted[i] == (old knitted)[i] | chosen_at(selection, real, i)
+  }
+
+  claim is_clear(doubled)
+    == (is_clear(old doubled)
+      and every i in 0..real.size { (chosen_at(selection, real, i) & (old knitted)[i]) == 0 })
 
   for number in 0..real.size / block {
+    invariant every i in 0..knitted.size {
+      knitted[i]
+        == if i < block * number {
+          (old knitted)[i] | chosen_at(selection, real, i)
+        } else {
+          (old knitted)[i]
+        }
+    }
+
+    invariant is_clear(doubled)
+      == (is_clear(old doubled) and every i in 0..block * number {
+        (chosen_at(selection, real, i) & (old knitted)[i]) == 0
+      })
+
     at = block * number
     var chosen = [u8(0); block]
     for k in 0..block { chosen[k] = selection[at + k] & real[at + k] }
+    spec before = doubled
     for k in 0..block { doubled[k] |= chosen[k] & knitted[at + k] }
+    prove every k in 0..block {
+      (doubled[k] == 0)
+        == (before[k] == 0 and (chosen_at(selection, real, at + k) & (old knitted)[at + k]) == 0)
+    }
+
+    prove if is_clear(doubled) {
+      every i in at..at + block {
+        doubled[i - at] == 0 and (chosen_at(selection, real, i) & (old knitted)[i]) == 0
+      }
+    }
+
     for k in 0..block { knitted[at + k] |= chosen[k] }
   }
 }
@@ -138,10 +220,27 @@ inline fn select(selection: [u8], real: [u8], edit knitted: [u8], edit doubled: 
 // Turns the passes from the right around, and lays them over those from the left.
 inline fn finish_row(width: Size, real: [u8], edit knitted: [u8], edit doubled: [u8; block]) {
   require knitted.size == 2 * (real.size + block), width / 4 <= real.size
+  proved require has_needles(real, width) and is_within_bed(knitted, width)
+  claim is_clear(knitted)
+  claim succeeds
+    == (is_clear(old doubled) and every needle in 0..2 * width {
+      has_from(:left, old knitted, width, needle) != has_from(:right, old knitted, width, needle)
+    })
+
+  claim (fails :missed_needle) == any needle in 0..2 * width {
+    not has_from(:left, old knitted, width, needle)
+      and not has_from(:right, old knitted, width, needle)
+  }
 
   var missed = [u8(0); block]
   (end, shift) = (real.size + block + width / 4, 2 * (width % 4))
   for number in 0..real.size / block {
+    invariant is_clear(missed)
+      == every i in 0..block * number { missed_at(real, knitted, width, i) == 0 }
+    invariant is_clear(doubled)
+      == (is_clear(old doubled)
+        and every i in 0..block * number { doubled_at(knitted, width, i) == 0 })
+
     (at, far) = (block * number, end - block * (number + 1))
     var bits = [u8(0); block], turned = [u8(0); block]
     for k in 0..block {
@@ -149,11 +248,39 @@ inline fn finish_row(width: Size, real: [u8], edit knitted: [u8], edit doubled: 
     }
 
     for k in 0..block { turned[k] = bits[block - 1 - k].reverse_bits() }
+    prove every k in 0..block { turned[k] == turned_at(knitted, width, at + k) }
+    spec (missed_before, doubled_before) = (missed, doubled)
     for k in 0..block { missed[k] |= real[at + k] ^ (knitted[at + k] | turned[k]) }
     for k in 0..block { doubled[k] |= knitted[at + k] & turned[k] }
+    prove every k in 0..block {
+      (missed[k] == 0) == (missed_before[k] == 0 and missed_at(real, knitted, width, at + k) == 0)
+    }
+
+    prove every k in 0..block {
+      (doubled[k] == 0) == (doubled_before[k] == 0 and doubled_at(knitted, width, at + k) == 0)
+    }
+
+    prove if is_clear(missed) {
+      every i in at..at + block {
+        missed[i - at] == 0 and missed_at(real, knitted, width, i) == 0
+      }
+    }
+
+    prove if is_clear(doubled) {
+      every i in at..at + block { doubled[i - at] == 0 and doubled_at(knitted, width, i) == 0 }
+    }
   }
 
+  proof bytes_show_needles(real, knitted, width)
   for number in 0..real.size / block {
+    invariant every i in 0..knitted.size {
+      if i < block * number
+          or real.size <= i < real.size + block + block * number
+          or i >= 2 * real.size + block {
+        knitted[i] == 0
+      }
+    }
+
     for k in 0..block { knitted[block * number + k] = 0 }
     for k in 0..block { knitted[real.size + block + block * number + k] = 0 }
   }

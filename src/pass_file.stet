@@ -15,6 +15,7 @@
 // The last 4 bytes are the CRC-32 of all the others.
 
 import cursor { Cursor }
+import ./bits { bit_of, is_set }
 import ./chart { Side, Symbol, Yarn }
 import ./needles
 import ./source { Source, Window, slack }
@@ -53,6 +54,10 @@ pub inline fn put_move(edit out: [u8], from: Side, symbol: Symbol?) {
 
 // `padded` is the selection, with a window's slack on both sides.
 pub data Pass { from: Side, symbol: u8, padded: [u8] }
+
+pub spec fn Pass.selects(self, needle: Int, width: Int) -> Bool {
+  is_set(@padded, 8 * slack + bit_of(needle, width, @from))
+}
 
 // An empty move holds the side that it starts on.
 pub type Step = pass(Pass) | empty(Side) | end_of_row
@@ -135,7 +140,14 @@ fn read_yarn(bytes: [u8], earlier: [Yarn]) -> Yarn? {
 
 // Reads the rows in a window. `at` is a place in `padded`, and `spare_bits` are those of a
 // selection's last byte that have no needle.
-pub type Reader { padded: [u8], start: Size, at: Size, selection_size: Size, spare_bits: u8 }
+pub type Reader {
+  padded: [u8],
+  start: Size,
+  at: Size,
+  pub readonly selection_size: Size,
+  spare_bits: u8,
+}
+  claim @at >= slack
 
 pub inline fn Reader.new(window: Window, width: Size, offset: Size) -> Reader {
   require offset >= window.start
@@ -152,8 +164,33 @@ pub inline fn Reader.new(window: Window, width: Size, offset: Size) -> Reader {
 // Where the next step is in the file.
 pub inline fn Reader.offset(self) -> Int { @start + @at - slack }
 
+// The passes from here to the end of the row.
+pub spec fn Reader.passes(self) -> [Pass] { passes_from(@padded, @at, @selection_size) }
+
+spec fn passes_from(padded: [u8], at: Int, size: Size) -> [Pass] {
+  decreases padded.size - at
+
+  if at < slack or at + 2 > padded.size - slack or padded[at] == row_end { return [] }
+  if padded[at + 1] == no_yarn { return passes_from(padded, at + 2, size) }
+
+  next = at + 2 + size
+  if next > padded.size - slack { return [] }
+  from: Side = if padded[at] == '>' { :left } else { :right }
+  [Pass { from, symbol: padded[at + 1], padded: padded[at + 2 - slack..next + slack] }]
+    + passes_from(padded, next, size)
+}
+
 // A step that runs past the window is `truncated`, even if the file goes on.
 pub inline fn Reader.next_step(edit self) -> Step {
+  claim @selection_size == old @selection_size
+  claim if succeeds {
+    match result {
+      :pass(pass) => (old self).passes() == [pass] + @passes()
+      :empty(_) => (old self).passes() == @passes()
+      :end_of_row => (old self).passes().is_empty()
+    }
+  }
+
   (at, end) = (@at, @padded.size - slack)
   if at >= end { fail @cut_short() }
 
