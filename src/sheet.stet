@@ -21,6 +21,7 @@ pub type Sheet {
   after_row: u8,
   finder: Finder,
 }
+  claim @finder.width == @width and @finder.yarns == @yarns
 
 // How much is read from either end of the text at first.
 const glance = 4096
@@ -76,9 +77,26 @@ pub inline fn Sheet.padded_row(self, rows: Rows, number: Int) -> [u8] {
   rows.window.padded[start..start + @width + 2 * slack]
 }
 
+// The stitches of row `number` of these.
+pub spec fn Sheet.stitches(self, rows: Rows, number: Int) -> [u8] {
+  line_of(rows.window, rows.yarns.size - 1 - number, @stride, @width)
+}
+
+spec fn line_of(window: Window, line: Int, stride: Int, width: Int) -> [u8] {
+  window.padded.slice(slack + line * stride, slack + line * stride + width) else []
+}
+
+// Whether each row's set has just the yarns that it shows, and all its stitches are yarns.
+pub spec fn Sheet.has_found_yarns(self, rows: Rows) -> Bool {
+  every number, shown in rows.yarns { shown.is_shown_by(@stitches(rows, number), @yarns) }
+}
+
 // Replaces `rows` with the `count` from row `first` up.
 pub fn Sheet.read(self, text: Source, first: Size, count: Size, edit rows: Rows) {
   require count > 0, first + count <= @height
+  claim if succeeds {
+    rows.first == first and rows.yarns.size == count and @has_found_yarns(rows)
+  }
 
   start = @top + (@height - first - count) * @stride
   text.read_into(start, start + count * @stride, edit rows.window)
@@ -89,7 +107,17 @@ pub fn Sheet.read(self, text: Source, first: Size, count: Size, edit rows: Rows)
 }
 
 simd fn Sheet.find_yarns(self, window: Window, is_bottom: Bool, edit yarns: [YarnSet]) {
+  claim if succeeds {
+    every number, shown in yarns {
+      shown.is_shown_by(line_of(window, yarns.size - 1 - number, @stride, @width), @yarns)
+    }
+  }
+
   for line in 0..yarns.size {
+    invariant every number in yarns.size - line..yarns.size {
+      yarns[number].is_shown_by(line_of(window, yarns.size - 1 - number, @stride, @width), @yarns)
+    }
+
     row = window.padded[slack + line * @stride..]
     yarns[yarns.size - 1 - line] = @finder.yarns_in(row) else fail Untidy {}
     if row[@width] != @after_row or row[@stride - 1] != '\n' {

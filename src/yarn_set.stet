@@ -128,49 +128,117 @@ const block = 32
 data Lookup { by_low: [u8; 16] = [0; 16], by_high: [u8; 16] = [0; 16] }
 
 fn Lookup.add(edit self, symbol: u8, bit: Int) {
+  require 0 <= bit < 8
+  claim every half in 0..16 {
+    every b in 0..8 {
+      has_bit(@by_low[half], b)
+          == (has_bit((old @by_low)[half], b) or b == bit and half == symbol % 16)
+        and has_bit(@by_high[half], b)
+          == (has_bit((old @by_high)[half], b) or b == bit and half == symbol / 16)
+    }
+  }
+
   @by_low[symbol & 15] |= u8(1) << bit
   @by_high[symbol >> 4] |= u8(1) << bit
 }
 
+// Whether a set has just the yarns that these stitches show, and each stitch is one of the yarns.
+pub spec fn YarnSet.is_shown_by(self, stitches: [u8], yarns: [Yarn]) -> Bool {
+  are_known(stitches, yarns) and every place in 0..128 {
+    @holds(place) == (place < yarns.size and stitches.has(yarns[place].symbol))
+  }
+}
+
+pub spec fn are_known(stitches: [u8], yarns: [Yarn]) -> Bool {
+  every stitch in stitches {
+    any yarn in yarns { yarn.symbol == stitch }
+  }
+}
+
 // Each of `eights` gives eight yarns a bit each, and `known` gives some bit to every yarn. `tail`
 // has ones for the stitches of a row's last block.
-pub type Finder { width: Size, eights: List<Lookup>, known: Lookup, tail: [u8; block] }
+pub type Finder {
+  pub readonly width: Size,
+  pub readonly yarns: ProofOnly<List<Yarn>>,
+  eights: List<Lookup>,
+  known: Lookup,
+  tail: [u8; block],
+}
+  claim @width > 0 and @yarns.size <= 128 and @eights.size == (@yarns.size + 7) / 8
+  claim are_eights_of(@eights, @yarns) and @known.knows(@yarns)
+  claim every k in 0..block {
+    @tail[k] == if k <= (@width - 1) % block { 0xff } else { 0 }
+  }
 
 pub fn Finder.new(yarns: [Yarn], width: Size) -> Finder {
+  require yarns.size <= 128, width > 0
+  claim result.width == width and result.yarns == yarns
+
   var eights = List.filled(yarns.size.ceil_div(8), Lookup {}), known = Lookup {}
   for place, yarn in yarns {
+    invariant are_eights_of(eights, yarns[..place]) and known.knows(yarns[..place])
+
     eights[place / 8].add(yarn.symbol, place % 8)
     known.add(yarn.symbol, yarn.symbol >> 4)
   }
 
   var tail = [u8(0); block]
   tail[..=(width - 1) % block].fill(0xff)
-  Finder { width, eights, known, tail }
+  Finder { width, yarns: proof_only(yarns), eights, known, tail }
 }
 
 // `row` has slack after it. Returns none if a stitch isn't one of the yarns.
 pub inline fn Finder.yarns_in(self, row: [u8]) -> YarnSet? {
   require row.size >= @width + slack
+  claim if result is some(found) {
+    found.is_shown_by(row[..@width], @yarns)
+  } else {
+    not are_known(row[..@width], @yarns)
+  }
 
   if @eights.size == 1 {
     (bits, is_whole) = @scan(row, @eights[0])
+    proof {
+      eight_finds_yarns(@eights, @yarns, 0, row[..@width], bits)
+      one_eight_knows_all(@eights, @yarns, row[..@width])
+    }
+
     return if is_whole { YarnSet { low: bits } } else { none }
   }
 
+  proof known_has_a_bit(@known, @yarns, row[..@width])
   if not @scan(row, @known).1 { return none }
 
   var found = YarnSet {}
   for number, eight in @eights {
-    bits = u64(@scan(row, eight).0) << (8 * (number % 8))
-    if number < 8 { found.low |= bits } else { found.high |= bits }
+    invariant every place in 0..128 {
+      found.holds(place)
+        == (place < min(8 * number, @yarns.size) and row[..@width].has(@yarns[place].symbol))
+    }
+
+    bits = @scan(row, eight).0
+    proof eight_finds_yarns(@eights, @yarns, number, row[..@width], bits)
+    found.add_eight(number, bits)
   }
 
   found
 }
 
+inline fn YarnSet.add_eight(edit self, number: Size, bits: u8) {
+  proved require number < 16
+  claim every place in 0..128 {
+    @holds(place) == ((old self).holds(place) or place / 8 == number and has_bit(bits, place % 8))
+  }
+
+  shifted = u64(bits) << (8 * (number % 8))
+  if number < 8 { @low |= shifted } else { @high |= shifted }
+}
+
 // Returns all the bits that the row's stitches have, and whether each has one.
 inline fn Finder.scan(self, row: [u8], lookup: Lookup) -> (u8, Bool) {
   require row.size >= @width + slack
+  claim lookup.finds(row[..@width], result.0)
+  claim result.1 == every stitch in row[..@width] { lookup.bits_of(stitch) != 0 }
 
   var seen = [u8(0); block], least = [u8(0); block]
   last = max(@width - 1, 0) / block
@@ -180,14 +248,31 @@ inline fn Finder.scan(self, row: [u8], lookup: Lookup) -> (u8, Bool) {
   }
 
   for number in 0..last {
+    invariant every k in 0..block { lookup.is_lane(row[..@width], k, number, seen[k], least[k]) }
+
+    spec (seen_before, least_before) = (seen, least)
     for k in 0..block {
       bits = lookup.bits_of(row[block * number + k])
       (seen[k], least[k]) = (seen[k] | bits, min(least[k], bits))
     }
+
+    prove every k in 0..block {
+      lookup.is_lane(row[..@width], k, number + 1, seen[k], least[k])
+    } by {
+      lane_goes_on(lookup, row[..@width], k, number, seen_before[k], least_before[k])
+    }
   }
 
   var all: u8 = 0
-  for k in 0..block { all |= seen[k] }
+  for k in 0..block {
+    invariant every b in 0..8 {
+      has_bit(all, b) == any j in 0..k { has_bit(seen[j], b) }
+    }
+
+    all |= seen[k]
+  }
+
+  proof lanes_cover_row(lookup, row[..@width], seen, least, all)
   (all, masks.bitmask_x32(k => least[k] == 0) == 0)
 }
 

@@ -45,3 +45,145 @@ proof fn first_is_removed(set: YarnSet, rest: YarnSet, first: Int, end: Int) {
 
   if end > 0 { first_is_removed(set, rest, first, end - 1) }
 }
+
+spec fn are_eights_of(eights: [Lookup], yarns: [Yarn]) -> Bool {
+  every place in 0..8 * eights.size {
+    every half in 0..16 {
+      has_bit(eights[place / 8].by_low[half], place % 8)
+          == (place < yarns.size and yarns[place].symbol % 16 == half)
+        and has_bit(eights[place / 8].by_high[half], place % 8)
+          == (place < yarns.size and yarns[place].symbol / 16 == half)
+    }
+  }
+}
+
+// A symbol's bit is the number in its high half.
+spec fn Lookup.knows(self, yarns: [Yarn]) -> Bool {
+  every half in 0..16 {
+    every b in 0..8 {
+      has_bit(@by_low[half], b) == (any yarn in yarns { yarn.symbol == 16 * b + half })
+        and has_bit(@by_high[half], b)
+          == (b == half and any yarn in yarns { yarn.symbol / 16 == half })
+    }
+  }
+}
+
+spec fn Lookup.finds(self, stitches: [u8], bits: u8) -> Bool {
+  every b in 0..8 {
+    has_bit(bits, b) == any stitch in stitches { has_bit(@bits_of(stitch), b) }
+  }
+}
+
+// Lane k has seen its stitch of the last block, and of each of the first `blocks`.
+spec fn is_seen(x: Int, width: Int, k: Int, blocks: Int) -> Bool {
+  x % block == k and (x / block < blocks or x / block == (width - 1) / block)
+}
+
+spec fn Lookup.is_lane(self, stitches: [u8], k: Int, blocks: Int, seen: u8, least: u8) -> Bool {
+  (every b in 0..8 {
+    has_bit(seen, b) == any x in 0..stitches.size {
+      is_seen(x, stitches.size, k, blocks) and has_bit(@bits_of(stitches[x]), b)
+    }
+  })
+    and (least == 0) == any x in 0..stitches.size {
+      is_seen(x, stitches.size, k, blocks) and @bits_of(stitches[x]) == 0
+    }
+}
+
+proof fn lane_goes_on(lookup: Lookup, stitches: [u8], k: Int, number: Int, seen: u8, least: u8) {
+  require 0 <= k < block, 0 <= number, block * number + k < stitches.size
+  require lookup.is_lane(stitches, k, number, seen, least)
+
+  spec bits = lookup.bits_of(stitches[block * number + k])
+  claim lookup.is_lane(stitches, k, number + 1, seen | bits, min(least, bits))
+
+  prove is_seen(block * number + k, stitches.size, k, number + 1)
+}
+
+proof fn lanes_cover_row(
+  lookup: Lookup,
+  stitches: [u8],
+  seen: [u8; block],
+  least: [u8; block],
+  all: u8,
+) {
+  require every k in 0..block {
+    lookup.is_lane(stitches, k, (stitches.size - 1) / block, seen[k], least[k])
+  }
+
+  require every b in 0..8 {
+    has_bit(all, b) == any k in 0..block { has_bit(seen[k], b) }
+  }
+
+  claim lookup.finds(stitches, all)
+  claim (every k in 0..block { least[k] != 0 })
+    == every stitch in stitches { lookup.bits_of(stitch) != 0 }
+
+  prove every x in 0..stitches.size {
+    is_seen(x, stitches.size, x % block, (stitches.size - 1) / block)
+      and if lookup.bits_of(stitches[x]) == 0 { least[x % block] == 0 }
+  }
+
+  prove every x in 0..stitches.size {
+    every b in 0..8 {
+      if has_bit(lookup.bits_of(stitches[x]), b) { has_bit(seen[x % block], b) }
+    }
+  }
+}
+
+proof fn bit_is_symbol(eights: [Lookup], yarns: [Yarn], place: Int, byte: u8) {
+  require are_eights_of(eights, yarns), 0 <= place < 8 * eights.size
+  claim has_bit(eights[place / 8].bits_of(byte), place % 8)
+    == (place < yarns.size and yarns[place].symbol == byte)
+}
+
+proof fn eight_finds_yarns(eights: [Lookup], yarns: [Yarn], number: Int, stitches: [u8], bits: u8) {
+  require are_eights_of(eights, yarns),
+    0 <= number < eights.size,
+    eights[number].finds(stitches, bits)
+  claim every place in 8 * number..8 * number + 8 {
+    has_bit(bits, place % 8) == (place < yarns.size and stitches.has(yarns[place].symbol))
+  } by {
+    prove every stitch in stitches {
+      has_bit(eights[number].bits_of(stitch), place % 8)
+        == (place < yarns.size and yarns[place].symbol == stitch)
+    } by {
+      bit_is_symbol(eights, yarns, place, stitch)
+    }
+  }
+}
+
+proof fn one_eight_knows_all(eights: [Lookup], yarns: [Yarn], stitches: [u8]) {
+  require are_eights_of(eights, yarns), eights.size == 1, yarns.size <= 8
+  claim every stitch in stitches {
+    (eights[0].bits_of(stitch) != 0) == any yarn in yarns { yarn.symbol == stitch }
+  } by {
+    prove every place in 0..8 {
+      has_bit(eights[0].bits_of(stitch), place)
+        == (place < yarns.size and yarns[place].symbol == stitch)
+    } by {
+      bit_is_symbol(eights, yarns, place, stitch)
+    }
+
+    bits = eights[0].bits_of(stitch)
+    prove bits == 0 or has_bit(bits, bits.trailing_zeros())
+    prove every place, yarn in yarns {
+      if yarn.symbol == stitch { has_bit(bits, place) }
+    }
+  }
+}
+
+proof fn known_has_a_bit(known: Lookup, yarns: [Yarn], stitches: [u8]) {
+  require known.knows(yarns)
+  claim every stitch in stitches {
+    (known.bits_of(stitch) != 0) == any yarn in yarns { yarn.symbol == stitch }
+  } by {
+    bits = known.bits_of(stitch)
+    prove bits == 0 or has_bit(bits, bits.trailing_zeros())
+    prove every b in 0..8 {
+      has_bit(bits, b) == (b == stitch / 16 and any yarn in yarns { yarn.symbol == stitch })
+    }
+
+    prove if any yarn in yarns { yarn.symbol == stitch } { has_bit(bits, stitch / 16) }
+  }
+}
