@@ -134,6 +134,28 @@ inline fn set_even_bit(edit packed: [u8; block], stitch: Int) {
   packed[stitch / 4] |= u8(1) << (2 * (stitch % 4))
 }
 
+// One backing, for rows of each number of yarns from one up.
+pub type Repeats { pub readonly pattern: Backing, pub readonly width: Size, by_count: List<Repeat> }
+  claim every i, repeat in @by_count {
+    repeat.pattern == @pattern and repeat.width == @width and repeat.yarns == i + 1
+  }
+
+pub fn Repeats.new(pattern: Backing, most_yarns: Size, width: Size) -> Repeats {
+  claim result.pattern == pattern and result.width == width
+
+  Repeats {
+    pattern,
+    width,
+    by_count: List.filled_by(most_yarns, i => Repeat(pattern, i + 1, width)),
+  }
+}
+
+pub inline fn Repeats.for_row(self, yarns: Size) -> read Repeat {
+  claim result.pattern == @pattern and result.width == @width and result.yarns == yarns
+
+  @by_count[yarns - 1]
+}
+
 pub spec fn Repeat.turn_at(self, first_turn: Int, x: Int) -> Int {
   (first_turn + x / @pattern.run) % @yarns
 }
@@ -161,7 +183,7 @@ pub spec fn Share.has(self, stitch: Int) -> Bool { is_in_run(@phase + stitch, @p
 pub spec fn Share.phase_of(self, number: Int) -> Int { (@phase + 4 * block * number) % @period }
 
 pub inline fn Repeat.share(self, first_turn: Size, turn: Size, from: Side) -> Share {
-  require first_turn < @yarns, turn < @yarns
+  proved require first_turn < @yarns, turn < @yarns
 
   // A yarn gets just the needles that the pattern gives it, in either direction.
   claim every x in 0..@width {

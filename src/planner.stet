@@ -132,27 +132,16 @@ pub inline fn Planner.plan_row(edit self, yarns: YarnSet) -> Order {
   order
 }
 
-// Gives `make` the side where each move starts, and its yarn unless it's empty.
-pub inline fn Order.each_move(self, make: fn(Side, Place?)) {
-  // It makes just the moves of `list`, in order, from each side in turn.
-  claim before make_move(from, yarn, _) {
-    from == @from.after(make_move.calls.size) and yarn == @yarn_at(make_move.calls.size)
-  }
+// Removes the first move. Returns the side where it starts, and its yarn unless it's empty.
+pub inline fn Order.take_move(edit self) -> (Side, Place?) {
+  require @moves > 0
+  claim result.0 == old @from and result.1 == (old self).yarn_at(0)
 
-  claim make_move.calls.size == @moves
+  // The other moves are left as they were, and start from the other side.
+  claim @from != old @from and @moves == old @moves - 1
+  claim every move in 0..@moves { @yarn_at(move) == (old self).yarn_at(move + 1) }
 
-  var from = @from, waiting = @near, opposite = @far
-  for move in 0..@moves {
-    invariant from == @from.after(move) and make_move.calls.size == move
-    invariant waiting.places()
-      == without_first((if move % 2 == 0 { @near } else { @far }).places(), move / 2)
-    invariant opposite.places()
-      == without_first((if move % 2 == 0 { @far } else { @near }).places(), (move + 1) / 2)
-
-    make_move(from, waiting.take_first(), make)
-    (from, waiting, opposite) = (from.opposite(), opposite, waiting)
-  }
+  (from, yarn) = (@from, @near.take_first())
+  self = Order { from: from.opposite(), near: @far, far: @near, moves: @moves - 1 }
+  (from, yarn)
 }
-
-// A claim can't name a parameter's calls, but it can name these.
-inline fn make_move(from: Side, yarn: Place?, make: fn(Side, Place?)) { make(from, yarn) }

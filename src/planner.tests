@@ -13,11 +13,13 @@ fn expect_plain_moves(count: YarnCount, on_right: YarnSet, rows: [YarnSet]) {
   for row in rows {
     shown = row.before(count)
     var moves = List<Move>(), side = plain.side
-    planner.plan_row(shown).each_move((from, yarn) => {
+    var order = planner.plan_row(shown)
+    while order.moves > 0 {
+      (from, yarn) = order.take_move()
       expect from == side
       side = side.opposite()
       moves.push(if yarn is some(place) { :pass(yarns[place].symbol) } else { :empty })
-    })
+    }
 
     places = List.filled_by(count, place => place).filter(place => shown.has(place))
     expect moves == plain.plan_row(places.map(place => u8(yarns[place].symbol)))

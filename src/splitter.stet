@@ -2,13 +2,13 @@
 // before it's passed on.
 
 import crc
-import ./backing { Backing, Repeat }
+import ./backing { Backing, Repeats }
 import ./checksums
 import ./machine { Machine, Threading }
-import ./needles { Needles }
 import ./pace { Pace }
+import ./packer
 import ./pass_file { Header, Reader }
-import ./schedule { Counts, Plan, Schedule }
+import ./schedule { Counts, Schedule }
 import ./sheet { Rows, Sheet }
 import ./source { Source, Window, slack }
 import ./unpack { Face }
@@ -29,7 +29,7 @@ pub fn split<E>(
   if not header.is_written_as(top) { panic("the header doesn't read back") }
   add(top)
 
-  repeats = List.filled_by(header.yarns.size, i => Repeat(pattern, i + 1, header.width))
+  repeats = Repeats(pattern, header.yarns.size, header.width)
   var output = Output { checksum: crc.crc32(0, top), threading: Threading(header.yarns) }
   var course = Schedule(header.yarns)
   batch_rows = max(pace.piece_size / design.stride, 1)
@@ -53,7 +53,7 @@ pub fn split<E>(
 
     plans = batches.map(rows => course.plan(rows.yarns))
     pace.beside(() => output.write(waiting, add), edit packed, (i, edit passes) => {
-      pack(design, batches[i], plans[i], repeats, edit passes.moves)
+      packer.pack(design, batches[i], plans[i], repeats, edit passes.moves)
       passes.check(design, header, batches[i]) catch e {
         panic("the machine refused the passes: {e}")
       }
@@ -81,45 +81,6 @@ inline fn Output.write<E>(edit self, batches: [Passes], add: nonblocking fn([u8]
 
     @checksum = checksums.join(@checksum, batch.checksum, batch.moves.bytes().size)
     add(batch.moves.bytes())
-  }
-}
-
-// Another core may have read the rows, so each is fetched this many bytes before it's needed.
-const fetch_ahead = 4096
-
-// `repeats` has the backing for each number of yarns, from one up.
-simd fn pack(design: Sheet, batch: Rows, planned: Plan, repeats: [Repeat], edit moves: Window) {
-  size = needles.selection_size(design.width)
-  moves.resize(
-    batch.yarns.size + (2 + size) * planned.counts.passes + 2 * planned.counts.empty_moves
-  )
-  edit out = moves.padded[slack..]
-  var planner = planned.planner, bed = Needles(design.width), at: Size = 0
-  var fetched = batch.window.padded.size
-  for number, yarns in batch.yarns {
-    while fetched > (batch.yarns.size - 1 - number) * design.stride - fetch_ahead {
-      fetched -= 64
-      batch.window.padded.prefetch(fetched)
-    }
-
-    row = design.padded_row(batch, number)
-    back = repeats[yarns.count() - 1]
-    first_turn = back.first_turn(batch.first + number)
-    planner.plan_row(yarns).each_move((from, yarn) => {
-      if yarn is some(place) {
-        symbol = design.yarns[place].symbol
-        pass_file.put_move(edit out[at..], from, symbol)
-        share = back.share(first_turn, yarns.turn_of(place), from)
-        bed.select(row, symbol, from, share, edit out[at + 2..])
-        at += 2 + size
-      } else {
-        pass_file.put_move(edit out[at..], from, none)
-        at += 2
-      }
-    })
-
-    out[at] = pass_file.row_end
-    at += 1
   }
 }
 

@@ -1,7 +1,5 @@
 part of planner
 
-spec fn without_first(yarns: [Int], count: Int) -> [Int] { yarns[min(max(count, 0), yarns.size)..] }
-
 spec fn Planner.is_order_of(self, yarns: YarnSet, order: Order) -> Bool {
   order.from == @side
     and order.moves == max(2 * order.near.places().size - 1, 2 * order.far.places().size)

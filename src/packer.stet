@@ -1,0 +1,187 @@
+// Writes the moves that were planned for a batch of rows, as pass_file.stet lays them out.
+
+part proofs/packer
+
+import ./backing { Backing, Repeats, Share }
+import ./bits { bit_of, is_set }
+import ./chart { Side, Yarn }
+import ./needles { Needles }
+import ./pass_file
+import ./planner { Order, Planner, passes_for }
+import ./schedule { Plan }
+import ./sheet { Rows, Sheet }
+import ./source { Window, slack }
+import ./yarn_set { Place, YarnSet }
+
+// A row of the chart, and the backing that was asked for. `shown` has the yarns that it uses.
+spec data Row {
+  number: Int,
+  stitches: List<u8>,
+  shown: YarnSet,
+  legend: List<Yarn>,
+  pattern: Backing,
+}
+
+spec fn Row.symbol(self, yarn: Int) -> u8 {
+  if @legend.get(yarn) is some(found) { found.symbol } else { 0 }
+}
+
+// A front needle is knitted by the yarn that's charted there, and a back one by the yarn whose turn
+// it is in the pattern.
+spec fn Row.gives(self, needle: Int, yarn: Int) -> Bool {
+  if needle % 2 == 0 { return @stitches.get(needle / 2) == some(@symbol(yarn)) }
+
+  yarns = @shown.places()
+  yarns.size > 0 and yarns.get(@pattern.turn_at(@number, yarns.size, needle / 2)) == some(yarn)
+}
+
+spec fn Row.selection(self, yarn: Int, from: Side) -> [u8] {
+  width = @stitches.size
+  bits.packed(range_list(0, 2 * width).map(at => @gives(bit_of(at, width, from), yarn)))
+}
+
+// Whichever way they go, the row's yarns leave no hole and knit no needle twice, on either bed.
+pub proof fn each_needle_is_knitted_once(row: Row, from: Side, needle: Int) {
+  spec width = row.stitches.size
+
+  require row.shown.is_shown_by(row.stitches, row.legend),
+    row.legend.all_distinct(yarn => yarn.symbol)
+  require row.legend.size <= 128, row.number >= 0, 0 <= needle < 2 * width
+
+  claim row.shown.places()
+      .count(yarn => is_set(row.selection(yarn, from), bit_of(needle, width, from)))
+    == 1
+
+  has_one_yarn(row, from, needle)
+}
+
+spec fn Row.move(self, from: Side, yarn: Int?) -> [u8] {
+  arrow: u8 = if from is :left { '>' } else { '<' }
+  if yarn is some(place) { [arrow, @symbol(place)] + @selection(place, from) } else { [arrow, 0] }
+}
+
+spec fn Row.first_moves(self, order: Order, count: Int) -> [u8] {
+  decreases count
+
+  if count <= 0 { return [] }
+  @first_moves(order, count - 1) + @move(order.from.after(count - 1), order.yarn_at(count - 1))
+}
+
+spec fn Row.bytes(self, order: Order) -> [u8] { @first_moves(order, order.moves) + ['\n'] }
+
+spec fn row_of(design: Sheet, batch: Rows, pattern: Backing, number: Int) -> Row {
+  require 0 <= number < batch.yarns.size
+
+  Row {
+    number: batch.first + number,
+    stitches: design.stitches(batch, number),
+    shown: batch.yarns[number],
+    legend: design.yarns,
+    pattern,
+  }
+}
+
+spec fn first_rows(
+  design: Sheet,
+  batch: Rows,
+  pattern: Backing,
+  start: Planner,
+  count: Int,
+) -> [u8] {
+  require count <= batch.yarns.size
+  decreases count
+
+  if count <= 0 { return [] }
+  order = start.after(batch.yarns[..count - 1]).order_for(batch.yarns[count - 1])
+  first_rows(design, batch, pattern, start, count - 1)
+    + row_of(design, batch, pattern, count - 1).bytes(order)
+}
+
+// Another core may have read the rows, so each is fetched this many bytes before it's needed.
+const fetch_ahead = 4096
+
+pub simd fn pack(design: Sheet, batch: Rows, planned: Plan, repeats: Repeats, edit moves: Window) {
+  require repeats.width == design.width
+
+  // Given these rows' plan, it writes just their moves, and every bit of each selection is right.
+  claim if planned.counts.are_for(planned.planner, batch.yarns) {
+    moves.bytes() == first_rows(design, batch, repeats.pattern, planned.planner, batch.yarns.size)
+  } by {
+    rows_have_size(design, batch, repeats.pattern, planned.planner, batch.yarns.size)
+  }
+
+  size = needles.selection_size(design.width)
+  moves.resize(
+    batch.yarns.size + (2 + size) * planned.counts.passes + 2 * planned.counts.empty_moves
+  )
+  edit out = moves.padded[slack..]
+  var course = planned.planner, bed = Needles(design.width), at: Size = 0
+  var fetched = batch.window.padded.size
+  for number, yarns in batch.yarns {
+    invariant course == planned.planner.after(batch.yarns[..number]) and bed.width == design.width
+    invariant at <= out.size
+      and out[..at] == first_rows(design, batch, repeats.pattern, planned.planner, number)
+    invariant every n in 0..number { design.stitches(batch, n).size == design.width }
+
+    while fetched > (batch.yarns.size - 1 - number) * design.stride - fetch_ahead {
+      fetched -= 64
+      batch.window.padded.prefetch(fetched)
+    }
+
+    proof planner.one_more_row(planned.planner, batch.yarns, number)
+    pack_row(design, batch, number, course.plan_row(yarns), repeats, edit bed, edit out, edit at)
+  }
+}
+
+inline fn pack_row(
+  design: Sheet,
+  batch: Rows,
+  number: Size,
+  order: Order,
+  repeats: Repeats,
+  edit bed: Needles,
+  edit out: [u8],
+  edit at: Size,
+) {
+  proved require number < batch.yarns.size,
+    at <= out.size,
+    bed.width == design.width,
+    repeats.width == design.width
+  proved require is_within(order, batch.yarns[number])
+  spec charted = row_of(design, batch, repeats.pattern, number)
+  claim bed.width == design.width and charted.stitches.size == design.width
+  claim at <= out.size and out[..at] == (old out)[..old at] + charted.bytes(order)
+
+  yarns = batch.yarns[number]
+  row = design.padded_row(batch, number)
+  back = repeats.for_row(yarns.count())
+  first_turn = back.first_turn(batch.first + number)
+  var left = order
+  for made in 0..order.moves {
+    invariant left.from == order.from.after(made) and left.moves == order.moves - made
+    invariant every move in 0..left.moves { left.yarn_at(move) == order.yarn_at(made + move) }
+    invariant bed.width == design.width
+    invariant at <= out.size and out[..at] == (old out)[..old at] + charted.first_moves(order, made)
+
+    spec before = out[..at]
+    (from, yarn) = left.take_move()
+    prove from == order.from.after(made) and yarn == order.yarn_at(made)
+    if yarn is some(place) {
+      symbol = design.yarns[place].symbol
+      pass_file.put_move(edit out[at..], from, symbol)
+      share = back.share(first_turn, yarns.turn_of(place), from)
+      bed.select(row, symbol, from, share, edit out[at + 2..])
+      size = needles.selection_size(design.width)
+      proof is_selection(charted, place, from, out[at + 2..])
+      at += 2 + size
+    } else {
+      pass_file.put_move(edit out[at..], from, none)
+      at += 2
+    }
+
+    prove out[..at] == before + charted.move(from, order.yarn_at(made))
+  }
+
+  out[at] = pass_file.row_end
+  at += 1
+}
