@@ -116,8 +116,8 @@ pub spec fn stitches_on(needle: Int, width: Int, passes: [Pass]) -> Int {
   passes.count(pass => pass.selects(needle, width))
 }
 
-// Makes the moves of the reader's next row, and shows `watch` each pass.
-pub inline fn Machine.knit_row(edit self, edit reader: Reader, watch: fn(Pass)) {
+// Makes the moves of the reader's next row, and shows `watch` each: its pass, unless it's empty.
+pub inline fn Machine.knit_row(edit self, edit reader: Reader, watch: fn(Pass?)) {
   proved require @is_between_rows() and reader.selection_size == (@width + 3) / 4
   claim @width == old @width and reader.selection_size == old reader.selection_size
 
@@ -146,7 +146,10 @@ pub inline fn Machine.knit_row(edit self, edit reader: Reader, watch: fn(Pass)) 
     step = reader.next_step()
     {
       match step {
-        :empty(from) => @threading.cross(from)
+        :empty(from) => {
+          @threading.cross(from)
+          watch(none)
+        }
         :pass(pass) => {
           @threading.carry(pass.from, pass.symbol)
           start = Int(pass.from) * (@real.size + block)

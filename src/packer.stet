@@ -103,10 +103,11 @@ const fetch_ahead = 4096
 pub simd fn pack(design: Sheet, batch: Rows, planned: Plan, repeats: Repeats, edit moves: Window) {
   require repeats.width == design.width
 
-  // Given these rows' plan, it writes just their moves, and every bit of each selection is right.
-  claim if planned.counts.are_for(planned.planner, batch.yarns) {
-    moves.bytes() == first_rows(design, batch, repeats.pattern, planned.planner, batch.yarns.size)
-  } by {
+  proved require planned.counts.are_for(planned.planner, batch.yarns)
+
+  // It writes just the moves that were planned, and every bit of each selection is right.
+  claim moves.bytes()
+      == first_rows(design, batch, repeats.pattern, planned.planner, batch.yarns.size) by {
     rows_have_size(design, batch, repeats.pattern, planned.planner, batch.yarns.size)
   }
 

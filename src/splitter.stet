@@ -8,7 +8,7 @@ import ./machine { Machine, Threading }
 import ./pace { Pace }
 import ./packer
 import ./pass_file { Header, Reader }
-import ./schedule { Counts, Schedule }
+import ./schedule { Counts, Plan, Schedule }
 import ./sheet { Rows, Sheet }
 import ./source { Source, Window, slack }
 import ./unpack { Face }
@@ -51,7 +51,14 @@ pub fn split<E>(
       design.read(text, first, min(batch_rows, header.height - first), edit rows)
     })
 
-    plans = batches.map(rows => course.plan(rows.yarns))
+    var plans = List<Plan>()
+    for i, rows in batches {
+      invariant plans.size == i
+        and every j in 0..i { plans[j].counts.are_for(plans[j].planner, batches[j].yarns) }
+
+      plans.push(course.plan(rows.yarns))
+    }
+
     pace.beside(() => output.write(waiting, add), edit packed, (i, edit passes) => {
       packer.pack(design, batches[i], plans[i], repeats, edit passes.moves)
       passes.check(design, header, batches[i]) catch e {
@@ -63,15 +70,22 @@ pub fn split<E>(
   }
 
   output.write(waiting, add)
+  if output.counts != course.counts { panic("the machine didn't make the moves that were planned") }
   add(output.checksum.le_bytes())
-  course.counts
+  output.counts
 }
 
 // A batch's moves. They knit its rows if everything is where `before` has it.
-data Passes { moves: Window = Window {}, checksum: u32 = 0, before: Threading, after: Threading }
+data Passes {
+  moves: Window = Window {},
+  checksum: u32 = 0,
+  counts: Counts = Counts {},
+  before: Threading,
+  after: Threading,
+}
 
-// The checksum of the file so far, and where its moves leave the machine.
-data Output { checksum: u32, threading: Threading }
+// The checksum of the file so far, the moves that the machine made of it, and where they leave it.
+data Output { checksum: u32, counts: Counts = Counts {}, threading: Threading }
 
 inline fn Output.write<E>(edit self, batches: [Passes], add: nonblocking fn([u8]) fails E) {
   for batch in batches {
@@ -80,26 +94,45 @@ inline fn Output.write<E>(edit self, batches: [Passes], add: nonblocking fn([u8]
     }
 
     @checksum = checksums.join(@checksum, batch.checksum, batch.moves.bytes().size)
+    @counts.passes += batch.counts.passes
+    @counts.empty_moves += batch.counts.empty_moves
     add(batch.moves.bytes())
   }
 }
 
-data NotTheChart {}
+type Mistake = not_the_chart | needless_move
 
 // Has the machine knit the moves, and compares what it knits with the rows.
 simd fn Passes.check(edit self, design: Sheet, header: Header, rows: Rows) {
   width = header.width
   @before = Threading.guess(@moves, header, 0)
   var reader = Reader(@moves, width, 0), knitter = Machine(width, @before)
-  var front = Face(width, :front)
-  for number in 0..rows.yarns.size {
-    knitter.knit_row(edit reader, pass => front.paint(pass, pass.symbol))
+  var front = Face(width, :front), counts = Counts {}
+  for number, yarns in rows.yarns {
+    var moves = 0, passes = 0, far = 0
+    knitter.knit_row(edit reader, move => {
+      if move is some(pass) {
+        front.paint(pass, pass.symbol)
+        (passes, far) = (passes + 1, far + (moves & 1))
+      }
+
+      moves += 1
+    })
+
     if front.finish_row() != design.padded_row(rows, number)[slack..slack + width] {
-      fail NotTheChart {}
+      fail Mistake.not_the_chart
     }
+
+    // Each yarn needs one pass, and each pass from one side needs a round trip of its own.
+    if passes != yarns.count() or moves != max(2 * (passes - far) - 1, 2 * far) {
+      fail Mistake.needless_move
+    }
+
+    counts.passes += passes
+    counts.empty_moves += moves - passes
   }
 
-  if reader.offset() != @moves.bytes().size { fail NotTheChart {} }
+  if reader.offset() != @moves.bytes().size { fail Mistake.not_the_chart }
 
-  (@after, @checksum) = (knitter.threading, crc.crc32(0, @moves.bytes()))
+  (@after, @counts, @checksum) = (knitter.threading, counts, crc.crc32(0, @moves.bytes()))
 }

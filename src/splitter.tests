@@ -64,23 +64,47 @@ test "the file is the plain version's at every width up to several blocks" {
   }
 }
 
+// Runs the check on these moves, as if they were for this chart.
+fn check_moves(bytes: [u8], text: Str) -> Counts {
+  input = Source.memory(copy text.bytes)
+  design = Sheet.of(input)
+  header = Header { width: design.width, height: design.height, yarns: design.yarns }
+  moves = Source.memory(copy bytes).window(0, bytes.size)
+  var rows = Rows {}, passes = Passes { moves, before: Threading([]), after: Threading([]) }
+  design.read(input, 0, design.height, edit rows)
+  passes.check(design, header, rows)
+  passes.counts
+}
+
 // Runs the check on the passes for one chart, as if they were for another.
 fn check_against(text: Str, other: Str) {
   design = chart.parse(text)
   header = Header { width: design.width, height: design.height, yarns: design.yarns }
   file = plain.split(design, :birdseye)
-  input = Source.memory(copy other.bytes)
-  moves = Source.memory(copy file[header.size()..file.size - 4]).window(0, file.size)
-  expected = Sheet.of(input)
-  var rows = Rows {}, passes = Passes { moves, before: Threading([]), after: Threading([]) }
-  expected.read(input, 0, design.height, edit rows)
-  passes.check(expected, header, rows)
+  _ = check_moves(file[header.size()..file.size - 4], other)
 }
 
 test "the check stops passes that knit something else" {
   two_yarns = "yarn a #000000\nyarn b #ffffff\nchart\n"
   check_against("{two_yarns}ab\nba", "{two_yarns}ab\nba")
-  expect check_against("{two_yarns}ab\nba", "{two_yarns}aa\nba") fails NotTheChart {}
+  expect check_against("{two_yarns}ab\nba", "{two_yarns}aa\nba") fails :not_the_chart
+}
+
+test "the check counts the moves, and stops any that aren't needed" {
+  text = "yarn a #000000 left\nyarn b #ffffff left\nyarn c #808080 right\nchart\nab"
+  (a, b) = (">a\u{3}", ">b\u{c}")
+  expect check_moves("{a}<\0{b}\n", text) == Counts { passes: 2, empty_moves: 1 }
+
+  // The machine could make all of these, and they knit the same.
+  needless = each(
+    "{a}<\0{b}<\0\n",
+    "{a}<\0>\0<\0{b}\n",
+    ">\0<\0{a}<\0{b}\n",
+    "{a}<\0>\0<b\u{3}\n",
+    "{a}<a\0{b}\n",
+    "{a}<c\0{b}\n",
+  )
+  expect check_moves(needless, text) fails :needless_move
 }
 
 test "a file of several rounds is the plain version's" (seed: u32, times: u8) {
