@@ -20,7 +20,7 @@ pub fn selection_size(width: Size) -> Size { (width + 3) / 4 }
 // `real` has the bits of a selection that stand for needles, in whole blocks. `fronts` is scratch
 // space, with a bit for each stitch.
 pub type Needles { pub readonly width: Size, real: List<u8>, fronts: List<u8> }
-  claim @real.size == (@width + 127) / 128 * block and @real.size == 2 * @fronts.size
+  where real.size == (width + 127) / 128 * block and real.size == 2 * fronts.size
   claim every i in 0..8 * @real.size { is_set(@real, i) == (i < 2 * @width) }
 
 pub fn Needles.new(width: Size) -> Needles {
@@ -67,7 +67,7 @@ pub inline fn Needles.select(
 
 // Both of these leave bits of no meaning after the last stitch's.
 inline fn separate(row: [u8], symbol: u8, edit bits: [u8]) {
-  require 8 * bits.size >= row.size - 2 * slack + 31 - (row.size - 2 * slack + 31) % 32
+  require row.size >= 2 * slack, 4 * ((row.size - 2 * slack + 31) / 32) <= bits.size
   claim every x in 0..row.size - 2 * slack { is_set(bits, x) == (row[slack + x] == symbol) }
 
   for word in 0..(row.size - 2 * slack + 31) / 32 {
@@ -78,7 +78,7 @@ inline fn separate(row: [u8], symbol: u8, edit bits: [u8]) {
 }
 
 inline fn separate_reversed(row: [u8], symbol: u8, edit bits: [u8]) {
-  require 8 * bits.size >= row.size - 2 * slack + 31 - (row.size - 2 * slack + 31) % 32
+  require row.size >= 2 * slack, 4 * ((row.size - 2 * slack + 31) / 32) <= bits.size
   claim every x in 0..row.size - 2 * slack {
     is_set(bits, x) == (row[row.size - slack - 1 - x] == symbol)
   }
