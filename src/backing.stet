@@ -30,7 +30,7 @@ pub spec fn Backing.turn_at(self, row_number: Int, yarns: Int, x: Int) -> Int {
 }
 
 // Sets each of `back`'s needles to the symbol of the yarn that knits it. This is the plain version.
-// The program uses a `Repeat`, and the tests compare the two.
+// The program packs from a `Repeat`, and checks a row of each batch against this.
 pub fn Backing.fill_row(self, row_number: Size, symbols: [u8], edit back: [u8]) {
   require not symbols.is_empty()
   claim every symbol in back { symbols.has(symbol) }

@@ -4,6 +4,7 @@
 import crc
 import ./backing { Backing, Repeats }
 import ./checksums
+import ./fabric
 import ./machine { Machine, Threading }
 import ./pace { Pace }
 import ./packer
@@ -61,7 +62,7 @@ pub fn split<E>(
 
     pace.beside(() => output.write(waiting, add), edit packed, (i, edit passes) => {
       packer.pack(design, batches[i], plans[i], repeats, edit passes.moves)
-      passes.check(design, header, batches[i]) catch e {
+      passes.check(design, header, pattern, batches[i]) catch e {
         panic("the machine refused the passes: {e}")
       }
     })
@@ -100,10 +101,10 @@ inline fn Output.write<E>(edit self, batches: [Passes], add: nonblocking fn([u8]
   }
 }
 
-type Mistake = not_the_chart | needless_move
+type Mistake = not_the_chart | not_the_backing | needless_move
 
 // Has the machine knit the moves, and compares what it knits with the rows.
-simd fn Passes.check(edit self, design: Sheet, header: Header, rows: Rows) {
+simd fn Passes.check(edit self, design: Sheet, header: Header, pattern: Backing, rows: Rows) {
   width = header.width
   @before = Threading.guess(@moves, header, 0)
   var reader = Reader(@moves, width, 0), knitter = Machine(width, @before)
@@ -133,6 +134,17 @@ simd fn Passes.check(edit self, design: Sheet, header: Header, rows: Rows) {
   }
 
   if reader.offset() != @moves.bytes().size { fail Mistake.not_the_chart }
+  if not starts_with_backing(@moves, design, pattern, rows) { fail Mistake.not_the_backing }
 
   (@after, @counts, @checksum) = (knitter.threading, counts, crc.crc32(0, @moves.bytes()))
+}
+
+// `pack` is proved to follow the pattern that it's given, so a batch's first row is enough to show
+// that it was given the right one. Comparing every row would slow a long split by about 7%.
+fn starts_with_backing(moves: Window, design: Sheet, pattern: Backing, rows: Rows) -> Bool {
+  front = design.padded_row(rows, 0)[slack..slack + design.width]
+  symbols = design.yarns.map(yarn => u8(yarn.symbol)).filter(symbol => front.has(symbol))
+  var wanted = List.filled(design.width, u8(0))
+  pattern.fill_row(rows.first, symbols, edit wanted)
+  fabric.lines(moves, design.width, 1, :back, fabric.symbols).starts_with(wanted)
 }

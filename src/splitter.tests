@@ -65,14 +65,14 @@ test "the file is the plain version's at every width up to several blocks" {
 }
 
 // Runs the check on these moves, as if they were for this chart.
-fn check_moves(bytes: [u8], text: Str) -> Counts {
+fn check_moves(bytes: [u8], text: Str, pattern: Backing = :birdseye) -> Counts {
   input = Source.memory(copy text.bytes)
   design = Sheet.of(input)
   header = Header { width: design.width, height: design.height, yarns: design.yarns }
   moves = Source.memory(copy bytes).window(0, bytes.size)
   var rows = Rows {}, passes = Passes { moves, before: Threading([]), after: Threading([]) }
   design.read(input, 0, design.height, edit rows)
-  passes.check(design, header, rows)
+  passes.check(design, header, pattern, rows)
   passes.counts
 }
 
@@ -88,6 +88,15 @@ test "the check stops passes that knit something else" {
   two_yarns = "yarn a #000000\nyarn b #ffffff\nchart\n"
   check_against("{two_yarns}ab\nba", "{two_yarns}ab\nba")
   expect check_against("{two_yarns}ab\nba", "{two_yarns}aa\nba") fails :not_the_chart
+}
+
+test "the check stops passes that knit another backing" {
+  text = "yarn a #000000\nyarn b #ffffff\nchart\nab"
+  (alternating, paired) = (">a\u{3}<b\u{3}\n", ">a\u{b}<b\u{2}\n")
+  expect check_moves(alternating, text, :stripes) succeeds
+  expect check_moves(paired, text, :checks) succeeds
+  expect check_moves(alternating, text, :checks) fails :not_the_backing
+  expect check_moves(paired, text, :stripes) fails :not_the_backing
 }
 
 test "the check counts the moves, and stops any that aren't needed" {
