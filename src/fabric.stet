@@ -1,6 +1,6 @@
 // Charts what a pass file knits, once its survey has checked the knitting.
 
-import ./pass_file { Damaged, Reader }
+import ./pass_file { Damaged, Pass, Reader }
 import ./source { Window }
 import ./unpack { Bed, Face }
 
@@ -15,17 +15,44 @@ pub simd fn lines(window: Window, width: Size, rows: Size, bed: Bed, inks: [u8])
   var text = List.filled(rows * (width + 1), u8('\n'))
   var reader = Reader(window, width, window.start), face = Face(width, bed)
   for line in reverse 0..rows {
-    loop {
-      match reader.next_step() catch e { panic("the survey missed a fault: {e}") } {
-        :pass(pass) => face.paint(pass, inks[pass.symbol])
-        :empty(_) => {}
-        :end_of_row => break
-      }
-    }
-
+    paint_row(edit reader, inks, edit face)
     start = line * (width + 1)
     text[start..start + width].copy_from(face.finish_row())
   }
 
   text
+}
+
+inline fn paint_row(edit reader: Reader, inks: [u8], edit face: Face) {
+  require inks.size == 256
+
+  // A stitch shows the yarn of a pass that selects its needle. The survey has seen that just one
+  // does.
+  claim every x in 0..face.width { shows_a_pass(face, x, (old reader).passes(), inks) }
+
+  spec var done = List<Pass>()
+  loop {
+    invariant (old reader).passes() == done + reader.passes()
+    invariant every x in 0..face.width { shows_a_pass(face, x, done, inks) }
+    invariant done.is_empty() or not face.is_blank
+
+    match reader.next_step() catch e { panic("the survey missed a fault: {e}") } {
+      :pass(pass) => {
+        face.paint(pass, inks[pass.symbol])
+        spec done = done + [pass]
+        prove done[done.size - 1] == pass
+      }
+      :empty(_) => {}
+      :end_of_row => return
+    }
+  }
+}
+
+spec fn shows_a_pass(face: Face, x: Int, passes: [Pass], inks: [u8]) -> Bool {
+  needle = face.bed.needle(x)
+  if any pass in passes { pass.selects(needle, face.width) } {
+    any pass in passes {
+      pass.selects(needle, face.width) and face.stitches.get(x) == inks.get(pass.symbol)
+    }
+  }
 }

@@ -1,6 +1,9 @@
 // The vector code that spreads a packed selection out to a byte for each stitch, from left to right
 // whichever way its pass goes.
 
+part proofs/unpack
+
+import ./bits { bit_of, is_set }
 import ./chart { Side }
 import ./pass_file { Pass }
 import ./source { slack }
@@ -10,6 +13,11 @@ pub const block = 32
 
 pub type Bed = front | back
 
+// The number of this bed's needle in column x.
+pub spec fn Bed.needle(self, x: Int) -> Int {
+  if self is :front { 2 * x } else { 2 * x + 1 }
+}
+
 // How to find some needles in a pass from one side. A block's needles are among 16 bytes, which for
 // block 0 start at `first` in the padded selection, and move by `step` for each block after it. Of
 // those, stitch k has the `bits[k]` of byte `byte_of[k]`.
@@ -17,6 +25,8 @@ pub type Lanes { first: Size, step: i8, byte_of: [u8; block], bits: [u8; block] 
 
 // Picks the needles of one bed, or of both.
 pub fn Lanes.new(width: Size, from: Side, bed: Bed?) -> Lanes {
+  claim if bed is some(one) { result.are_for(width, from, one) }
+
   // A returning pass meets each pair's back needle first.
   pair_bits: u8 = match bed {
     none => 3
@@ -26,6 +36,11 @@ pub fn Lanes.new(width: Size, from: Side, bed: Bed?) -> Lanes {
   first = if from is :left { 0 } else { (width - 1).floor_div(4) - 8 }
   var byte_of = [u8(0); block], bits = [u8(0); block]
   for k in 0..block {
+    invariant every j in 0..k {
+      byte_of[j] == pair_at(j, width, from).floor_div(4) - first
+        and bits[j] == pair_bits << (2 * pair_at(j, width, from).floor_mod(4))
+    }
+
     pair = if from is :left { k } else { width - 1 - k }
     byte_of[k] = u8(pair.floor_div(4) - first)
     bits[k] = pair_bits << (2 * pair.floor_mod(4))
@@ -37,16 +52,33 @@ pub fn Lanes.new(width: Size, from: Side, bed: Bed?) -> Lanes {
 // Sets each stitch to `show(its selected bits, what it was)`. The bits aren't shifted down.
 // `stitches` is a row that's filled out to whole blocks.
 pub inline fn Lanes.unpack(self, pass: Pass, edit stitches: [u8], show: fn(u8, u8) -> u8) {
+  claim every x in 0..stitches.size / block * block {
+    stitches[x] == show(@picked(pass.padded, x), (old stitches)[x])
+  }
+
   var byte_of = [u8(0); block], bits = [u8(0); block]
   for k in 0..block { byte_of[k] = @byte_of[k] }
   for k in 0..block { bits[k] = @bits[k] }
   (first, step) = (@first, Int(@step))
   for number in 0..stitches.size / block {
+    invariant every x in 0..stitches.size {
+      stitches[x]
+        == if x < block * number {
+          show(@picked(pass.padded, x), (old stitches)[x])
+        } else {
+          (old stitches)[x]
+        }
+    }
+
     from = first + step * number
     bytes = pass.padded[from..from + 16]
     var near = [u8(0); 16], picked = [u8(0); block]
     for k in 0..16 { near[k] = bytes[k] }
     for k in 0..block { picked[k] = near[byte_of[k] & 15] & bits[k] }
+    prove every x in block * number..block * number + block {
+      picked[x - block * number] == @picked(pass.padded, x)
+    }
+
     for k in 0..block {
       stitches[block * number + k] = show(picked[k], stitches[block * number + k])
     }
@@ -55,11 +87,22 @@ pub inline fn Lanes.unpack(self, pass: Pass, edit stitches: [u8], show: fn(u8, u
 
 // One bed's stitches in the row that's being knitted. Both beds are seen from the front, so a
 // column is the same needle pair in each.
-pub type Face { width: Size, lanes: [Lanes; 2], stitches: List<u8>, is_blank: Bool = true }
+pub type Face {
+  pub readonly width: Size,
+  pub readonly bed: ProofOnly<Bed>,
+  lanes: [Lanes; 2],
+  pub readonly stitches: List<u8>,
+  pub readonly is_blank: Bool = true,
+}
+  claim @stitches.size == (@width + block - 1) / block * block
+  claim @lanes[0].are_for(@width, :left, @bed) and @lanes[1].are_for(@width, :right, @bed)
 
 pub fn Face.new(width: Size, bed: Bed) -> Face {
+  claim result.width == width and result.bed == bed and result.is_blank
+
   Face {
     width,
+    bed: proof_only(bed),
     lanes: [Lanes(width, :left, bed), Lanes(width, :right, bed)],
     stitches: List.filled(width.round_up(block), u8(0)),
   }
@@ -68,6 +111,18 @@ pub fn Face.new(width: Size, bed: Bed) -> Face {
 // A row's first pass gets every stitch that no later pass takes. So the row is only right if the
 // machine agrees that each needle was knitted once.
 pub inline fn Face.paint(edit self, pass: Pass, ink: u8) {
+  claim @width == old @width and @bed == old @bed and not @is_blank
+  claim every x in 0..@width {
+    @stitches[x]
+      == if old @is_blank or pass.selects(@bed.needle(x), @width) {
+        ink
+      } else {
+        (old @stitches)[x]
+      }
+  } by {
+    lanes_pick_needle(@lanes[Int(pass.from)], pass, @width, @bed, x)
+  }
+
   if replace(edit @is_blank, false) {
     @lanes[Int(pass.from)].unpack(pass, edit @stitches, (_, _) => ink)
   } else {
