@@ -69,6 +69,10 @@ pub fn Threading.follow(edit self, before: Threading, after: Threading) -> Bool 
 }
 
 inline fn Threading.cross(edit self, from: Side) {
+  // Any move has to start where the carriage is, and an empty one takes no yarn along.
+  claim succeeds == (old @carriage == from) and @parked == old @parked
+  claim if succeeds { @carriage != from }
+
   if from != @carriage { fail Fault.carriage_elsewhere }
   @carriage = from.opposite()
 }
@@ -77,6 +81,7 @@ inline fn Threading.carry(edit self, from: Side, symbol: u8) {
   // A pass is accepted exactly when its yarn and the carriage are both on the side where it starts.
   claim succeeds == (old @carriage == from and (old @parked)[symbol] == from)
   claim if succeeds { @carriage != from and @parked[symbol] == @carriage }
+  claim every other: u8 { other == symbol or @parked[other] == (old @parked)[other] }
 
   @cross(from)
   side = @parked[symbol] else fail Fault.unknown_yarn
