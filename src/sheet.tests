@@ -45,3 +45,15 @@ test "a text that's taken as tidy is read as the plain parser reads it" (
   damaged = samples.damage(text, changes, is_sealed: false)
   if read_whole(damaged, 4) is some(design) { expect chart.parse(damaged) == design }
 }
+
+test "a stitch that isn't a yarn is noticed in any column, however many yarns there are" {
+  design = Recipe { width: 70, yarn_count: each(1, 8, 9, 93), height: 1, seed: 1 }.chart()
+  stranger: u8 = each('!', 0, 0xfe)
+  for column in 0..design.width {
+    // The plain parser reads the top row, so the stranger goes in the one below.
+    var row = copy design.cells
+    expect read_whole(concat([design.to_text(), row]), 2) is not none
+    row[column] = stranger
+    expect read_whole(concat([design.to_text(), row]), 2) is none
+  }
+}

@@ -88,6 +88,9 @@ test "the check stops passes that knit something else" {
   two_yarns = "yarn a #000000\nyarn b #ffffff\nchart\n"
   check_against("{two_yarns}ab\nba", "{two_yarns}ab\nba")
   expect check_against("{two_yarns}ab\nba", "{two_yarns}aa\nba") fails :not_the_chart
+
+  // This has a row too many.
+  expect check_moves(">a\u{3}\n<a\u{3}\n", "{two_yarns}a") fails :not_the_chart
 }
 
 test "the check stops passes that knit another backing" {

@@ -31,3 +31,18 @@ test "a yarn that jumps across between two rows is noticed, wherever the stretch
     fault: :yarn_elsewhere,
   }
 }
+
+test "so is a carriage that jumps across between two rows" {
+  yarns = chart.parse("yarn a #000000\nyarn b #ffffff\nchart\na").yarns
+  var file = List<u8>()
+  pass_file.put_header(edit file, Header { width: 1, height: 120, yarns })
+  file.extend(">a\u{3}\n<a\u{3}\n".repeat(each(0..60)))
+  jump = file.size
+  file.extend("<b\u{3}\n>b\u{3}\n".repeat(100))
+  pass_file.put_checksum(edit file)
+
+  expect of(:memory(file), :knitting, on_cores) fails Damaged {
+    offset: jump,
+    fault: :carriage_elsewhere,
+  }
+}
