@@ -4,6 +4,7 @@
 The spec is a short brief and the machine is invented, so these were decided here.
 - **Which yarns make a pass in a row?** Only those that the row shows on the front, and they share its backing. The other reading, where every yarn of the chart knits in every row, would make a thicker fabric and many more passes.
 - **What does an empty move carry?** Nothing. There's one carriage, and it crosses alone to fetch a yarn that's parked on the far side. No yarn moves without knitting.
+- **May a yarn make two passes in a row to save an empty move?** No. Each of a row's yarns makes one, and "fewest empty moves" is among the orders of those passes. An extra pass would cross the machine just as the empty move does.
 - **Are pieces shaped?** No. A chart is a rectangle, since the brief gives the machine no way to add or drop a stitch.
 - **Is a preview its picture, or its file's bytes?** Its picture: the size, the palette and every pixel. How it's compressed may change between versions.
 

@@ -49,18 +49,33 @@ Most of a panel's time goes on starting the program and waiting for the disk, an
 Long files are handled in pieces, on all cores. Input from a pipe is held in memory, and so is a chart whose rows don't all end alike, as when some have trailing spaces. So are the passes, if they get a preview or don't go straight to an ordinary file. The preview is compressed from its stitches, without drawing its pixels ([src/bands.stet](src/bands.stet)).
 
 ## What's proved
-- The planner sorts a row's yarns, and no others, into those that last stopped beside the carriage and those across from it. It plans the next row with just those yarns on the other side, and the carriage where the row's number of moves leaves it.
-- The simulated machine accepts a pass exactly when its yarn and the carriage are on the side where it starts.
-- Where rows were checked apart from the rest, on a guess of where the carriage and their yarns start, the machine takes them exactly when that guess was right.
+These are about the code that the program runs, for any width and any number of yarns. `stet prove --list-claims` has their exact words.
 
-These are proved of plain versions, which the program doesn't run. That its fast code agrees with them is only tested.
-- In a row's plan, each yarn that it's given makes exactly one pass, which starts with the carriage on the side where that yarn last stopped.
-- From where a row starts, no other order would knit it in fewer moves.
-- The backing gives every back needle one of the row's yarns.
+**Splitting**
+- The yarns that are found in a row are just those that it shows. None are found exactly when one of its stitches isn't a listed yarn ([src/yarn_set.stet](src/yarn_set.stet)).
+- Each of a row's yarns makes exactly one pass, which starts with the carriage on the side where that yarn last stopped, and no other yarn moves ([src/planner.stet](src/planner.stet)).
+- No other order of those passes has fewer empty moves, in a row or over a whole chart, however its rows are cut into batches ([src/schedule.stet](src/schedule.stet)).
+- The backing gives every back needle one of the row's yarns: the one whose turn it is in the pattern ([src/backing.stet](src/backing.stet)).
+- A selection has exactly its yarn's needles, front and back, in both directions, and no bit is set after the last needle's ([src/needles.stet](src/needles.stet)).
+- The bytes that are packed for a batch of rows are just its planned moves, with those selections. So if no two yarns share a symbol, a row's selections take every needle exactly once ([src/packer.stet](src/packer.stet)).
 
-The code that finds a row's yarns, lays out its moves and packs the selections isn't proved. Instead, **every split is checked as it runs:** the simulated machine knits each batch of rows before it's written. Every needle has to be knitted exactly once in each row, every yarn has to start where it stopped, and the front has to equal the chart.
+**The simulated machine, which checks every split and every replay** ([src/machine.stet](src/machine.stet))
+- It accepts a move exactly when the carriage, and the yarn if there is one, are on the side where it starts. No other yarn moves.
+- It only accepts a row whose passes select every needle exactly once, and only reports a missed or a doubled needle if the row has one.
+- Where rows were checked apart from the rest, on a guess of where the carriage and their yarns start, it takes them exactly when that guess was right.
+- In such a row, each stitch that's charted from the passes shows the yarn of the pass that selects its needle ([src/fabric.stet](src/fabric.stet)).
+
+**Where the proofs stop.** They cover a row or a batch of rows, in memory, and say nothing of a call that panics. They don't cover reading the legend, finding the rows in the text, sharing the batches among the cores and putting them back in order, the header and the checksum, laying out the replayed rows as text, or saving. So there's no proof about a whole file.
+
+## What's checked as it runs
+The simulated machine knits each batch of every split before it's written. If any of these is false, the program panics and saves no pass file.
+- The header reads back, every needle is knitted exactly once in each row, and the carriage and every yarn start where they stopped, from one batch to the next too.
+- The front equals the rows that were read from the chart.
+- No row has a needless pass or a needless empty move.
+- The back of each batch's first row is the pattern that was asked for. The other rows' backs are left to the proof, since comparing them all would slow a long split by about 7%.
+- The moves that the machine made of what's written add up to the plan's. The summary has the machine's counts.
 
 ## What's only tested
-That a selection has exactly its yarn's needles, reading charts, refusing damaged files, the checksums, the machine's count of stitches, the backing's patterns, the replayed chart, the listing, the preview, and saving safely through a crash. So is the rule that no order needs fewer moves over a whole chart, which is compared with a search of every order of four yarns.
+All that the proofs don't cover, and also refusing a bad chart or a damaged file with the place of the fault, the listing, the preview, never overwriting the chart, and saving safely through a crash.
 
-The tests compare the passes, the printed text, the faults and the preview's pixels with those of plain versions ([src/plain.tests](src/plain.tests), [src/preview.tests](src/preview.tests)), on real, generated and damaged input. Scripts also knit the built program's files with a separate reader, in Python, and run a million rows through it.
+The tests compare the passes, the printed text, the faults and the preview's pixels with those of plain versions ([src/plain.tests](src/plain.tests), [src/preview.tests](src/preview.tests)), on real, generated and damaged input. They compare the number of moves with a search of every order of four yarns. Scripts also knit the built program's files with a separate reader, in Python, and run a million rows through it.

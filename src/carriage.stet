@@ -1,5 +1,5 @@
 // Orders each row's yarns to limit empty travel. This is the plain version.
-// The program runs planner.stet, and the tests compare the two.
+// The program runs planner.stet, which has its own proofs, and the tests compare the two.
 //
 // The carriage crosses the machine in every move, and can only take a yarn that's parked on its own
 // side. So a row's even moves are open to the yarns that start near the carriage, and its odd moves
