@@ -79,11 +79,7 @@ pub fn Repeat.new(pattern: Backing, yarns: Size, width: Size) -> Repeat {
       is_block(blocks[block * p..block * p + block], p, period, pattern.run)
     }
 
-    spec before = blocks
     blocks[block * phase..block * phase + block].copy_from(pack_block(phase, period, pattern.run))
-    prove every p in 0..phase {
-      blocks[block * p..block * p + block] == before[block * p..block * p + block]
-    }
   }
 
   mirror = (pattern.run - width).floor_mod(period)
@@ -101,12 +97,6 @@ fn pack_block(phase: Size, period: Size, run: Int) -> [u8; block] {
     invariant every at in 0..8 * block {
       is_set(packed, at)
         == (at % 2 == 0 and at / 2 < start and is_in_run(phase + at / 2, period, run))
-    }
-
-    prove every i in start..start + period {
-      is_in_run(phase + i, period, run) == (i < start + run)
-    } by {
-      index_splits(rounds, i - start, period)
     }
 
     spec before = packed

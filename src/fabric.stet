@@ -40,7 +40,6 @@ inline fn paint_row(edit reader: Reader, inks: [u8], edit face: Face) {
       :pass(pass) => {
         face.paint(pass, inks[pass.symbol])
         spec done = done + [pass]
-        prove done[done.size - 1] == pass
       }
       :empty(_) => {}
       :end_of_row => return

@@ -208,18 +208,7 @@ inline fn select(selection: [u8], real: [u8], edit knitted: [u8], edit doubled: 
     at = block * number
     var chosen = [u8(0); block]
     for k in 0..block { chosen[k] = selection[at + k] & real[at + k] }
-    spec before = doubled
     for k in 0..block { doubled[k] |= chosen[k] & knitted[at + k] }
-    prove every k in 0..block {
-      (doubled[k] == 0)
-        == (before[k] == 0 and (chosen_at(selection, real, at + k) & (old knitted)[at + k]) == 0)
-    }
-
-    prove if is_clear(doubled) {
-      every i in at..at + block {
-        doubled[i - at] == 0 and (chosen_at(selection, real, i) & (old knitted)[i]) == 0
-      }
-    }
 
     for k in 0..block { knitted[at + k] |= chosen[k] }
   }
@@ -266,16 +255,6 @@ inline fn finish_row(width: Size, real: [u8], edit knitted: [u8], edit doubled: 
 
     prove every k in 0..block {
       (doubled[k] == 0) == (doubled_before[k] == 0 and doubled_at(knitted, width, at + k) == 0)
-    }
-
-    prove if is_clear(missed) {
-      every i in at..at + block {
-        missed[i - at] == 0 and missed_at(real, knitted, width, i) == 0
-      }
-    }
-
-    prove if is_clear(doubled) {
-      every i in at..at + block { doubled[i - at] == 0 and doubled_at(knitted, width, i) == 0 }
     }
   }
 

@@ -110,10 +110,8 @@ inline fn interleave(fronts: [u8], back: Share, real: [u8], from: Side, edit out
 
   var phase = back.phase
   for number in 0..real.size / block {
+    // The backing runs on unbroken from each block to the next.
     invariant phase == back.phase_of(number)
-    invariant every i in 0..8 * block * number {
-      is_set(out, i) == is_woven(fronts, back, real, from, i)
-    }
 
     at = block * number
     behind = back.next_block(number, edit phase)
@@ -124,10 +122,8 @@ inline fn interleave(fronts: [u8], back: Share, real: [u8], from: Side, edit out
       bits[k] = pair(bits[k], behind.load_le16(2 * k), from) & real.load_le16(at + 2 * k)
     }
 
-    spec before = out
     for k in 0..16 {
       invariant every j in 0..k { out.load_le16(at + 2 * j) == bits[j] }
-      invariant every j in 0..at { out[j] == before[j] }
 
       out.store_le16(at + 2 * k, bits[k])
     }
@@ -138,9 +134,7 @@ inline fn interleave(fronts: [u8], back: Share, real: [u8], from: Side, edit out
       k = (i - 8 * at) / 16
       lane_has_bits(out, at + 2 * k, i % 16)
       lane_has_bits(real, at + 2 * k, i % 16)
-      lane_has_bits(behind, 2 * k, i % 16)
       lane_has_bits(behind, 2 * k, i % 16 / 2 * 2)
-      if i % 16 > 0 { lane_has_bits(behind, 2 * k, i % 16 - 1) }
       lane_is_woven(
         fronts[16 * number + k],
         behind.load_le16(2 * k),

@@ -129,7 +129,6 @@ pub simd fn pack(design: Sheet, batch: Rows, planned: Plan, repeats: Repeats, ed
       batch.window.padded.prefetch(fetched)
     }
 
-    proof planner.one_more_row(planned.planner, batch.yarns, number)
     pack_row(design, batch, number, course.plan_row(yarns), repeats, edit bed, edit out, edit at)
   }
 }

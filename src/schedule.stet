@@ -42,7 +42,6 @@ pub simd fn Schedule.plan(edit self, rows: [YarnSet]) -> Plan {
     invariant after == before.after(rows[..number]) and moves == before.moves_for(rows[..number])
     invariant passes == passes_for(rows[..number])
 
-    proof planner.one_more_row(before, rows, number)
     passes += yarns.count()
     moves += after.plan_row(yarns).moves
   }

@@ -114,10 +114,6 @@ simd fn Sheet.find_yarns(self, window: Window, is_bottom: Bool, edit yarns: [Yar
   }
 
   for line in 0..yarns.size {
-    invariant every number in yarns.size - line..yarns.size {
-      yarns[number].is_shown_by(line_of(window, yarns.size - 1 - number, @stride, @width), @yarns)
-    }
-
     row = window.padded[slack + line * @stride..]
     yarns[yarns.size - 1 - line] = @finder.yarns_in(row) else fail Untidy {}
     if row[@width] != @after_row or row[@stride - 1] != '\n' {

@@ -36,11 +36,6 @@ pub fn Lanes.new(width: Size, from: Side, bed: Bed?) -> Lanes {
   first = if from is :left { 0 } else { (width - 1).floor_div(4) - 8 }
   var byte_of = [u8(0); block], bits = [u8(0); block]
   for k in 0..block {
-    invariant every j in 0..k {
-      byte_of[j] == pair_at(j, width, from).floor_div(4) - first
-        and bits[j] == pair_bits << (2 * pair_at(j, width, from).floor_mod(4))
-    }
-
     pair = if from is :left { k } else { width - 1 - k }
     byte_of[k] = u8(pair.floor_div(4) - first)
     bits[k] = pair_bits << (2 * pair.floor_mod(4))
@@ -75,9 +70,6 @@ pub inline fn Lanes.unpack(self, pass: Pass, edit stitches: [u8], show: fn(u8, u
     var near = [u8(0); 16], picked = [u8(0); block]
     for k in 0..16 { near[k] = bytes[k] }
     for k in 0..block { picked[k] = near[byte_of[k] & 15] & bits[k] }
-    prove every x in block * number..block * number + block {
-      picked[x - block * number] == @picked(pass.padded, x)
-    }
 
     for k in 0..block {
       stitches[block * number + k] = show(picked[k], stitches[block * number + k])

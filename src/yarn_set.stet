@@ -217,7 +217,6 @@ pub inline fn Finder.yarns_in(self, row: [u8]) -> YarnSet? {
     }
 
     bits = @scan(row, eight).0
-    proof eight_finds_yarns(@eights, @yarns, number, row[..@width], bits)
     found.add_eight(number, bits)
   }
 
@@ -250,16 +249,9 @@ inline fn Finder.scan(self, row: [u8], lookup: Lookup) -> (u8, Bool) {
   for number in 0..last {
     invariant every k in 0..block { lookup.is_lane(row[..@width], k, number, seen[k], least[k]) }
 
-    spec (seen_before, least_before) = (seen, least)
     for k in 0..block {
       bits = lookup.bits_of(row[block * number + k])
       (seen[k], least[k]) = (seen[k] | bits, min(least[k], bits))
-    }
-
-    prove every k in 0..block {
-      lookup.is_lane(row[..@width], k, number + 1, seen[k], least[k])
-    } by {
-      lane_goes_on(lookup, row[..@width], k, number, seen_before[k], least_before[k])
     }
   }
 

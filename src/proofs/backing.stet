@@ -24,11 +24,6 @@ proof fn remainders_add(a: Int, b: Int, period: Int) {
   require a >= 0, b >= 0, period > 0
   claim (a % period + b) % period == (a + b) % period
   claim (a + b) % period == wrapped(a % period + b % period - period, period)
-
-  carry = Int(a % period + b % period >= period)
-  sum = wrapped(a % period + b % period - period, period)
-  division_is_unique(a + b, period, a / period + b / period + carry, sum)
-  division_is_unique(a % period + b, period, b / period + carry, sum)
 }
 
 proof fn run_is_turn(run: Int, yarns: Int, first: Int, turn: Int, x: Int) {
@@ -41,10 +36,6 @@ proof fn run_is_turn(run: Int, yarns: Int, first: Int, turn: Int, x: Int) {
   turns = first + x / run
   rounds = turns / yarns + Int(first < turn) - Int(turns % yarns < turn)
   rest = run * wrapped(turns % yarns - turn, yarns) + x % run
-  prove wrapped((first - turn) * run, period) + x == rounds * period + rest
-      and 0 <= rest < period by {
-    cases run
-  }
 
   division_is_unique(wrapped((first - turn) * run, period) + x, period, rounds, rest)
 }

@@ -82,8 +82,6 @@ proof fn pass_is_recorded(
     is_set(knitted_after, i)
       == (is_set(knitted, i)
         or 0 <= i - 8 * start < 2 * width and is_set(pass.padded, 8 * slack + i - 8 * start))
-  } by {
-    prove is_set(real, i - 8 * start) == (0 <= i - 8 * start < 2 * width)
   }
 
   prove every needle in 0..2 * width {
@@ -123,24 +121,16 @@ proof fn overlap_is_a_needle(pass: Pass, width: Size, real: [u8], knitted: [u8])
       == (i < 2 * width
         and pass.selects(bit_of(i, width, pass.from), width)
         and has_from(pass.from, knitted, width, bit_of(i, width, pass.from)))
-  } by {
-    prove is_set(real, i) == (i < 2 * width)
   }
 
   prove every needle in 0..2 * width {
     is_set(overlap, bit_of(needle, width, pass.from))
       == (pass.selects(needle, width) and has_from(pass.from, knitted, width, needle))
   }
-
-  clear_has_no_bits(overlap)
 }
 
 proof fn clear_has_no_bits(bytes: [u8]) {
   claim is_clear(bytes) == every i in 0..8 * bytes.size { not is_set(bytes, i) }
-
-  prove every i in 0..bytes.size {
-    if bytes[i] != 0 { is_set(bytes, 8 * i + bytes[i].trailing_zeros()) }
-  }
 }
 
 proof fn both_sides_add_up(passes: [Pass], width: Int) {

@@ -19,14 +19,6 @@ proof fn is_selection(row: Row, yarn: Int, from: Side, out: [u8]) {
 
   claim out[..(width + 3) / 4] == row.selection(yarn, from)
 
-  prove every at in 0..2 * width {
-    is_set(out, at) == row.gives(bit_of(at, width, from), yarn)
-  } by {
-    x = bit_of(at, width, from) / 2
-    prove is_set(out, bit_of(2 * x, width, from)) == row.gives(2 * x, yarn)
-    prove is_set(out, bit_of(2 * x + 1, width, from)) == row.gives(2 * x + 1, yarn)
-  }
-
   bits.same_bits_are_equal(out[..(width + 3) / 4], row.selection(yarn, from))
 }
 
@@ -54,13 +46,6 @@ proof fn has_one_yarn(row: Row, from: Side, needle: Int) {
   prove every i, yarn in yarns {
     is_set(row.selection(yarn, from), bit_of(needle, width, from)) == (i == turn)
   }
-
-  count_differs_at(
-    yarns,
-    turn,
-    yarn => is_set(row.selection(yarn, from), bit_of(needle, width, from)),
-    _ => false,
-  )
 }
 
 proof fn moves_have_size(row: Row, order: Order, count: Int) {

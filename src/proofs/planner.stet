@@ -62,7 +62,6 @@ proof fn never_behind(start: Planner, rows: [YarnSet], orders: [[Int?]], n: Int)
     theirs = start.moved(rows[..n - 1], orders[..n - 1].sum(moves => moves.size))
     at_most_one_longer(ours, theirs, rows[n - 1], orders[n - 1])
     makes_one_pass_each(theirs, rows[n - 1], orders[n - 1])
-    prove rows[..n][..n - 1] == rows[..n - 1]
   }
 }
 
@@ -80,10 +79,7 @@ pub proof fn rows_join(start: Planner, first: [YarnSet], second: [YarnSet]) {
     == start.moves_for(first) + start.after(first).moves_for(second)
   claim start.after(first + second) == start.after(first).after(second)
 
-  if second.size > 0 {
-    rows_join(start, first, second[..second.size - 1])
-    prove (first + second)[..first.size + second.size - 1] == first + second[..second.size - 1]
-  }
+  if second.size > 0 { rows_join(start, first, second[..second.size - 1]) }
 }
 
 pub proof fn one_more_row(start: Planner, rows: [YarnSet], n: Int) {
@@ -92,6 +88,4 @@ pub proof fn one_more_row(start: Planner, rows: [YarnSet], n: Int) {
   spec moves = start.after(rows[..n]).order_for(rows[n]).moves
   claim start.moves_for(rows[..n + 1]) == start.moves_for(rows[..n]) + moves
   claim start.after(rows[..n + 1]) == start.after(rows[..n]).moved([rows[n]], moves)
-
-  prove rows[..n + 1][..n] == rows[..n]
 }

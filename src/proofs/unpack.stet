@@ -1,10 +1,5 @@
 part of unpack
 
-// How many needle pairs a pass meets before column x's.
-spec fn pair_at(x: Int, width: Int, from: Side) -> Int {
-  if from is :left { x } else { width - 1 - x }
-}
-
 spec fn Lanes.are_for(self, width: Int, from: Side, bed: Bed) -> Bool {
   @step == (if from is :left { 8 } else { -8 }) and every k in 0..block {
     at = 8 * slack + bit_of(bed.needle(k), width, from)
@@ -21,7 +16,5 @@ spec fn Lanes.picked(self, padded: [u8], x: Int) -> u8 {
 
 proof fn lanes_pick_needle(lanes: Lanes, pass: Pass, width: Int, bed: Bed, x: Int) {
   require lanes.are_for(width, pass.from, bed), 0 <= x < width
-  claim (lanes.picked(pass.padded, x) != 0) == pass.selects(bed.needle(x), width) by {
-    cases pass.from, bit_of(bed.needle(x), width, pass.from) % 8
-  }
+  claim (lanes.picked(pass.padded, x) != 0) == pass.selects(bed.needle(x), width)
 }

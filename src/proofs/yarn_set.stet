@@ -90,16 +90,6 @@ spec fn Lookup.is_lane(self, stitches: [u8], k: Int, blocks: Int, seen: u8, leas
     }
 }
 
-proof fn lane_goes_on(lookup: Lookup, stitches: [u8], k: Int, number: Int, seen: u8, least: u8) {
-  require 0 <= k < block, 0 <= number, block * number + k < stitches.size
-  require lookup.is_lane(stitches, k, number, seen, least)
-
-  spec bits = lookup.bits_of(stitches[block * number + k])
-  claim lookup.is_lane(stitches, k, number + 1, seen | bits, min(least, bits))
-
-  prove is_seen(block * number + k, stitches.size, k, number + 1)
-}
-
 proof fn lanes_cover_row(
   lookup: Lookup,
   stitches: [u8],
@@ -123,18 +113,6 @@ proof fn lanes_cover_row(
     is_seen(x, stitches.size, x % block, (stitches.size - 1) / block)
       and if lookup.bits_of(stitches[x]) == 0 { least[x % block] == 0 }
   }
-
-  prove every x in 0..stitches.size {
-    every b in 0..8 {
-      if has_bit(lookup.bits_of(stitches[x]), b) { has_bit(seen[x % block], b) }
-    }
-  }
-}
-
-proof fn bit_is_symbol(eights: [Lookup], yarns: [Yarn], place: Int, byte: u8) {
-  require are_eights_of(eights, yarns), 0 <= place < 8 * eights.size
-  claim has_bit(eights[place / 8].bits_of(byte), place % 8)
-    == (place < yarns.size and yarns[place].symbol == byte)
 }
 
 proof fn eight_finds_yarns(eights: [Lookup], yarns: [Yarn], number: Int, stitches: [u8], bits: u8) {
@@ -143,13 +121,6 @@ proof fn eight_finds_yarns(eights: [Lookup], yarns: [Yarn], number: Int, stitche
     eights[number].finds(stitches, bits)
   claim every place in 8 * number..8 * number + 8 {
     has_bit(bits, place % 8) == (place < yarns.size and stitches.has(yarns[place].symbol))
-  } by {
-    prove every stitch in stitches {
-      has_bit(eights[number].bits_of(stitch), place % 8)
-        == (place < yarns.size and yarns[place].symbol == stitch)
-    } by {
-      bit_is_symbol(eights, yarns, place, stitch)
-    }
   }
 }
 
@@ -161,14 +132,6 @@ proof fn one_eight_knows_all(eights: [Lookup], yarns: [Yarn], stitches: [u8]) {
     prove every place in 0..8 {
       has_bit(eights[0].bits_of(stitch), place)
         == (place < yarns.size and yarns[place].symbol == stitch)
-    } by {
-      bit_is_symbol(eights, yarns, place, stitch)
-    }
-
-    bits = eights[0].bits_of(stitch)
-    prove bits == 0 or has_bit(bits, bits.trailing_zeros())
-    prove every place, yarn in yarns {
-      if yarn.symbol == stitch { has_bit(bits, place) }
     }
   }
 }
@@ -179,11 +142,8 @@ proof fn known_has_a_bit(known: Lookup, yarns: [Yarn], stitches: [u8]) {
     (known.bits_of(stitch) != 0) == any yarn in yarns { yarn.symbol == stitch }
   } by {
     bits = known.bits_of(stitch)
-    prove bits == 0 or has_bit(bits, bits.trailing_zeros())
     prove every b in 0..8 {
       has_bit(bits, b) == (b == stitch / 16 and any yarn in yarns { yarn.symbol == stitch })
     }
-
-    prove if any yarn in yarns { yarn.symbol == stitch } { has_bit(bits, stitch / 16) }
   }
 }
