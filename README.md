@@ -52,7 +52,7 @@ Long files are handled in pieces, on all cores. Input from a pipe is held in mem
 These are about the code that the program runs, for any width and any number of yarns. `stet prove --list-claims` has their exact words.
 
 **Splitting**
-- The yarns that are found in a row are just those that it shows. None are found exactly when one of its stitches isn't a listed yarn ([src/yarn_set.stet](src/yarn_set.stet)).
+- The yarns that are found in a row are just those that it shows. The search gives up exactly when one of its stitches isn't a listed yarn ([src/yarn_set.stet](src/yarn_set.stet)).
 - Each of a row's yarns makes exactly one pass, which starts with the carriage on the side where that yarn last stopped, and no other yarn moves ([src/planner.stet](src/planner.stet)).
 - No other order of those passes has fewer empty moves, in a row or over a whole chart, however its rows are cut into batches ([src/schedule.stet](src/schedule.stet)).
 - The backing gives every back needle one of the row's yarns: the one whose turn it is in the pattern ([src/backing.stet](src/backing.stet)).
@@ -60,10 +60,13 @@ These are about the code that the program runs, for any width and any number of 
 - The bytes that are packed for a batch of rows are just its planned moves, with those selections. So if no two yarns share a symbol, a row's selections take every needle exactly once ([src/packer.stet](src/packer.stet)).
 
 **The simulated machine, which checks every split and every replay** ([src/machine.stet](src/machine.stet))
-- It accepts a move exactly when the carriage, and the yarn if there is one, are on the side where it starts. No other yarn moves.
+- Its test of a move passes exactly when the carriage, and the yarn if there is one, are on the side where the move starts.
+- It only accepts a row if each pass starts where that yarn last stopped. That it also puts every move to the test of the carriage is only tested.
 - It only accepts a row whose passes select every needle exactly once, and only reports a missed or a doubled needle if the row has one.
 - Where rows were checked apart from the rest, on a guess of where the carriage and their yarns start, it takes them exactly when that guess was right.
-- In such a row, each stitch that's charted from the passes shows the yarn of the pass that selects its needle ([src/fabric.stet](src/fabric.stet)).
+
+**Replaying**
+- In a row that the machine accepted, each stitch is given the yarn of the pass that selects its needle, on either bed ([src/fabric.stet](src/fabric.stet)).
 
 **Where the proofs stop.** They cover a row or a batch of rows, in memory, and say nothing of a call that panics. They don't cover reading the legend, finding the rows in the text, sharing the batches among the cores and putting them back in order, the header and the checksum, laying out the replayed rows as text, or saving. So there's no proof about a whole file.
 

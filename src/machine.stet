@@ -121,6 +121,17 @@ pub spec fn stitches_on(needle: Int, width: Int, passes: [Pass]) -> Int {
   passes.count(pass => pass.selects(needle, width))
 }
 
+// Where a yarn stops after these passes, or none if the machine doesn't have it.
+spec fn Threading.stop_of(self, symbol: u8, passes: [Pass]) -> Side? {
+  side = try @parked[symbol]
+  side.after(passes.count(pass => pass.symbol == symbol))
+}
+
+spec fn Threading.is_after(self, start: Threading, passes: [Pass]) -> Bool {
+  (every i, pass in passes { start.stop_of(pass.symbol, passes[..i]) == pass.from })
+    and every symbol: u8 { @parked[symbol] == start.stop_of(symbol, passes) }
+}
+
 // Makes the moves of the reader's next row, and shows `watch` each: its pass, unless it's empty.
 pub inline fn Machine.knit_row(edit self, edit reader: Reader, watch: fn(Pass?)) {
   proved require @is_between_rows() and reader.selection_size == (@width + 3) / 4
@@ -131,6 +142,9 @@ pub inline fn Machine.knit_row(edit self, edit reader: Reader, watch: fn(Pass?))
   claim if succeeds {
     @is_between_rows() and every needle in 0..2 * @width { stitches_on(needle, @width, row) == 1 }
   }
+
+  // Each of its passes starts where that yarn stopped, and the yarns are left where it ends.
+  claim if succeeds { @threading.is_after(old @threading, row) }
 
   // It's only refused for a missed or a doubled needle if it has one.
   claim if fails Damaged { fault: :missed_needle, .. } {
@@ -145,6 +159,7 @@ pub inline fn Machine.knit_row(edit self, edit reader: Reader, watch: fn(Pass?))
   spec var done = List<Pass>()
   loop {
     invariant row == done + reader.passes()
+    invariant @threading.is_after(old @threading, done)
     invariant is_record_of(done, @width, @knitted, doubled)
 
     offset = reader.offset()

@@ -40,8 +40,8 @@ spec fn Row.selection(self, yarn: Int, from: Side) -> [u8] {
   bits.packed(range_list(0, 2 * width).map(at => @gives(bit_of(at, width, from), yarn)))
 }
 
-// Whichever way they go, the row's yarns leave no hole and knit no needle twice, on either bed.
-pub proof fn each_needle_is_knitted_once(row: Row, from: Side, needle: Int) {
+// Whichever way each goes, the row's yarns leave no hole and knit no needle twice, on either bed.
+pub proof fn each_needle_is_knitted_once(row: Row, from: fn(Int) -> Side, needle: Int) {
   spec width = row.stitches.size
 
   require row.shown.is_shown_by(row.stitches, row.legend),
@@ -49,7 +49,7 @@ pub proof fn each_needle_is_knitted_once(row: Row, from: Side, needle: Int) {
   require row.legend.size <= 128, row.number >= 0, 0 <= needle < 2 * width
 
   claim row.shown.places()
-      .count(yarn => is_set(row.selection(yarn, from), bit_of(needle, width, from)))
+      .count(yarn => is_set(row.selection(yarn, from(yarn)), bit_of(needle, width, from(yarn))))
     == 1
 
   has_one_yarn(row, from, needle)

@@ -22,7 +22,7 @@ proof fn is_selection(row: Row, yarn: Int, from: Side, out: [u8]) {
   bits.same_bits_are_equal(out[..(width + 3) / 4], row.selection(yarn, from))
 }
 
-proof fn has_one_yarn(row: Row, from: Side, needle: Int) {
+proof fn has_one_yarn(row: Row, from: fn(Int) -> Side, needle: Int) {
   spec width = row.stitches.size
 
   require row.shown.is_shown_by(row.stitches, row.legend),
@@ -30,7 +30,7 @@ proof fn has_one_yarn(row: Row, from: Side, needle: Int) {
   require row.legend.size <= 128, row.number >= 0, 0 <= needle < 2 * width
 
   claim row.shown.places()
-      .count(yarn => is_set(row.selection(yarn, from), bit_of(needle, width, from)))
+      .count(yarn => is_set(row.selection(yarn, from(yarn)), bit_of(needle, width, from(yarn))))
     == 1
 
   yarns = row.shown.places()
@@ -44,7 +44,7 @@ proof fn has_one_yarn(row: Row, from: Side, needle: Int) {
 
   prove every i, yarn in yarns { row.gives(needle, yarn) == (i == turn) }
   prove every i, yarn in yarns {
-    is_set(row.selection(yarn, from), bit_of(needle, width, from)) == (i == turn)
+    is_set(row.selection(yarn, from(yarn)), bit_of(needle, width, from(yarn))) == (i == turn)
   }
 }
 
