@@ -37,6 +37,7 @@ proof fn run_is_turn(run: Int, yarns: Int, first: Int, turn: Int, x: Int) {
   rounds = turns / yarns + Int(first < turn) - Int(turns % yarns < turn)
   rest = run * wrapped(turns % yarns - turn, yarns) + x % run
 
+  // After some whole periods, the stitch is one run further along for each turn since this yarn's.
   division_is_unique(wrapped((first - turn) * run, period) + x, period, rounds, rest)
 }
 
