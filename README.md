@@ -61,7 +61,7 @@ These are about the code that the program runs, for any width and any number of 
 
 **The simulated machine, which checks every split and every replay** ([src/machine.stet](src/machine.stet))
 - Its test of a move passes exactly when the carriage, and the yarn if there is one, are on the side where the move starts.
-- It only accepts a row if each pass starts where that yarn last stopped. That it also puts every move to the test of the carriage is only tested.
+- It only accepts a row if each pass starts where that yarn last stopped, and each move, empty or not, where the carriage did. It only reports that the carriage is on the other side if some move doesn't.
 - It only accepts a row whose passes select every needle exactly once, and only reports a missed or a doubled needle if the row has one.
 - Where rows were checked apart from the rest, on a guess of where the carriage and their yarns start, it takes them exactly when that guess was right.
 

@@ -132,6 +132,10 @@ spec fn Threading.is_after(self, start: Threading, passes: [Pass]) -> Bool {
     and every symbol: u8 { @parked[symbol] == start.stop_of(symbol, passes) }
 }
 
+spec fn alternate_from(first: Side, sides: [Side]) -> Bool {
+  every i, side in sides { side == first.after(i) }
+}
+
 // Makes the moves of the reader's next row, and shows `watch` each: its pass, unless it's empty.
 pub inline fn Machine.knit_row(edit self, edit reader: Reader, watch: fn(Pass?)) {
   proved require @is_between_rows() and reader.selection_size == (@width + 3) / 4
@@ -146,7 +150,18 @@ pub inline fn Machine.knit_row(edit self, edit reader: Reader, watch: fn(Pass?))
   // Each of its passes starts where that yarn stopped, and the yarns are left where it ends.
   claim if succeeds { @threading.is_after(old @threading, row) }
 
-  // It's only refused for a missed or a doubled needle if it has one.
+  // The carriage never jumps: each move, empty or not, starts where the one before it ended.
+  spec sides = (old reader).sides()
+  spec first_side = old @threading.carriage
+  claim if succeeds {
+    alternate_from(first_side, sides) and @threading.carriage == first_side.after(sides.size)
+  }
+
+  // It's only refused for a jump, or for a missed or a doubled needle, if it has one.
+  claim if fails Damaged { fault: :carriage_elsewhere, .. } {
+    not alternate_from(first_side, sides)
+  }
+
   claim if fails Damaged { fault: :missed_needle, .. } {
     any needle in 0..2 * @width { stitches_on(needle, @width, row) == 0 }
   }
@@ -157,7 +172,10 @@ pub inline fn Machine.knit_row(edit self, edit reader: Reader, watch: fn(Pass?))
 
   var doubled = [u8(0); block]
   spec var done = List<Pass>()
+  spec var crossed = List<Side>()
   loop {
+    invariant sides == crossed + reader.sides() and alternate_from(first_side, crossed)
+    invariant @threading.carriage == first_side.after(crossed.size)
     invariant row == done + reader.passes()
     invariant @threading.is_after(old @threading, done)
     invariant is_record_of(done, @width, @knitted, doubled)
@@ -168,6 +186,7 @@ pub inline fn Machine.knit_row(edit self, edit reader: Reader, watch: fn(Pass?))
       match step {
         :empty(from) => {
           @threading.cross(from)
+          spec crossed = crossed + [from]
           watch(none)
         }
         :pass(pass) => {
@@ -179,6 +198,7 @@ pub inline fn Machine.knit_row(edit self, edit reader: Reader, watch: fn(Pass?))
             done, pass, @width, @real, knitted_before, doubled_before, @knitted, doubled,
           )
           spec done = done + [pass]
+          spec crossed = crossed + [pass.from]
           watch(pass)
         }
         :end_of_row => {
@@ -239,6 +259,7 @@ inline fn finish_row(width: Size, real: [u8], edit knitted: [u8], edit doubled: 
       has_from(:left, old knitted, width, needle) != has_from(:right, old knitted, width, needle)
     })
 
+  claim succeeds or (fails :missed_needle) or (fails :doubled_needle)
   claim (fails :missed_needle) == any needle in 0..2 * width {
     not has_from(:left, old knitted, width, needle)
       and not has_from(:right, old knitted, width, needle)

@@ -180,6 +180,20 @@ spec fn passes_from(padded: [u8], at: Int, size: Size) -> [Pass] {
     + passes_from(padded, next, size)
 }
 
+// The side where each move starts, empty or not, from here to the end of the row.
+pub spec fn Reader.sides(self) -> [Side] { sides_from(@padded, @at, @selection_size) }
+
+spec fn sides_from(padded: [u8], at: Int, size: Size) -> [Side] {
+  decreases padded.size - at
+
+  if at < slack or at + 2 > padded.size - slack or padded[at] == row_end { return [] }
+
+  next = if padded[at + 1] == no_yarn { at + 2 } else { at + 2 + size }
+  if next > padded.size - slack { return [] }
+  from: Side = if padded[at] == '>' { :left } else { :right }
+  [from] + sides_from(padded, next, size)
+}
+
 // A step that runs past the window is `truncated`, even if the file goes on.
 pub inline fn Reader.next_step(edit self) -> Step {
   claim @selection_size == old @selection_size
@@ -188,6 +202,14 @@ pub inline fn Reader.next_step(edit self) -> Step {
       :pass(pass) => (old self).passes() == [pass] + @passes()
       :empty(_) => (old self).passes() == @passes()
       :end_of_row => (old self).passes().is_empty()
+    }
+  }
+
+  claim if succeeds {
+    match result {
+      :pass(pass) => (old self).sides() == [pass.from] + @sides()
+      :empty(side) => (old self).sides() == [side] + @sides()
+      :end_of_row => (old self).sides().is_empty()
     }
   }
 
