@@ -68,7 +68,7 @@ These are about the code that the program runs, for any width and any number of 
 **Replaying**
 - In a row that the machine accepted, each stitch is given the yarn of the pass that selects its needle, on either bed ([src/fabric.stet](src/fabric.stet)).
 
-**Where the proofs stop.** They cover a row or a batch of rows, in memory, and say nothing of a call that panics. They don't cover reading the legend, finding the rows in the text, sharing the batches among the cores and putting them back in order, the header and the checksum, laying out the replayed rows as text, or saving. So there's no proof about a whole file.
+**Where the proofs stop.** They cover a row or a batch of rows, in memory, and say nothing of a call that panics. They don't cover reading the legend, finding the rows in the text, sharing the batches among the cores and putting them back in order, the header and the checksum, laying out the replayed rows as text, or saving. The packer and the machine's reader are each proved against their own description of a row's bytes, and that the two agree is checked on every split. So there's no proof that replaying a whole file reproduces its chart.
 
 ## What's checked as it runs
 The simulated machine knits each batch of every split before it's written. If any of these is false, the program panics and saves no pass file.
