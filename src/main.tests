@@ -46,6 +46,14 @@ test "the chart is never overwritten" with scenarios {
   })
 }
 
+test "nor is one that comes by a pipe" with scenarios {
+  with_tool(() => {
+    expect run_command("split - -o stars", input: stars)
+      == CommandResult { exit_code: 2, stderr: "knitpass: --out would overwrite a chart\n" }
+    expect read_file("stars") == stars
+  })
+}
+
 test "output that can't be saved is reported" with scenarios {
   with_tool(() => {
     expect run_command("split stars -o no/a")
