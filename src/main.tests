@@ -2,6 +2,7 @@
 import server/scenarios {
   CommandResult, check_all_or_nothing, read_file, read_file_bytes, run_command,
 }
+import ./samples { Recipe }
 
 const stars = "yarn . #ffffff left\nyarn x #1d3557 left\nchart\n.x.x.\nxx...\n"
 
@@ -51,6 +52,57 @@ test "nor is one that comes by a pipe" with scenarios {
     expect run_command("split - -o stars", input: stars)
       == CommandResult { exit_code: 2, stderr: "knitpass: --out would overwrite a chart\n" }
     expect read_file("stars") == stars
+  })
+}
+
+// How a chart may look when someone keeps it.
+type Draft = finished | commented | from_windows | bad_legend | bad_row | no_rows
+
+fn Draft.text(self, recipe: Recipe) -> List<u8> {
+  text = recipe.chart().to_text()
+  match self {
+    :finished => text
+    :commented => concat(["# KNITPASS\0{"notes ".repeat(2000)}\n\n", text])
+    :from_windows => concat(["\u{feff}", text.replace("\n", " \r\n")])
+    :bad_legend => concat(["yran ! red\n", text])
+    :bad_row => concat([text, "\n\u{e9}\n"])
+    :no_rows => concat(["\u{feff}  chart"])
+  }
+}
+
+test "no output replaces any chart, wherever the input comes from" (
+  recipe: Recipe,
+  draft: Draft,
+  is_piped: Bool,
+  is_preview: Bool,
+) with scenarios {
+  with_tool(() => {
+    kept = draft.text(recipe)
+    scenarios.write_file("kept", kept)
+    outputs = if is_preview { "-o a -p kept" } else { "-o kept" }
+    result = run_command("split {if is_piped { "-" } else { "stars" }} {outputs}", input: stars)
+    expect read_file_bytes("kept") == kept
+    expect result.exit_code == 2 and read_file_bytes("a") is none
+  })
+}
+
+test "an output replaces a file that isn't a chart, even if it has that word" with scenarios {
+  with_tool(() => {
+    passes = splitter.file_of(chart.parse(stars), :birdseye)
+    expect run_command("split stars -o a -p a.png").exit_code == 0
+    picture = read_file_bytes("a.png") else panic("no preview was saved")
+
+    // Any bytes may turn up in a selection, or among compressed pixels.
+    before = each(
+      concat([passes, "\nchart\n"]),
+      concat([picture, "\nchart\n"]),
+      concat(["a chart\ncharts\n"]),
+      List<u8>(),
+    )
+
+    for name in ["a", "a.png"] { scenarios.write_file(name, before) }
+    expect run_command("split stars -o a -p a.png").exit_code == 0
+    expect read_file_bytes("a") == passes and read_file_bytes("a.png") == picture
   })
 }
 
