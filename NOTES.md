@@ -23,6 +23,7 @@ The spec is a short brief and the machine is invented, so these were decided her
 - A yarn that the chart lists and never uses makes no pass.
 - Spaces at the end of a line, blank lines after the last row, CR LF and a byte-order mark are ignored. A blank line among the rows is refused.
 - `split` only draws a preview if `--preview` is given. It saves the passes first, so if the preview fails, they're still saved and the exit code isn't 0. Its summary goes to standard error.
+- `split` won't write over a file that has the line `chart`, unless it's a pass file or a PNG, nor over one that it can't read. It replaces any other.
 - The preview shows the back turned over, and `replay --back` charts it as seen through the front. A large fabric is drawn with smaller stitches, down to one pixel each.
 - `replay` and `list` check the whole file before they print any of it, and then read it again. If it has changed by then, they stop with exit code 2, and may have printed a part.
 - `list` checks a file's format and checksum, but not the machine's rules, so that it can show a file that `replay` refuses.

@@ -83,13 +83,16 @@ Invalid is Shown {
 
 const byte_order_mark: [u8] = [0xef, 0xbb, 0xbf]
 
+// Whether this is the line between the legend and the rows.
+pub fn opens_rows(line: [u8]) -> Bool { line.trim() == "chart".bytes }
+
 pub fn parse(text: [u8]) -> Chart {
   lines = (text.strip_prefix(byte_order_mark) else text).trim_end().lines()
   var yarns = List<Yarn>()
   for index, line in lines {
     words = line.words_n(5)
     if words.is_empty() or words[0].starts_with("#") { continue }
-    if line.trim() == "chart".bytes { return parse_rows(yarns, lines[index + 1..], index + 2) }
+    if opens_rows(line) { return parse_rows(yarns, lines[index + 1..], index + 2) }
 
     yarns.push(parse_yarn(words, yarns) catch problem { fail Invalid { line: index + 1, problem } })
   }

@@ -8,6 +8,7 @@ import ./backing { Backing }
 import ./chart { Chart }
 import ./pace { Pace }
 import ./pass_file { Damaged }
+import ./png
 import ./preview
 import ./printer { View }
 import ./schedule { Counts }
@@ -70,6 +71,30 @@ fn refuse_overwrite(kept: io.Stat?, output: Path, message: Str) {
   }
 }
 
+// A chart is known by what's in it, since nothing says which file a pipe was fed from.
+fn refuse_chart(output: Path, option: Str) {
+  if stat_output(output)?.kind != :file { return }
+
+  is_chart = holds_chart(output) catch e { fail Failure.write_failed("{e}") }
+  if is_chart {
+    fail Failure.cannot_start("{option} would overwrite a chart")
+  }
+}
+
+// One with mistakes counts too. An earlier output doesn't, though any bytes may turn up in it.
+fn holds_chart(path: Path) -> Bool {
+  var file = io.reader(path)
+  _ = file.fill(max(pass_file.magic.size, png.magic.size))
+  start = file.buffered()
+  if start.starts_with(pass_file.magic) or start.starts_with(png.magic) { return false }
+
+  while file.read_line() is some(line) {
+    if chart.opens_rows(line) { return true }
+  }
+
+  false
+}
+
 // What's written to anything else, such as a pipe, can't be taken back.
 fn is_plain_file(path: Path) -> Bool {
   stat = io.stat_no_follow(path) catch e { fail Failure.write_failed("{e}") }
@@ -94,8 +119,10 @@ fn split_chart(file: cli.FileOrDash, options: SplitOptions) {
   input = open_input(file)
   out = options.out.path()
   refuse_overwrite(input.stat, out, "--out is the chart itself")
+  refuse_chart(out, "--out")
   if options.preview?.path() is some(path) {
     refuse_overwrite(input.stat, path, "--preview is the chart itself")
+    refuse_chart(path, "--preview")
     refuse_overwrite(stat_output(out), path, one_output)
   }
 
@@ -157,8 +184,8 @@ fn save_with_preview(take passes: List<u8>, out: Output, picture: Output) {
 
   // Two names for a new file can only be told from two files once it exists.
   refuse_overwrite(stat_output(out.path), picture.path, one_output)
-  png = results[1] else fail Failure.write_failed("the preview is too large for a PNG file")
-  save(picture, png)
+  drawn = results[1] else fail Failure.write_failed("the preview is too large for a PNG file")
+  save(picture, drawn)
 }
 
 type Job = save_passes | draw

@@ -20,7 +20,7 @@ import ./chart { Side, Symbol, Yarn }
 import ./needles
 import ./source { Source, Window, slack }
 
-const magic = "KNITPASS"
+pub const magic = "KNITPASS"
 const no_yarn: u8 = 0
 pub const row_end: u8 = '\n'
 

@@ -3,6 +3,7 @@
 import crc
 import ./deflate { Sums, Writer }
 
+pub const magic: [u8] = [0x89, 'P', 'N', 'G', '\r', '\n', 0x1a, '\n']
 pub const max_side = (1 << 31) - 1
 
 // Starts a line whose bytes are each the difference from the pixel above.
@@ -18,7 +19,7 @@ pub fn Png.new(width: Size, height: Size, palette: [[u8; 3]]) -> Png {
 
   var file = List<u8>()
   file.reserve(chunk_size)
-  file.extend([0x89, 'P', 'N', 'G', '\r', '\n', 0x1a, '\n'])
+  file.extend(magic)
   size = concat([u32(width).be_bytes(), u32(height).be_bytes()])
   put_chunk(edit file, "IHDR", concat([size, [8, 3, 0, 0, 0]]))  // 8 bits a pixel, with a palette
   put_chunk(edit file, "PLTE", palette.flat_map(color => color.list()))

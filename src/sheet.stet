@@ -56,7 +56,7 @@ fn read_head(text: Source) -> (List<u8>, Size) {
     bytes = window.bytes()
     var at = 0
     while bytes[at..].find('\n') is some(length) {
-      is_chart = bytes[at..at + length].trim() == "chart".bytes
+      is_chart = chart.opens_rows(bytes[at..at + length])
       at += length + 1
       if not is_chart { continue }
       if bytes[at..].find('\n') is some(row) { return (copy bytes[..=at + row], at) }
