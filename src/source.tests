@@ -1,6 +1,7 @@
 import system { FakeDisk }
 import ./chart
 import ./samples
+import ./sheet { Sheet }
 import ./splitter
 import ./survey
 
@@ -23,6 +24,17 @@ test "a file that's cut short while it's open is refused" {
   input = on_disk(List.filled(2 * page, u8(0)))
   io.open_to_write("input").resize(page)
   expect input.window(0, 2 * page) fails Unreadable { .. }
+}
+
+test "a chart that's rewritten during its split is refused" {
+  legend = "yarn a #000000\nyarn b #ffffff\nchart\n"
+  input = on_disk("{legend}{"aaaa\n".repeat(2000)}")
+  editor = io.open_to_write("input")
+  var parts = 0
+  expect splitter.split(input, Sheet.of(input), :birdseye, samples.alone(1000), _ => {
+    parts += 1
+    if parts == 3 { editor.write_at(legend.size, "bbbb\n".repeat(2000)) }
+  }) fails Unreadable { .. }
 }
 
 test "passes that change after their survey are refused" {
