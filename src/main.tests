@@ -2,6 +2,8 @@
 import server/scenarios {
   CommandResult, check_all_or_nothing, read_file, read_file_bytes, run_command,
 }
+import sim
+import ./chart { Chart }
 import ./samples { Recipe }
 
 const stars = "yarn . #ffffff left\nyarn x #1d3557 left\nchart\n.x.x.\nxx...\n"
@@ -191,3 +193,71 @@ test "the preview never overwrites the chart or the passes" with scenarios {
     expect read_file_bytes("a") == splitter.file_of(chart.parse(stars), :birdseye)
   })
 }
+
+// Two versions of a chart differ in their colors and in every row, so a mix is neither of them.
+fn version(color: Str, motif: Str, height: Size) -> Chart {
+  chart.parse("yarn a #{color}\nyarn b #ffffff\nchart\n{"{motif.repeat(25)}\n".repeat(height)}")
+}
+
+// Runs the command once for each of its file operations, and rewrites its input just before that
+// one. It has to give what it gives for one of the two versions, or else stop and save nothing.
+fn check_rewrites(command: Str, before: [u8], after: [u8]) {
+  answers = [after, before].map(input => {
+    prepare(input)
+    (run_command(command), read_file_bytes("out"))
+  })
+
+  expect answers.all(answer => answer.0.exit_code == 0)
+  for operation in 1..1000 {
+    prepare(before)
+    (result, rewrite) = sim.pause_at_file_operation(
+      operation,
+      1m,
+      () => run_command(command),
+      _ => { scenarios.write_file("input", after) },
+    )
+
+    saved = read_file_bytes("out")
+    if rewrite is none {
+      expect (result, saved) == answers[1]
+      return
+    }
+
+    if not answers.has((result, saved)) {
+      expect result.exit_code == 2 and saved is none
+      expect result.stderr.starts_with("knitpass: \"input\": ")
+    }
+  }
+
+  panic("the command never ended")
+}
+
+fn prepare(input: [u8]) {
+  scenarios.write_file("input", input)
+  scenarios.write_file("out", "")
+  scenarios.remove_file("out")
+  scenarios.wait(1s)
+}
+
+type Reading = tidy | untidy | replay | list
+
+test "an input that's rewritten at any moment is taken as one version, or refused" with scenarios {
+  set_time_limit(120s)
+
+  // A short file is read whole, and a long one in parts.
+  height = each(4, 200)
+  before = version("000000", "aaab", height)
+  after = version("ff0000", "abbb", each(height / 2, height, height + 2))
+  with_tool(() => match each(Reading.all) {
+    :tidy => check_rewrites("split input -o out", before.to_text(), after.to_text())
+    :untidy => check_rewrites(
+      "split input -o out",
+      before.to_text().replace("\n", "  \n"),
+      after.to_text().replace("\n", "  \n"),
+    )
+    :replay => check_rewrites("replay input", passes_of(before), passes_of(after))
+    :list => check_rewrites("list input", passes_of(before), passes_of(after))
+  })
+}
+
+fn passes_of(design: Chart) -> List<u8> { splitter.file_of(design, :birdseye) }
