@@ -25,5 +25,6 @@ The spec is a short brief and the machine is invented, so these were decided her
 - `split` only draws a preview if `--preview` is given. It saves the passes first, so if the preview fails, they're still saved and the exit code isn't 0. Its summary goes to standard error.
 - `split` won't write over a file that has the line `chart`, unless it's a pass file or a PNG, nor over one that it can't read. It replaces any other.
 - The preview shows the back turned over, and `replay --back` charts it as seen through the front. A large fabric is drawn with smaller stitches, down to one pixel each.
-- `replay` and `list` check the whole file before they print any of it, and then read it again. If it has changed by then, they stop with exit code 2, and may have printed a part.
+- If an input file's size or time changes while it's being read in parts, the command stops with exit code 2, and `split` saves nothing. A write that began before the command did, or in the same tick of the disk's clock as the one before it, can be missed.
+- `replay` and `list` check the whole file before they print any of it, and then read it again. If its bytes have changed by then, they stop in the same way, and may have printed a part.
 - `list` checks a file's format and checksum, but not the machine's rules, so that it can show a file that `replay` refuses.

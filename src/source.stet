@@ -20,21 +20,22 @@ pub fn Window.resize(edit self, size: Size) {
   @padded.grow_to(size + 2 * slack, 0)
 }
 
-// A file is read as far as the size that it had when it was opened.
-pub type Source = memory(List<u8>) | file(io.File, Size)
+// A file is kept with its size and time from when it was opened. It can't be read once either has
+// changed, so all its parts are of one version.
+pub type Source = memory(List<u8>) | file(io.File, io.Stat)
 
 // A file that has no fixed size, such as a pipe or one in /proc, can only be read once.
 pub fn Source.of(take file: io.File) -> Source {
   stat = file.stat()
-  if stat.kind is :file and stat.size > page { return :file(file, stat.size) }
+  if stat.kind is :file and stat.size > page { return :file(file, stat) }
 
-  :memory(file.into_reader().read_all())
+  :memory(file.read_all())
 }
 
 pub fn Source.size(self) -> Size {
   match self {
     :memory(bytes) => bytes.size
-    :file(_, size) => size
+    :file(_, opened) => opened.size
   }
 }
 
@@ -62,12 +63,17 @@ pub fn Source.read_into(self, start: Size, end: Int, edit part: Window) {
   part.start = start
   match self {
     :memory(bytes) => part.padded[slack..slack + size].copy_from(bytes[start..start + size])
-    :file(file, _) => {
-      count = file.read_at(start, edit part.padded[slack..slack + size]) catch e {
+    :file(file, opened) => {
+      (count, now) = (
+        file.read_at(start, edit part.padded[slack..slack + size]),
+        file.stat(),
+      ) catch e {
         fail Unreadable { reason: "{e}" }
       }
 
-      if count < size { fail @changed() }
+      if count < size or now.size != opened.size or now.modified != opened.modified {
+        fail @changed()
+      }
     }
   }
 }

@@ -1,3 +1,4 @@
+import file_details
 import system { FakeDisk }
 import ./chart
 import ./samples
@@ -43,6 +44,16 @@ test "passes that change after their survey are refused" {
   piece = survey.of(input, :knitting, samples.alone(1000)).pieces[1]
   expect piece.read(input).bytes()[1] == 'a'
 
+  // The time is put back, so only the piece's checksum can tell.
+  opened = io.open("input").stat()
   io.open_to_write("input").write_at(piece.start + 1, "b")
+  file_details.set_times("input", opened.modified, opened.modified)
+  expect input.window(0, 1) succeeds
   expect piece.read(input) fails Unreadable { .. }
+}
+
+test "a file that's replaced by a rename is still read as it was" {
+  input = on_disk(List.filled(2 * page, u8(1)))
+  io.save("input", List.filled(3 * page, u8(2)))
+  expect input.window(0, 3 * page).bytes() == List.filled(2 * page, u8(1))
 }
