@@ -1,5 +1,5 @@
 import ./backing { Backing }
-import ./pass_file { Header }
+import ./pass_file { Damaged, Header }
 import ./plain
 import ./samples { Damage, Recipe, outcome_of }
 import ./splitter
@@ -63,4 +63,15 @@ test "a long file's text is the plain version's, even if it's damaged" (
 ) {
   design = Recipe { width: 1 + width % 20, yarn_count: 3, height: 6, seed }.taller(10)
   expect_plain_text(samples.damage(splitter.file_of(design, :checks), changes, is_sealed), 1)
+}
+
+test "a whole file isn't called cut short because some of its rows have no pass" {
+  var file = List<u8>()
+  yarns = chart.parse("yarn a #000000\nchart\na").yarns
+  pass_file.put_header(edit file, Header { width: 40, height: 3, yarns })
+  file.extend(concat([">a", List.filled(10, u8(0xff)), "\n\n\n"]))
+  pass_file.put_checksum(edit file)
+
+  expect text(file, :knitted(:front)) fails Damaged { offset: 43, fault: :missed_needle }
+  expect text(file, :moves).ends_with("row 1\n  > a {"B".repeat(40)}\nrow 2\nrow 3\n")
 }
