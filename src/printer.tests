@@ -1,7 +1,8 @@
 import ./backing { Backing }
+import ./chart { Side }
 import ./pass_file { Damaged, Header }
 import ./plain
-import ./samples { Damage, Recipe, outcome_of }
+import ./samples { Damage, Recipe, Width, outcome_of }
 import ./splitter
 
 pub fn text(file: [u8], view: View, pace: Pace = samples.alone(1000)) -> List<u8> {
@@ -74,4 +75,49 @@ test "a whole file isn't called cut short because some of its rows have no pass"
 
   expect text(file, :knitted(:front)) fails Damaged { offset: 43, fault: :missed_needle }
   expect text(file, :moves).ends_with("row 1\n  > a {"B".repeat(40)}\nrow 2\nrow 3\n")
+}
+
+// A move that some other program wrote, whether or not the machine could make it.
+type Move = empty(Side) | pass(Side)
+
+// Returns a file in the right format, of one good row and then these.
+fn file_with(width: Width, rows: [List<Move>]) -> List<u8> {
+  design = chart.parse("yarn a #000000\nchart\n{"a".repeat(width)}")
+  var file = List<u8>()
+  pass_file.put_header(edit file, Header { width, height: 1 + rows.size, yarns: design.yarns })
+  all_needles = plain.selection(design.cells, design.cells, 'a', :left)
+  file.extend(concat([">a", all_needles, "\n"]))
+  for row in rows {
+    for move in row {
+      file.extend(match move {
+        :empty(from) => concat([[pass_file.arrow(from), 0]])
+        :pass(from) => concat([[pass_file.arrow(from), 'a'], all_needles])
+      })
+    }
+
+    file.push('\n')
+  }
+
+  pass_file.put_checksum(edit file)
+  file
+}
+
+test "any moves in the right format are listed, and only refused for what they knit" (
+  width: Width,
+  drawn: List<List<Move>>,
+  rows_left_out: u8,
+  piece_size: u8,
+  is_shared: Bool,
+) {
+  rows = drawn + List.filled(rows_left_out, List<Move>())
+  file = file_with(width, rows)
+  pace = Pace { piece_size: 1 + Int(piece_size), is_shared }
+
+  // There's a line for the yarn, for each row and for each move.
+  expect text(file, :moves, pace).lines().size == 3 + rows.sum(row => 1 + row.size)
+  if outcome_of(() => text(file, :knitted(:front), pace)) is :refused(damage) {
+    expect damage.fault is :carriage_elsewhere | :yarn_elsewhere | :missed_needle | :doubled_needle
+  }
+
+  expect_plain_text(file, pace.piece_size)
 }
