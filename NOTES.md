@@ -27,4 +27,4 @@ The spec is a short brief and the machine is invented, so these were decided her
 - The preview shows the back turned over, and `replay --back` charts it as seen through the front. A large fabric is drawn with smaller stitches, down to one pixel each.
 - If an input file's size or time changes while it's being read in parts, the command stops with exit code 2, and `split` saves nothing. A write that began before the command did, or in the same tick of the disk's clock as the one before it, can be missed.
 - `replay` and `list` check the whole file before they print any of it, and then read it again. If its bytes have changed by then, they stop in the same way, and may have printed a part.
-- `list` checks a file's format and checksum, but not the machine's rules, so that it can show a file that `replay` refuses.
+- `list` checks a file's format and checksum, but not the machine's rules, so that it can show a file that `replay` refuses. To both, a file that's too short to hold even one pass is cut short.

@@ -95,8 +95,9 @@ pub fn read_header(file: Source) -> Header {
   var input = cursor.new(top.bytes())
   header = read_fields(edit input) catch cursor.Error(_) { fail cut_short }
 
-  // Every row needs a pass, so a short file can't make its reader set aside a huge row.
-  if header.height > (file.size() - header.size()) / needles.selection_size(header.width) {
+  // The file needs a byte for each row and room for one selection, so a short one can't make
+  // its reader set aside a huge row. Whether a row has its passes is for the machine to say.
+  if max(header.height, needles.selection_size(header.width)) > file.size() - header.size() {
     fail cut_short
   }
 

@@ -80,7 +80,7 @@ fn Input.read_header(edit self) -> Header {
     yarns.push(Yarn { symbol: Symbol(bytes[0]), color: [bytes[1], bytes[2], bytes[3]], start })
   }
 
-  if height > (@file.size - @at) / width.ceil_div(4) {
+  if max(height, width.ceil_div(4)) > @file.size - @at {
     fail Damaged { offset: @file.size, fault: :truncated }
   }
 

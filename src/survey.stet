@@ -112,9 +112,10 @@ fn Progress.advance(edit self, file: Source, header: Header, checks: Checks, sto
   }
 }
 
-// A pass of each yarn, and an empty move before it.
+// A pass of each yarn, and an empty move before it. Each stretch sets aside a row of needles, so it
+// counts one pass even if no yarn is listed.
 fn longest_row(header: Header) -> Int {
-  header.yarns.size * (needles.selection_size(header.width) + 4) + 1
+  max(header.yarns.size, 1) * (needles.selection_size(header.width) + 4) + 1
 }
 
 // Checks what seem to be the rows that start from `from` up to `stop`.
