@@ -35,3 +35,11 @@ test "a symbol that isn't ASCII is listed as UTF-8" {
   pass_file.put_checksum(edit file)
   expect printer.text(file, :moves).utf8() == "row 1\n  > ü Bf\n  < empty\n"
 }
+
+test "a symbol that's a control character is listed by its number" {
+  var file = List<u8>()
+  pass_file.put_header(edit file, Header { width: 2, height: 1, yarns: [] })
+  file.extend(['>', '\n', 0b0111, '<', 0x1b, 0b0111, '>', 0x9b, 0b0111, '\n'])
+  pass_file.put_checksum(edit file)
+  expect printer.text(file, :moves).utf8() == "row 1\n  > \\x0a Bf\n  < \\x1b bB\n  > \\x9b Bf\n"
+}
