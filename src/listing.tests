@@ -1,5 +1,6 @@
 import ./chart
 import ./pass_file { Header }
+import ./plain
 import ./printer
 import ./splitter
 
@@ -42,4 +43,25 @@ test "a symbol that's a control character is listed by its number" {
   file.extend(['>', '\n', 0b0111, '<', 0x1b, 0b0111, '>', 0x9b, 0b0111, '\n'])
   pass_file.put_checksum(edit file)
   expect printer.text(file, :moves).utf8() == "row 1\n  > \\x0a Bf\n  < \\x1b bB\n  > \\x9b Bf\n"
+}
+
+test "whatever its symbol, a pass is one line of three words that's safe to print" {
+  width = each(1, 32, 33)
+  row = List.filled(width, u8('a'))
+  var file = List<u8>()
+  pass_file.put_header(edit file, Header { width, height: 1, yarns: [] })
+  for symbol in 1..256 {
+    file.extend(concat([['>', u8(symbol)], plain.selection(row, row, 'a', :left)]))
+  }
+
+  file.push('\n')
+  pass_file.put_checksum(edit file)
+
+  text = printer.text(file, :moves).utf8() else panic("the listing isn't UTF-8")
+  passes = text.lines()[1..]
+  expect passes.size == 255 and Set.of(passes.map(line => "{line}")).size == 255
+  for line in passes {
+    expect line.words().list() is [">", _, needles] and needles == "B".repeat(width)
+    expect not line.chars.any(char => char.is_unsafe_to_print())
+  }
 }
