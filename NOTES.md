@@ -28,3 +28,4 @@ The spec is a short brief and the machine is invented, so these were decided her
 - If an input file's size or time changes while it's being read in parts, the command stops with exit code 2, and `split` saves nothing. A write that began before the command did, or in the same tick of the disk's clock as the one before it, can be missed.
 - `replay` and `list` check the whole file before they print any of it, and then read it again. If its bytes have changed by then, they stop in the same way, and may have printed a part.
 - `list` checks a file's format and checksum, but not the machine's rules, so that it can show a file that `replay` refuses. To both, a file that's too short to hold even one pass is cut short.
+- If a pass's symbol is a space or a control character, which no yarn's can be, `list` shows its number, as in `\x1b`.

@@ -1,5 +1,6 @@
 // Shows a pass file as text, with a line for each move.
 
+import ./chart { Symbol }
 import ./pass_file { Pass, Reader }
 import ./source { Window }
 import ./unpack { Lanes, block }
@@ -64,12 +65,21 @@ inline fn put_pass(edit line: [u8], pass: Pass, lanes: Lanes, width: Size) -> Si
   })
 
   line[6 + width] = '\n'
-  if pass.symbol < 0x80 { return width + 7 }
+  if Symbol.of(pass.symbol) is not none { return width + 7 }
 
-  // No yarn has such a symbol, but a file that `replay` refuses may. It takes two bytes in UTF-8.
-  line.copy_items(5, 6, width + 2)
-  line[4..6].copy_from("{Char(pass.symbol)}")
-  width + 8
+  // No yarn has such a symbol, but a file that `replay` refuses may.
+  name = name_of(pass.symbol)
+  line.copy_items(5, 4 + name.size, width + 2)
+  line[4..4 + name.size].copy_from(name)
+  width + 6 + name.size
+}
+
+fn name_of(symbol: u8) -> Text {
+  if symbol == ' ' or Char(symbol).is_unsafe_to_print() {
+    "\\x{symbol.hex(2)}"
+  } else {
+    "{Char(symbol)}"
+  }
 }
 
 // The line "row N", which is counted up as text, since formatting it takes as long as a pass.

@@ -168,7 +168,13 @@ pub fn list(file: [u8]) -> List<u8> {
     loop {
       match input.read_step(width) {
         :pass(from, symbol, needles) => {
-          text.extend("  {if from is :left { ">" } else { "<" }} {Char(symbol)} ")
+          name = if symbol is 0..=0x20 | 0x7f..=0x9f {
+            "\\x{symbol.hex(2)}"
+          } else {
+            "{Char(symbol)}"
+          }
+
+          text.extend("  {if from is :left { ">" } else { "<" }} {name} ")
           for pair in needles.chunks(2) { text.push(".fbB"[Int(pair[0]) + 2 * Int(pair[1])]) }
           text.push('\n')
         }
