@@ -54,7 +54,7 @@ These are about the code that the program runs, for any width and any number of 
 **Splitting**
 - The yarns that are found in a row are just those that it shows. The search gives up exactly when one of its stitches isn't a listed yarn ([src/yarn_set.stet](src/yarn_set.stet)).
 - Each of a row's yarns makes exactly one pass, which starts with the carriage on the side where that yarn last stopped, and no other yarn moves ([src/planner.stet](src/planner.stet)).
-- No other order of those passes has fewer empty moves, in a row or over a whole chart, however its rows are cut into batches ([src/schedule.stet](src/schedule.stet)).
+- From the chart's starting sides, no other order of those passes has fewer empty moves, in a row or over a whole chart, however its rows are cut into batches ([src/schedule.stet](src/schedule.stet)).
 - The backing gives every back needle one of the row's yarns: the one whose turn it is in the pattern ([src/backing.stet](src/backing.stet)).
 - A selection has exactly its yarn's needles, front and back, in both directions, and no bit is set after the last needle's ([src/needles.stet](src/needles.stet)).
 - The bytes that are packed for a batch of rows are just its planned moves, with those selections. So if no two yarns share a symbol, a row's selections take every needle exactly once ([src/packer.stet](src/packer.stet)).
@@ -63,12 +63,17 @@ These are about the code that the program runs, for any width and any number of 
 - Its test of a move passes exactly when the carriage, and the yarn if there is one, are on the side where the move starts.
 - It only accepts a row if each pass starts where that yarn last stopped, and each move, empty or not, where the carriage did. It only reports that the carriage is on the other side if some move doesn't.
 - It only accepts a row whose passes select every needle exactly once, and only reports a missed or a doubled needle if the row has one.
-- Where rows were checked apart from the rest, on a guess of where the carriage and their yarns start, it takes them exactly when that guess was right.
+- A long file is checked in pieces, each on a guess of where the carriage and its yarns start. That guess is accepted exactly when it was right.
 
 **Replaying**
 - In a row that the machine accepted, each stitch is given the yarn of the pass that selects its needle, on either bed ([src/fabric.stet](src/fabric.stet)).
 
-**Where the proofs stop.** They cover a row or a batch of rows, in memory, and say nothing of a call that panics. They don't cover reading the legend, finding the rows in the text, sharing the batches among the cores and putting them back in order, the header and the checksum, laying out the replayed rows as text, or saving. The packer and the machine's reader are each proved against their own description of a row's bytes, and that the two agree is checked on every split. So there's no proof that replaying a whole file reproduces its chart.
+**Where the proofs stop.** There's no proof that replaying a whole file reproduces its chart. The proofs cover a row or a batch of rows, in memory, and say nothing of a call that panics. They don't cover:
+- reading the legend, and finding the rows in the text
+- sharing the batches among the cores, and putting them back in order
+- that the machine starts with each yarn on its listed side, is given every row of a file, and accepts every good row
+- that the packer and the machine agree on how a row's bytes are laid out, which is checked on every split
+- the header and the checksum, laying out the replayed rows as text, and saving.
 
 ## What's checked as it runs
 The simulated machine knits each batch of every split before it's written. If any of these is false, the program panics and saves no pass file.
@@ -79,6 +84,6 @@ The simulated machine knits each batch of every split before it's written. If an
 - The moves that the machine made of what's written add up to the plan's. The summary has the machine's counts.
 
 ## What's only tested
-All that the proofs don't cover, and also refusing a bad chart or a damaged file with the place of the fault, the listing, the preview, never overwriting the chart, and saving safely through a crash.
+All that the proofs don't cover, and also refusing a bad chart or a damaged file with the place of the fault, the listing, the preview, never overwriting a chart, noticing an input that changes while it's read, and saving safely through a crash.
 
 The tests compare the passes, the printed text, the faults and the preview's pixels with those of plain versions ([src/plain.tests](src/plain.tests), [src/preview.tests](src/preview.tests)), on real, generated and damaged input. They compare the number of moves with a search of every order of four yarns. Scripts also knit the built program's files with a separate reader, in Python, and run a million rows through it.
