@@ -17,6 +17,8 @@ Each of these was tried, and is left as it is.
 - The claims, against what README.md says of them, and the list of guards.
 
 ### Bugs, worst first
+All four were fixed in the commits that follow the review.
+
 1. **A chart can be overwritten.** `cat c | knitpass split - -o c` and `knitpass split <(cat c) -o c` replace the chart with its passes, and `-p c` with its preview. `knitpass split -o *.chart`, in a folder of two charts, replaces the first. All exit with 0. They should be refused, by rule 7 of NOTES.md.
 2. **A chart that's saved during a split is knitted as a mix of old and new.** Split 400,000 rows of `a`, and 20 ms later overwrite the file in place with as many rows of `b`. It exited with 0, and the passes had 294,723 rows of `a` and 105,276 of `b`, and one of both. They should knit one version or be refused, by rule 3.
 3. **A whole pass file is called cut short if enough of its rows have no pass.** Take one that's 40 wide, with one good row, two rows of no moves and the right checksum. `replay` and `list` both said "byte 49: the file is cut short". `replay` should name the missed needles at byte 43, by rule 6, and `list` should show the file, as NOTES.md says.
