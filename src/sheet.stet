@@ -64,7 +64,7 @@ fn read_head(text: Source) -> (List<u8>, Size) {
     }
 
     if size >= text.size() { fail Untidy {} }
-    size *= 2
+    size *= 16  // Each try reads from the start again, so there should be few.
   }
 }
 
