@@ -2,8 +2,8 @@
 
 ## Independent review, 2027-01-07
 
-### For the owner to decide
-Each of these was tried, and is left as it is.
+### Put to the owner
+Each of these was tried, and the owner has since settled it as the program behaves now.
 - **A chart that's cut off after a row is knitted as a shorter one.** `head -n 30 examples/winter.chart | knitpass split - -o p` exits with 0, and the piece lacks its bottom 31 rows. Only the summary's size shows it. A chart could be made to state its height, or to close with a line of its own.
 - **If the preview can't be saved, an older one stays beside the new passes.** The exit code says so, but the picture then shows another fabric. The old one could be removed, or the passes kept back.
 - **`list` exits with 0 for a file that the machine can't knit,** and doesn't mark the bad move. Only `replay` says whether a file is safe to knit.
