@@ -55,3 +55,55 @@ test "a damaged chart is refused, or has a yarn for every stitch" (position: u8,
   chart = parse(text) catch _ { return }
   expect chart.cells.all(cell => chart.yarns.count(yarn => yarn.symbol == cell) == 1)
 }
+
+test "a gap line may come anywhere in the legend, and doesn't count when the sides alternate" {
+  legend = each(
+    "gap #\n{two_yarns}",
+    two_yarns.replace("\nyarn", "\n gap\t# \nyarn"),
+    "{two_yarns}gap #\n",
+  )
+  expect parse("{legend}chart\n#x#\n.x.\n")
+    == Chart { ..parse("{two_yarns}chart\n...\n..."), gap: '#', cells: copy ".x.#x#".bytes }
+}
+
+expect parse("{two_yarns}{each("gap", "gap - -", "gap - #ffffff")}") fails Invalid {
+  line: 3,
+  problem: :bad_gap,
+}
+
+expect parse("gap {each("--", "é", "\u{7f}")}") fails Invalid { line: 1, problem: :bad_symbol }
+
+expect parse("gap -\n{two_yarns}gap {each("-", "+")}") fails Invalid {
+  line: 4,
+  problem: :second_gap,
+}
+
+expect parse("{two_yarns}gap .\nchart\nx") fails Invalid { line: 3, problem: :gap_is_a_yarn }
+expect parse("gap x\n{two_yarns}chart\nx") fails Invalid { line: 3, problem: :gap_is_a_yarn }
+expect parse("gap -\nchart\n-") fails Invalid { line: 3, problem: :only_gaps }
+
+// The top row is on line 5.
+fn shape(rows: Str) -> Chart { parse("{two_yarns}gap -\nchart\n{rows.replace(" ", "\n")}") }
+
+expect shape("--- xxx") fails Invalid { line: 5, problem: :only_gaps }
+expect shape("xxx ---") fails Invalid { line: 6, problem: :only_gaps }
+
+test "one stitch beneath a section is enough, but one at its corner isn't" {
+  expect shape("-xxx- {each("-x---", "--x--", "---x-")}") succeeds
+  expect shape("-xxx- x---x") fails Invalid { line: 5, problem: :on_air(2) }
+}
+
+test "the topmost section on air is named, and then the leftmost" {
+  expect shape("x-x--xx-x x-xx----- x--------") fails Invalid { line: 5, problem: :on_air(6) }
+}
+
+test "a section on air is only named if there's no other fault" {
+  expect shape("x-x x-- x?x") fails Invalid { line: 7, problem: :unknown_symbol(2) }
+  expect shape("x-x x-- xx") fails Invalid { line: 7, problem: :uneven_row(2, 3) }
+  expect shape("x-x x-- ---") fails Invalid { line: 7, problem: :only_gaps }
+}
+
+test "a shaped chart reads back as it was written" (recipe: Recipe) {
+  chart = recipe.shaped(3)
+  expect parse(chart.to_text()) == chart
+}

@@ -25,7 +25,10 @@ pub fn print<S: Owned, E: Copy>(
     :moves => survey.of(file, :format, Pace { ..pace, piece_size: pace.piece_size.ceil_div(2) })
   }
 
-  add(edit out, chart.legend(checked.header.yarns) + if view is :moves { "" } else { "chart\n" })
+  add(
+    edit out,
+    chart.legend(checked.header.yarns, none) + if view is :moves { "" } else { "chart\n" },
+  )
 
   // A chart's top row is the last in the file.
   pieces = if view is :moves { checked.pieces } else { checked.pieces.reversed() }

@@ -35,6 +35,33 @@ pub fn Recipe.taller(self, times: Size) -> Chart {
   Chart { yarns, width: @width, height: @height * times, cells }
 }
 
+// The same chart with an outline. Each row is the one beneath with a few stretches cast on or off,
+// and some are as full of holes as lace.
+pub fn Recipe.shaped(self, times: Size = 1) -> Chart {
+  var design = Recipe { ..self, yarn_count: min(@yarn_count, 93) }.taller(times)
+  var rng = random.new(@seed), beneath = List.filled(@width, true)
+  for number in 0..design.height {
+    var row = copy beneath
+    for _ in 0..rng.below(4) {
+      (start, kind) = (rng.below(@width), rng.below(5))
+      for x in start..min(start + 1 + rng.below(1 + @width / 2), @width) {
+        row[x] = kind < 2 or kind == 2 and rng.below(2) == 0
+      }
+    }
+
+    // Only the sections that have a stitch beneath them are kept.
+    var kept = List.filled(@width, false)
+    for x in 0..@width { kept[x] = row[x] and (beneath[x] or x > 0 and kept[x - 1]) }
+    for x in reverse 0..@width - 1 { kept[x] = row[x] and (kept[x] or kept[x + 1]) }
+    if kept.has(true) { beneath = kept }
+    for x in 0..@width {
+      if not beneath[x] { design.cells[number * @width + x] = '!' }
+    }
+  }
+
+  Chart { ..design, gap: '!' }
+}
+
 // A change to a file. A `flip` is of one bit, and a `cut` takes a byte out.
 pub type Damage = flip(at: u16, bit: u8) | set(at: u16, byte: u8) | cut(at: u16) | end(at: u16)
 

@@ -30,6 +30,7 @@ const glance = 4096
 pub fn Sheet.of(text: Source) -> Sheet {
   (head, top) = read_head(text)
   start = chart.parse(head) catch _ { fail Untidy {} }
+  if start.gap is not none { fail Untidy {} }
   after_row = head.get(top + start.width) else '\n'
   stride = max(head.size - top, start.width + 1)
 
