@@ -1,6 +1,6 @@
 // Charts what a pass file knits, once its survey has checked the knitting.
 
-import ./pass_file { Damaged, Pass, Reader }
+import ./pass_file { Damaged, Header, Pass, Reader }
 import ./source { Window }
 import ./unpack { Bed, Face }
 
@@ -9,11 +9,12 @@ pub const symbols = List.filled_by(256, symbol => u8(symbol))
 
 // Returns a line for each of the window's rows, from the top down. `inks` has the byte to show for
 // each symbol.
-pub simd fn lines(window: Window, width: Size, rows: Size, bed: Bed, inks: [u8]) -> List<u8> {
+pub simd fn lines(window: Window, header: Header, rows: Size, bed: Bed, inks: [u8]) -> List<u8> {
   require inks.size == 256
 
+  width = header.width
   var text = List.filled(rows * (width + 1), u8('\n'))
-  var reader = Reader(window, width, window.start), face = Face(width, bed)
+  var reader = Reader(window, header, window.start), face = Face(width, bed)
   for line in reverse 0..rows {
     paint_row(edit reader, inks, edit face)
     start = line * (width + 1)

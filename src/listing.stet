@@ -1,7 +1,7 @@
-// Shows a pass file as text, with a line for each move.
+// Shows a pass file as text, with a line for each casting and each move.
 
-import ./chart { Symbol }
-import ./pass_file { Pass, Reader }
+import ./chart { Side, Symbol }
+import ./pass_file { Casting, Header, Pass, Reader }
 import ./source { Window }
 import ./unpack { Lanes, block }
 
@@ -9,6 +9,9 @@ import ./unpack { Lanes, block }
 // the chart. A pair is "f" if the front needle knits, "b" for the back, "B" for both, and "." if
 // neither does. These have the mark for a pair's bits in either half of four, from each side.
 const marks: [[u8; 16]; 2] = [marks_of(".fbB"), marks_of(".bfB")]
+
+// A column is "+" if it's cast on and "-" if it's cast off. It can't be both.
+const casting_marks = marks_of(".+-")
 
 fn marks_of(pairs: Str) -> [u8; 16] {
   var by_bits = [u8(0); 16]
@@ -21,9 +24,10 @@ fn marks_of(pairs: Str) -> [u8; 16] {
 }
 
 // Lists the window's rows, which a survey has checked.
-pub simd fn lines(window: Window, width: Size, first_row: Size, rows: Size) -> List<u8> {
+pub simd fn lines(window: Window, header: Header, first_row: Size, rows: Size) -> List<u8> {
+  width = header.width
   lanes = [Lanes(width, :left, none), Lanes(width, :right, none)]
-  var reader = Reader(window, width, window.start), heading = Heading(first_row + 1), at: Size = 0
+  var reader = Reader(window, header, window.start), heading = Heading(first_row + 1), at: Size = 0
 
   // Lines are written in whole blocks, and the next line covers any excess.
   room = width.round_up(block) + 2 * block
@@ -33,6 +37,12 @@ pub simd fn lines(window: Window, width: Size, first_row: Size, rows: Size) -> L
     text[at..at + block].copy_from(heading.line)
     at += heading.size
     heading.count_up()
+
+    casting = reader.next_casting() catch e { panic("the survey missed a fault: {e}") }
+    if casting is some(columns) {
+      if text.size - at < room { text.grow_by(room + at / 8, 0) }
+      at += put_casting(edit text[at..at + room], columns, lanes[Int(Side.left)], width)
+    }
 
     loop {
       if text.size - at < room { text.grow_by(room + at / 8, 0) }
@@ -53,18 +63,17 @@ pub simd fn lines(window: Window, width: Size, first_row: Size, rows: Size) -> L
   text
 }
 
-// Returns the size of the line.
+// Both of these return the size of the line.
+inline fn put_casting(edit line: [u8], casting: Casting, lanes: Lanes, width: Size) -> Size {
+  line[..6].copy_from("  set ")
+  put_marks(edit line, casting.padded, lanes, casting_marks, width)
+  width + 7
+}
+
 inline fn put_pass(edit line: [u8], pass: Pass, lanes: Lanes, width: Size) -> Size {
   line[..8].copy_from("  ? ?   ")
   (line[2], line[4]) = (pass_file.arrow(pass.from), pass.symbol)
-
-  var by_bits = [u8(0); 16]
-  for k in 0..16 { by_bits[k] = marks[Int(pass.from)][k] }
-  lanes.unpack(pass, edit line[6..6 + width.round_up(block)], (bits, _) => {
-    by_bits[(bits | (bits >> 4)) & 15]
-  })
-
-  line[6 + width] = '\n'
+  put_marks(edit line, pass.padded, lanes, marks[Int(pass.from)], width)
   if Symbol.of(pass.symbol) is not none { return width + 7 }
 
   // No yarn has such a symbol, but a file that `replay` refuses may.
@@ -72,6 +81,17 @@ inline fn put_pass(edit line: [u8], pass: Pass, lanes: Lanes, width: Size) -> Si
   line.copy_items(5, 4 + name.size, width + 2)
   line[4..4 + name.size].copy_from(name)
   width + 6 + name.size
+}
+
+// Writes all but the first six bytes of a line.
+inline fn put_marks(edit line: [u8], padded: [u8], lanes: Lanes, shown: [u8; 16], width: Size) {
+  var by_bits = [u8(0); 16]
+  for k in 0..16 { by_bits[k] = shown[k] }
+  lanes.unpack(padded, edit line[6..6 + width.round_up(block)], (bits, _) => {
+    by_bits[(bits | (bits >> 4)) & 15]
+  })
+
+  line[6 + width] = '\n'
 }
 
 fn name_of(symbol: u8) -> Text {

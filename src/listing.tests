@@ -2,6 +2,7 @@ import ./chart
 import ./pass_file { Header }
 import ./plain
 import ./printer
+import ./samples { Recipe }
 import ./splitter
 
 test "passes in both directions line up with the chart" {
@@ -64,4 +65,26 @@ test "whatever its symbol, a pass is one line of three words that's safe to prin
     expect line.words().list() is [">", _, needles] and needles == "B".repeat(width)
     expect not line.chars.any(char => char.is_unsafe_to_print())
   }
+}
+
+test "a row that casts anything on or off begins with a line that shows it" {
+  design = chart.parse("gap -\nyarn a #ffffff\nchart\n-aaa-\n-aaa-\naaa--\n")
+  expect printer.text(plain.split(design, :stripes), :moves).utf8() == """
+    yarn a #ffffff left
+    gap -
+    row 1
+      set +++..
+      > a BBB..
+    row 2
+      set -..+.
+      < a .BBB.
+    row 3
+      > a .BBB.
+
+    """
+}
+
+test "a shaped piece's listing is the plain version's" (recipe: Recipe) {
+  file = plain.split(recipe.shaped(2), :birdseye)
+  expect printer.text(file, :moves) == plain.list(file)
 }

@@ -22,7 +22,7 @@ pub fn Threading.new(yarns: [Yarn]) -> Threading {
 // Takes the word of the moves from offset `start` on: the carriage is where the first one starts,
 // and each yarn where its first pass does. A yarn that makes no pass is nowhere.
 pub fn Threading.guess(window: Window, header: Header, start: Size) -> Threading {
-  var reader = Reader(window, header.width, start), carriage: Side? = none
+  var reader = Reader(window, header, start), carriage: Side? = none
   var parked: [Side?; 256] = [none; 256], found = 0
   while found < header.yarns.size {
     match reader.next_step() catch _ { break } {

@@ -3,14 +3,22 @@
 //   8 bytes   "KNITPASS"
 //   8 bytes   the width in stitches
 //   8 bytes   the number of rows
-//   1 byte    the number of yarns
+//   1 byte    the number of yarns, plus one if the piece is shaped
 //   5 bytes   for each yarn: its symbol, red, green and blue, and "L" or "R" for its starting side
+//   5 bytes   only if it's shaped: the gap's symbol and "\0\0\0G", which older versions refuse
 //
 // Then come the rows, from the bottom up. A row is its moves and a line feed, and a move is:
 //
 //   1 byte    ">" if the carriage goes from left to right, or "<" if it returns
 //   1 byte    the yarn's symbol, or 0 for an empty move
 //   the rest  a selection as needles.stet describes it, unless the move is empty
+//
+// A shaped piece starts with no needles in work. If one of its rows casts any on or off, a casting
+// comes before that row's moves:
+//
+//   1 byte    "="
+//   the rest  two bits for each column from the left, packed like a selection. They're 1 to cast
+//             it on, 2 to cast it off or 0 for neither, and not every column's are 0.
 //
 // The last 4 bytes are the CRC-32 of all the others.
 
@@ -23,8 +31,12 @@ import ./source { Source, Window, slack }
 pub const magic = "KNITPASS"
 const no_yarn: u8 = 0
 pub const row_end: u8 = '\n'
+pub const casting_mark: u8 = '='
+const gap_mark = "\0\0\0G"
 
-pub data Header { width: Size, height: Size, yarns: List<Yarn> }
+pub data Header { width: Size, height: Size, yarns: List<Yarn>, gap: Symbol? = none }
+
+fn Header.symbol_count(self) -> Size { @yarns.size + Int(@gap is not none) }
 
 fn side_letter(side: Side) -> u8 {
   if side is :left { 'L' } else { 'R' }
@@ -39,11 +51,16 @@ pub fn put_header(edit out: List<u8>, header: Header) {
   out.extend(magic)
   out.put_le64(u64(header.width))
   out.put_le64(u64(header.height))
-  out.push(u8(header.yarns.size))
+  out.push(u8(header.symbol_count()))
   for yarn in header.yarns {
     out.push(yarn.symbol)
     out.extend(yarn.color)
     out.push(side_letter(yarn.start))
+  }
+
+  if header.gap is some(symbol) {
+    out.push(symbol)
+    out.extend(gap_mark)
   }
 }
 
@@ -59,15 +76,22 @@ pub spec fn Pass.selects(self, needle: Int, width: Int) -> Bool {
   is_set(@padded, 8 * slack + bit_of(needle, width, @from))
 }
 
+// `padded` has the columns' bits, with a window's slack on both sides.
+pub data Casting { padded: [u8] }
+
+pub spec fn Casting.casts_on(self, x: Int) -> Bool { is_set(@padded, 8 * slack + 2 * x) }
+pub spec fn Casting.casts_off(self, x: Int) -> Bool { is_set(@padded, 8 * slack + 2 * x + 1) }
+
 // An empty move holds the side that it starts on.
 pub type Step = pass(Pass) | empty(Side) | end_of_row
 
-// The first seven are about the format, and the rest are moves that the machine can't make.
+// The first eight are about the format, and the rest are moves that the machine can't make.
 pub table Fault      | message: Str {
   not_a_pass_file    | "this isn't a pass file"
   truncated          | "the file is cut short"
   bad_header         | "the size or the list of yarns is impossible"
   bad_move           | "expected a move or the end of a row"
+  bad_casting        | "the columns to cast on and off are impossible"
   needle_past_end    | "the pass selects a needle that the bed doesn't have"
   bad_checksum       | "the checksum is wrong, so the file is damaged"
   trailing_bytes     | "there's more after the checksum"
@@ -85,7 +109,7 @@ Damaged is Shown {
 }
 
 // The offset of the first row.
-pub fn Header.size(self) -> Size { magic.size + 17 + 5 * @yarns.size }
+pub fn Header.size(self) -> Size { magic.size + 17 + 5 * @symbol_count() }
 
 pub fn read_header(file: Source) -> Header {
   top = file.window(0, magic.size + 17 + 5 * 255)
@@ -115,13 +139,22 @@ fn read_fields(edit input: Cursor) -> Header {
   _ = input.bytes(magic.size)
   width = read_size(edit input)
   height = read_size(edit input)
-  var yarns = List<Yarn>()
-  for _ in 0..input.u8() {
-    offset = input.position()
-    yarns.push(read_yarn(input.bytes(5), yarns) else fail Damaged { offset, fault: :bad_header })
+  count = input.u8()
+  var yarns = List<Yarn>(), gap: Symbol? = none
+  for number in 0..count {
+    impossible = Damaged { offset: input.position(), fault: :bad_header }
+    entry = input.bytes(5)
+    symbol = Symbol.of(entry[0]) else fail impossible
+    if yarns.any(yarn => yarn.symbol == symbol) { fail impossible }
+    if number == count - 1 and entry.ends_with(gap_mark) {
+      gap = symbol
+    } else {
+      start = Side.all.first_where(side => side_letter(side) == entry[4]) else fail impossible
+      yarns.push(Yarn { symbol, color: [entry[1], entry[2], entry[3]], start })
+    }
   }
 
-  Header { width, height, yarns }
+  Header { width, height, yarns, gap }
 }
 
 fn read_size(edit input: Cursor) -> Size {
@@ -129,14 +162,6 @@ fn read_size(edit input: Cursor) -> Size {
   if Size.of(input.le64()) is some(size) and size > 0 { return size }
 
   fail Damaged { offset, fault: :bad_header }
-}
-
-fn read_yarn(bytes: [u8], earlier: [Yarn]) -> Yarn? {
-  symbol = try Symbol.of(bytes[0])
-  if earlier.any(yarn => yarn.symbol == symbol) { return none }
-  start = try Side.all.first_where(side => side_letter(side) == bytes[4])
-
-  Yarn { symbol, color: [bytes[1], bytes[2], bytes[3]], start }
 }
 
 // Reads the rows in a window. `at` is a place in `padded`, and `spare_bits` are those of a
@@ -147,18 +172,20 @@ pub type Reader {
   at: Size,
   pub readonly selection_size: Size,
   spare_bits: u8,
+  is_shaped: Bool,
 }
   claim @at >= slack
 
-pub inline fn Reader.new(window: Window, width: Size, offset: Size) -> Reader {
+pub inline fn Reader.new(window: Window, header: Header, offset: Size) -> Reader {
   require offset >= window.start
 
   Reader {
     padded: window.padded,
     start: window.start,
     at: slack + offset - window.start,
-    selection_size: needles.selection_size(width),
-    spare_bits: u8.wrap(0xfc << (2 * ((width + 3) % 4))),
+    selection_size: needles.selection_size(header.width),
+    spare_bits: u8.wrap(0xfc << (2 * ((header.width + 3) % 4))),
+    is_shaped: header.gap is not none,
   }
 }
 
@@ -172,6 +199,7 @@ spec fn passes_from(padded: [u8], at: Int, size: Size) -> [Pass] {
   decreases padded.size - at
 
   if at < slack or at + 2 > padded.size - slack or padded[at] == row_end { return [] }
+  if padded[at] == casting_mark { return passes_from(padded, at + 1 + size, size) }
   if padded[at + 1] == no_yarn { return passes_from(padded, at + 2, size) }
 
   next = at + 2 + size
@@ -188,11 +216,52 @@ spec fn sides_from(padded: [u8], at: Int, size: Size) -> [Side] {
   decreases padded.size - at
 
   if at < slack or at + 2 > padded.size - slack or padded[at] == row_end { return [] }
+  if padded[at] == casting_mark { return sides_from(padded, at + 1 + size, size) }
 
   next = if padded[at + 1] == no_yarn { at + 2 } else { at + 2 + size }
   if next > padded.size - slack { return [] }
   from: Side = if padded[at] == '>' { :left } else { :right }
   [from] + sides_from(padded, next, size)
+}
+
+// The casting that the row from here begins with, if it has one.
+pub spec fn Reader.casting(self) -> Casting? {
+  if not @is_shaped or @at + 1 + @selection_size > @padded.size - slack { return none }
+  if @padded[@at] != casting_mark { return none }
+
+  Casting { padded: @padded[@at + 1 - slack..@at + 1 + @selection_size + slack] }
+}
+
+// Call this at the start of each row, before its steps.
+pub inline fn Reader.next_casting(edit self) -> Casting? {
+  claim @selection_size == old @selection_size
+  claim if succeeds {
+    result == (old self).casting()
+      and @passes() == (old self).passes()
+      and @sides() == (old self).sides()
+  }
+
+  if not @is_shaped { return none }
+
+  (at, end) = (@at, @padded.size - slack)
+  if at >= end { fail @cut_short() }
+  if @padded[at] != casting_mark { return none }
+
+  next = at + 1 + @selection_size
+  if next > end { fail @cut_short() }
+
+  var changed: u8 = 0, clashes: u8 = 0
+  for byte in @padded[at + 1..next] {
+    changed |= byte
+    clashes |= byte & (byte >> 1) & 0x55
+  }
+
+  if changed == 0 or clashes != 0 or (@padded[next - 1] & @spare_bits) != 0 {
+    fail Damaged { offset: @offset(), fault: :bad_casting }
+  }
+
+  @at = next
+  Casting { padded: @padded[at + 1 - slack..next + slack] }
 }
 
 // A step that runs past the window is `truncated`, even if the file goes on.
@@ -260,6 +329,8 @@ pub fn guess_row_start(window: Window, header: Header, from: Int) -> Size? {
     is_move = bytes[at] == arrow(:left) or bytes[at] == arrow(:right)
     if is_move and header.yarns.any(yarn => yarn.symbol == bytes[at + 1]) {
       at += 2 + needles.selection_size(header.width)
+    } else if header.gap is not none and bytes[..=at].ends_with([row_end, casting_mark]) {
+      at += 1 + needles.selection_size(header.width)
     } else {
       at += 1
       if bytes[at - 1] == row_end and window.start + at >= from { return window.start + at }

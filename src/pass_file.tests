@@ -1,4 +1,5 @@
 import crc
+import ./chart { Chart }
 import ./pace { Pace }
 import ./samples { Recipe }
 import ./survey
@@ -27,7 +28,7 @@ test "each kind of step reads back" {
 
   file = file_of(moves)
   window = Source.memory(file).window(30, file.size)
-  var reader = Reader(window, 5, 30)
+  var reader = Reader(window, header_of(file), 30)
   expect reader.next_step() is :empty(:left)
   expect reader.next_step() is :pass(Pass { from: :right, symbol: 'x', padded })
     and padded[slack..padded.size - slack] == [0b1001_0001, 0b11]
@@ -35,8 +36,9 @@ test "each kind of step reads back" {
   read_row(file)
 }
 
-test "a header reads back" (recipe: Recipe) {
-  header = Header { width: recipe.width, height: recipe.height, yarns: recipe.chart().yarns }
+test "a header reads back" (recipe: Recipe, is_shaped: Bool) {
+  Chart { width, height, yarns, gap, .. } = if is_shaped { recipe.shaped() } else { recipe.chart() }
+  header = Header { width, height, yarns, gap }
   var file = List<u8>()
   put_header(edit file, header)
   expect header.is_written_as(file)
@@ -84,4 +86,48 @@ test "two yarns can't share a symbol" {
   var file = List<u8>()
   put_header(edit file, Header { width: 1, height: 1, yarns: [navy, navy] })
   expect header_of(file) fails Damaged { offset: 30, fault: :bad_header }
+}
+
+// The same with a gap, whose entry is at byte 30. The row starts at byte 35.
+fn shaped_file(row: [u8], gap: Symbol = '.') -> List<u8> {
+  var file = List<u8>()
+  put_header(edit file, Header { width: 5, height: 1, yarns: [navy], gap })
+  file.extend(row)
+  put_checksum(edit file)
+  file
+}
+
+test "the gap is listed as a yarn with no side, which older versions refuse" {
+  expect shaped_file("\n")[24..35] == [2, 'x', 0x1d, 0x35, 0x57, 'R', '.', 0, 0, 0, 'G']
+}
+
+expect header_of(shaped_file("\n\n", gap: 'x')) fails Damaged { offset: 30, fault: :bad_header }
+
+test "the gap has to come after the yarns" {
+  file = shaped_file("\n\n")
+  swapped = concat([file[..25], file[30..35], file[25..30], file[35..]])
+  expect header_of(swapped) fails Damaged { offset: 25, fault: :bad_header }
+}
+
+test "a casting changes some of the bed's columns, each in one way" {
+  expect read_row(shaped_file(['=', 0b1001_0000, 0b01, '\n'])) succeeds
+  columns: [u8; 2] = each([0, 0], [0b1100, 0], [1, 0b0100])
+  expect read_row(shaped_file(concat(["=", columns, "\n"]))) fails Damaged {
+    offset: 35,
+    fault: :bad_casting,
+  }
+}
+
+test "a casting can only begin a shaped piece's row" {
+  expect read_row(file_of("=\u{1}\0\n")) fails Damaged { offset: 30, fault: :bad_move }
+  expect read_row(shaped_file(">\0=\u{1}\0\n")) fails Damaged { offset: 37, fault: :bad_move }
+  expect read_row(shaped_file("=\u{1}\0=\u{4}\0\n")) fails Damaged { offset: 38, fault: :bad_move }
+}
+
+test "a shaped file that's cut anywhere is refused" {
+  size = each(8..47)
+  expect read_row(shaped_file("=\u{1}\0>x\u{3}\0\n")[..size]) fails Damaged {
+    offset: size,
+    fault: :truncated,
+  }
 }

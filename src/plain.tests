@@ -18,13 +18,48 @@ pub fn selection(front: [u8], back: [u8], symbol: u8, from: Side) -> List<u8> {
   bytes
 }
 
+// Packs marks such as "-..+." as a casting.
+pub fn casting(marks: [u8]) -> List<u8> {
+  var bytes = List.filled(marks.size.ceil_div(4), u8(0))
+  for x, mark in marks {
+    bytes[x / 4] += u8((".+-".find(mark) else 3) << (2 * (x % 4)))
+  }
+
+  concat(["=", bytes])
+}
+
+// The back of a row, with the gap's symbol at each gap.
+pub fn back_of(design: Chart, number: Size, pattern: Backing) -> List<u8> {
+  var back = List<u8>()
+  for run in design.row(number).chunks_by(cell => design.gap == cell) {
+    symbols = design.yarns.map(yarn => u8(yarn.symbol)).filter(symbol => run.has(symbol))
+    for cell in run {
+      turn = match pattern {
+        :birdseye => back.size + number
+        :stripes => back.size
+        :checks => back.size / 2 + number / 2
+      }
+
+      back.push(if design.gap == cell { cell } else { symbols[turn % symbols.size] })
+    }
+  }
+
+  back
+}
+
 pub fn split(design: Chart, pattern: Backing) -> List<u8> {
-  Chart { yarns, width, height, .. } = design
-  var file = List<u8>(), carriage = Carriage(yarns), back = List.filled(width, u8(0))
-  pass_file.put_header(edit file, Header { width, height, yarns })
+  Chart { yarns, gap, width, height, .. } = design
+  var file = List<u8>(), carriage = Carriage(yarns), in_work = List.filled(width, gap is none)
+  pass_file.put_header(edit file, Header { width, height, yarns, gap })
   for number in 0..height {
+    wanted = design.row(number).map(cell => gap != cell)
+    if wanted != in_work {
+      file.extend(casting(List.filled_by(width, x => ".+-."[Int(wanted[x]) + 2 * Int(in_work[x])])))
+      in_work = wanted
+    }
+
     symbols = design.symbols_in(number)
-    pattern.fill_row(number, symbols, edit back)
+    back = back_of(design, number, pattern)
     var from = carriage.side
     for move in carriage.plan_row(symbols) {
       file.push(if from is :left { '>' } else { '<' })
@@ -67,13 +102,19 @@ fn Input.read_header(edit self) -> Header {
   @at = 8
   width = @read_size()
   height = @read_size()
-  var yarns = List<Yarn>()
-  for _ in 0..@read(1)[0] {
+  var yarns = List<Yarn>(), gap: Symbol? = none
+  for left in reverse 0..@read(1)[0] {
     bytes = @read(5)
+    is_gap = left == 0 and bytes[1..] == [0, 0, 0, 'G']
     if bytes[0] is not '!'..='~'
-        or bytes[4] is not 'L' | 'R'
+        or bytes[4] is not 'L' | 'R' and not is_gap
         or yarns.any(yarn => yarn.symbol == bytes[0]) {
       fail Damaged { offset: @at - 5, fault: :bad_header }
+    }
+
+    if is_gap {
+      gap = Symbol(bytes[0])
+      break
     }
 
     start: Side = if bytes[4] == 'L' { :left } else { :right }
@@ -84,7 +125,22 @@ fn Input.read_header(edit self) -> Header {
     fail Damaged { offset: @file.size, fault: :truncated }
   }
 
-  Header { width, height, yarns }
+  Header { width, height, yarns, gap }
+}
+
+// Returns marks such as "-..+.", if the row begins with a casting.
+fn Input.read_casting(edit self, width: Size) -> List<u8>? {
+  offset = @at
+  if @file.get(offset) != '=' { return none }
+
+  bytes = @read(1 + width.ceil_div(4))[1..]
+  var marks = List.filled_by(4 * bytes.size, x => ".+-?"[(bytes[x / 4] >> (2 * (x % 4))) & 3])
+  spare = marks.split_off(width)
+  if spare.any(mark => mark != '.') or marks.has('?') or marks.all(mark => mark == '.') {
+    fail Damaged { offset, fault: :bad_casting }
+  }
+
+  marks
 }
 
 fn Input.read_step(edit self, width: Size) -> Step {
@@ -119,7 +175,7 @@ pub data Fabric { front: Chart, back: Chart }
 
 pub fn replay(file: [u8]) -> Fabric {
   var input = Input { file }, carriage = Side.left, front = List<u8>(), back = List<u8>()
-  Header { width, height, yarns } = input.read_header()
+  Header { width, height, yarns, .. } = input.read_header()
   var parked = Map.of(yarns, yarn => (u8(yarn.symbol), yarn.start))
   var counts = List.filled(2 * width, 0), stitches = List.filled(2 * width, u8(0))
   while front.size < width * height {
@@ -160,11 +216,16 @@ pub fn replay(file: [u8]) -> Fabric {
 
 pub fn list(file: [u8]) -> List<u8> {
   var input = Input { file }, text = List<u8>()
-  Header { width, height, yarns } = input.read_header()
+  Header { width, height, yarns, gap } = input.read_header()
   for yarn in yarns { text.extend("{yarn.legend_line()}\n") }
+  if gap is some(symbol) { text.extend("gap {Char(symbol)}\n") }
 
   for row in 1..=height {
     text.extend("row {row}\n")
+    if gap is not none and input.read_casting(width) is some(marks) {
+      text.extend(concat(["  set ", marks, "\n"]))
+    }
+
     loop {
       match input.read_step(width) {
         :pass(from, symbol, needles) => {

@@ -39,7 +39,7 @@ fn scale_for(stitches: Int) -> Scale {
 }
 
 fn draw(file: Source, checked: Survey, scale: Scale) -> List<u8> {
-  Header { yarns, width, height } = checked.header
+  Header { yarns, width, height, .. } = checked.header
   shades = min(8, 255 / yarns.size)
   var palette: List<[u8; 3]> = [paper], inks = [u8(0); 256]
   for yarn in yarns {
@@ -54,8 +54,8 @@ fn draw(file: Source, checked: Survey, scale: Scale) -> List<u8> {
 
   for piece in reverse checked.pieces {
     window = piece.read(file)
-    front = fabric.lines(window, width, piece.rows, :front, inks)
-    back = fabric.lines(window, width, piece.rows, :back, inks)
+    front = fabric.lines(window, checked.header, piece.rows, :front, inks)
+    back = fabric.lines(window, checked.header, piece.rows, :back, inks)
     for line in 0..piece.rows {
       down = height - piece.first_row - piece.rows + line
       if down < 2 { picture.begin(is_knitted: true, is_above_knitted: down > 0) }

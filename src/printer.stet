@@ -4,6 +4,7 @@ import ./chart
 import ./fabric
 import ./listing
 import ./pace { Pace }
+import ./pass_file { Header }
 import ./source { Source }
 import ./survey { Piece }
 import ./unpack { Bed }
@@ -27,7 +28,8 @@ pub fn print<S: Owned, E: Copy>(
 
   add(
     edit out,
-    chart.legend(checked.header.yarns, none) + if view is :moves { "" } else { "chart\n" },
+    chart.legend(checked.header.yarns, checked.header.gap)
+      + if view is :moves { "" } else { "chart\n" },
   )
 
   // A chart's top row is the last in the file.
@@ -35,15 +37,15 @@ pub fn print<S: Owned, E: Copy>(
   pace.fold(
     pieces,
     out,
-    piece => text_of(file, checked.header.width, view, piece),
+    piece => text_of(file, checked.header, view, piece),
     (edit so_far, take text) => add(edit so_far, text),
   )
 }
 
-fn text_of(file: Source, width: Size, view: View, piece: Piece) -> List<u8> {
+fn text_of(file: Source, header: Header, view: View, piece: Piece) -> List<u8> {
   window = piece.read(file)
   match view {
-    :knitted(bed) => fabric.lines(window, width, piece.rows, bed, fabric.symbols)
-    :moves => listing.lines(window, width, piece.first_row, piece.rows)
+    :knitted(bed) => fabric.lines(window, header, piece.rows, bed, fabric.symbols)
+    :moves => listing.lines(window, header, piece.first_row, piece.rows)
   }
 }

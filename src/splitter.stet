@@ -107,7 +107,7 @@ type Mistake = not_the_chart | not_the_backing | needless_move
 simd fn Passes.check(edit self, design: Sheet, header: Header, pattern: Backing, rows: Rows) {
   width = header.width
   @before = Threading.guess(@moves, header, 0)
-  var reader = Reader(@moves, width, 0), knitter = Machine(width, @before)
+  var reader = Reader(@moves, header, 0), knitter = Machine(width, @before)
   var front = Face(width, :front), counts = Counts {}
   for number, yarns in rows.yarns {
     var moves = 0, passes = 0, far = 0
@@ -134,17 +134,23 @@ simd fn Passes.check(edit self, design: Sheet, header: Header, pattern: Backing,
   }
 
   if reader.offset() != @moves.bytes().size { fail Mistake.not_the_chart }
-  if not starts_with_backing(@moves, design, pattern, rows) { fail Mistake.not_the_backing }
+  if not starts_with_backing(@moves, design, header, pattern, rows) { fail Mistake.not_the_backing }
 
   (@after, @counts, @checksum) = (knitter.threading, counts, crc.crc32(0, @moves.bytes()))
 }
 
 // `pack` is proved to follow the pattern that it's given, so a batch's first row is enough to show
 // that it was given the right one. Comparing every row would slow a long split by about 7%.
-fn starts_with_backing(moves: Window, design: Sheet, pattern: Backing, rows: Rows) -> Bool {
+fn starts_with_backing(
+  moves: Window,
+  design: Sheet,
+  header: Header,
+  pattern: Backing,
+  rows: Rows,
+) -> Bool {
   front = design.padded_row(rows, 0)[slack..slack + design.width]
   symbols = design.yarns.map(yarn => u8(yarn.symbol)).filter(symbol => front.has(symbol))
   var wanted = List.filled(design.width, u8(0))
   pattern.fill_row(rows.first, symbols, edit wanted)
-  fabric.lines(moves, design.width, 1, :back, fabric.symbols).starts_with(wanted)
+  fabric.lines(moves, header, 1, :back, fabric.symbols).starts_with(wanted)
 }

@@ -95,13 +95,7 @@ fn Progress.advance(edit self, file: Source, header: Header, checks: Checks, sto
   var end = stop + longest_row(header)
   loop {
     limits = Limits { start: @at, stop, rows: header.height - @rows }
-    rows = check_rows(
-      file.window(@at, end),
-      header.width,
-      checks,
-      @threading,
-      limits,
-    ) catch Damaged(e) {
+    rows = check_rows(file.window(@at, end), header, checks, @threading, limits) catch Damaged(e) {
       if e.fault is not :truncated or end >= file.size() { fail e }
       end += end - @at
       continue
@@ -112,10 +106,11 @@ fn Progress.advance(edit self, file: Source, header: Header, checks: Checks, sto
   }
 }
 
-// A pass of each yarn, and an empty move before it. Each stretch sets aside a row of needles, so it
-// counts one pass even if no yarn is listed.
+// A pass of each yarn, an empty move before it, and a casting. Each stretch sets aside a row of
+// needles, so it counts one pass even if no yarn is listed.
 fn longest_row(header: Header) -> Int {
-  max(header.yarns.size, 1) * (needles.selection_size(header.width) + 4) + 1
+  parts = max(header.yarns.size, 1) + Int(header.gap is not none)
+  parts * (needles.selection_size(header.width) + 4) + 1
 }
 
 // Checks what seem to be the rows that start from `from` up to `stop`.
@@ -130,7 +125,7 @@ fn guess_rows(file: Source, header: Header, checks: Checks, from: Int, stop: Int
   }
 
   limits = Limits { start, stop, rows: header.height }
-  check_rows(window, header.width, checks, threading, limits) catch _ { return none }
+  check_rows(window, header, checks, threading, limits) catch _ { return none }
 }
 
 // At most `rows` rows, of which the first starts at `start`, and the last before `stop`.
@@ -138,15 +133,19 @@ data Limits { start: Size, stop: Int, rows: Int }
 
 simd fn check_rows(
   window: Window,
-  width: Size,
+  header: Header,
   checks: Checks,
   before: Threading,
   limits: Limits,
 ) -> Rows {
-  var reader = Reader(window, width, limits.start), machine = Machine(width, before), count = 0
+  var reader = Reader(window, header, limits.start), machine = Machine(header.width, before)
+  var count = 0
   while count < limits.rows and reader.offset() < limits.stop {
     match checks {
-      :format => while reader.next_step() is not :end_of_row {}
+      :format => {
+        _ = reader.next_casting()
+        while reader.next_step() is not :end_of_row {}
+      }
       :knitting => machine.knit_row(edit reader, _ => {})
     }
 

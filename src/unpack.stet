@@ -45,10 +45,10 @@ pub fn Lanes.new(width: Size, from: Side, bed: Bed?) -> Lanes {
 }
 
 // Sets each stitch to `show(its selected bits, what it was)`. The bits aren't shifted down.
-// `stitches` is a row that's filled out to whole blocks.
-pub inline fn Lanes.unpack(self, pass: Pass, edit stitches: [u8], show: fn(u8, u8) -> u8) {
+// `padded` is a selection or a casting, and `stitches` is a row that's filled out to whole blocks.
+pub inline fn Lanes.unpack(self, padded: [u8], edit stitches: [u8], show: fn(u8, u8) -> u8) {
   claim every x in 0..stitches.size / block * block {
-    stitches[x] == show(@picked(pass.padded, x), (old stitches)[x])
+    stitches[x] == show(@picked(padded, x), (old stitches)[x])
   }
 
   var byte_of = [u8(0); block], bits = [u8(0); block]
@@ -59,14 +59,14 @@ pub inline fn Lanes.unpack(self, pass: Pass, edit stitches: [u8], show: fn(u8, u
     invariant every x in 0..stitches.size {
       stitches[x]
         == if x < block * number {
-          show(@picked(pass.padded, x), (old stitches)[x])
+          show(@picked(padded, x), (old stitches)[x])
         } else {
           (old stitches)[x]
         }
     }
 
     from = first + step * number
-    bytes = pass.padded[from..from + 16]
+    bytes = padded[from..from + 16]
     var near = [u8(0); 16], picked = [u8(0); block]
     for k in 0..16 { near[k] = bytes[k] }
     for k in 0..block { picked[k] = near[byte_of[k] & 15] & bits[k] }
@@ -116,9 +116,9 @@ pub inline fn Face.paint(edit self, pass: Pass, ink: u8) {
   }
 
   if replace(edit @is_blank, false) {
-    @lanes[Int(pass.from)].unpack(pass, edit @stitches, (_, _) => ink)
+    @lanes[Int(pass.from)].unpack(pass.padded, edit @stitches, (_, _) => ink)
   } else {
-    @lanes[Int(pass.from)].unpack(pass, edit @stitches, (bits, was) => if bits != 0 {
+    @lanes[Int(pass.from)].unpack(pass.padded, edit @stitches, (bits, was) => if bits != 0 {
       ink
     } else {
       was
