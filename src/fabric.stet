@@ -1,5 +1,6 @@
 // Charts what a pass file knits, once its survey has checked the knitting.
 
+import ./chart { Symbol }
 import ./pass_file { Damaged, Header, Pass, Reader }
 import ./source { Window }
 import ./unpack { Bed, Face }
@@ -8,7 +9,7 @@ import ./unpack { Bed, Face }
 pub const symbols = List.filled_by(256, symbol => u8(symbol))
 
 // Returns a line for each of the window's rows, from the top down. `inks` has the byte to show for
-// each symbol.
+// each symbol, the gap's too.
 pub simd fn lines(window: Window, header: Header, rows: Size, bed: Bed, inks: [u8]) -> List<u8> {
   require inks.size == 256
 
@@ -16,7 +17,7 @@ pub simd fn lines(window: Window, header: Header, rows: Size, bed: Bed, inks: [u
   var text = List.filled(rows * (width + 1), u8('\n'))
   var reader = Reader(window, header, window.start), face = Face(width, bed)
   for line in reverse 0..rows {
-    paint_row(edit reader, inks, edit face)
+    paint_row(edit reader, header.gap, inks, edit face)
     start = line * (width + 1)
     text[start..start + width].copy_from(face.finish_row())
   }
@@ -24,18 +25,21 @@ pub simd fn lines(window: Window, header: Header, rows: Size, bed: Bed, inks: [u
   text
 }
 
-inline fn paint_row(edit reader: Reader, inks: [u8], edit face: Face) {
+inline fn paint_row(edit reader: Reader, gap: Symbol?, inks: [u8], edit face: Face) {
   require inks.size == 256
 
-  // A stitch shows the yarn of a pass that selects its needle. The survey has seen that just one
-  // does.
-  claim every x in 0..face.width { shows_a_pass(face, x, (old reader).passes(), inks) }
+  // A stitch shows the yarn of a pass that selects its needle, and a column that no pass selects is
+  // a gap. The survey has seen that just one selects each needle in work, and none any other.
+  claim every x in 0..face.width { shows_a_pass(face, x, (old reader).passes(), gap, inks) }
+
+  _ = reader.next_casting() catch e { panic("the survey missed a fault: {e}") }
+  if gap is some(symbol) { face.clear(inks[symbol]) }
 
   spec var done = List<Pass>()
   loop {
     invariant (old reader).passes() == done + reader.passes()
-    invariant every x in 0..face.width { shows_a_pass(face, x, done, inks) }
-    invariant done.is_empty() or not face.is_blank
+    invariant every x in 0..face.width { shows_a_pass(face, x, done, gap, inks) }
+    invariant done.is_empty() and gap is none or not face.is_blank
 
     match reader.next_step() catch e { panic("the survey missed a fault: {e}") } {
       :pass(pass) => {
@@ -48,11 +52,13 @@ inline fn paint_row(edit reader: Reader, inks: [u8], edit face: Face) {
   }
 }
 
-spec fn shows_a_pass(face: Face, x: Int, passes: [Pass], inks: [u8]) -> Bool {
+spec fn shows_a_pass(face: Face, x: Int, passes: [Pass], gap: Symbol?, inks: [u8]) -> Bool {
   needle = face.bed.needle(x)
   if any pass in passes { pass.selects(needle, face.width) } {
     any pass in passes {
       pass.selects(needle, face.width) and face.stitches.get(x) == inks.get(pass.symbol)
     }
+  } else if gap is some(symbol) {
+    face.stitches.get(x) == inks.get(symbol)
   }
 }

@@ -5,18 +5,28 @@ part proofs/machine
 
 import masks
 import ./bits { bit_of, is_set }
-import ./chart { Side, Yarn }
-import ./pass_file { Damaged, Fault, Header, Pass, Reader }
+import ./chart { Side }
+import ./in_work { InWork }
+import ./pass_file { Casting, Damaged, Fault, Header, Pass, Reader }
 import ./source { Window, slack }
 
-// Where the carriage is, and each yarn by its symbol.
-pub data Threading { carriage: Side, parked: [Side?; 256] }
+// Where the carriage is, and each yarn by its symbol. Unless the piece is shaped, `in_work` is none
+// and every needle is in work.
+pub data Threading { carriage: Side, parked: [Side?; 256], in_work: InWork? }
 
-pub fn Threading.new(yarns: [Yarn]) -> Threading {
+pub spec fn Threading.works(self, x: Int) -> Bool {
+  if @in_work is some(needles) { needles.has(x) } else { true }
+}
+
+pub fn Threading.new(header: Header) -> Threading {
   var parked: [Side?; 256] = [none; 256]
-  for yarn in yarns { parked[yarn.symbol] = yarn.start }
+  for yarn in header.yarns { parked[yarn.symbol] = yarn.start }
 
-  Threading { carriage: :left, parked }
+  Threading {
+    carriage: :left,
+    parked,
+    in_work: header.gap.map(_ => InWork.of(header.width, _ => false)),
+  }
 }
 
 // Takes the word of the moves from offset `start` on: the carriage is where the first one starts,
@@ -24,6 +34,7 @@ pub fn Threading.new(yarns: [Yarn]) -> Threading {
 pub fn Threading.guess(window: Window, header: Header, start: Size) -> Threading {
   var reader = Reader(window, header, start), carriage: Side? = none
   var parked: [Side?; 256] = [none; 256], found = 0
+  _ = reader.next_casting() catch _ { none }
   while found < header.yarns.size {
     match reader.next_step() catch _ { break } {
       :empty(from) => carriage = carriage else from
@@ -34,36 +45,45 @@ pub fn Threading.guess(window: Window, header: Header, start: Size) -> Threading
           found += 1
         }
       }
-      :end_of_row => {}
+      :end_of_row => _ = reader.next_casting() catch _ { break }
     }
   }
 
-  Threading { carriage: carriage else :left, parked }
+  in_work = header.gap.map(_ => InWork.guess(window, header, start))
+  Threading { carriage: carriage else :left, parked, in_work }
 }
 
 // Makes some moves that were tried from `before` and led to `after`. Returns false, and changes
-// nothing, unless the carriage and each yarn that `before` has are really there.
+// nothing, unless the carriage and each yarn that `before` has are really there, and the same
+// needles are in work.
 pub fn Threading.follow(edit self, before: Threading, after: Threading) -> Bool {
   claim result
-    == (before.carriage == old @carriage and every symbol in 0..256 {
-      before.parked[symbol] is none or before.parked[symbol] == (old @parked)[symbol]
-    })
+    == (before.carriage == old @carriage
+      and before.in_work == old @in_work
+      and every symbol in 0..256 {
+        before.parked[symbol] is none or before.parked[symbol] == (old @parked)[symbol]
+      })
 
-  claim if result { @carriage == after.carriage } else { self == old self }
+  claim if result {
+    @carriage == after.carriage and @in_work == after.in_work
+  } else {
+    self == old self
+  }
+
   claim if result {
     every symbol in 0..256 {
       @parked[symbol] == (after.parked[symbol] else (old @parked)[symbol])
     }
   }
 
-  if before.carriage != @carriage { return false }
+  if before.carriage != @carriage or before.in_work != @in_work { return false }
   for symbol in 0..256 {
     if before.parked[symbol] is not none and before.parked[symbol] != @parked[symbol] {
       return false
     }
   }
 
-  @carriage = after.carriage
+  (@carriage, @in_work) = (after.carriage, after.in_work)
   for symbol in 0..256 { @parked[symbol] = after.parked[symbol] else @parked[symbol] }
   true
 }
@@ -89,6 +109,22 @@ inline fn Threading.carry(edit self, from: Side, symbol: u8) {
   @parked[symbol] = @carriage
 }
 
+// Whether a row that begins with this casting, or with none, can follow on from `before`.
+spec fn is_cast(before: InWork?, casting: Casting?, after: InWork?) -> Bool {
+  was = before else return after is none
+  now = after else return false
+  not now.has_none()
+    and if casting is some(columns) { was.leads_to(columns, now) } else { now == was }
+}
+
+inline fn cast(edit in_work: InWork?, casting: Casting?) {
+  claim if succeeds { is_cast(old in_work, casting, in_work) }
+
+  edit needles = in_work else return
+  if casting is some(columns) { needles.cast(columns) }
+  if needles.is_empty() { fail Fault.only_gaps }
+}
+
 // Bytes of a selection that are handled at once.
 const block = 32
 
@@ -96,17 +132,19 @@ const block = 32
 // `knitted` has those that this row's passes from the left have selected, then a block of zeros,
 // then the same for passes from the right, in their own order, and another block of zeros.
 pub type Machine {
-  pub threading: Threading,
+  pub readonly threading: Threading,
   pub readonly width: Size,
   real: List<u8>,
   knitted: List<u8>,
 }
   claim has_needles(@real, @width) and @knitted.size == 2 * (@real.size + block)
+  claim if @threading.in_work is some(needles) { needles.width == @width }
 
 // True unless it has refused a row.
 pub spec fn Machine.is_between_rows(self) -> Bool { is_clear(@knitted) }
 
 pub fn Machine.new(width: Size, threading: Threading) -> Machine {
+  require threading.in_work is none or threading.in_work?.width == width
   claim result.width == width and result.threading == threading and result.is_between_rows()
 
   var real = List.filled(width / 4, u8(0xff))
@@ -136,15 +174,25 @@ spec fn alternate_from(first: Side, sides: [Side]) -> Bool {
   every i, side in sides { side == first.after(i) }
 }
 
-// Makes the moves of the reader's next row, and shows `watch` each: its pass, unless it's empty.
+// Makes the casting and the moves of the reader's next row, and shows `watch` each move: its pass,
+// unless it's empty.
 pub inline fn Machine.knit_row(edit self, edit reader: Reader, watch: fn(Pass?)) {
   proved require @is_between_rows() and reader.selection_size == (@width + 3) / 4
   claim @width == old @width and reader.selection_size == old reader.selection_size
 
-  // A row is only accepted if its passes select every needle exactly once, front and back.
+  // No loop is dropped, and nothing is knitted on air: only the row's casting changes the needles
+  // in work, and it leaves some, with a stitch beneath each section of any row but the first.
+  claim if succeeds {
+    is_cast(old @threading.in_work, (old reader).casting(), @threading.in_work)
+  }
+
+  // A row is only accepted if its passes select every needle in work exactly once, front and back,
+  // and no other.
   spec row = (old reader).passes()
   claim if succeeds {
-    @is_between_rows() and every needle in 0..2 * @width { stitches_on(needle, @width, row) == 1 }
+    @is_between_rows() and every needle in 0..2 * @width {
+      stitches_on(needle, @width, row) == Int(@threading.works(needle / 2))
+    }
   }
 
   // Each of its passes starts where that yarn stopped, and the yarns are left where it ends.
@@ -157,18 +205,31 @@ pub inline fn Machine.knit_row(edit self, edit reader: Reader, watch: fn(Pass?))
     alternate_from(first_side, sides) and @threading.carriage == first_side.after(sides.size)
   }
 
-  // It's only refused for a jump, or for a missed or a doubled needle, if it has one.
+  // It's only refused for a jump, or for a needle that's missed, doubled or out of work, if it has
+  // one.
   claim if fails Damaged { fault: :carriage_elsewhere, .. } {
     not alternate_from(first_side, sides)
   }
 
   claim if fails Damaged { fault: :missed_needle, .. } {
-    any needle in 0..2 * @width { stitches_on(needle, @width, row) == 0 }
+    any needle in 0..2 * @width {
+      @threading.works(needle / 2) and stitches_on(needle, @width, row) == 0
+    }
   }
 
   claim if fails Damaged { fault: :doubled_needle, .. } {
     any needle in 0..2 * @width { stitches_on(needle, @width, row) > 1 }
   }
+
+  claim if fails Damaged { fault: :needle_out_of_work, .. } {
+    any needle in 0..2 * @width {
+      not @threading.works(needle / 2) and stitches_on(needle, @width, row) > 0
+    }
+  }
+
+  row_start = reader.offset()
+  casting = reader.next_casting()
+  cast(edit @threading.in_work, casting) catch fault { fail Damaged { offset: row_start, fault } }
 
   var doubled = [u8(0); block]
   spec var done = List<Pass>()
@@ -203,7 +264,8 @@ pub inline fn Machine.knit_row(edit self, edit reader: Reader, watch: fn(Pass?))
         }
         :end_of_row => {
           proof both_sides_add_up(done, @width)
-          finish_row(@width, @real, edit @knitted, edit doubled)
+          working = if @threading.in_work is some(shaped) { shaped.needles[..] } else { @real[..] }
+          finish_row(@width, working, edit @knitted, edit doubled)
           return
         }
       }
@@ -249,27 +311,43 @@ inline fn select(selection: [u8], real: [u8], edit knitted: [u8], edit doubled: 
   }
 }
 
-// Turns the passes from the right around, and lays them over those from the left.
-inline fn finish_row(width: Size, real: [u8], edit knitted: [u8], edit doubled: [u8; block]) {
-  require knitted.size == 2 * (real.size + block), width / 4 <= real.size
-  proved require has_needles(real, width) and is_within_bed(knitted, width)
+// Turns the passes from the right around, and lays them over those from the left. `working` has
+// the needles in work.
+inline fn finish_row(width: Size, working: [u8], edit knitted: [u8], edit doubled: [u8; block]) {
+  require knitted.size == 2 * (working.size + block), width / 4 <= working.size
+  proved require is_on_bed(working, width) and is_within_bed(knitted, width)
   claim is_clear(knitted)
   claim succeeds
     == (is_clear(old doubled) and every needle in 0..2 * width {
-      has_from(:left, old knitted, width, needle) != has_from(:right, old knitted, width, needle)
+      Int(has_from(:left, old knitted, width, needle))
+          + Int(has_from(:right, old knitted, width, needle))
+        == Int(is_set(working, needle))
     })
 
-  claim succeeds or (fails :missed_needle) or (fails :doubled_needle)
+  claim succeeds or (fails :missed_needle) or (fails :doubled_needle) or (fails :needle_out_of_work)
   claim (fails :missed_needle) == any needle in 0..2 * width {
-    not has_from(:left, old knitted, width, needle)
-      and not has_from(:right, old knitted, width, needle)
+    is_set(working, needle) and not has_either(old knitted, width, needle)
   }
 
-  var missed = [u8(0); block]
-  (end, shift) = (real.size + block + width / 4, 2 * (width % 4))
-  for number in 0..real.size / block {
+  claim if fails :needle_out_of_work {
+    any needle in 0..2 * width {
+      not is_set(working, needle) and has_either(old knitted, width, needle)
+    }
+  }
+
+  claim if fails :doubled_needle {
+    not is_clear(old doubled) or any needle in 0..2 * width {
+      has_from(:left, old knitted, width, needle) and has_from(:right, old knitted, width, needle)
+    }
+  }
+
+  var missed = [u8(0); block], stray = [u8(0); block]
+  (end, shift) = (working.size + block + width / 4, 2 * (width % 4))
+  for number in 0..working.size / block {
     invariant is_clear(missed)
-      == every i in 0..block * number { missed_at(real, knitted, width, i) == 0 }
+      == every i in 0..block * number { missed_at(working, knitted, width, i) == 0 }
+    invariant is_clear(stray)
+      == every i in 0..block * number { stray_at(working, knitted, width, i) == 0 }
     invariant is_clear(doubled)
       == (is_clear(old doubled)
         and every i in 0..block * number { doubled_at(knitted, width, i) == 0 })
@@ -282,11 +360,20 @@ inline fn finish_row(width: Size, real: [u8], edit knitted: [u8], edit doubled: 
 
     for k in 0..block { turned[k] = bits[block - 1 - k].reverse_bits() }
     prove every k in 0..block { turned[k] == turned_at(knitted, width, at + k) }
-    spec (missed_before, doubled_before) = (missed, doubled)
-    for k in 0..block { missed[k] |= real[at + k] ^ (knitted[at + k] | turned[k]) }
+    spec (missed_before, stray_before, doubled_before) = (missed, stray, doubled)
+    for k in 0..block {
+      missed[k] |= working[at + k] & ~(knitted[at + k] | turned[k])
+    }
+
+    for k in 0..block { stray[k] |= ~working[at + k] & (knitted[at + k] | turned[k]) }
     for k in 0..block { doubled[k] |= knitted[at + k] & turned[k] }
     prove every k in 0..block {
-      (missed[k] == 0) == (missed_before[k] == 0 and missed_at(real, knitted, width, at + k) == 0)
+      (missed[k] == 0)
+        == (missed_before[k] == 0 and missed_at(working, knitted, width, at + k) == 0)
+    }
+
+    prove every k in 0..block {
+      (stray[k] == 0) == (stray_before[k] == 0 and stray_at(working, knitted, width, at + k) == 0)
     }
 
     prove every k in 0..block {
@@ -294,23 +381,25 @@ inline fn finish_row(width: Size, real: [u8], edit knitted: [u8], edit doubled: 
     }
   }
 
-  proof bytes_show_needles(real, knitted, width)
-  for number in 0..real.size / block {
+  proof bytes_show_needles(working, knitted, width)
+  for number in 0..working.size / block {
     invariant every i in 0..knitted.size {
       if i < block * number
-          or real.size <= i < real.size + block + block * number
-          or i >= 2 * real.size + block {
+          or working.size <= i < working.size + block + block * number
+          or i >= 2 * working.size + block {
         knitted[i] == 0
       }
     }
 
     for k in 0..block { knitted[block * number + k] = 0 }
-    for k in 0..block { knitted[real.size + block + block * number + k] = 0 }
+    for k in 0..block { knitted[working.size + block + block * number + k] = 0 }
   }
 
-  if masks.bitmask_x32(k => (missed[k] | doubled[k]) != 0) == 0 { return }
+  if masks.bitmask_x32(k => (missed[k] | stray[k] | doubled[k]) != 0) == 0 { return }
   fail if masks.bitmask_x32(k => missed[k] != 0) != 0 {
     Fault.missed_needle
+  } else if masks.bitmask_x32(k => stray[k] != 0) != 0 {
+    Fault.needle_out_of_work
   } else {
     Fault.doubled_needle
   }

@@ -1,5 +1,5 @@
 import ./backing { Backing }
-import ./chart
+import ./chart { Chart }
 import ./pass_file { Header }
 import ./plain { Fabric }
 import ./printer
@@ -73,4 +73,80 @@ test "a flipped bit is noticed even if it names another yarn on the same side" {
   expect file[36] == 'p'
   file[36] = 'q'
   expect replay(file) fails Damaged { offset: 39, fault: :bad_checksum }
+}
+
+// Each row is its casting's marks, if it has one, and an "a" for each column that its one pass
+// knits. Returns the row, counting from 1, that's refused, and whether at its start.
+fn fault_of_shape(rows: [(Str, Str)]) -> (Int, Bool, Fault)? {
+  var file = List<u8>(), starts = List<Int>()
+  yarns = chart.parse("yarn a #000000\nchart\na").yarns
+  pass_file.put_header(edit file, Header {
+    width: rows[0].1.size,
+    height: rows.size,
+    yarns,
+    gap: '.',
+  })
+
+  for number, (marks, knitted) in rows {
+    from = Side.all[number % 2]
+    starts.push(file.size)
+    if not marks.is_empty() { file.extend(plain.casting(marks)) }
+    file.extend(concat([
+      [pass_file.arrow(from), 'a'],
+      plain.selection(knitted, knitted, 'a', from),
+      "\n",
+    ]))
+  }
+
+  pass_file.put_checksum(edit file)
+  expect printer.text(file, :moves) == plain.list(file)
+  printer.expect_plain_text(file, 1)
+  _ = replay(file) catch Damaged(e) {
+    expect starts.has(e.offset) or file[e.offset] == '\n'
+    return (starts.count(start => start <= e.offset), starts.has(e.offset), e.fault)
+  }
+
+  none
+}
+
+expect fault_of_shape([("+.+", "a.a"), ("", "a.a"), ("-+.", ".aa")]) is none
+expect fault_of_shape([("++.", "aaa")]) == (1, false, :needle_out_of_work)
+expect fault_of_shape([("+++", "aaa"), ("..-", "aaa")]) == (2, false, :needle_out_of_work)
+expect fault_of_shape([("+++", "aaa"), ("", "aa.")]) == (2, false, :missed_needle)
+expect fault_of_shape([("++.", "aa."), (".++", "aaa")]) == (2, true, :cast_on_in_work)
+expect fault_of_shape([("++-", "aa.")]) == (1, true, :cast_off_out_of_work)
+expect fault_of_shape([("", "...")]) == (1, true, :only_gaps)
+expect fault_of_shape([("+..", "a.."), ("-..", "...")]) == (2, true, :only_gaps)
+expect fault_of_shape([("+..", "a.."), ("..+", "a.a")]) == (2, true, :on_air)
+expect fault_of_shape([("+..", "a.."), ("-+.", ".a.")]) == (2, true, :on_air)
+
+fn is_chart(text: [u8]) -> Bool {
+  _ = chart.parse(text) catch _ { return false }
+  true
+}
+
+test "an outline is refused exactly when its chart is, for every two rows of five columns" {
+  offset = each(0, 3, 126)
+  rows = List.filled_by(32, bits => List.filled_by(offset + 5, x => {
+    if x >= offset and ((bits >> (x - offset)) & 1) == 1 { u8('a') } else { '.' }
+  }))
+
+  yarns = chart.parse("yarn a #000000\nchart\na").yarns
+  for bottom in rows {
+    for top in rows {
+      design = Chart { yarns, gap: '.', width: top.size, height: 2, cells: bottom + top }
+      file = plain.split(design, :stripes)
+      if is_chart(design.to_text()) {
+        expect printer.text(file, :knitted(:front)) == design.to_text()
+      } else if offset > 3 and not design.cells.has('a') {
+        // Its two row ends and its checksum are too short to hold even one pass.
+        expect printer.text(file, :knitted(:front)) fails Damaged { fault: :truncated, .. }
+      } else {
+        expect printer.text(file, :knitted(:front)) fails Damaged {
+          fault: :only_gaps | :on_air,
+          ..,
+        }
+      }
+    }
+  }
 }

@@ -86,20 +86,25 @@ pub spec fn Casting.casts_off(self, x: Int) -> Bool { is_set(@padded, 8 * slack 
 pub type Step = pass(Pass) | empty(Side) | end_of_row
 
 // The first eight are about the format, and the rest are moves that the machine can't make.
-pub table Fault      | message: Str {
-  not_a_pass_file    | "this isn't a pass file"
-  truncated          | "the file is cut short"
-  bad_header         | "the size or the list of yarns is impossible"
-  bad_move           | "expected a move or the end of a row"
-  bad_casting        | "the columns to cast on and off are impossible"
-  needle_past_end    | "the pass selects a needle that the bed doesn't have"
-  bad_checksum       | "the checksum is wrong, so the file is damaged"
-  trailing_bytes     | "there's more after the checksum"
-  carriage_elsewhere | "the carriage is on the other side"
-  unknown_yarn       | "the pass uses a yarn that isn't listed"
-  yarn_elsewhere     | "the yarn last stopped on the other side"
-  missed_needle      | "a needle wasn't knitted in the row that ends here"
-  doubled_needle     | "a needle was knitted twice in the row that ends here"
+pub table Fault        | message: Str {
+  not_a_pass_file      | "this isn't a pass file"
+  truncated            | "the file is cut short"
+  bad_header           | "the size or the list of yarns is impossible"
+  bad_move             | "expected a move or the end of a row"
+  bad_casting          | "the columns to cast on and off are impossible"
+  needle_past_end      | "the pass selects a needle that the bed doesn't have"
+  bad_checksum         | "the checksum is wrong, so the file is damaged"
+  trailing_bytes       | "there's more after the checksum"
+  carriage_elsewhere   | "the carriage is on the other side"
+  unknown_yarn         | "the pass uses a yarn that isn't listed"
+  yarn_elsewhere       | "the yarn last stopped on the other side"
+  missed_needle        | "a needle wasn't knitted in the row that ends here"
+  doubled_needle       | "a needle was knitted twice in the row that ends here"
+  needle_out_of_work   | "a needle that's out of work was selected in the row that ends here"
+  cast_on_in_work      | "the row casts on a needle that's already in work"
+  cast_off_out_of_work | "the row casts off a needle that isn't in work"
+  only_gaps            | "the row has only gaps"
+  on_air               | "the row has a section with no stitch beneath it"
 }
 
 pub data Damaged { offset: Int, fault: Fault }

@@ -171,16 +171,45 @@ fn Input.finish(edit self) {
   if @at < @file.size { fail Damaged { offset: @at, fault: :trailing_bytes } }
 }
 
+// Makes the casting that a shaped row may begin with.
+fn Input.cast(edit self, edit in_work: List<Bool>, is_bottom: Bool) {
+  offset = @at
+  marks = @read_casting(in_work.size) else List.filled(in_work.size, u8('.'))
+  columns = List.filled_by(marks.size, x => (marks[x], in_work[x]))
+  if columns.has(('+', true)) { fail Damaged { offset, fault: :cast_on_in_work } }
+  if columns.has(('-', false)) { fail Damaged { offset, fault: :cast_off_out_of_work } }
+
+  // A stitch is "s" if there's one beneath it, and otherwise "+".
+  row = columns.map(((mark, was)) => if was and mark == '.' {
+    u8('s')
+  } else if mark == '+' {
+    mark
+  } else {
+    ' '
+  })
+
+  if row.words().count() == 0 { fail Damaged { offset, fault: :only_gaps } }
+  if not is_bottom and row.words().any(section => not section.has('s')) {
+    fail Damaged { offset, fault: :on_air }
+  }
+
+  in_work = row.map(cell => cell != ' ')
+}
+
 pub data Fabric { front: Chart, back: Chart }
 
 pub fn replay(file: [u8]) -> Fabric {
   var input = Input { file }, carriage = Side.left, front = List<u8>(), back = List<u8>()
-  Header { width, height, yarns, .. } = input.read_header()
+  Header { width, height, yarns, gap } = input.read_header()
   var parked = Map.of(yarns, yarn => (u8(yarn.symbol), yarn.start))
   var counts = List.filled(2 * width, 0), stitches = List.filled(2 * width, u8(0))
+  var in_work = List.filled(width, gap is none), is_new_row = true
   while front.size < width * height {
+    if gap is not none and is_new_row { input.cast(edit in_work, is_bottom: front.is_empty()) }
+
     offset = input.at
     step = input.read_step(width)
+    is_new_row = step is :end_of_row
     if step is :empty(from) | :pass(from, _, _) {
       if from != carriage { fail Damaged { offset, fault: :carriage_elsewhere } }
       carriage = from.opposite()
@@ -196,9 +225,12 @@ pub fn replay(file: [u8]) -> Fabric {
     }
 
     if step is :end_of_row {
-      if counts.has(0) { fail Damaged { offset, fault: :missed_needle } }
+      needles = List.filled_by(2 * width, i => (in_work[i / 2], counts[i] > 0))
+      if needles.has((true, false)) { fail Damaged { offset, fault: :missed_needle } }
+      if needles.has((false, true)) { fail Damaged { offset, fault: :needle_out_of_work } }
       if counts.any(count => count > 1) { fail Damaged { offset, fault: :doubled_needle } }
       for x in 0..width {
+        if gap is some(symbol) and not in_work[x] { stitches[2 * x..2 * x + 2].fill(symbol) }
         front.push(stitches[2 * x])
         back.push(stitches[2 * x + 1])
       }
@@ -209,8 +241,8 @@ pub fn replay(file: [u8]) -> Fabric {
 
   input.finish()
   Fabric {
-    front: Chart { yarns, width, height, cells: front },
-    back: Chart { yarns, width, height, cells: back },
+    front: Chart { yarns, gap, width, height, cells: front },
+    back: Chart { yarns, gap, width, height, cells: back },
   }
 }
 

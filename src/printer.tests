@@ -9,7 +9,7 @@ pub fn text(file: [u8], view: View, pace: Pace = samples.alone(1000)) -> List<u8
   print(:memory(copy file), view, pace, List<u8>(), (edit printed, part) => printed.extend(part))
 }
 
-fn expect_plain_text(file: [u8], piece_size: Size) {
+pub fn expect_plain_text(file: [u8], piece_size: Size) {
   moves = outcome_of(() => plain.list(file))
   front = outcome_of(() => plain.replay(file).front.to_text())
   back = outcome_of(() => plain.replay(file).back.to_text())
@@ -120,4 +120,20 @@ test "any moves in the right format are listed, and only refused for what they k
   }
 
   expect_plain_text(file, pace.piece_size)
+}
+
+test "a shaped piece's text is the plain version's, even if its file is damaged" (
+  recipe: Recipe,
+  pattern: Backing,
+  changes: List<Damage>,
+  is_sealed: Bool,
+  piece_size: u8,
+) {
+  file = plain.split(recipe.shaped(2), pattern)
+  expect_plain_text(samples.damage(file, changes, is_sealed), 1 + Int(piece_size))
+}
+
+test "so is a long one's" (seed: u32, width: u8, changes: List<Damage>, is_sealed: Bool) {
+  design = Recipe { width: 1 + width % 20, yarn_count: 2, height: 6, seed }.shaped(10)
+  expect_plain_text(samples.damage(plain.split(design, :checks), changes, is_sealed), 1)
 }

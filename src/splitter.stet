@@ -31,7 +31,7 @@ pub fn split<E>(
   add(top)
 
   repeats = Repeats(pattern, header.yarns.size, header.width)
-  var output = Output { checksum: crc.crc32(0, top), threading: Threading(header.yarns) }
+  var output = Output { checksum: crc.crc32(0, top), threading: Threading(header) }
   var course = Schedule(header.yarns)
   batch_rows = max(pace.piece_size / design.stride, 1)
   round_rows = batch_rows * if pace.is_shared { batches_per_round } else { 1 }
@@ -45,7 +45,7 @@ pub fn split<E>(
     batches.truncate(count)
     batches.grow_to(count, Rows {})
     packed.truncate(count)
-    packed.grow_to(count, Passes { before: output.threading, after: output.threading })
+    packed.grow_to(count, Passes { before: copy output.threading, after: copy output.threading })
 
     pace.each(edit batches, (i, edit rows) => {
       first = start + i * batch_rows

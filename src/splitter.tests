@@ -70,7 +70,7 @@ fn check_moves(bytes: [u8], text: Str, pattern: Backing = :birdseye) -> Counts {
   design = Sheet.of(input)
   header = Header { width: design.width, height: design.height, yarns: design.yarns }
   moves = Source.memory(copy bytes).window(0, bytes.size)
-  var rows = Rows {}, passes = Passes { moves, before: Threading([]), after: Threading([]) }
+  var rows = Rows {}, passes = Passes { moves, before: Threading(header), after: Threading(header) }
   design.read(input, 0, design.height, edit rows)
   passes.check(design, header, pattern, rows)
   passes.counts

@@ -22,7 +22,7 @@ pub fn of(file: Source, checks: Checks, pace: Pace) -> Survey {
   var progress = Progress {
     at: header.size(),
     checksum: crc.crc32(0, file.window(0, header.size()).bytes()),
-    threading: Threading(header.yarns),
+    threading: Threading(header),
   }
 
   // A core can't know how its stretch begins until those before it are done. So it guesses, and if
@@ -121,7 +121,7 @@ fn guess_rows(file: Source, header: Header, checks: Checks, from: Int, stop: Int
   threading = if checks is :knitting {
     Threading.guess(window, header, start)
   } else {
-    Threading(header.yarns)
+    Threading(header)
   }
 
   limits = Limits { start, stop, rows: header.height }

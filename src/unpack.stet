@@ -100,8 +100,17 @@ pub fn Face.new(width: Size, bed: Bed) -> Face {
   }
 }
 
-// A row's first pass gets every stitch that no later pass takes. So the row is only right if the
-// machine agrees that each needle was knitted once.
+// Begins a row in which some columns may have no stitch. Those keep this ink.
+pub inline fn Face.clear(edit self, ink: u8) {
+  claim @width == old @width and @bed == old @bed and not @is_blank
+  claim every x in 0..@width { @stitches[x] == ink }
+
+  @stitches.fill(ink)
+  @is_blank = false
+}
+
+// Unless the row was cleared, its first pass gets every stitch that no later pass takes. So it's
+// only right if the machine agrees that each needle was knitted once.
 pub inline fn Face.paint(edit self, pass: Pass, ink: u8) {
   claim @width == old @width and @bed == old @bed and not @is_blank
   claim every x in 0..@width {

@@ -11,6 +11,11 @@ spec fn has_needles(real: [u8], width: Int) -> Bool {
     and every i in 0..8 * real.size { is_set(real, i) == (i < 2 * width) }
 }
 
+spec fn is_on_bed(working: [u8], width: Int) -> Bool {
+  working.size == (width + 127) / 128 * block
+    and every i in 2 * width..8 * working.size { not is_set(working, i) }
+}
+
 spec fn chosen_at(selection: [u8], real: [u8], i: Int) -> u8 {
   byte_at(selection, i) & byte_at(real, i)
 }
@@ -22,6 +27,10 @@ spec fn place_of(from: Side, knitted: [u8], width: Int, needle: Int) -> Int {
 
 spec fn has_from(from: Side, knitted: [u8], width: Int, needle: Int) -> Bool {
   is_set(knitted, place_of(from, knitted, width, needle))
+}
+
+spec fn has_either(knitted: [u8], width: Int, needle: Int) -> Bool {
+  has_from(:left, knitted, width, needle) or has_from(:right, knitted, width, needle)
 }
 
 // Only the bits that stand for needles are set.
@@ -147,8 +156,12 @@ spec fn turned_at(knitted: [u8], width: Size, i: Int) -> u8 {
     .reverse_bits()
 }
 
-spec fn missed_at(real: [u8], knitted: [u8], width: Size, i: Int) -> u8 {
-  byte_at(real, i) ^ (byte_at(knitted, i) | turned_at(knitted, width, i))
+spec fn missed_at(working: [u8], knitted: [u8], width: Size, i: Int) -> u8 {
+  byte_at(working, i) & ~(byte_at(knitted, i) | turned_at(knitted, width, i))
+}
+
+spec fn stray_at(working: [u8], knitted: [u8], width: Size, i: Int) -> u8 {
+  ~byte_at(working, i) & (byte_at(knitted, i) | turned_at(knitted, width, i))
 }
 
 spec fn doubled_at(knitted: [u8], width: Size, i: Int) -> u8 {
@@ -163,42 +176,51 @@ proof fn turned_has_needle(knitted: [u8], width: Size, needle: Int) {
   }
 }
 
-proof fn bytes_show_needles(real: [u8], knitted: [u8], width: Size) {
-  require has_needles(real, width),
-    knitted.size == 2 * (real.size + block),
+proof fn bytes_show_needles(working: [u8], knitted: [u8], width: Size) {
+  require is_on_bed(working, width),
+    knitted.size == 2 * (working.size + block),
     is_within_bed(knitted, width)
-  claim (every i in 0..real.size { missed_at(real, knitted, width, i) == 0 })
+  claim (every i in 0..working.size { missed_at(working, knitted, width, i) == 0 })
     == every needle in 0..2 * width {
-      has_from(:left, knitted, width, needle) or has_from(:right, knitted, width, needle)
+      not is_set(working, needle) or has_either(knitted, width, needle)
     }
 
-  claim (every i in 0..real.size { doubled_at(knitted, width, i) == 0 })
+  claim (every i in 0..working.size { stray_at(working, knitted, width, i) == 0 })
+    == every needle in 0..2 * width {
+      is_set(working, needle) or not has_either(knitted, width, needle)
+    }
+
+  claim (every i in 0..working.size { doubled_at(knitted, width, i) == 0 })
     == every needle in 0..2 * width {
       not has_from(:left, knitted, width, needle) or not has_from(:right, knitted, width, needle)
     }
 
-  missed = range_list(0, real.size).map(i => missed_at(real, knitted, width, i))
-  doubled = range_list(0, real.size).map(i => doubled_at(knitted, width, i))
-  prove every i in 0..real.size {
-    missed[i] == missed_at(real, knitted, width, i) and doubled[i] == doubled_at(knitted, width, i)
+  missed = range_list(0, working.size).map(i => missed_at(working, knitted, width, i))
+  stray = range_list(0, working.size).map(i => stray_at(working, knitted, width, i))
+  doubled = range_list(0, working.size).map(i => doubled_at(knitted, width, i))
+  prove every i in 0..working.size {
+    missed[i] == missed_at(working, knitted, width, i)
+      and stray[i] == stray_at(working, knitted, width, i)
+      and doubled[i] == doubled_at(knitted, width, i)
   }
 
-  prove every i in 0..8 * real.size {
+  prove every i in 0..8 * working.size {
     is_set(missed, i)
-        == (i < 2 * width
-          and not has_from(:left, knitted, width, i)
-          and not has_from(:right, knitted, width, i))
+        == (i < 2 * width and is_set(working, i) and not has_either(knitted, width, i))
+      and is_set(stray, i)
+        == (i < 2 * width and not is_set(working, i) and has_either(knitted, width, i))
       and is_set(doubled, i)
         == (i < 2 * width
           and has_from(:left, knitted, width, i)
           and has_from(:right, knitted, width, i))
   } by {
     turned_has_needle(knitted, width, i)
-    prove is_set(real, i) == (i < 2 * width)
+    prove i < 2 * width or not is_set(working, i)
     prove i < 2 * width
       or not has_from(:left, knitted, width, i) and not has_from(:right, knitted, width, i)
   }
 
   clear_has_no_bits(missed)
+  clear_has_no_bits(stray)
   clear_has_no_bits(doubled)
 }
