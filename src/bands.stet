@@ -4,7 +4,8 @@
 // is a place in the palette, plus a shade. So once each line has had the line above subtracted, all
 // of a band's stitches look alike, except where a stitch's top edge meets the stitch above. There
 // the difference of their inks, the step, is added. Repeats are found once among a band's steps,
-// and serve all of its lines.
+// and serve all of its lines. Paper has no shades, so along a shaped edge a band has several looks,
+// and repeats are only found within a stretch of one.
 
 import ./deflate { Code, Sums }
 import ./png { Png }
@@ -20,25 +21,40 @@ pub data Stitch { width: Size, height: Size, drops: List<Size>, shades: List<Lis
 // `Pattern.literals`.
 data Token { shared: Code = 0, slot: Size = 0 }
 
-// What bands have in common if they agree on whether their row, and the row above, is paper.
+// A place's look has bit 0 set if it has a stitch, and bit 1 if the place above it has.
+const look_count = 4
+
+// What places with one look have in common.
+type Cell {
+  lines: List<List<Int>>,  // the filtered lines, before a step is added
+  sums: List<Sums>,        // of each of those
+  slots: [u16; 256],       // the first slot that spells it with each step, or 0
+}
+
+// Some of a face's columns, which all have one look.
+data Stretch { look: u8, start: Size, end: Size }
+
+// What bands have in common if they agree on where their row, and the row above, is paper.
 type Pattern {
-  cell: List<List<Int>>,  // a stitch's filtered lines, before its step is added
-  literals: List<Code>,   // for each slot, a code for each line
-  slots: [u16; 256],      // the first slot that spells a stitch with each step, or 0
-  level: List<Token>,     // a line with no steps
-  sums: Sums,             // of a band with no steps
+  cells: List<Cell>,              // for each look
+  literals: List<Code>,           // for each slot, a code for each line
+  stretches: [List<Stretch>; 2],  // for each face
+  level: List<Token>,             // a line with no steps
+  sums: Sums,                     // of a band with no steps
 }
 
 // Where each run of eight, two and one steps was last seen. These are never cleared, since a stale
 // place is only a poor guess.
 type Sightings { eights: [u32; 1024], twos: [u32; 256], ones: [u32; 256] }
 
-// `above` has the inks of the last row, with its back turned over, and `steps` is scratch space.
+// `above` has the inks of the last row, with its back turned over, and `looks` has the looks of its
+// front. `steps` is scratch space.
 pub type Bands {
   stitch: Stitch,
   width: Size,
   pattern: Pattern,
   above: [List<u8>; 2],
+  looks: List<u8>,
   steps: [List<u8>; 2],
   seen: Sightings,
   tokens: List<Token>,
@@ -51,11 +67,18 @@ const word = 8
 
 pub fn Bands.new(stitch: Stitch, width: Size, height: Size, palette: [[u8; 3]]) -> Bands {
   zeros = List.filled(width + word, u8(0))
-  Bands {
+  var bands = Bands {
     stitch,
     width,
-    pattern: Pattern { cell: [], literals: [], slots: [0; 256], level: [], sums: Sums {} },
+    pattern: Pattern {
+      cells: List.filled_by(look_count, look => stitch.cell(look)),
+      literals: List.filled(stitch.height, Code(0)),
+      stretches: [[], []],
+      level: [],
+      sums: Sums {},
+    },
     above: [zeros, zeros],
+    looks: List.filled(width, u8(0)),
     steps: [zeros, zeros],
     seen: Sightings { eights: [0; 1024], twos: [0; 256], ones: [0; 256] },
     tokens: [],
@@ -66,6 +89,9 @@ pub fn Bands.new(stitch: Stitch, width: Size, height: Size, palette: [[u8; 3]]) 
       palette,
     ),
   }
+
+  bands.lay_out()
+  bands
 }
 
 // The shade in a band's line `y`, which is -1 for the last line of the band above.
@@ -74,35 +100,59 @@ fn Stitch.shade(self, x: Int, y: Int, is_knitted: Bool, is_above_knitted: Bool) 
   if is_drawn { Int(@shades[(y - @drops[x]).floor_mod(@height)][x]) } else { 0 }
 }
 
-// Says whether the next bands' rows are knitted or paper, and likewise the rows above them.
-pub fn Bands.begin(edit self, is_knitted: Bool, is_above_knitted: Bool) {
-  cell = List.filled_by(@stitch.height, y => List.filled_by(@stitch.width, x => {
-    change = @stitch.shade(x, y, is_knitted, is_above_knitted)
-      - @stitch.shade(x, y - 1, is_knitted, is_above_knitted)
+fn Stitch.cell(self, look: Int) -> Cell {
+  (is_knitted, is_above_knitted) = ((look & 1) != 0, (look & 2) != 0)
+  lines = List.filled_by(@height, y => List.filled_by(@width, x => {
+    change =
+      @shade(x, y, is_knitted, is_above_knitted) - @shade(x, y - 1, is_knitted, is_above_knitted)
 
     // On the top edge, the sum with the step is a byte as it stands. Between two stitches the
     // change is 0, as a column's ends have the same shade, and beside paper the sum is a whole
     // pixel's.
-    if y == @stitch.drops[x] { change } else { change.floor_mod(256) }
+    if y == @drops[x] { change } else { change.floor_mod(256) }
   }))
+
+  Cell { lines, sums: lines.map(line => Sums.of(line)), slots: [0; 256] }
+}
+
+// Makes the pattern for bands that have these `looks`.
+fn Bands.lay_out(edit self) {
+  var front = List<Stretch>(), at: Size = 0
+  for run in @looks.chunks_by(look => look) {
+    front.push(Stretch { look: run[0], start: at, end: at + run.size })
+    at += run.size
+  }
+
+  back = front.reversed()
+    .map(part => Stretch { ..part, start: @width - part.end, end: @width - part.start })
+  @pattern.stretches = [front, back]
 
   var sums = Sums {}
   gap = Sums { size: margin * @stitch.width }
-  for line in cell {
-    face = Sums.of(line).repeated(@width)
-    sums = sums.then(Sums.of([png.up_filter])).then(gap).then(face).then(gap).then(face).then(gap)
+  for y in 0..@stitch.height {
+    sums = sums.then(Sums.of([png.up_filter])).then(gap)
+    for face in @pattern.stretches {
+      for part in face {
+        sums = sums.then(@pattern.cells[part.look].sums[y].repeated(part.end - part.start))
+      }
+
+      sums = sums.then(gap)
+    }
   }
 
-  literals = List.filled(@stitch.height, Code(0))
-  @pattern = Pattern { cell, literals, slots: [0; 256], level: [], sums }
+  @pattern.sums = sums
   for edit steps in @steps { steps.fill(0) }
   @find_tokens()
   @pattern.level = @tokens
 }
 
-// Adds the next band down, given its row's inks as seen from the front. Paper's ink is 0.
+// Adds the next band down, given its row's inks as seen from the front. Paper's ink is 0, and both
+// faces have it in the same columns.
 pub fn Bands.add(edit self, front: [u8], back: [u8]) {
   require front.size == @width, back.size == @width
+
+  // A stitch of one pixel has no shades, so all its looks are the same.
+  if @stitch.width > 1 and take_looks(front, edit @looks) { @lay_out() }
 
   take_steps(front, edit @above[0][..@width], edit @steps[0][..@width])
   take_steps_turned(back, edit @above[1][..@width], edit @steps[1][..@width])
@@ -122,6 +172,20 @@ pub fn Bands.add(edit self, front: [u8], back: [u8]) {
 }
 
 pub fn Bands.finish(take self) -> List<u8> { (take @png).finish(@sums) }
+
+// Moves the looks down a row, and returns whether any has changed.
+simd fn take_looks(inks: [u8], edit looks: [u8]) -> Bool {
+  require looks.size == inks.size
+
+  var changes: u8 = 0
+  for x in 0..inks.size {
+    look = min(inks[x], 1) | ((looks[x] & 1) << 1)
+    changes |= look ^ looks[x]
+    looks[x] = look
+  }
+
+  changes != 0
+}
 
 simd fn take_steps(inks: [u8], edit above: [u8], edit steps: [u8]) {
   require above.size == inks.size, steps.size == inks.size
@@ -185,23 +249,26 @@ simd fn Bands.find_tokens(edit self) {
   for face in 0..2 {
     add_margin(edit @tokens, edit waiting, columns)
     steps = @steps[face][..]
-    var at = 0
-    while at < @width {
-      (from, length) = @seen.find_repeat(steps, at, reach)
-      if length >= shortest {
-        deflate.repeat(length * columns, (at - from) * columns, code => {
-          add_shared(edit @tokens, edit waiting, code)
-        })
+    for number in 0..@pattern.stretches[face].size {
+      stretch = @pattern.stretches[face][number]
+      var at = stretch.start
+      while at < stretch.end {
+        (from, length) = @seen.find_repeat(steps, at, stretch.end, min(reach, at - stretch.start))
+        if length >= shortest {
+          deflate.repeat(length * columns, (at - from) * columns, code => {
+            add_shared(edit @tokens, edit waiting, code)
+          })
 
-        at += length
-      } else {
-        if waiting != 0 { @tokens.push(Token { shared: replace(edit waiting, 0) }) }
-        first = @pattern.first_slot(steps[at], @stitch)
-        for part in 0..columns.ceil_div(deflate.literals_per_code) {
-          @tokens.push(Token { slot: first + part * @stitch.height })
+          at += length
+        } else {
+          if waiting != 0 { @tokens.push(Token { shared: replace(edit waiting, 0) }) }
+          first = @pattern.first_slot(stretch.look, steps[at], @stitch)
+          for part in 0..columns.ceil_div(deflate.literals_per_code) {
+            @tokens.push(Token { slot: first + part * @stitch.height })
+          }
+
+          at += 1
         }
-
-        at += 1
       }
     }
   }
@@ -232,16 +299,16 @@ inline fn add_margin(edit tokens: List<Token>, edit waiting: Code, columns: Size
   deflate.repeat(size - 1, 1, code => add_shared(edit tokens, edit waiting, code))
 }
 
-inline fn Pattern.first_slot(edit self, step: u8, stitch: Stitch) -> Size {
-  if @slots[step] == 0 { @spell(step, stitch) }
-  @slots[step]
+inline fn Pattern.first_slot(edit self, look: u8, step: u8, stitch: Stitch) -> Size {
+  if @cells[look].slots[step] == 0 { @spell(look, step, stitch) }
+  @cells[look].slots[step]
 }
 
-fn Pattern.spell(edit self, step: u8, stitch: Stitch) {
-  @slots[step] = u16(@literals.size)
+fn Pattern.spell(edit self, look: u8, step: u8, stitch: Stitch) {
+  @cells[look].slots[step] = u16(@literals.size)
   for start in 0..stitch.width by deflate.literals_per_code {
     count = min(deflate.literals_per_code, stitch.width - start)
-    for y, line in @cell {
+    for y, line in @cells[look].lines {
       var bytes = [u8(0); deflate.literals_per_code]
       for i in 0..count {
         bytes[i] = u8.wrap(line[start + i]) +% if y == stitch.drops[start + i] { step } else { 0 }
@@ -252,8 +319,15 @@ fn Pattern.spell(edit self, step: u8, stitch: Stitch) {
   }
 }
 
-// Returns an earlier place within `reach`, and how many steps from `at` on are the same as there.
-inline fn Sightings.find_repeat(edit self, steps: [u8], at: Int, reach: Int) -> (Int, Int) {
+// Returns an earlier place within `reach`, and how many steps from `at` up to `end` are the same
+// as there.
+inline fn Sightings.find_repeat(
+  edit self,
+  steps: [u8],
+  at: Int,
+  end: Int,
+  reach: Int,
+) -> (Int, Int) {
   ahead = steps.load_le64(at)
   eights = Int(replace(edit @eights[Int((ahead *% 0x9e37_79b9_7f4a_7c15) >> 54)], u32(at)))
   twos = Int(replace(edit @twos[Int(((ahead <<% 48) *% 0x9e37) >> 56)], u32(at)))
@@ -267,7 +341,6 @@ inline fn Sightings.find_repeat(edit self, steps: [u8], at: Int, reach: Int) -> 
   }
 
   var from = best & 0xffff_ffff, length = best >> 32
-  end = steps.size - word
   if length == word and at + word < end {
     length += steps[at + word..end].common_prefix(steps[from + word..]).size
   }

@@ -41,6 +41,8 @@ fn scale_for(stitches: Int) -> Scale {
 fn draw(file: Source, checked: Survey, scale: Scale) -> List<u8> {
   Header { yarns, width, height, .. } = checked.header
   shades = min(8, 255 / yarns.size)
+
+  // The gap is no yarn, so it keeps the paper's ink.
   var palette: List<[u8; 3]> = [paper], inks = [u8(0); 256]
   for yarn in yarns {
     inks[yarn.symbol] = u8(palette.size)
@@ -49,7 +51,6 @@ fn draw(file: Source, checked: Survey, scale: Scale) -> List<u8> {
 
   var picture = Bands(stitch_of(scale, shades), width, height, palette)
   blank = List.filled(width, u8(0))
-  picture.begin(is_knitted: false, is_above_knitted: false)
   for _ in 0..margin { picture.add(blank, blank) }
 
   for piece in reverse checked.pieces {
@@ -57,16 +58,11 @@ fn draw(file: Source, checked: Survey, scale: Scale) -> List<u8> {
     front = fabric.lines(window, checked.header, piece.rows, :front, inks)
     back = fabric.lines(window, checked.header, piece.rows, :back, inks)
     for line in 0..piece.rows {
-      down = height - piece.first_row - piece.rows + line
-      if down < 2 { picture.begin(is_knitted: true, is_above_knitted: down > 0) }
       picture.add(front.chunk(line, width + 1)[..width], back.chunk(line, width + 1)[..width])
     }
   }
 
-  for down in 0..margin {
-    picture.begin(is_knitted: false, is_above_knitted: down == 0)
-    picture.add(blank, blank)
-  }
+  for _ in 0..margin { picture.add(blank, blank) }
 
   picture.finish()
 }

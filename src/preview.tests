@@ -64,7 +64,7 @@ fn plain_draw(fabric: Fabric, scale: Scale) -> Picture {
     top = (margin + height - 1 - row) * scale.height * line_width
     colors = concat([fabric.front.row(row), [0; margin], fabric.back.row(row).reversed()])
     for column, symbol in colors {
-      if symbol == 0 { continue }
+      if symbol == 0 or fabric.front.gap == symbol { continue }
       corner = top + (margin + column) * scale.width
       for dot in dots { pixels[corner + dot.offset] = brightest[symbol] + dot.shade }
     }
@@ -111,4 +111,23 @@ test "a stitch isn't copied from beyond the window" {
   gap = ".".repeat(deflate.max_distance / 4 + each(-2, -1, 0))
   design = chart.parse("yarn . #ffffff\nyarn x #000000\nchart\nx{gap}x")
   expect_plain_pixels(design, :birdseye, scales[2])
+}
+
+test "a shaped piece's pixels match the plain version's" (
+  recipe: Recipe,
+  pattern: Backing,
+  scale: u8,
+) {
+  file = plain.split(recipe.shaped(), pattern)
+  size = every_scale[scale % 4]
+  expect picture_of(file, size) == plain_draw(plain.replay(file), size)
+}
+
+test "a gap is paper on both faces, and the stitch above it is whole" {
+  scale = each(every_scale)
+  picture =
+    picture_of(plain.split(chart.parse("yarn x #1d3557\ngap .\nchart\nxx\nx."), :stripes), scale)
+  expect color_at(picture, margin + 1, margin + 1, scale) == paper
+  expect color_at(picture, 2 * margin + 2, margin + 1, scale) == paper
+  expect picture.pixels.count(pixel => pixel != 0) == 6 * scale.width * scale.height
 }
