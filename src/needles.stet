@@ -65,10 +65,28 @@ pub inline fn Needles.select(
   }
 }
 
-// Both of these leave bits of no meaning after the last stitch's.
+// The same for a row that has a symbol for each needle, from the left, and none in its slack. It
+// writes zeros to the end of the last four bytes.
+pub inline fn select_spelled(spelled: [u8], symbol: u8, from: Side, edit out: [u8]) {
+  spec size = spelled.size - 2 * slack
+  claim every at in 0..(size + 7) / 8 * 8 {
+    is_set(out, at)
+      == (spelled[if from is :left { slack + at } else { slack + size - 1 - at }] == symbol)
+  }
+
+  if from is :left {
+    separate(spelled, symbol, edit out)
+  } else {
+    separate_reversed(spelled, symbol, edit out)
+  }
+}
+
+// Both of these go on into the slack, to the end of a word.
 inline fn separate(row: [u8], symbol: u8, edit bits: [u8]) {
   require row.size >= 2 * slack, 4 * ((row.size - 2 * slack + 31) / 32) <= bits.size
-  claim every x in 0..row.size - 2 * slack { is_set(bits, x) == (row[slack + x] == symbol) }
+  claim every x in 0..(row.size - 2 * slack + 31) / 32 * 32 {
+    is_set(bits, x) == (row[slack + x] == symbol)
+  }
 
   for word in 0..(row.size - 2 * slack + 31) / 32 {
     invariant every x in 0..32 * word { is_set(bits, x) == (row[slack + x] == symbol) }
@@ -79,7 +97,7 @@ inline fn separate(row: [u8], symbol: u8, edit bits: [u8]) {
 
 inline fn separate_reversed(row: [u8], symbol: u8, edit bits: [u8]) {
   require row.size >= 2 * slack, 4 * ((row.size - 2 * slack + 31) / 32) <= bits.size
-  claim every x in 0..row.size - 2 * slack {
+  claim every x in 0..(row.size - 2 * slack + 31) / 32 * 32 {
     is_set(bits, x) == (row[row.size - slack - 1 - x] == symbol)
   }
 

@@ -22,6 +22,16 @@ pub inline fn next_section(row: [u8], gap: u8, from: Size) -> (Size, Size)? {
   (start, start + row[start..].find_or_end(gap))
 }
 
+// Whether two rows have their gaps in different columns.
+pub inline fn differs(row: [u8], other: [u8], gap: u8) -> Bool {
+  require other.size == row.size
+  claim result == any x in 0..row.size { (row[x] == gap) != (other[x] == gap) }
+
+  var changes: u8 = 0
+  for x in 0..row.size { changes |= u8((row[x] == gap) != (other[x] == gap)) }
+  changes != 0
+}
+
 // Whether these columns are a section that has no stitch beneath any of its own.
 pub spec fn is_on_air(row: [u8], beneath: [u8], gap: u8, start: Int, end: Int) -> Bool {
   is_section(row, gap, start, end) and every x in start..end { beneath.get(x) == some(gap) }

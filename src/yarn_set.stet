@@ -63,6 +63,10 @@ pub inline fn YarnSet.within(self, other: YarnSet) -> YarnSet {
   YarnSet { low: @low & other.low, high: @high & other.high }
 }
 
+pub inline fn YarnSet.union(self, other: YarnSet) -> YarnSet {
+  YarnSet { low: @low | other.low, high: @high | other.high }
+}
+
 // The yarns that are in one set and not in both.
 pub inline fn YarnSet.toggled(self, other: YarnSet) -> YarnSet {
   YarnSet { low: @low ^ other.low, high: @high ^ other.high }
