@@ -30,14 +30,17 @@ pub spec fn Backing.turn_at(self, row_number: Int, yarns: Int, x: Int) -> Int {
 }
 
 // Sets each of `back`'s needles to the symbol of the yarn that knits it. This is the plain version.
-// The program packs from a `Repeat`, and checks a row of each batch against this.
-pub fn Backing.fill_row(self, row_number: Size, symbols: [u8], edit back: [u8]) {
+// The program packs from a `Repeat`, and checks a row of each batch against this. `back` may be
+// just the section that starts in column `start`.
+pub fn Backing.fill_row(self, row_number: Size, symbols: [u8], edit back: [u8], start: Size = 0) {
   require not symbols.is_empty()
   claim every symbol in back { symbols.has(symbol) }
 
   first_turn = if @is_staggered { row_number / @run } else { 0 }
   var filled = min(@run * symbols.size, back.size)
-  for x in 0..filled { back[x] = symbols[(first_turn + x / @run) % symbols.size] }
+  for x in 0..filled {
+    back[x] = symbols[(first_turn + (start + x) / @run) % symbols.size]
+  }
 
   // That's one whole repeat, and each copy doubles it.
   while filled < back.size {

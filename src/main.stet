@@ -129,10 +129,6 @@ fn split_chart(file: cli.FileOrDash, options: SplitOptions) {
   split_tidy(input.source, options) catch e {
     // A mistake in the chart is reported before any trouble with the output.
     design = read_chart(file, input.source)
-    if design.gap is not none {
-      fail Failure.cannot_start("a shaped chart can't be split yet")
-    }
-
     match e {
       Untidy(_) => split_tidy(:memory(design.to_text()), options) catch Untidy(_) {
         panic("a chart's own text is tidy")

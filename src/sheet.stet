@@ -4,7 +4,8 @@
 // For any other text, `chart.parse` either says what's wrong or returns a chart that can be written
 // tidily.
 
-import ./chart { Yarn }
+import ./chart { Symbol, Yarn }
+import ./outline
 import ./source { Source, Window, slack }
 import ./yarn_set { Finder, YarnSet }
 
@@ -14,6 +15,7 @@ pub data Untidy {}
 // each. If there's one more byte between them, such as a CR, it's `after_row`.
 pub type Sheet {
   pub readonly yarns: List<Yarn>,
+  pub readonly gap: Symbol?,
   pub readonly width: Size,
   pub readonly height: Size,
   pub readonly stride: Size,
@@ -21,7 +23,17 @@ pub type Sheet {
   after_row: u8,
   finder: Finder,
 }
-  claim @finder.width == @width and @finder.yarns == @yarns
+  claim @finder.width == @width and @finder.yarns == with_gap(@yarns, @gap)
+
+// The finder takes the gap for one more yarn, which is then left out of what it finds.
+fn with_gap(yarns: [Yarn], gap: Symbol?) -> List<Yarn> {
+  var symbols = copy yarns
+  if gap is some(symbol) {
+    symbols.push(Yarn { symbol, color: [0, 0, 0], start: :left })
+  }
+
+  symbols
+}
 
 // How much is read from either end of the text at first.
 const glance = 4096
@@ -30,7 +42,6 @@ const glance = 4096
 pub fn Sheet.of(text: Source) -> Sheet {
   (head, top) = read_head(text)
   start = chart.parse(head) catch _ { fail Untidy {} }
-  if start.gap is not none { fail Untidy {} }
   after_row = head.get(top + start.width) else '\n'
   stride = max(head.size - top, start.width + 1)
 
@@ -40,12 +51,13 @@ pub fn Sheet.of(text: Source) -> Sheet {
 
   Sheet {
     yarns: start.yarns,
+    gap: start.gap,
     width: start.width,
     height: size / stride,
     stride,
     top,
     after_row,
-    finder: Finder(start.yarns, start.width),
+    finder: Finder(with_gap(start.yarns, start.gap), start.width),
   }
 }
 
@@ -69,13 +81,22 @@ fn read_head(text: Source) -> (List<u8>, Size) {
   }
 }
 
-// Some rows of a chart, from the bottom up, and the yarns that each one shows.
+// Some rows of a chart, from the bottom up, and the yarns that each one shows. If it's shaped, the
+// window also has the row beneath them.
 pub data Rows { first: Size = 0, yarns: List<YarnSet> = [], window: Window = Window {} }
 
 // Row `number` of these, with a window's slack on both sides.
 pub inline fn Sheet.padded_row(self, rows: Rows, number: Int) -> [u8] {
   start = (rows.yarns.size - 1 - number) * @stride
   rows.window.padded[start..start + @width + 2 * slack]
+}
+
+// The row beneath row `number` of these, in a shaped chart. The bottom row has none.
+pub inline fn Sheet.row_beneath(self, rows: Rows, number: Int) -> [u8]? {
+  if rows.first + number == 0 { return none }
+
+  start = slack + (rows.yarns.size - number) * @stride
+  rows.window.padded[start..start + @width]
 }
 
 // The stitches of row `number` of these.
@@ -87,9 +108,10 @@ spec fn line_of(window: Window, line: Int, stride: Int, width: Int) -> [u8] {
   window.padded.slice(slack + line * stride, slack + line * stride + width) else []
 }
 
-// Whether each row's set has just the yarns that it shows, and all its stitches are yarns.
+// Whether each row's set has just the yarns that it shows, and all its stitches are yarns or
+// gaps.
 pub spec fn Sheet.has_found_yarns(self, rows: Rows) -> Bool {
-  every number, shown in rows.yarns { shown.is_shown_by(@stitches(rows, number), @yarns) }
+  every number, shown in rows.yarns { shown.is_shown_by(@stitches(rows, number), @yarns, @gap) }
 }
 
 // Replaces `rows` with the `count` from row `first` up.
@@ -99,24 +121,40 @@ pub fn Sheet.read(self, text: Source, first: Size, count: Size, edit rows: Rows)
     rows.first == first and rows.yarns.size == count and @has_found_yarns(rows)
   }
 
+  lines = count + Int(@gap is not none and first > 0)
   start = @top + (@height - first - count) * @stride
-  text.read_into(start, start + count * @stride, edit rows.window)
+  text.read_into(start, start + lines * @stride, edit rows.window)
   rows.first = first
   rows.yarns.truncate(count)
   rows.yarns.grow_to(count, YarnSet {})
   @find_yarns(rows.window, first == 0, edit rows.yarns)
+  if @gap is some(gap) { @check_outline(rows, gap) }
+}
+
+simd fn Sheet.check_outline(self, rows: Rows, gap: Symbol) {
+  for number, shown in rows.yarns {
+    if shown.count() == 0 { fail Untidy {} }
+
+    row = @padded_row(rows, number)[slack..slack + @width]
+    beneath = @row_beneath(rows, number) else continue
+    if outline.differs(row, beneath, gap) and outline.first_on_air(row, beneath, gap) is not none {
+      fail Untidy {}
+    }
+  }
 }
 
 simd fn Sheet.find_yarns(self, window: Window, is_bottom: Bool, edit yarns: [YarnSet]) {
   claim if succeeds {
     every number, shown in yarns {
-      shown.is_shown_by(line_of(window, yarns.size - 1 - number, @stride, @width), @yarns)
+      shown.is_shown_by(line_of(window, yarns.size - 1 - number, @stride, @width), @yarns, @gap)
     }
   }
 
+  listed = YarnSet.of(@yarns, _ => true)
   for line in 0..yarns.size {
     row = window.padded[slack + line * @stride..]
-    yarns[yarns.size - 1 - line] = @finder.yarns_in(row) else fail Untidy {}
+    found = @finder.yarns_in(row) else fail Untidy {}
+    yarns[yarns.size - 1 - line] = found.within(listed)
     if row[@width] != @after_row or row[@stride - 1] != '\n' {
       // Only blank space follows the bottom row.
       if not is_bottom or line < yarns.size - 1 { fail Untidy {} }

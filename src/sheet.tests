@@ -12,11 +12,12 @@ fn read_whole(text: [u8], rows_at_once: Size) -> Chart? {
     for number, shown in rows.yarns {
       row = design.padded_row(rows, number)[slack..slack + design.width]
       for place, yarn in design.yarns { expect shown.has(place) == row.has(yarn.symbol) }
+      expect shown == shown.before(design.yarns.size)
       cells.extend(row)
     }
   }
 
-  Chart { yarns: design.yarns, width: design.width, height: design.height, cells }
+  Chart { yarns: design.yarns, gap: design.gap, width: design.width, height: design.height, cells }
 }
 
 test "a chart's own text is tidy, with either line ending" (recipe: Recipe, is_crlf: Bool) {
@@ -56,4 +57,32 @@ test "a stitch that isn't a yarn is noticed in any column, however many yarns th
     row[column] = stranger
     expect read_whole(concat([design.to_text(), row]), 2) is none
   }
+}
+
+test "a shaped text is taken as tidy only if the plain parser reads it, and as the same chart" (
+  recipe: Recipe,
+  changes: List<(u16, Bool)>,
+  is_crlf: Bool,
+  rows_at_once: u8,
+) {
+  var design = Recipe {
+    ..recipe,
+    width: 1 + recipe.width % 40,
+    yarn_count: 1 + recipe.yarn_count % 10,
+  }.shaped(3)
+
+  for (at, is_gap) in changes.first_items(3) {
+    design.cells[Int(at) % design.cells.size] = if is_gap { '!' } else { '~' }
+  }
+
+  text = design.to_text().replace("\n", if is_crlf { "\r\n" } else { "\n" })
+  parsed: Chart? = chart.parse(text) catch _ { none }
+  expect read_whole(text, 1 + rows_at_once % 4) == parsed
+}
+
+test "a row of gaps or a section on air is noticed in any row, wherever the batches are cut" {
+  (at, rows_at_once) = (each(0..5), each(1..=5))
+  var rows = List.filled(6, "xx..")
+  rows[at] = each("....", "xx.x", "..x.")
+  expect read_whole("yarn x #000000\ngap .\nchart\n{rows.join("\n")}", rows_at_once) is none
 }

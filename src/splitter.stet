@@ -24,7 +24,13 @@ pub fn split<E>(
   pace: Pace,
   add: nonblocking fn([u8]) fails E,
 ) -> Counts {
-  header = Header { width: design.width, height: design.height, yarns: design.yarns }
+  header = Header {
+    width: design.width,
+    height: design.height,
+    yarns: design.yarns,
+    gap: design.gap,
+  }
+
   var top = List<u8>()
   pass_file.put_header(edit top, header)
   if not header.is_written_as(top) { panic("the header doesn't read back") }
@@ -91,7 +97,7 @@ data Output { checksum: u32, counts: Counts = Counts {}, threading: Threading }
 inline fn Output.write<E>(edit self, batches: [Passes], add: nonblocking fn([u8]) fails E) {
   for batch in batches {
     if not @threading.follow(batch.before, batch.after) {
-      panic("the machine refused the passes: a yarn or the carriage is on the other side")
+      panic("the machine refused the passes: they don't start where the last ones stopped")
     }
 
     @checksum = checksums.join(@checksum, batch.checksum, batch.moves.bytes().size)
@@ -111,6 +117,7 @@ simd fn Passes.check(edit self, design: Sheet, header: Header, pattern: Backing,
   var front = Face(width, :front), counts = Counts {}
   for number, yarns in rows.yarns {
     var moves = 0, passes = 0, far = 0
+    if header.gap is some(gap) { front.clear(gap) }
     knitter.knit_row(edit reader, move => {
       if move is some(pass) {
         front.paint(pass, pass.symbol)
@@ -149,8 +156,17 @@ fn starts_with_backing(
   rows: Rows,
 ) -> Bool {
   front = design.padded_row(rows, 0)[slack..slack + design.width]
-  symbols = design.yarns.map(yarn => u8(yarn.symbol)).filter(symbol => front.has(symbol))
-  var wanted = List.filled(design.width, u8(0))
-  pattern.fill_row(rows.first, symbols, edit wanted)
+  shown = design.yarns.map(yarn => u8(yarn.symbol)).filter(symbol => front.has(symbol))
+  sections = if design.gap is some(gap) { front.split(gap).list() } else { [front].list() }
+  var wanted = copy front, start: Size = 0
+  for section in sections {
+    if not section.is_empty() {
+      symbols = shown.filter(symbol => section.has(symbol))
+      pattern.fill_row(rows.first, symbols, edit wanted[start..start + section.size], start)
+    }
+
+    start += section.size + 1
+  }
+
   fabric.lines(moves, header, 1, :back, fabric.symbols).starts_with(wanted)
 }

@@ -68,7 +68,13 @@ test "the file is the plain version's at every width up to several blocks" {
 fn check_moves(bytes: [u8], text: Str, pattern: Backing = :birdseye) -> Counts {
   input = Source.memory(copy text.bytes)
   design = Sheet.of(input)
-  header = Header { width: design.width, height: design.height, yarns: design.yarns }
+  header = Header {
+    width: design.width,
+    height: design.height,
+    yarns: design.yarns,
+    gap: design.gap,
+  }
+
   moves = Source.memory(copy bytes).window(0, bytes.size)
   var rows = Rows {}, passes = Passes { moves, before: Threading(header), after: Threading(header) }
   design.read(input, 0, design.height, edit rows)
@@ -79,7 +85,13 @@ fn check_moves(bytes: [u8], text: Str, pattern: Backing = :birdseye) -> Counts {
 // Runs the check on the passes for one chart, as if they were for another.
 fn check_against(text: Str, other: Str) {
   design = chart.parse(text)
-  header = Header { width: design.width, height: design.height, yarns: design.yarns }
+  header = Header {
+    width: design.width,
+    height: design.height,
+    yarns: design.yarns,
+    gap: design.gap,
+  }
+
   file = plain.split(design, :birdseye)
   _ = check_moves(file[header.size()..file.size - 4], other)
 }
@@ -123,4 +135,47 @@ test "a file of several rounds is the plain version's" (seed: u32, times: u8) {
   design = Recipe { width: 9, yarn_count: 4, height: 1, seed }.taller(1 + Int(times) / 2)
   expect split_text(design.to_text(), :checks, Pace { piece_size: 20, is_shared: true }).file
     == plain.split(design, :checks)
+}
+
+test "a shaped file, worked by hand" {
+  file = file_of(chart.parse("yarn a #ffffff\ngap .\nchart\n.aaa.\n.aaa.\naa...\n"), :birdseye)
+  expect file[..file.size - 4] == concat([
+    "KNITPASS",
+    u64(5).le_bytes(),
+    u64(3).le_bytes(),
+    [2, 'a', 0xff, 0xff, 0xff, 'L', '.', 0, 0, 0, 'G'],
+    ['=', 0b0000_0101, 0b00, '>', 'a', 0b0000_1111, 0b00, '\n'],
+    ['=', 0b0101_0010, 0b00, '<', 'a', 0b1111_1100, 0b00, '\n'],
+    ['>', 'a', 0b1111_1100, 0b00, '\n'],
+  ])
+}
+
+test "a shaped file is the plain version's, and replays as its chart" (
+  recipe: Recipe,
+  pattern: Backing,
+  piece_size: u8,
+  is_shared: Bool,
+) {
+  design = recipe.shaped(2)
+  pace = Pace { piece_size: 1 + 4 * Int(piece_size), is_shared }
+  file = split_text(design.to_text(), pattern, pace).file
+  expect file == plain.split(design, pattern)
+  expect plain.replay(file).front == design
+}
+
+test "a shaped file is the plain version's at every width up to several blocks" {
+  for width in 1..=270 {
+    design = Recipe { width, yarn_count: 1 + width % 9, height: 4, seed: u32(width) }.shaped()
+    pattern = Backing.all[width / 9 % 3]
+    expect file_of(design, pattern) == plain.split(design, pattern)
+  }
+}
+
+test "the check stops passes that knit another outline, or back a section with another's yarn" {
+  legend = "yarn a #000000\nyarn b #ffffff\ngap .\nchart\n"
+  check_against("{legend}a.b\nabb", "{legend}a.b\nabb")
+  expect check_against("{legend}a.b\nabb", "{legend}abb\nabb") fails :not_the_chart
+  expect check_against("{legend}abb\nabb", "{legend}a.b\nabb") fails :not_the_chart
+  expect check_moves("=\u{11}>a\u{3}<b\u{3}\n", "{legend}a.b", :stripes) succeeds
+  expect check_moves("=\u{11}>a\u{23}<b\u{2}\n", "{legend}a.b", :stripes) fails :not_the_backing
 }

@@ -3,7 +3,7 @@
 part proofs/yarn_set
 
 import masks
-import ./chart { Yarn }
+import ./chart { Symbol, Yarn }
 import ./source { slack }
 
 // Has a bit for each yarn, by its place in the legend. There are only 94 symbols.
@@ -146,16 +146,17 @@ fn Lookup.add(edit self, symbol: u8, bit: Int) {
   @by_high[symbol >> 4] |= u8(1) << bit
 }
 
-// Whether a set has just the yarns that these stitches show, and each stitch is one of the yarns.
-pub spec fn YarnSet.is_shown_by(self, stitches: [u8], yarns: [Yarn]) -> Bool {
-  are_known(stitches, yarns) and every place in 0..128 {
+// Whether a set has just the yarns that these stitches show, and each stitch is one of the yarns
+// or a gap.
+pub spec fn YarnSet.is_shown_by(self, stitches: [u8], yarns: [Yarn], gap: Symbol?) -> Bool {
+  are_known(stitches, yarns, gap) and every place in 0..128 {
     @holds(place) == (place < yarns.size and stitches.has(yarns[place].symbol))
   }
 }
 
-pub spec fn are_known(stitches: [u8], yarns: [Yarn]) -> Bool {
+pub spec fn are_known(stitches: [u8], yarns: [Yarn], gap: Symbol?) -> Bool {
   every stitch in stitches {
-    any yarn in yarns { yarn.symbol == stitch }
+    gap == stitch or any yarn in yarns { yarn.symbol == stitch }
   }
 }
 
@@ -195,9 +196,9 @@ pub fn Finder.new(yarns: [Yarn], width: Size) -> Finder {
 pub inline fn Finder.yarns_in(self, row: [u8]) -> YarnSet? {
   require row.size >= @width + slack
   claim if result is some(found) {
-    found.is_shown_by(row[..@width], @yarns)
+    found.is_shown_by(row[..@width], @yarns, none)
   } else {
-    not are_known(row[..@width], @yarns)
+    not are_known(row[..@width], @yarns, none)
   }
 
   if @eights.size == 1 {

@@ -6,6 +6,22 @@ spec fn is_within(order: Order, yarns: YarnSet) -> Bool {
   }
 }
 
+spec fn is_for(shaped: Shaper?, design: Sheet, pattern: Backing) -> Bool {
+  piece = shaped else return design.gap is none
+  design.gap == piece.gap
+    and piece.width == design.width
+    and piece.legend == design.yarns
+    and piece.pattern == pattern
+}
+
+spec fn has_spelled(shaped: Shaper, row: Row) -> Bool {
+  row.stitches.size == shaped.width and every x in 0..shaped.width {
+    shaped.symbol_of(2 * x) == row.stitches[x]
+      and shaped.symbol_of(2 * x + 1)
+        == shaper.back_at(row.stitches, shaped.gap, row.legend, row.pattern, row.number, x)
+  }
+}
+
 proof fn is_selection(row: Row, yarn: Int, from: Side, out: [u8]) {
   spec width = row.stitches.size
 
@@ -22,71 +38,51 @@ proof fn is_selection(row: Row, yarn: Int, from: Side, out: [u8]) {
   bits.same_bits_are_equal(out[..(width + 3) / 4], row.selection(yarn, from))
 }
 
+spec fn Row.is_well_formed(self) -> Bool {
+  @shown.is_shown_by(@stitches, @legend, @gap)
+    and @legend.all_distinct(yarn => yarn.symbol)
+    and (every yarn in @legend { @gap != yarn.symbol })
+    and @legend.size <= 128
+    and @number >= 0
+}
+
 proof fn has_one_yarn(row: Row, from: fn(Int) -> Side, needle: Int) {
   spec width = row.stitches.size
 
-  require row.shown.is_shown_by(row.stitches, row.legend),
-    row.legend.all_distinct(yarn => yarn.symbol)
-  require row.legend.size <= 128, row.number >= 0, 0 <= needle < 2 * width
+  require row.is_well_formed(), 0 <= needle < 2 * width
 
   claim row.shown.places()
       .count(yarn => is_set(row.selection(yarn, from(yarn)), bit_of(needle, width, from(yarn))))
-    == 1
+    == Int(row.gap != row.stitches[needle / 2])
 
   yarns = row.shown.places()
-  charted = row.legend.find_where(yarn => yarn.symbol == row.stitches[needle / 2]) else 0
+  x = needle / 2
+  if row.gap == row.stitches[x] {
+    prove shaper.backers(row.stitches, row.stitches[x], row.legend, x).is_empty()
+    prove every yarn in yarns { not row.gives(needle, yarn) }
+    return
+  }
+
+  if row.gap is some(gap) {
+    prove shaper.is_within_reach(row.stitches, gap, x, row.stitches[x])
+  }
+
+  symbol = if needle % 2 == 1 and row.gap is some(gap) {
+    shaper.back_at(row.stitches, gap, row.legend, row.pattern, row.number, x)
+  } else {
+    row.stitches[x]
+  }
+
+  charted = row.legend.find_where(yarn => yarn.symbol == symbol) else 0
   prove row.shown.holds(charted) and yarns.has(charted)
-  turn = if needle % 2 == 0 {
+  turn = if needle % 2 == 0 or row.gap is not none {
     yarns.find(charted) else 0
   } else {
-    row.pattern.turn_at(row.number, yarns.size, needle / 2)
+    row.pattern.turn_at(row.number, yarns.size, x)
   }
 
   prove every i, yarn in yarns { row.gives(needle, yarn) == (i == turn) }
   prove every i, yarn in yarns {
     is_set(row.selection(yarn, from(yarn)), bit_of(needle, width, from(yarn))) == (i == turn)
-  }
-}
-
-proof fn moves_have_size(row: Row, order: Order, count: Int) {
-  require count >= 0
-  decreases count
-
-  spec passes =
-    min(order.near.places().size, (count + 1) / 2) + min(order.far.places().size, count / 2)
-  claim row.first_moves(order, count).size == 2 * count + (row.stitches.size + 3) / 4 * passes
-
-  if count > 0 { moves_have_size(row, order, count - 1) }
-}
-
-proof fn groups_add_up(yarns: YarnSet, near: YarnSet, far: YarnSet, end: Int) {
-  require end <= 128,
-    every yarn in 0..128 {
-      Int(near.holds(yarn)) + Int(far.holds(yarn)) == Int(yarns.holds(yarn))
-    }
-
-  decreases end
-  claim near.places_below(end).size + far.places_below(end).size == yarns.places_below(end).size
-
-  if end > 0 { groups_add_up(yarns, near, far, end - 1) }
-}
-
-proof fn rows_have_size(design: Sheet, batch: Rows, pattern: Backing, start: Planner, count: Int) {
-  require 0 <= count <= batch.yarns.size,
-    every n in 0..count { design.stitches(batch, n).size == design.width }
-  decreases count
-  claim first_rows(design, batch, pattern, start, count).size
-    == count
-      + 2 * start.moves_for(batch.yarns[..count])
-      + (design.width + 3) / 4 * passes_for(batch.yarns[..count])
-
-  if count > 0 {
-    rows_have_size(design, batch, pattern, start, count - 1)
-    order = start.after(batch.yarns[..count - 1]).order_for(batch.yarns[count - 1])
-    planner.one_more_row(start, batch.yarns, count - 1)
-    groups_add_up(batch.yarns[count - 1], order.near, order.far, 128)
-    moves_have_size(row_of(design, batch, pattern, count - 1), order, order.moves)
-    prove passes_for(batch.yarns[..count])
-      == passes_for(batch.yarns[..count - 1]) + batch.yarns[count - 1].places().size
   }
 }
