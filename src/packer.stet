@@ -145,14 +145,38 @@ pub simd fn pack(design: Sheet, batch: Rows, planned: Plan, repeats: Repeats, ed
       + (2 + size) * planned.counts.passes
       + 2 * planned.counts.empty_moves
   )
+
+  // Each call is compiled by itself, so a chart with no gap line doesn't pay for shaping.
   edit out = moves.padded[slack..]
-  var course = planned.planner, bed = Needles(design.width), at: Size = 0
-  var shaped = design.gap.map(gap => Shaper(design.width, gap, design.yarns, repeats.pattern))
+  written = if design.gap is some(gap) {
+    shaped = Shaper(design.width, gap, design.yarns, repeats.pattern)
+    pack_rows(design, batch, planned.planner, repeats, shaped, edit out)
+  } else {
+    pack_rows(design, batch, planned.planner, repeats, none, edit out)
+  }
+
+  moves.resize(written)
+}
+
+// Returns how many bytes it wrote.
+inline fn pack_rows(
+  design: Sheet,
+  batch: Rows,
+  start: Planner,
+  repeats: Repeats,
+  take shaped: Shaper?,
+  edit out: [u8],
+) -> Size {
+  proved require repeats.width == design.width, is_for(shaped, design, repeats.pattern)
+  claim result <= out.size
+    and out[..result] == first_rows(design, batch, repeats.pattern, start, batch.yarns.size)
+
+  var course = start, bed = Needles(design.width), at: Size = 0
   var fetched = batch.window.padded.size
   for number, yarns in batch.yarns {
-    invariant course == planned.planner.after(batch.yarns[..number]) and bed.width == design.width
+    invariant course == start.after(batch.yarns[..number]) and bed.width == design.width
     invariant at <= out.size
-      and out[..at] == first_rows(design, batch, repeats.pattern, planned.planner, number)
+      and out[..at] == first_rows(design, batch, repeats.pattern, start, number)
     invariant is_for(shaped, design, repeats.pattern)
 
     while fetched > (batch.yarns.size - 1 - number) * design.stride - fetch_ahead {
@@ -177,7 +201,7 @@ pub simd fn pack(design: Sheet, batch: Rows, planned: Plan, repeats: Repeats, ed
     )
   }
 
-  moves.resize(at)
+  at
 }
 
 // Writes the row's casting, if it has one, and spells it out for its passes.

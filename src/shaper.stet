@@ -165,11 +165,10 @@ inline fn take_turns(pattern: Backing, number: Size, start: Size, turns: [u8], e
     symbol == turns[pattern.turn_at(number, turns.size, start + i)]
   }
 
-  shift = pattern.run - 1
-  first = if pattern.is_staggered { number >> shift } else { 0 }
-  period = min(turns.size << shift, back.size)
+  first = if pattern.is_staggered { number / pattern.run } else { 0 }
+  period = min(pattern.run * turns.size, back.size)
   for i in 0..period {
-    back[i] = turns[(first + ((start + i) >> shift)) % turns.size]
+    back[i] = turns[(first + (start + i) / pattern.run) % turns.size]
   }
 
   // Each copy doubles the repeats that are there.
