@@ -102,20 +102,65 @@ pub simd fn InWork.cast(edit self, casting: Casting) {
   claim if fails :on_air { not (old self).has_none() and @has_section_on_air(casting) }
 
   columns = casting.padded[slack..casting.padded.size - slack]
-  var on_in_work: u8 = 0, off_out_of_work: u8 = 0
-  for i, byte in columns {
-    on_in_work |= byte & 0x55 & @needles[i]
-    off_out_of_work |= byte & 0xaa & ~@needles[i]
+  prove every x in 0..@width {
+    casting.casts_on(x) == is_set(columns, 2 * x)
+      and casting.casts_off(x) == is_set(columns, 2 * x + 1)
   }
 
-  if on_in_work != 0 { fail Fault.cast_on_in_work }
-  if off_out_of_work != 0 { fail Fault.cast_off_out_of_work }
+  prove every i in 2 * @width..8 * columns.size { not is_set(columns, i) }
+
+  if casts_any(columns, 0x55, @needles, is_in_work: true) { fail Fault.cast_on_in_work }
+  if casts_any(columns, 0xaa, @needles, is_in_work: false) { fail Fault.cast_off_out_of_work }
 
   is_bottom = @is_empty()
-  for i, byte in columns { @needles[i] ^= ((byte | (byte >> 1)) & 0x55) * 3 }
-
+  toggle(edit @needles, columns)
   if not is_bottom and @finds_section_on_air(casting) { fail Fault.on_air }
 }
+
+// Whether the casting has one of the `wanted` bits at a needle that's in work, or else out of it.
+inline fn casts_any(columns: [u8], wanted: u8, needles: [u8], is_in_work: Bool) -> Bool {
+  require columns.size <= needles.size
+  claim result == any at in 0..8 * columns.size {
+    is_set(columns, at) and has_bit(wanted, at % 8) and is_set(needles, at) == is_in_work
+  }
+
+  var found: u8 = 0
+  for i, byte in columns {
+    invariant every k in 0..8 {
+      has_bit(found, k) == any j in 0..i {
+        has_bit(columns[j], k) and has_bit(wanted, k) and has_bit(needles[j], k) == is_in_work
+      }
+    }
+
+    found |= byte & wanted & if is_in_work { needles[i] } else { ~needles[i] }
+  }
+
+  proof if found != 0 { prove has_bit(found, found.trailing_zeros()) }
+  found != 0
+}
+
+// Moves both needles of each column that's cast, into work or out of it.
+inline fn toggle(edit needles: [u8], columns: [u8]) {
+  require columns.size <= needles.size
+  claim every at in 0..8 * needles.size {
+    is_set(needles, at)
+      == (is_set(old needles, at)
+        != (is_set(columns, at / 2 * 2) or is_set(columns, at / 2 * 2 + 1)))
+  } by {
+    cases at % 8
+  }
+
+  for i, byte in columns {
+    invariant every j in 0..needles.size {
+      needles[j]
+        == if j < i { (old needles)[j] ^ whole_pairs(columns[j]) } else { (old needles)[j] }
+    }
+
+    needles[i] ^= whole_pairs(byte)
+  }
+}
+
+inline fn whole_pairs(byte: u8) -> u8 { byte | ((byte >> 1) & 0x55) | ((byte & 0x55) << 1) }
 
 inline fn InWork.finds_section_on_air(self, casting: Casting) -> Bool {
   proved require every x in 0..@width {
@@ -127,15 +172,30 @@ inline fn InWork.finds_section_on_air(self, casting: Casting) -> Bool {
   columns = casting.padded[slack..]
   var x: Size = 0
   while x < @width {
+    invariant every first in 0..x {
+      every last in 0..=@width { not @is_on_air(casting, first, last) }
+    }
+
     // Few columns are cast on, so they're passed over four at a time.
     if (columns[x / 4] & 0x55) == 0 {
+      prove every near in x..x / 4 * 4 + 4 { not casting.casts_on(near) }
       x = x / 4 * 4 + 4
       continue
     }
 
     start = x
-    while x < @width and (pair_at(columns, x) & 1) == 1 { x += 1 }
-    if x > start and not @holds(start - 1) and not @holds(x) { return true }
+    while x < @width and (pair_at(columns, x) & 1) == 1 {
+      invariant start <= x <= @width and every earlier in start..x { casting.casts_on(earlier) }
+
+      x += 1
+    }
+
+    prove x == @width or not casting.casts_on(x)
+    if x > start and not @holds(start - 1) and not @holds(x) {
+      prove @is_on_air(casting, start, x)
+      return true
+    }
+
     x += 1
   }
 

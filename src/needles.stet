@@ -69,6 +69,8 @@ pub inline fn Needles.select(
 // writes zeros to the end of the last four bytes.
 pub inline fn select_spelled(spelled: [u8], symbol: u8, from: Side, edit out: [u8]) {
   spec size = spelled.size - 2 * slack
+  require spelled.size >= 2 * slack, out.size >= (spelled.size - 2 * slack + 31) / 32 * 4
+  claim out.size >= (size + 7) / 8
   claim every at in 0..(size + 7) / 8 * 8 {
     is_set(out, at)
       == (spelled[if from is :left { slack + at } else { slack + size - 1 - at }] == symbol)

@@ -50,7 +50,17 @@ pub inline fn first_on_air(row: [u8], beneath: [u8], gap: u8) -> Size? {
 
   var from: Size = 0
   while next_section(row, gap, from) is some((start, end)) {
-    if beneath[start..end].all(cell => cell == gap) { return start }
+    invariant from <= row.size and (from == 0 or from == row.size or row[from] == gap)
+    invariant every first in 0..from {
+      every last in 0..=row.size { not is_on_air(row, beneath, gap, first, last) }
+    }
+
+    prove is_section(row, gap, start, end)
+    if beneath[start..end].all(cell => cell == gap) {
+      prove is_on_air(row, beneath, gap, start, end)
+      return start
+    }
+
     from = end
   }
 

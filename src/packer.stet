@@ -225,6 +225,7 @@ inline fn begin_shaped_row(
     shaped.cast(row, List.filled(design.width, u8(shaped.gap)), edit out[at + 1..])
   }
 
+  proof is_casting(charted, shaped.gap, is_cast, out[at + 1..])
   if is_cast {
     out[at] = pass_file.casting_mark
     at += 1 + needles.selection_size(design.width)

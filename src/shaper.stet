@@ -91,18 +91,21 @@ pub spec fn Shaper.symbol_of(self, needle: Int) -> u8 { @spelled.get(slack + nee
 pub inline fn Shaper.cast(edit self, row: [u8], beneath: [u8], edit out: [u8]) -> Bool {
   require row.size == @width, beneath.size == @width
   claim result == any x in 0..@width { (row[x] == @gap) != (beneath[x] == @gap) }
+  claim if not result { out == old out }
   claim if result {
-    (every x in 0..@width {
-      is_set(out, 2 * x) == (row[x] != @gap and beneath[x] == @gap)
-        and is_set(out, 2 * x + 1) == (row[x] == @gap and beneath[x] != @gap)
-    }) and every at in 2 * @width..8 * needles.selection_size(@width) { not is_set(out, at) }
+    out.size >= needles.selection_size(@width)
+      and (every x in 0..@width {
+        is_set(out, 2 * x) == (row[x] != @gap and beneath[x] == @gap)
+          and is_set(out, 2 * x + 1) == (row[x] == @gap and beneath[x] != @gap)
+      })
+      and every at in 2 * @width..8 * needles.selection_size(@width) { not is_set(out, at) }
   }
 
   gap = u8(@gap)
   if not outline.differs(row, beneath, gap) { return false }
 
   spell(
-    edit @spelled[slack..slack + 2 * row.size],
+    edit @spelled,
     x => u8(row[x] != gap and beneath[x] == gap),
     x => u8(row[x] == gap and beneath[x] != gap),
   )
@@ -118,20 +121,37 @@ pub inline fn Shaper.spell_row(edit self, row: [u8], number: Size) {
       and @symbol_of(2 * x + 1) == back_at(row, @gap, @legend, @pattern, number, x)
   }
 
+  prove every x in 0..row.size {
+    if row[x] == @gap { back_at(row, @gap, @legend, @pattern, number, x) == @gap }
+  } by {
+    gap_has_no_backers(row, @gap, @legend, x)
+  }
+
   @back.copy_from(row)
   var from: Size = 0
   while outline.next_section(row, @gap, from) is some((start, end)) {
+    invariant from <= row.size and (from == 0 or from == row.size or row[from] == @gap)
+    invariant @back.size == row.size and every x in 0..row.size {
+      @back[x] == if x < from { back_at(row, @gap, @legend, @pattern, number, x) } else { row[x] }
+    }
+
     find_turns(row[start..end], @by_symbol, @legend, edit @turns)
     take_turns(@pattern, number, start, @turns, edit @back[start..end])
+    prove every x in start..end { backers(row, @gap, @legend, x) == @turns } by {
+      section_has_backers(row, @gap, @legend, start, end, x)
+    }
+
+    prove every x in start..end { @back[x] == back_at(row, @gap, @legend, @pattern, number, x) }
     from = end
   }
 
   back = @back[..row.size]
-  spell(edit @spelled[slack..slack + 2 * row.size], x => row[x], x => back[x])
+  spell(edit @spelled, x => row[x], x => back[x])
 }
 
 // Writes the selection for a pass of this yarn in the row that was last spelled out.
 pub inline fn Shaper.select(self, symbol: Symbol, from: Side, edit out: [u8]) {
+  claim out.size >= needles.selection_size(@width)
   claim every needle in 0..2 * @width {
     is_set(out, bit_of(needle, @width, from)) == (@symbol_of(needle) == symbol)
   }
@@ -141,40 +161,82 @@ pub inline fn Shaper.select(self, symbol: Symbol, from: Side, edit out: [u8]) {
   needles.select_spelled(@spelled, symbol, from, edit out)
 }
 
+// Leaves the slack as it was.
 inline fn spell(edit spelled: [u8], front: fn(Int) -> u8, back: fn(Int) -> u8) {
-  for x in 0..spelled.size / 2 {
-    spelled.store_le16(2 * x, u16(front(x)) | (u16(back(x)) << 8))
+  spec width = (spelled.size - 2 * slack) / 2
+  proved require is_padded(spelled, 2 * width) and width >= 0
+  claim is_padded(spelled, 2 * width)
+  claim every x in 0..width {
+    spelled[slack + 2 * x] == front(x) and spelled[slack + 2 * x + 1] == back(x)
+  }
+
+  for x in 0..(spelled.size - 2 * slack) / 2 {
+    invariant is_padded(spelled, 2 * width)
+    invariant every done in 0..x {
+      spelled[slack + 2 * done] == front(done) and spelled[slack + 2 * done + 1] == back(done)
+    }
+
+    spelled.store_le16(slack + 2 * x, u16(front(x)) | (u16(back(x)) << 8))
   }
 }
 
 // Sets `turns` to the symbols of the yarns that a section shows, in the order of the legend.
 inline fn find_turns(section: [u8], by_symbol: [YarnSet], legend: [Yarn], edit turns: List<u8>) {
-  require by_symbol.size == 256
+  proved require legend.size <= 128 and are_sets_of(by_symbol, legend)
+  claim turns == shown_in(section, legend)
 
   var shown = YarnSet {}
-  for stitch in section { shown = shown.union(by_symbol[stitch]) }
+  for at, stitch in section {
+    invariant every place in 0..128 {
+      shown.holds(place) == (place < legend.size and section[..at].has(legend[place].symbol))
+    }
 
+    shown = shown.union(by_symbol[stitch])
+  }
+
+  spec places = shown.places()
+  proof places_are_shown(shown, section, legend, 128)
   turns.clear()
-  while shown.take_first() is some(place) { turns.push(legend[place].symbol) }
+  while shown.take_first() is some(place) {
+    invariant turns.size <= places.size and shown.places() == places[turns.size..]
+    invariant every i, symbol in turns { symbol == legend[places[i]].symbol }
+
+    turns.push(legend[place].symbol)
+  }
 }
 
 // Fills the back of a section that starts in column `start`.
 inline fn take_turns(pattern: Backing, number: Size, start: Size, turns: [u8], edit back: [u8]) {
   require turns.size > 0
-  claim every i, symbol in back {
-    symbol == turns[pattern.turn_at(number, turns.size, start + i)]
-  }
+  claim turns.size > 0 and has_turns(back, pattern, number, start, turns)
 
   first = if pattern.is_staggered { number / pattern.run } else { 0 }
   period = min(pattern.run * turns.size, back.size)
   for i in 0..period {
-    back[i] = turns[(first + (start + i) / pattern.run) % turns.size]
+    invariant has_turns(back[..i], pattern, number, start, turns)
+
+    turn = (first + (start + i) / pattern.run) % turns.size
+    prove turn == pattern.turn_at(number, turns.size, start + i) by { cases pattern }
+    back[i] = turns[turn]
   }
 
   // Each copy doubles the repeats that are there.
   var filled = period
+  spec var repeats = 1
   while filled < back.size {
-    back.copy_items(0, filled, min(filled, back.size - filled))
-    filled *= 2
+    invariant repeats >= 1 and filled == min(repeats * pattern.run * turns.size, back.size)
+    invariant has_turns(back[..filled], pattern, number, start, turns)
+
+    count = min(filled, back.size - filled)
+    back.copy_items(0, filled, count)
+    prove every i in filled..filled + count {
+      pattern.turn_at(number, turns.size, start + i)
+        == pattern.turn_at(number, turns.size, start + i - filled)
+    } by {
+      turns_repeat(pattern, number, turns.size, start + i - filled, repeats)
+    }
+
+    filled += count
+    spec repeats = 2 * repeats
   }
 }

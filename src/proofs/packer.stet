@@ -22,6 +22,42 @@ spec fn has_spelled(shaped: Shaper, row: Row) -> Bool {
   }
 }
 
+proof fn is_casting(row: Row, gap: u8, is_cast: Bool, out: [u8]) {
+  spec width = row.stitches.size
+
+  require row.gap == gap
+  require is_cast == any x in 0..width { row.casts(gap, 2 * x) or row.casts(gap, 2 * x + 1) }
+  require if is_cast {
+    out.size >= (width + 3) / 4
+      and (every x in 0..width {
+        is_set(out, 2 * x) == row.casts(gap, 2 * x)
+          and is_set(out, 2 * x + 1) == row.casts(gap, 2 * x + 1)
+      })
+      and every at in 2 * width..8 * ((width + 3) / 4) { not is_set(out, at) }
+  }
+
+  claim row.casting() == if is_cast { ['='] + out[..(width + 3) / 4] } else { [] }
+
+  casts = range_list(0, 2 * width).map(bit => row.casts(gap, bit))
+  prove every x in 0..width {
+    casts[2 * x] == row.casts(gap, 2 * x) and casts[2 * x + 1] == row.casts(gap, 2 * x + 1)
+  }
+
+  prove every bit in 0..2 * width {
+    casts[bit]
+      == if bit % 2 == 0 {
+        row.casts(gap, 2 * (bit / 2))
+      } else {
+        row.casts(gap, 2 * (bit / 2) + 1)
+      }
+  }
+
+  prove casts.has(true) == is_cast
+  if is_cast {
+    bits.same_bits_are_equal(out[..(width + 3) / 4], bits.packed(casts))
+  }
+}
+
 proof fn is_selection(row: Row, yarn: Int, from: Side, out: [u8]) {
   spec width = row.stitches.size
 
@@ -58,7 +94,7 @@ proof fn has_one_yarn(row: Row, from: fn(Int) -> Side, needle: Int) {
   yarns = row.shown.places()
   x = needle / 2
   if row.gap == row.stitches[x] {
-    prove shaper.backers(row.stitches, row.stitches[x], row.legend, x).is_empty()
+    shaper.gap_has_no_backers(row.stitches, row.stitches[x], row.legend, x)
     prove every yarn in yarns { not row.gives(needle, yarn) }
     return
   }
