@@ -13,17 +13,17 @@ pub type InWork { pub readonly width: Size, pub readonly needles: List<u8> }
 
 pub spec fn InWork.has(self, x: Int) -> Bool { is_set(@needles, 2 * x) }
 
-pub fn InWork.of(width: Size, has: fn(Size) -> Bool) -> InWork {
-  claim result.width == width and every x in 0..width { result.has(x) == has(x) }
+// A piece starts with no needles in work.
+pub fn InWork.new(width: Size) -> InWork {
+  claim result.width == width and result.has_none()
 
-  var needles = List.filled((width + 127) / 128 * 32, u8(0))
-  for x in 0..width {
-    invariant every i in 0..8 * needles.size { is_set(needles, i) == (i < 2 * x and has(i / 2)) }
+  InWork { width, needles: List.filled((width + 127) / 128 * 32, u8(0)) }
+}
 
-    if has(x) { needles[x / 4] |= u8(3) << (2 * (x % 4)) }
-  }
+inline fn InWork.add(edit self, x: Size) {
+  require x < @width
 
-  InWork { width, needles }
+  @needles[x / 4] |= u8(3) << (2 * (x % 4))
 }
 
 // Takes the word of the row at offset `start`: before it, the needles in work were those that it
@@ -40,11 +40,13 @@ pub simd fn InWork.guess(window: Window, header: Header, start: Size) -> InWork 
     }
   }
 
-  knitted = face.finish_row()
-  InWork.of(header.width, x => {
+  var before = InWork(header.width)
+  for x, knitted in face.finish_row() {
     is_cast = casting is some(columns) and pair_at(columns.padded[slack..], x) != 0
-    (knitted[x] == 1) != is_cast
-  })
+    if (knitted == 1) != is_cast { before.add(x) }
+  }
+
+  before
 }
 
 inline fn pair_at(bytes: [u8], x: Size) -> u8 { (bytes[x / 4] >> (2 * (x % 4))) & 3 }

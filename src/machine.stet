@@ -22,11 +22,7 @@ pub fn Threading.new(header: Header) -> Threading {
   var parked: [Side?; 256] = [none; 256]
   for yarn in header.yarns { parked[yarn.symbol] = yarn.start }
 
-  Threading {
-    carriage: :left,
-    parked,
-    in_work: header.gap.map(_ => InWork.of(header.width, _ => false)),
-  }
+  Threading { carriage: :left, parked, in_work: header.gap.map(_ => InWork(header.width)) }
 }
 
 // Takes the word of the moves from offset `start` on: the carriage is where the first one starts,
