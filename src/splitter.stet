@@ -157,9 +157,11 @@ fn starts_with_backing(
 ) -> Bool {
   front = design.padded_row(rows, 0)[slack..slack + design.width]
   shown = design.yarns.map(yarn => u8(yarn.symbol)).filter(symbol => front.has(symbol))
-  sections = if design.gap is some(gap) { front.split(gap).list() } else { [front].list() }
   var wanted = copy front, start: Size = 0
-  for section in sections {
+
+  // No stitch is a zero, so with no gap the row is one section.
+  gap: u8 = if design.gap is some(symbol) { symbol } else { 0 }
+  for section in front.split(gap) {
     if not section.is_empty() {
       symbols = shown.filter(symbol => section.has(symbol))
       pattern.fill_row(rows.first, symbols, edit wanted[start..start + section.size], start)
