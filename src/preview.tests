@@ -104,7 +104,11 @@ test "the pixels match the plain version's" (recipe: Recipe, pattern: Backing, s
 }
 
 test "a real chart's pixels match the plain version's" {
-  expect_plain_pixels(chart.parse(samples.winter), :checks, every_scale[each(1..4)])
+  expect_plain_pixels(
+    chart.parse(each(samples.winter, samples.sweater_front)),
+    :checks,
+    every_scale[each(1..4)],
+  )
 }
 
 test "a stitch isn't copied from beyond the window" {

@@ -7,6 +7,7 @@ import ./pass_file { Damaged }
 import ./source { Unreadable }
 
 pub const winter: [u8] = embed "../examples/winter.chart"
+pub const sweater_front: [u8] = embed "../examples/sweater_front.chart"
 
 // A recipe for a chart. Widths reach past several vectors, and each row uses only some of the
 // yarns.

@@ -52,8 +52,8 @@ test "the file is the plain version's" (
 test "a real chart's file is the plain version's" {
   pattern = each(Backing.all)
   pace = Pace { piece_size: 200, is_shared: each(true, false) }
-  expect split_text(samples.winter, pattern, pace).file
-    == plain.split(chart.parse(samples.winter), pattern)
+  text = each(samples.winter, samples.sweater_front)
+  expect split_text(text, pattern, pace).file == plain.split(chart.parse(text), pattern)
 }
 
 test "the file is the plain version's at every width up to several blocks" {

@@ -2,38 +2,58 @@
 """Checks the built program's files with a reader that shares none of its code."""
 import os
 import random
+import re
 import struct
 import subprocess
 import zlib
 
 PROGRAM = os.environ["PROGRAM"]
+GAP = ord("~")
 rng = random.Random(1)
 
 
-def make_chart(width, height, yarn_count):
+def cut_out(row, beneath):
+    """Makes gaps of some stitches, and then of any section that has no stitch beneath it."""
+    cut = bytes(GAP if byte < 64 else stitch for stitch, byte in zip(row, rng.randbytes(len(row))))
+    is_held = lambda section: beneath[section.start():section.end()].strip(b"~")
+    cut = re.sub(b"[^~]+", lambda section: section[0] if is_held(section) else b"~" * len(section[0]), cut)
+    return cut if cut.strip(b"~") else row
+
+
+def make_chart(width, height, yarn_count, is_shaped=False):
     """Writes a random chart, and returns its rows from the bottom up."""
     symbols = bytes(range(33, 33 + yarn_count))
     rows = []
     for _ in range(height):
         used = bytes(rng.sample(symbols, rng.randint(1, yarn_count)))
-        rows.append(rng.randbytes(width).translate((used * 256)[:256]))
+        row = rng.randbytes(width).translate((used * 256)[:256])
+        rows.append(cut_out(row, rows[-1] if rows else row) if is_shaped else row)
 
     with open("chart", "wb") as file:
         for symbol in symbols:
             side = rng.choice([b"left", b"right"])
             file.write(b"yarn %c #%06x %s\n" % (symbol, rng.randrange(1 << 24), side))
+        file.write(b"gap ~\n" if is_shaped else b"")
         file.write(b"chart\n" + b"\n".join(reversed(rows)) + b"\n")
     return rows
 
 
 def knit(data):
-    """Follows a pass file one needle at a time, and returns the front's rows."""
+    """Follows a pass file one needle at a time, and returns the front's rows and the back's."""
     assert data[:8] == b"KNITPASS" and data[-4:] == struct.pack("<I", zlib.crc32(data[:-4]))
     width, height, yarn_count = struct.unpack_from("<QQB", data, 8)
     at = 25 + 5 * yarn_count
     parked = {data[i]: chr(data[i + 4]) for i in range(25, at, 5)}
-    carriage, rows = "L", []
+    gap = data[at - 5] if data[at - 4:at] == b"\0\0\0G" else None
+    carriage, in_work, rows, backs = "L", [gap is None] * width, [], []
     for _ in range(height):
+        if gap and data[at] == ord("="):
+            for x in range(width):
+                change = data[at + 1 + x // 4] >> 2 * (x % 4) & 3
+                assert change in (0, 2 if in_work[x] else 1)
+                in_work[x] ^= change != 0
+            at += 1 + (width + 3) // 4
+
         stitches = [[] for _ in range(2 * width)]
         while data[at] != ord("\n"):
             start, end = {">": "LR", "<": "RL"}[chr(data[at])]
@@ -52,11 +72,24 @@ def knit(data):
             at += (width + 3) // 4
 
         at += 1
-        assert all(len(needle) == 1 for needle in stitches)
-        rows.append(bytes(needle[0] for needle in stitches[::2]))
+        assert all(len(needle) == in_work[i // 2] for i, needle in enumerate(stitches))
+        knitted = bytes(needle[0] if needle else gap for needle in stitches)
+        rows.append(knitted[::2])
+        backs.append(knitted[1::2])
 
     assert at == len(data) - 4
-    return rows
+    return rows, backs
+
+
+def back_of(row, y, backing):
+    """Each section's yarns take turns. The legend is in the order of the symbols."""
+    turn = {"birdseye": lambda x: x + y, "stripes": lambda x: x, "checks": lambda x: x // 2 + y // 2}[backing]
+
+    def back(section):
+        yarns = sorted(set(section[0]))
+        return bytes(yarns[turn(x) % len(yarns)] for x in range(*section.span()))
+
+    return re.sub(b"[^~]+", back, row)
 
 
 def check_png(data):
@@ -95,10 +128,16 @@ for size in sizes + [(300, 4, 94), (200, 300, 6)]:
     for backing in ("birdseye", "stripes", "checks"):
         rows = make_chart(*size)
         split(backing)
-        assert knit(open("passes", "rb").read()) == rows
+        assert knit(open("passes", "rb").read())[0] == rows
 
-# Far more than any garment: very wide, very tall, and 25 million stitches.
-for size in [(2_000_000, 2, 6), (2, 200_000, 6), (5000, 5000, 6)]:
+for size in sizes + [(300, 4, 93), (200, 300, 6)]:
+    for backing in ("birdseye", "stripes", "checks"):
+        rows = make_chart(*size, is_shaped=True)
+        split(backing)
+        assert knit(open("passes", "rb").read()) == (rows, [back_of(row, y, backing) for y, row in enumerate(rows)])
+
+# Far more than any garment: very wide, very tall, and 25 million stitches. The last two are lace.
+for size in [(2_000_000, 2, 6), (2, 200_000, 6), (5000, 5000, 6), (2_000_000, 2, 6, True), (3, 200_000, 6, True)]:
     make_chart(*size)
     split("birdseye")
     assert subprocess.check_output([PROGRAM, "replay", "passes"]) == open("chart", "rb").read()

@@ -32,7 +32,15 @@ for out in passes no/folder /dev/stdout; do
 done
 cmp passes kept
 
-# So is one that's untidy, or that comes and goes by pipes.
+# That goes for a section on air too, near the top of a long shaped chart.
+{ echo 'gap -'; sed '5s/./-/4; 6s/./-/g; 6s/-$/x/' long; } > bad
+code=0
+"$PROGRAM" split bad -o passes 2> error || code=$?
+test $code = 1
+test "$(cat error)" = 'knitpass: bad: line 6: the section that starts in column 1 has no stitch beneath it'
+cmp passes kept
+
+# A long chart is split the same if it's untidy, or if it comes and goes by pipes.
 sed '5s/$/  /' long > untidy
 "$PROGRAM" split untidy -o passes 2> summary
 cmp passes kept
