@@ -31,10 +31,62 @@ Each yarn has a symbol, which is any visible ASCII character, and a color. If it
 
 `f` is a front needle, `b` a back needle and `B` both. Starting x on the right would save both empty moves.
 
+**A chart that's cut off after a row knits a shorter piece,** with no error, since a chart doesn't state its height. Check the size in the summary.
+
+## Shaping
+A line `gap SYMBOL`, anywhere before `chart`, names the symbol for "no stitch here". It isn't a yarn, and doesn't count when starting sides alternate. Rows still all have one width. This is [examples/sweater_front.chart](examples/sweater_front.chart):
+
+    # A doll's sweater front, with armholes and a neck.
+    yarn o #f4efe2
+    yarn x #24467a
+    yarn r #c23b32
+    gap .
+    chart
+    ....xxxxxx...........rrrrrr....
+    ....xxxxxx...........rrrrrr....
+    ....xxxxxx...........rrrrrr....
+    ....xxxxxx...........rrrrrr....
+    ....oooooo...........oooooo....
+    ....ooooooo.........ooooooo....
+    ....oooxooox.......xoooxooo....
+    ....ooooooooo.....ooooooooo....
+    ....ooooooooooooooooooooooo....
+    ....ooooooooooooooooooooooo....
+    ....oooxoooxoooxoooxoooxooo....
+    ...ooooooooooooooooooooooooo...
+    ..ooooooooooooooooooooooooooo..
+    ooooooooooooooooooooooooooooooo
+    oxoxoxoxoxoxoxoxoxoxoxoxoxoxoxo
+    ooooooooooooooooooooooooooooooo
+    ooorooooorooooorooooorooooorooo
+    oorrrooorrrooorrrooorrrooorrroo
+    orrrrrorrrrrorrrrrorrrrrorrrrro
+    oorrrooorrrooorrrooorrrooorrroo
+    ooorooooorooooorooooorooooorooo
+    ooooooooooooooooooooooooooooooo
+    oxoxoxoxoxoxoxoxoxoxoxoxoxoxoxo
+    ooooooooooooooooooooooooooooooo
+    xxxxxxxxxxxxxxxxxxxxxxxxxxxxxxx
+    xxxxxxxxxxxxxxxxxxxxxxxxxxxxxxx
+
+A *section* is an unbroken run of stitches in a row, so a neck has two. Every row needs a stitch, and every section above the bottom row needs one directly beneath at least one of its own.
+
+Each section is backed only by the yarns that it shows, so shoulders that have their own yarns, like the top four rows here, have no strand across the neck. The patterns count from the chart's left edge and bottom row, gaps included, so narrowing doesn't shift them. `replay` shows the gap's symbol at each gap, and the preview shows the background. `list` shows where the neck begins as:
+
+    row 19
+      set .............-----.............
+      > o ....BBBBBBBBB.....BBBBBBBBB....
+
+`-` is a column that's cast off, and `+` one that's cast on.
+
 ## The machine
 It has a front and a back row of needles, and one carriage, which starts on the left. In a pass, the carriage takes one yarn across and leaves it on the far side. If every yarn that it still needs is on the other side, it crosses empty.
 
+A shaped piece starts with no needles in work. Before a row's moves, the machine casts on each column that gains a stitch and casts off each that loses one, on both beds, with no move and no yarn. A pass still crosses the whole machine, and the top row stays on the needles.
+
 A selection has a bit for each needle, in the order that the pass meets them: front, back, front, back from the left, and the exact reverse on the way home. [src/pass_file.stet](src/pass_file.stet) describes the file, and [src/needles.stet](src/needles.stet) has the vector code.
+
+A shaped piece's file lists the gap after the yarns, as its symbol, three zeros and `G`. Versions from before shaping refuse that as an impossible yarn. A row that casts anything on or off begins with `=` and two bits for each column from the left, which are 1 for on, 2 for off and 0 for neither.
 
 ## Speed
 On four cores, with the text going to a file:
@@ -43,8 +95,9 @@ On four cores, with the text going to a file:
 |-|-|-|-|-|
 | A sweater panel, with its preview | 5 to 9 ms | 2 to 3 ms | 2 to 3 ms | 3 MB |
 | A million rows of 420 stitches, with none | 0.3 s | 0.3 s | 0.5 s | 18 MB |
+| The same with a neck, casting on or off in every row | 0.7 s | 0.3 s | 0.6 s | 19 MB |
 
-Most of a panel's time goes on starting the program and waiting for the disk, and most of the long chart's on writing.
+Most of a panel's time goes on starting the program and waiting for the disk, and most of the long chart's on writing. Each section takes some time of its own, so a million rows of lace, with 140 in each, take 2 s to split.
 
 Long files are handled in pieces, on all cores. Input from a pipe is held in memory, and so is a chart whose rows don't all end alike, as when some have trailing spaces. So are the passes, if they get a preview or don't go straight to an ordinary file. The preview is compressed from its stitches, without drawing its pixels ([src/bands.stet](src/bands.stet)).
 
@@ -52,33 +105,35 @@ Long files are handled in pieces, on all cores. Input from a pipe is held in mem
 These are about the code that the program runs, for any width and any number of yarns. `stet prove --list-claims` has their exact words.
 
 **Splitting**
-- The yarns that are found in a row are just those that it shows. The search gives up exactly when one of its stitches isn't a listed yarn ([src/yarn_set.stet](src/yarn_set.stet)).
+- The yarns that are found in a row are just those that it shows. The search gives up exactly when one of its stitches is neither a listed yarn nor a gap ([src/yarn_set.stet](src/yarn_set.stet)).
 - Each of a row's yarns makes exactly one pass, which starts with the carriage on the side where that yarn last stopped, and no other yarn moves ([src/planner.stet](src/planner.stet)).
 - From the chart's starting sides, no other order of those passes has fewer empty moves, in a row or over a whole chart, however its rows are cut into batches ([src/schedule.stet](src/schedule.stet)).
-- The backing gives every back needle one of the row's yarns: the one whose turn it is in the pattern ([src/backing.stet](src/backing.stet)).
+- Given a row and the one beneath it, the search for a section with no stitch beneath it finds the leftmost, or there's none ([src/outline.stet](src/outline.stet)).
+- The backing gives every stitch's back needle one of the yarns that its section shows: the one whose turn it is in the pattern. With no gap line, the section is the row ([src/backing.stet](src/backing.stet), [src/shaper.stet](src/shaper.stet)).
 - A selection has exactly its yarn's needles, front and back, in both directions, and no bit is set after the last needle's ([src/needles.stet](src/needles.stet)).
-- The bytes that are packed for a batch of rows are just its planned moves, with those selections. So if no two yarns share a symbol, a row's selections take every needle exactly once ([src/packer.stet](src/packer.stet)).
+- The bytes that are packed for a batch of rows are just its planned moves, with those selections, and a casting wherever a row's gaps differ from those beneath, of just the columns that gain or lose a stitch. So if no two yarns share a symbol, and none has the gap's, a row's selections take each stitch's two needles exactly once, and none at a gap ([src/packer.stet](src/packer.stet)).
 
 **The simulated machine, which checks every split and every replay** ([src/machine.stet](src/machine.stet))
 - Its test of a move passes exactly when the carriage, and the yarn if there is one, are on the side where the move starts.
 - It only accepts a row if each pass starts where that yarn last stopped, and each move, empty or not, where the carriage did. It only reports that the carriage is on the other side if some move doesn't.
-- It only accepts a row whose passes select every needle exactly once, and only reports a missed or a doubled needle if the row has one.
-- A long file is checked in pieces, each on a guess of where the carriage and its yarns start. That guess is accepted exactly when it was right.
+- It only accepts a row whose passes select every needle in work exactly once, and no other. It only reports a needle that's missed, doubled or out of work if the row has one.
+- Only a row's casting changes the needles in work. It only accepts a row that casts on needles that are out of work, casts off ones that are in work, and leaves some in work. Unless none were in work before, each section also has to keep one of those that were ([src/in_work.stet](src/in_work.stet)).
+- A long file is checked in pieces, each on a guess of where the carriage and its yarns start, and of which needles are in work. That guess is accepted exactly when it was right.
 
 **Replaying**
-- In a row that the machine accepted, each stitch is given the yarn of the pass that selects its needle, on either bed ([src/fabric.stet](src/fabric.stet)).
+- In a row that the machine accepted, each stitch is given the yarn of the pass that selects its needle, on either bed. In a shaped piece, a needle that no pass selects is given the gap ([src/fabric.stet](src/fabric.stet)).
 
 **Where the proofs stop.** There's no proof that replaying a whole file reproduces its chart. The proofs cover a row or a batch of rows, in memory, and say nothing of a call that panics. They don't cover:
-- reading the legend, and finding the rows in the text
+- reading the legend, finding the rows in the text, and trying each row's outline against the one beneath
 - sharing the batches among the cores, and putting them back in order
-- that the machine starts with each yarn on its listed side, is given every row of a file, and accepts every good row
+- that the machine starts with each yarn on its listed side and a shaped piece's needles out of work, is given every row of a file, and accepts every good row
 - that the packer and the machine agree on how a row's bytes are laid out, which is checked on every split
 - the header and the checksum, laying out the replayed rows as text, and saving.
 
 ## What's checked as it runs
 The simulated machine knits each batch of every split before it's written. If any of these is false, the program panics and saves no pass file.
-- The header reads back, every needle is knitted exactly once in each row, and the carriage and every yarn start where they stopped, from one batch to the next too.
-- The front equals the rows that were read from the chart.
+- The header reads back, every casting can be made, just the needles in work are knitted in each row, once each, and the carriage and every yarn start where they stopped, from one batch to the next too.
+- The front equals the rows that were read from the chart, gaps included. So the needles in work are exactly the charted stitches.
 - No row has a needless pass or a needless empty move.
 - The back of each batch's first row is the pattern that was asked for. The other rows' backs are left to the proof, since comparing them all would slow a long split by about 7%.
 - The moves that the machine made of what's written add up to the plan's. The summary has the machine's counts.
@@ -86,4 +141,4 @@ The simulated machine knits each batch of every split before it's written. If an
 ## What's only tested
 All that the proofs don't cover, and also refusing a bad chart or a damaged file with the place of the fault, the listing, the preview, never overwriting a chart, noticing an input that changes while it's read, and saving safely through a crash.
 
-The tests compare the passes, the printed text, the faults and the preview's pixels with those of plain versions ([src/plain.tests](src/plain.tests), [src/preview.tests](src/preview.tests)), on real, generated and damaged input. They compare the number of moves with a search of every order of four yarns. Scripts also knit the built program's files with a separate reader, in Python, and run a million rows through it.
+The tests compare the passes, the printed text, the faults and the preview's pixels with those of plain versions ([src/plain.tests](src/plain.tests), [src/preview.tests](src/preview.tests)), on real, generated and damaged input. They compare the number of moves with a search of every order of four yarns. Scripts also knit the built program's files with a separate reader, in Python, and run a million rows through it, with and without shaping.
