@@ -38,6 +38,8 @@ inline fn paint_row(edit reader: Reader, gap: Symbol?, inks: [u8], edit face: Fa
   spec var done = List<Pass>()
   loop {
     invariant (old reader).passes() == done + reader.passes()
+
+    // The stitches are right for the passes so far.
     invariant every x in 0..face.width { shows_a_pass(face, x, done, gap, inks) }
     invariant done.is_empty() and gap is none or not face.is_blank
 

@@ -128,16 +128,9 @@ inline fn casts_any(columns: [u8], wanted: u8, needles: [u8], is_in_work: Bool) 
 
   var found: u8 = 0
   for i, byte in columns {
-    invariant every k in 0..8 {
-      has_bit(found, k) == any j in 0..i {
-        has_bit(columns[j], k) and has_bit(wanted, k) and has_bit(needles[j], k) == is_in_work
-      }
-    }
-
     found |= byte & wanted & if is_in_work { needles[i] } else { ~needles[i] }
   }
 
-  proof if found != 0 { prove has_bit(found, found.trailing_zeros()) }
   found != 0
 }
 
@@ -149,7 +142,7 @@ inline fn toggle(edit needles: [u8], columns: [u8]) {
       == (is_set(old needles, at)
         != (is_set(columns, at / 2 * 2) or is_set(columns, at / 2 * 2 + 1)))
   } by {
-    cases at % 8
+    cases at % 8  // This spares a long search.
   }
 
   for i, byte in columns {
@@ -174,6 +167,7 @@ inline fn InWork.finds_section_on_air(self, casting: Casting) -> Bool {
   columns = casting.padded[slack..]
   var x: Size = 0
   while x < @width {
+    // No section that starts to the left of here is on air.
     invariant every first in 0..x {
       every last in 0..=@width { not @is_on_air(casting, first, last) }
     }
@@ -193,10 +187,7 @@ inline fn InWork.finds_section_on_air(self, casting: Casting) -> Bool {
     }
 
     prove x == @width or not casting.casts_on(x)
-    if x > start and not @holds(start - 1) and not @holds(x) {
-      prove @is_on_air(casting, start, x)
-      return true
-    }
+    if x > start and not @holds(start - 1) and not @holds(x) { return true }
 
     x += 1
   }

@@ -55,11 +55,7 @@ pub inline fn first_on_air(row: [u8], beneath: [u8], gap: u8) -> Size? {
       every last in 0..=row.size { not is_on_air(row, beneath, gap, first, last) }
     }
 
-    prove is_section(row, gap, start, end)
-    if beneath[start..end].all(cell => cell == gap) {
-      prove is_on_air(row, beneath, gap, start, end)
-      return start
-    }
+    if beneath[start..end].all(cell => cell == gap) { return start }
 
     from = end
   }

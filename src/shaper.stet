@@ -121,12 +121,6 @@ pub inline fn Shaper.spell_row(edit self, row: [u8], number: Size) {
       and @symbol_of(2 * x + 1) == back_at(row, @gap, @legend, @pattern, number, x)
   }
 
-  prove every x in 0..row.size {
-    if row[x] == @gap { back_at(row, @gap, @legend, @pattern, number, x) == @gap }
-  } by {
-    gap_has_no_backers(row, @gap, @legend, x)
-  }
-
   @back.copy_from(row)
   var from: Size = 0
   while outline.next_section(row, @gap, from) is some((start, end)) {
@@ -141,7 +135,6 @@ pub inline fn Shaper.spell_row(edit self, row: [u8], number: Size) {
       section_has_backers(row, @gap, @legend, start, end, x)
     }
 
-    prove every x in start..end { @back[x] == back_at(row, @gap, @legend, @pattern, number, x) }
     from = end
   }
 
@@ -171,11 +164,6 @@ inline fn spell(edit spelled: [u8], front: fn(Int) -> u8, back: fn(Int) -> u8) {
   }
 
   for x in 0..(spelled.size - 2 * slack) / 2 {
-    invariant is_padded(spelled, 2 * width)
-    invariant every done in 0..x {
-      spelled[slack + 2 * done] == front(done) and spelled[slack + 2 * done + 1] == back(done)
-    }
-
     spelled.store_le16(slack + 2 * x, u16(front(x)) | (u16(back(x)) << 8))
   }
 }
@@ -199,7 +187,6 @@ inline fn find_turns(section: [u8], by_symbol: [YarnSet], legend: [Yarn], edit t
   turns.clear()
   while shown.take_first() is some(place) {
     invariant turns.size <= places.size and shown.places() == places[turns.size..]
-    invariant every i, symbol in turns { symbol == legend[places[i]].symbol }
 
     turns.push(legend[place].symbol)
   }
@@ -213,10 +200,7 @@ inline fn take_turns(pattern: Backing, number: Size, start: Size, turns: [u8], e
   first = if pattern.is_staggered { number / pattern.run } else { 0 }
   period = min(pattern.run * turns.size, back.size)
   for i in 0..period {
-    invariant has_turns(back[..i], pattern, number, start, turns)
-
     turn = (first + (start + i) / pattern.run) % turns.size
-    prove turn == pattern.turn_at(number, turns.size, start + i) by { cases pattern }
     back[i] = turns[turn]
   }
 
@@ -224,6 +208,7 @@ inline fn take_turns(pattern: Backing, number: Size, start: Size, turns: [u8], e
   var filled = period
   spec var repeats = 1
   while filled < back.size {
+    // What's filled is whole repeats of the pattern, so a copy of it carries on in step.
     invariant repeats >= 1 and filled == min(repeats * pattern.run * turns.size, back.size)
     invariant has_turns(back[..filled], pattern, number, start, turns)
 

@@ -43,16 +43,6 @@ proof fn is_casting(row: Row, gap: u8, is_cast: Bool, out: [u8]) {
     casts[2 * x] == row.casts(gap, 2 * x) and casts[2 * x + 1] == row.casts(gap, 2 * x + 1)
   }
 
-  prove every bit in 0..2 * width {
-    casts[bit]
-      == if bit % 2 == 0 {
-        row.casts(gap, 2 * (bit / 2))
-      } else {
-        row.casts(gap, 2 * (bit / 2) + 1)
-      }
-  }
-
-  prove casts.has(true) == is_cast
   if is_cast {
     bits.same_bits_are_equal(out[..(width + 3) / 4], bits.packed(casts))
   }

@@ -41,25 +41,12 @@ proof fn section_has_backers(row: [u8], gap: u8, legend: [Yarn], start: Int, end
   claim backers(row, gap, legend, x) == shown_in(row[start..end], legend)
 
   if legend.last() is some(last) {
-    section_is_reach(row, gap, start, end, x, last.symbol)
     section_has_backers(row, gap, legend[..legend.size - 1], start, end, x)
   }
 }
 
-proof fn section_is_reach(row: [u8], gap: u8, start: Int, end: Int, x: Int, symbol: u8) {
-  require outline.is_section(row, gap, start, end), start <= x < end
-  claim is_within_reach(row, gap, x, symbol) == row[start..end].has(symbol)
-
-  prove start == 0 or row.get(start - 1) == some(gap)
-  prove end == row.size or row.get(end) == some(gap)
-}
-
 pub proof fn gap_has_no_backers(row: [u8], gap: u8, legend: [Yarn], x: Int) {
   claim if row.get(x) == some(gap) { backers(row, gap, legend, x).is_empty() }
-
-  if backers(row, gap, legend, x).first() is some(symbol) {
-    prove is_within_reach(row, gap, x, symbol)
-  }
 }
 
 spec fn has_turns(back: [u8], pattern: Backing, number: Int, start: Int, turns: [u8]) -> Bool {
@@ -71,7 +58,5 @@ spec fn has_turns(back: [u8], pattern: Backing, number: Int, start: Int, turns: 
 proof fn turns_repeat(pattern: Backing, number: Int, yarns: Int, x: Int, repeats: Int) {
   require number >= 0, yarns > 0, x >= 0, repeats >= 0
   claim pattern.turn_at(number, yarns, x + repeats * pattern.run * yarns)
-      == pattern.turn_at(number, yarns, x) by {
-    cases pattern
-  }
+    == pattern.turn_at(number, yarns, x)
 }
