@@ -27,6 +27,11 @@ pub type Sheet {
 
 // The finder takes the gap for one more yarn, which is then left out of what it finds.
 fn with_gap(yarns: [Yarn], gap: Symbol?) -> List<Yarn> {
+  claim every byte: u8 {
+    (any yarn in result { yarn.symbol == byte })
+      == (gap == byte or any yarn in yarns { yarn.symbol == byte })
+  }
+
   var symbols = copy yarns
   if gap is some(symbol) {
     symbols.push(Yarn { symbol, color: [0, 0, 0], start: :left })
@@ -154,10 +159,25 @@ simd fn Sheet.find_yarns(self, window: Window, is_bottom: Bool, edit yarns: [Yar
   for line in 0..yarns.size {
     row = window.padded[slack + line * @stride..]
     found = @finder.yarns_in(row) else fail Untidy {}
+    proof gap_is_left_out(found, listed, row[..@width], @finder.yarns, @yarns, @gap)
     yarns[yarns.size - 1 - line] = found.within(listed)
     if row[@width] != @after_row or row[@stride - 1] != '\n' {
       // Only blank space follows the bottom row.
       if not is_bottom or line < yarns.size - 1 { fail Untidy {} }
     }
   }
+}
+
+proof fn gap_is_left_out(
+  found: YarnSet,
+  listed: YarnSet,
+  stitches: [u8],
+  sought: [Yarn],
+  yarns: [Yarn],
+  gap: Symbol?,
+) {
+  require found.is_shown_by(stitches, sought, none), yarns.is_prefix_of(sought)
+  require every yarn in sought[yarns.size..] { gap == yarn.symbol }
+  require every place in 0..128 { listed.holds(place) == (place < yarns.size) }
+  claim found.within(listed).is_shown_by(stitches, yarns, gap)
 }
