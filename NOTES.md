@@ -1,17 +1,18 @@
 # Notes
 
 ## Open questions about the spec
-None.
+- **Should a shaped motif be refused if it can't stand on its own top row?** Repeated up, its bottom row is knitted on the top row of the copy beneath, and one of its sections may have only gaps under it there. The ticket for `--repeat` doesn't mention that, but rule 4 forbids knitting it, so for now it's refused. Such a motif can still be repeated across.
 
 ## Rules that must always hold
 1. Every front stitch is knitted exactly once, in its charted color.
 2. A yarn always starts a pass on the side where it last stopped, and the carriage is there to take it.
-3. Replaying the passes reproduces the chart, gaps included.
+3. Replaying the passes reproduces the chart, gaps included. With `--repeat AxU`, it shows the chart exactly A times across and U times up.
 4. No loop is dropped, and nothing is knitted on air. In each row, the needles in work are exactly the charted stitches, and each is knitted once on each bed.
 5. No other order of the yarns would need fewer empty moves.
 6. A chart with a mistake in its form, or a damaged pass file, is refused with the place of the fault, and never knitted as something else.
 7. My chart is never overwritten, and I never get half a pass file.
 8. A chart with no gap line gives the same passes, text and picture as it did before pieces could be shaped, as fast.
+9. Without `--repeat`, every chart gives the same passes, text and picture as it did before that option, as fast.
 
 ## Other rules
 - Only the yarns that a row shows on the front make a pass in it. Each makes one, across the whole machine, and "fewest empty moves" is among the orders of those passes.
@@ -22,6 +23,9 @@ None.
 - A yarn that the chart lists and never uses makes no pass.
 - A chart is refused for a malformed or second gap line, for a symbol that's both a yarn's and the gap's (at the later line), and for a row with only gaps.
 - A section above the bottom row needs a stitch directly beneath one of its own. That's only reported if the chart has no other fault, for the topmost and then the leftmost such section, with the column of its first stitch.
+- A repeated piece is knitted as if its copies had been pasted into one chart. So sections run on over the joins, and the backing's pattern counts from the whole piece's left edge and bottom row.
+- With `--repeat`, the chart's own mistakes are reported first (exit code 1), even one that a neighboring copy would mend. Next comes a piece that's too large (2), whose gaps count toward its size. Last is a section on air where two copies meet (1), with the line of the chart's bottom row and the column in the chart of the leftmost such section.
+- The numbers in `--repeat` may have leading zeros, so `01x01` is `1x1`.
 - Spaces at the end of a line, blank lines after the last row, CR LF and a byte-order mark are ignored. A blank line among the rows is refused.
 - `split` only draws a preview if `--preview` is given. It saves the passes first, so if the preview fails, they're still saved and the exit code isn't 0, and an older preview stays. Its summary goes to standard error.
 - `split` won't write over a file that has the line `chart`, unless it's a pass file or a PNG, nor over one that it can't read. It replaces any other.
