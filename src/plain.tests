@@ -1,10 +1,21 @@
-// The plain versions of splitting, replaying and listing, which go a byte and a needle at a time.
-// The tests compare the real ones with these, on good input and bad.
+// The plain versions of repeating, splitting, replaying and listing, which go a byte and a needle
+// at a time. The tests compare the real ones with these, on good input and bad.
 import crc
 import ./backing { Backing }
 import ./carriage { Carriage }
 import ./chart { Chart, Side, Symbol, Yarn }
 import ./pass_file { Damaged, Header }
+
+// The text of a motif that's pasted across and up by hand.
+pub fn paste(motif: Chart, across: Int, up: Int) -> List<u8> {
+  var text = concat([chart.legend(motif.yarns, motif.gap), "chart\n"])
+  for y in reverse 0..motif.height * up {
+    for x in 0..motif.width * across { text.push(motif.row(y % motif.height)[x % motif.width]) }
+    text.push('\n')
+  }
+
+  text
+}
 
 pub fn selection(front: [u8], back: [u8], symbol: u8, from: Side) -> List<u8> {
   var choices = List<Bool>(), bytes = List<u8>()
