@@ -1,6 +1,7 @@
 // Repeats a motif across and up, to make the chart of a whole piece.
 
 import ./chart { Chart }
+import ./outline
 
 pub type Copies = Int where 1 <= it <= 10_000
 
@@ -19,13 +20,27 @@ TooLarge is Shown {
   }
 }
 
+// A section of the motif's bottom row that has only gaps of the top row beneath it. `column` counts
+// from 1.
+pub data OnAir { column: Int }
+
 pub fn Tiling.lay_out(self, motif: Chart) -> Chart {
   (width, height) = (motif.width * @across, motif.height * @up)
   if width > max_cells / height { fail TooLarge { width, height } }
+  if @up > 1 { check_join(motif) }
 
   var band = List<u8>()
   band.reserve(width * motif.height)
   for number in 0..motif.height { band.extend(motif.row(number).repeat(@across)) }
 
   Chart { yarns: motif.yarns, gap: motif.gap, width, height, cells: band.repeat(@up) }
+}
+
+// Each copy's bottom row is knitted on the top row of the one beneath. One copy across is enough to
+// try: a section that a neighbor would hold up has no neighbor at the piece's edge.
+fn check_join(motif: Chart) {
+  gap = motif.gap else return
+  if outline.first_on_air(motif.row(0), motif.row(motif.height - 1), gap) is some(x) {
+    fail OnAir { column: x + 1 }
+  }
 }

@@ -31,3 +31,28 @@ test "a piece that's over the limit is refused, and its gaps count" {
     height: 17,
   }
 }
+
+test "a motif that can't stand on its own top row can only be repeated across" {
+  motif = chart_of("a....\naaaaa\na.b.b")
+  expect Tiling { across: each(1, 2), up: 2 }.lay_out(motif) fails OnAir { column: 3 }
+  expect Tiling { across: 2, up: 1 }.lay_out(motif)
+    == chart_of("a....a....\naaaaaaaaaa\na.b.ba.b.b")
+}
+
+// Every top row and bottom row that's four wide, with a full row between them.
+test "a piece is refused just when the pasted chart would be, for the same section" {
+  rows = List.filled_by(15, i => (i + 1).to_radix(2, 4).replace("0", ".").replace("1", "a"))
+  (across, up) = (each(1..=3), each(1..=3))
+  for top in rows {
+    for bottom in rows {
+      motif = chart_of("{top}\naaaa\n{bottom}")
+      pasted = chart.parse(plain.paste(motif, across, up)) catch e {
+        :on_air(column) = e.problem else panic("{e}")
+        expect Tiling { across, up }.lay_out(motif) fails OnAir { column: (column - 1) % 4 + 1 }
+        continue
+      }
+
+      expect Tiling { across, up }.lay_out(motif) == pasted
+    }
+  }
+}
