@@ -73,6 +73,7 @@ pub type Problem =
   | unknown_symbol(column: Int)
   | only_gaps
   | on_air(column: Int)
+  | on_air_at_join(column: Int)
 
 pub data Invalid { line: Int, problem: Problem }
 
@@ -93,6 +94,9 @@ Invalid is Shown {
       :unknown_symbol(column) => "no yarn has the symbol in column {column}"
       :only_gaps => "the row has only gaps"
       :on_air(column) => "the section that starts in column {column} has no stitch beneath it"
+      :on_air_at_join(column) =>
+        "the section that starts in column {column} has no stitch beneath it when the chart is "
+          + "repeated up, so that this row stands on the top row"
     }
 
     "line {@line}: {reason}"
@@ -127,6 +131,9 @@ pub fn parse(text: [u8]) -> Chart {
 
   fail Invalid { line: lines.size + 1, problem: :no_rows }
 }
+
+// The line that a good chart's bottom row is on.
+pub fn bottom_line(text: [u8]) -> Int { text.trim_end().lines().size }
 
 fn parse_gap(words: [[u8]], earlier: Symbol?) -> Symbol {
   [_, word] = words else fail Problem.bad_gap

@@ -5,7 +5,7 @@ import file_changes
 import io
 import system
 import ./backing { Backing }
-import ./chart { Chart }
+import ./chart { Chart, Invalid }
 import ./pace { Pace }
 import ./pass_file { Damaged }
 import ./png
@@ -16,6 +16,7 @@ import ./sheet { Sheet, Untidy }
 import ./source { Source, Unreadable }
 import ./splitter
 import ./survey
+import ./tiling { OnAir, Tiling, TooLarge }
 
 // Splits a color chart into needle selections for a knitting machine with two beds.
 type Command =
@@ -27,6 +28,7 @@ data SplitOptions {
   out: cli.File,                 // where to write the passes
   preview: cli.File?,            // where to draw both faces of the knitted fabric
   backing: Backing = :birdseye,  // the pattern on the back
+  repeat: Tiling = tiling.once,  // knit the chart A times across and U times up, as one piece
 }
 
 data ReplayOptions {
@@ -36,7 +38,10 @@ data ReplayOptions {
 Command is cli.Cli
 
 SplitOptions is cli.Cli {
-  out as "-o --out PASSES", preview as "-p --preview PNG", backing as "--backing"
+  out as "-o --out PASSES",
+  preview as "-p --preview PNG",
+  backing as "--backing",
+  repeat as "--repeat AxU"
 }
 
 const one_output = "--out and --preview are the same file"
@@ -126,22 +131,41 @@ fn split_chart(file: cli.FileOrDash, options: SplitOptions) {
     refuse_overwrite(stat_output(out), path, one_output)
   }
 
+  if options.repeat != tiling.once {
+    text = read_piece(file, input.source, options.repeat).to_text()
+    return split_own_text(text, options)
+  }
+
   split_tidy(input.source, options) catch e {
     // A mistake in the chart is reported before any trouble with the output.
-    design = read_chart(file, input.source)
+    design = read_piece(file, input.source, tiling.once)
     match e {
-      Untidy(_) => split_tidy(:memory(design.to_text()), options) catch Untidy(_) {
-        panic("a chart's own text is tidy")
-      }
+      Untidy(_) => split_own_text(design.to_text(), options)
       Failure(failure) => fail failure
       Unreadable(failure) => fail failure
     }
   }
 }
 
-fn read_chart(file: cli.FileOrDash, text: Source) -> Chart {
+fn read_piece(file: cli.FileOrDash, text: Source, repeat: Tiling) -> Chart {
   whole = text.window(0, text.size())
-  chart.parse(whole.bytes()) catch e { fail Failure.bad_input("{file.text()}: {e}") }
+  motif = chart.parse(whole.bytes()) catch e { fail Failure.bad_input("{file.text()}: {e}") }
+  if repeat == tiling.once { return motif }
+
+  repeat.lay_out(motif) catch e {
+    match e {
+      TooLarge(size) => fail Failure.cannot_start("{size}")
+      OnAir { column } => {
+        fault = Invalid { line: chart.bottom_line(whole.bytes()), problem: :on_air_at_join(column) }
+        fail Failure.bad_input("{file.text()}: {fault}")
+      }
+    }
+  }
+}
+
+// For the text that a good chart was written as.
+fn split_own_text(take text: List<u8>, options: SplitOptions) {
+  split_tidy(:memory(text), options) catch Untidy(_) { panic("a chart's own text is tidy") }
 }
 
 // If the text is untidy, this fails and has saved nothing.

@@ -7,6 +7,21 @@ pub type Copies = Int where 1 <= it <= 10_000
 
 pub data Tiling { across: Copies, up: Copies }
 
+pub Tiling is Shown {
+  fn text(self) -> Text { "{@across}x{@up}" }
+}
+
+pub Tiling is FromText {
+  misfit = "must be two whole numbers from 1 to 10000 with an x between them, as in 3x2"
+
+  fn read(text: Str) -> Tiling? {
+    (across, some(up)) = text.cut('x') else return none
+    Tiling { across: try parse_copies(across), up: try parse_copies(up) }
+  }
+}
+
+fn parse_copies(digits: Str) -> Copies? { Copies.of(try digits.parse_digits(10)) }
+
 pub const once = Tiling { across: 1, up: 1 }
 
 // The most that a repeated piece's width times its height may be.
@@ -14,7 +29,7 @@ const max_cells = 100_000_000
 
 pub data TooLarge { width: Int, height: Int }
 
-TooLarge is Shown {
+pub TooLarge is Shown {
   fn text(self) -> Text {
     "the piece is too large: {@width} x {@height} is over {max_cells.with_commas()} stitches"
   }

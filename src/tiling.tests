@@ -56,3 +56,31 @@ test "a piece is refused just when the pasted chart would be, for the same secti
     }
   }
 }
+
+test "a tiling reads back from its text" (tiling: Tiling) {
+  expect Tiling.read("{tiling}") == tiling
+}
+
+expect Tiling.read("10000x1") == Tiling { across: 10_000, up: 1 }
+expect Tiling.read("03x{"0".repeat(30)}2") == Tiling { across: 3, up: 2 }
+
+test "each number is from 1 to 10000, in digits alone" {
+  bad = each(
+    "",
+    "0",
+    "10001",
+    "18446744073709551618",
+    "+2",
+    "-2",
+    " 2",
+    "2 ",
+    "2\n",
+    "2.0",
+    "1_0",
+    "1e1",
+    "\u{ff12}",
+  )
+  expect Tiling.read("{bad}x2") is none and Tiling.read("2x{bad}") is none
+}
+
+expect Tiling.read(each("", "3", "3X2", "3*2", "3\u{d7}2", "3xx2", "3x2x", "3x2x1")) is none
