@@ -18,11 +18,6 @@ proof fn item_of_repeat(items: [u8], times: Int, which: Int, at: Int) {
   if which < times - 1 { item_of_repeat(items, times - 1, which, at) }
 }
 
-proof fn item_of_row(design: Chart, x: Int, y: Int) {
-  require 0 <= y < design.height, 0 <= x < design.width
-  claim row_of(design, y).size == design.width and row_of(design, y).get(x) == cell(design, x, y)
-}
-
 proof fn item_of_widened(motif: Chart, across: Size, count: Int, x: Int, y: Int) {
   require 0 <= y < count <= motif.height, 0 <= x < motif.width * across
   decreases count
@@ -32,7 +27,6 @@ proof fn item_of_widened(motif: Chart, across: Size, count: Int, x: Int, y: Int)
   if y < count - 1 {
     item_of_widened(motif, across, count - 1, x, y)
   } else {
-    item_of_row(motif, x % motif.width, y)
     item_of_repeat(row_of(motif, y), across, x / motif.width, x % motif.width)
   }
 }
@@ -49,7 +43,6 @@ proof fn cell_is_copied(piece: Chart, motif: Chart, across: Size, up: Size, x: I
 
   spec band = widened(motif, across, motif.height)
   spec at = y % motif.height * piece.width + x
-  prove y * piece.width + x == y / motif.height * band.size + at
   item_of_repeat(band, up, y / motif.height, at)
   item_of_widened(motif, across, motif.height, x, y % motif.height)
 }
@@ -92,11 +85,8 @@ proof fn first_part_is_on_air(
   spec left = start / row.size * row.size
   claim outline.is_on_air(row, beneath, gap, start - left, min(end - left, row.size))
 
-  prove left + row.size <= wide.size
   prove every x in 0..row.size {
     row.get(x) == wide.get(left + x) and beneath.get(x) == under.get(left + x)
-  } by {
-    index_splits(start / row.size, x, row.size)
   }
 }
 
@@ -104,15 +94,6 @@ proof fn row_is_repeat(piece: Chart, motif: Chart, across: Size, y: Int) {
   require is_tiled(piece, motif), piece.width == motif.width * across, 0 <= y < piece.height
   claim is_repeat_of(row_of(piece, y), row_of(motif, y % motif.height), across)
   claim row_of(motif, y % motif.height).size == motif.width
-
-  item_of_row(piece, 0, y)
-  item_of_row(motif, 0, y % motif.height)
-  prove every x in 0..piece.width {
-    row_of(piece, y).get(x) == row_of(motif, y % motif.height).get(x % motif.width)
-  } by {
-    item_of_row(piece, x, y)
-    item_of_row(motif, x % motif.width, y % motif.height)
-  }
 }
 
 proof fn row_stands(piece: Chart, motif: Chart, across: Size, y: Int) {
@@ -144,11 +125,6 @@ proof fn row_stands(piece: Chart, motif: Chart, across: Size, y: Int) {
   }
 }
 
-proof fn row_before(y: Int, height: Int) {
-  require y > 0, height > 0
-  claim (y - 1) % height == if y % height == 0 { height - 1 } else { y % height - 1 }
-}
-
 proof fn tiles_stand(piece: Chart, motif: Chart, across: Size, up: Size) {
   require is_tiled(piece, motif), piece.width == motif.width * across, piece.gap == motif.gap
   require piece.height == motif.height * up, up == 1 or stands_on(motif, 0, motif.height - 1)
@@ -156,7 +132,6 @@ proof fn tiles_stand(piece: Chart, motif: Chart, across: Size, up: Size) {
 
   if stands(motif) {
     prove every y in 1..piece.height { stands_on(piece, y, y - 1) } by {
-      row_before(y, motif.height)
       row_stands(piece, motif, across, y)
     }
   }
