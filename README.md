@@ -8,7 +8,7 @@ Splits a multicolor sweater chart into packed needle selections, one for each pa
     tmp/knitpass replay tmp/winter.passes         # the chart that the passes knit
     tmp/knitpass replay tmp/winter.passes --back  # its backing
 
-`--backing` is `birdseye` (the default), `stripes` or `checks`. An input can be `-`, for standard input. The exit code is 1 for a bad chart or pass file, 2 for a bad command line or unreadable input, and 3 if output couldn't be written.
+`--backing` is `birdseye` (the default), `stripes` or `checks`. An input can be `-`, for standard input. The exit code is 1 for a bad chart or pass file, 2 for a bad command line, unreadable input or a repeat that's too large, and 3 if output couldn't be written.
 
 ## A chart
     # Comments may come before the line "chart".
@@ -79,6 +79,33 @@ Each section is backed only by the yarns that it shows, so shoulders that have t
 
 `-` is a column that's cast off, and `+` one that's cast on.
 
+## Repeating a motif
+`split --repeat AxU` knits the chart A times across and U times up, as one piece. A and U are from 1 to 10000. This is [examples/motif.chart](examples/motif.chart):
+
+    # A small motif, to try with --repeat.
+    yarn o #f4efe2
+    yarn x #24467a
+    yarn r #c23b32
+    chart
+    ooo
+    oxr
+    xxo
+
+After `tmp/knitpass split examples/motif.chart --out tmp/swatch.passes --repeat 3x2`, `replay` shows these rows:
+
+    ooooooooo
+    oxroxroxr
+    xxoxxoxxo
+    ooooooooo
+    oxroxroxr
+    xxoxxoxxo
+
+The passes, the summary and the preview are what you'd get by pasting the copies into one chart. So gaps repeat like stitches, stitches that meet at a join are in one section, and the backing's pattern runs on over the joins.
+
+The chart has to be good by itself, and a mistake is reported where you wrote it. The piece's width times its height may be at most 100,000,000. `--repeat 1x1` is the same as leaving the option out, and has no limit.
+
+**To be repeated up, a shaped motif has to stand on its own top row.** Each section of its bottom row needs a stitch of the top row beneath it, or it would be knitted on air. If one has none, `split` names it and exits with 1.
+
 ## The machine
 It has a front and a back row of needles, and one carriage, which starts on the left. In a pass, the carriage takes one yarn across and leaves it on the far side. If every yarn that it still needs is on the other side, it crosses empty.
 
@@ -96,13 +123,19 @@ On four cores, with the text going to a file:
 | A sweater panel, with its preview | 5 to 9 ms | 2 to 3 ms | 2 to 3 ms | 3 MB |
 | A million rows of 420 stitches, with none | 0.3 s | 0.3 s | 0.5 s | 18 MB |
 | The same with a neck, casting on or off in every row | 0.7 s | 0.3 s | 0.6 s | 19 MB |
+| A motif that's repeated to 10,000 by 10,000 | 0.15 s | 0.1 s | 0.5 s | 200 MB |
 
 Most of a panel's time goes on starting the program and waiting for the disk, and most of the long chart's on writing. Each section takes some time of its own, so a million rows of lace, with 140 in each, take 2 s to split.
 
-Long files are handled in pieces, on all cores. Input from a pipe is held in memory, and so is a chart whose rows don't all end alike, as when some have trailing spaces. So are the passes, if they get a preview or don't go straight to an ordinary file. The preview is compressed from its stitches, without drawing its pixels ([src/bands.stet](src/bands.stet)).
+Long files are handled in pieces, on all cores. Input from a pipe is held in memory, and so is a repeated piece, or a chart whose rows don't all end alike, as when some have trailing spaces. So are the passes, if they get a preview or don't go straight to an ordinary file. The preview is compressed from its stitches, without drawing its pixels ([src/bands.stet](src/bands.stet)).
 
 ## What's proved
 These are about the code that the program runs, for any width and any number of yarns. `stet prove --list-claims` has their exact words.
+
+**Repeating** ([src/tiling.stet](src/tiling.stet))
+- The piece that's laid out has the motif's legend, and its stitches and gaps exactly A times across and U times up.
+- If no section of the motif is on air, none of the piece's is.
+- Laying it out is refused exactly when the piece is over the limit, or when it's repeated up and a section of the motif's bottom row has no stitch of the top row beneath it.
 
 **Splitting**
 - The yarns that are found in a row are just those that it shows. The search gives up exactly when one of its stitches is neither a listed yarn nor a gap ([src/yarn_set.stet](src/yarn_set.stet)).
@@ -125,6 +158,7 @@ These are about the code that the program runs, for any width and any number of 
 
 **Where the proofs stop.** There's no proof that replaying a whole file reproduces its chart. The proofs cover a row or a batch of rows, in memory, and say nothing of a call that panics. They don't cover:
 - reading the legend, finding the rows in the text, and trying each row's outline against the one beneath
+- reading `--repeat`, handing the piece that was laid out to the splitter as text, and the line and column that are named for a join on air
 - sharing the batches among the cores, and putting them back in order
 - that the machine starts with each yarn on its listed side and a shaped piece's needles out of work, is given every row of a file, and accepts every good row
 - that the packer and the machine agree on how a row's bytes are laid out, which is checked on every split
@@ -141,4 +175,4 @@ The simulated machine knits each batch of every split before it's written. If an
 ## What's only tested
 All that the proofs don't cover, and also refusing a bad chart or a damaged file with the place of the fault, the listing, the preview, never overwriting a chart, noticing an input that changes while it's read, and saving safely through a crash.
 
-The tests compare the passes, the printed text, the faults and the preview's pixels with those of plain versions ([src/plain.tests](src/plain.tests), [src/preview.tests](src/preview.tests)), on real, generated and damaged input. They compare the number of moves with a search of every order of four yarns. Scripts also knit the built program's files with a separate reader, in Python, and run a million rows through it, with and without shaping.
+The tests compare the passes, the printed text, the faults and the preview's pixels with those of plain versions ([src/plain.tests](src/plain.tests), [src/preview.tests](src/preview.tests)), on real, generated and damaged input. They compare a repeat's passes, summary and preview with those of the pasted chart. They compare the number of moves with a search of every order of four yarns. Scripts also knit the built program's files with a separate reader, in Python, and run a million rows through it, with and without shaping, and repeats of the largest size.
