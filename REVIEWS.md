@@ -1,5 +1,21 @@
 # Reviews
 
+## Independent review of shaping and `--repeat`, 2027-01-07
+No bug was found.
+
+### For the owner to decide
+NOTES.md allows each of these, and each was seen.
+- **A chart whose line `chart` isn't recognized can be overwritten.** With two charts in a folder, `knitpass split -o *.chart` replaces the first with passes, and exits with 0, if that one has `Chart` for `chart`, was saved as UTF-16, or ends its lines with CR alone. `split` would refuse to knit such a chart, but it's still someone's drawing. It could replace only pass files, PNGs and empty files.
+- **A chart that's already being saved in place can be knitted as a mix.** Overwrite a million rows of `a`, 420 wide, with as many of `b` in one write, and start `split` 2 ms later. In six tries of six it exited with 0, and about a third of the rows were `a`. A chart of 300 rows was never mixed. It could read the chart a second time before it saves, at some cost in speed.
+- **A shaped motif that can't stand on its own top row isn't repeated up.** That's the open question in NOTES.md. The refusals, with their lines and columns, agreed with the outline of the pasted chart.
+
+### What was tried
+- About 11,000 generated charts, plain and shaped, with and without `--repeat`, against a model in Python: 1 to 93 yarns, each backing, each line ending, and symbols that resemble the file's own marks. The pass file's bytes, the summary, the listing, both faces and samples of each stitch's pixels, at all four sizes, agreed.
+- About 46,000 pass files, most of them damaged and given the right checksum, some of several MB. `replay` and `list` accepted and refused the same ones as a separate reader, at the same byte. About 10,000 charts with a mistake were refused in the same words with `--repeat` as without.
+- 300 charts with no gap line gave the same passes and picture as the version from before shaping, which refuses a shaped file.
+- Odd values of `--repeat`, and shaped pieces at its limit: a square, one row of lace and two columns. None took over 4 s.
+- A chart that's changed or renamed over during a split, two splits to one file, a kill, a failed write, links, one core, a chart twice over, and the program piped into itself. The pass file was always the old one or a whole new one.
+
 ## Independent review, 2027-01-07
 
 ### Put to the owner
