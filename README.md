@@ -130,35 +130,36 @@ Most of a panel's time goes on starting the program and waiting for the disk, an
 Long files are handled in pieces, on all cores. Input from a pipe is held in memory, and so is a repeated piece, or a chart whose rows don't all end alike, as when some have trailing spaces. So are the passes, if they get a preview or don't go straight to an ordinary file. The preview is compressed from its stitches, without drawing its pixels ([src/bands.stet](src/bands.stet)).
 
 ## What's proved
-These are about the code that the program runs, for any width and any number of yarns. `stet prove --list-claims` has their exact words.
+These are about the code that the program runs, for any width and any number of yarns. `stet prove --list-claims` has their exact words. A *batch* is some rows that are split together, and a *casting* is the columns that a row casts on and off.
 
 **Repeating** ([src/tiling.stet](src/tiling.stet))
-- The piece that's laid out has the motif's legend, and its stitches and gaps exactly A times across and U times up.
-- If no section of the motif is on air, none of the piece's is.
-- Laying it out is refused exactly when the piece is over the limit, or when it's repeated up and a section of the motif's bottom row has no stitch of the top row beneath it.
+- A good motif's repeat is refused for just two reasons, and always for those: the piece is over the limit, or the motif is repeated up and can't stand on its own top row.
+- Otherwise the piece that's laid out has the motif's legend, and its stitches and gaps exactly A times across and U times up. None of its sections is on air.
 
 **Splitting**
 - The yarns that are found in a row are just those that it shows. The search gives up exactly when one of its stitches is neither a listed yarn nor a gap ([src/yarn_set.stet](src/yarn_set.stet)).
 - Each of a row's yarns makes exactly one pass, which starts with the carriage on the side where that yarn last stopped, and no other yarn moves ([src/planner.stet](src/planner.stet)).
 - From the chart's starting sides, no other order of those passes has fewer empty moves, in a row or over a whole chart, however its rows are cut into batches ([src/schedule.stet](src/schedule.stet)).
-- Given a row and the one beneath it, the search for a section with no stitch beneath it finds the leftmost, or there's none ([src/outline.stet](src/outline.stet)).
+- If a row has sections with no stitch beneath them, the search finds the leftmost. Otherwise it finds none ([src/outline.stet](src/outline.stet)).
 - The backing gives every stitch's back needle one of the yarns that its section shows: the one whose turn it is in the pattern. With no gap line, the section is the row ([src/backing.stet](src/backing.stet), [src/shaper.stet](src/shaper.stet)).
 - A selection has exactly its yarn's needles, front and back, in both directions, and no bit is set after the last needle's ([src/needles.stet](src/needles.stet)).
-- The bytes that are packed for a batch of rows are just its planned moves, with those selections, and a casting wherever a row's gaps differ from those beneath, of just the columns that gain or lose a stitch. So if no two yarns share a symbol, and none has the gap's, a row's selections take each stitch's two needles exactly once, and none at a gap ([src/packer.stet](src/packer.stet)).
+- A batch's bytes are just its planned moves, with those selections, and its castings. A row casts on just the columns that gain a stitch, and casts off just those that lose one ([src/packer.stet](src/packer.stet)).
+- So a row's selections take each stitch's two needles exactly once, and none at a gap, provided that no symbol is in the legend twice.
 
 **The simulated machine, which checks every split and every replay** ([src/machine.stet](src/machine.stet))
 - Its test of a move passes exactly when the carriage, and the yarn if there is one, are on the side where the move starts.
 - It only accepts a row if each pass starts where that yarn last stopped, and each move, empty or not, where the carriage did. It only reports that the carriage is on the other side if some move doesn't.
 - It only accepts a row whose passes select every needle in work exactly once, and no other. It only reports a needle that's missed, doubled or out of work if the row has one.
-- Only a row's casting changes the needles in work. It only accepts a row that casts on needles that are out of work, casts off ones that are in work, and leaves some in work. Unless none were in work before, each section also has to keep one of those that were ([src/in_work.stet](src/in_work.stet)).
-- A long file is checked in pieces, each on a guess of where the carriage and its yarns start, and of which needles are in work. That guess is accepted exactly when it was right.
+- Only a row's casting changes the needles in work. A row is refused if it casts on a needle in work, casts off one that isn't, or leaves none in work. Above the bottom row, it's also refused if one of its sections has no stitch beneath it ([src/in_work.stet](src/in_work.stet)).
+- A long file is checked in pieces, each on a guess of where the carriage and its yarns start, and of which needles are in work. The test of that guess passes exactly when it's right.
 
 **Replaying**
 - In a row that the machine accepted, each stitch is given the yarn of the pass that selects its needle, on either bed. In a shaped piece, a needle that no pass selects is given the gap ([src/fabric.stet](src/fabric.stet)).
 
-**Where the proofs stop.** There's no proof that replaying a whole file reproduces its chart. The proofs cover a row or a batch of rows, in memory, and say nothing of a call that panics. They don't cover:
-- reading the legend, finding the rows in the text, and trying each row's outline against the one beneath
-- reading `--repeat`, handing the piece that was laid out to the splitter as text, and the line and column that are named for a join on air
+**Where the proofs stop.** There's no proof that replaying a whole file reproduces its chart. Each proof covers one step, in memory, and says nothing of a call that panics. They don't cover:
+- reading the chart: its legend, its rows and their order, and refusing a bad one, which includes trying every row against the one beneath
+- reading `--backing` and `--repeat`, and handing them on
+- handing a repeated piece to the splitter as text, and the line and column that are named for a join on air
 - sharing the batches among the cores, and putting them back in order
 - that the machine starts with each yarn on its listed side and a shaped piece's needles out of work, is given every row of a file, and accepts every good row
 - that the packer and the machine agree on how a row's bytes are laid out, which is checked on every split
@@ -167,7 +168,7 @@ These are about the code that the program runs, for any width and any number of 
 ## What's checked as it runs
 The simulated machine knits each batch of every split before it's written. If any of these is false, the program panics and saves no pass file.
 - The header reads back, every casting can be made, just the needles in work are knitted in each row, once each, and the carriage and every yarn start where they stopped, from one batch to the next too.
-- The front equals the rows that were read from the chart, gaps included. So the needles in work are exactly the charted stitches.
+- The front equals the rows that were read from the chart, gaps included. So the needles in work are exactly the charted stitches. With `--repeat`, it's compared with the piece that the splitter was handed, and not with the motif.
 - No row has a needless pass or a needless empty move.
 - The back of each batch's first row is the pattern that was asked for. The other rows' backs are left to the proof, since comparing them all would slow a long split by about 7%.
 - The moves that the machine made of what's written add up to the plan's. The summary has the machine's counts.
