@@ -11,7 +11,7 @@ NOTES.md allows each of these, and each was seen.
 
 ### What was tried
 - About 11,000 generated charts, plain and shaped, with and without `--repeat`, against a model in Python: 1 to 93 yarns, each backing, each line ending, and symbols that resemble the file's own marks. The pass file's bytes, the summary, the listing, both faces and samples of each stitch's pixels, at all four sizes, agreed.
-- About 46,000 pass files, most of them damaged and given the right checksum, some of several MB. `replay` and `list` accepted and refused the same ones as a separate reader, at the same byte. About 10,000 charts with a mistake were refused in the same words with `--repeat` as without.
+- About 51,000 pass files, most of them damaged and given the right checksum, some of several MB. `replay` and `list` accepted and refused the same ones as a separate reader, at the same byte. About 10,000 charts with a mistake were refused in the same words with `--repeat` as without.
 - 300 charts with no gap line gave the same passes and picture as the version from before shaping, which refuses a shaped file.
 - Odd values of `--repeat`, and shaped pieces at its limit: a square, one row of lace and two columns. None took over 4 s.
 - A chart that's changed or renamed over during a split, two splits to one file, a kill, a failed write, links, one core, a chart twice over, and the program piped into itself. The pass file was always the old one or a whole new one.
