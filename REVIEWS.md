@@ -1,5 +1,25 @@
 # Reviews
 
+## Second review of shaping and `--repeat`, 2027-01-07
+No bug was found. This one looked where the review below didn't, and that one's three questions are still open.
+
+### For the owner to decide
+No rule forbids any of these, and each was seen.
+- **Two splits at once can leave one's passes beside the other's preview.** Split examples/winter.chart with `--backing stripes` and with `checks` at the same time, to the same `-o` and `-p`. Both always exited with 0 and both files were whole, but in 57 tries of 200 the picture showed the backing that the passes don't knit. Splits to one file could take turns.
+- **An interrupted split leaves a large hidden file.** Ctrl-C, 0.08 s into a million rows of 420 stitches, left 190 MB in `.p.af63ed4c8602096f.saving~`, beside `-o p`. SIGTERM and SIGHUP did likewise. The next split to `p` removed it, but one to another name didn't. It could be removed on the way out.
+- **In a large preview, a yarn of the background's gray looks like a gap.** From about 1,150 by 1,150 stitches, each is one pixel with no shading, so `#8a8d91` is exactly the background. The background could be chosen to differ from the yarns.
+- **A long chart is held in memory even if its rows all end alike, when each has two trailing spaces.** One of 121 MB took 254 MB, where 401 MB with none took 14 MB. README.md only warns of rows that end in different ways.
+
+### What was tried
+- Every pixel of 1,500 previews, and their palettes and checksums, against a renderer in Python. They had all four sizes of stitch, up to 93 yarns, ragged outlines, and widths and patterns on either side of the compressor's reach. Splitting each one's replay gave the same pass file again.
+- 60,000 charts of up to 4 MB, against a parser in Python. Most had bytes changed at a row's end, at the edge of a batch, or where the first and last reads stop. Each was replayed exactly, or refused at the right line and column.
+- A further 500 previews and 10,000 charts with the release build, and as many with AVX2 turned off. All agreed.
+- Rules 8 and 9's "as fast", on seven charts, against the versions from before shaping and before `--repeat`. The times were much the same. The clearest loss was 3 to 8% since before shaping, for a preview of 200,000 random rows in 12 yarns.
+- 710 runs with errors injected into the program's system calls, and input that wasn't in the disk's cache. Each output file was the old one or a whole new one, and no run lost output and exited with 0.
+- Sockets, a terminal, pipes that don't block, and pipes that stall for 200 s. Outputs named by a descriptor, a dangling link, 255 bytes or bytes that aren't UTF-8. A replaced file kept its mode and owner.
+- A chart of 5.9 GB, whose pass file of 4.5 GB replayed exactly, and was refused with one bit changed past 4 GB.
+- Repeats at the size limit with previews, one stitch wide, square and one row high, with up to 93 yarns. The worst was one row of 100 million columns of lace in 93 yarns: 27 s to split and draw, and 11 GB of memory to list.
+
 ## Independent review of shaping and `--repeat`, 2027-01-07
 No bug was found.
 
