@@ -1,7 +1,7 @@
 # Notes
 
 ## Open questions about the spec
-- **Should a shaped motif be refused if it can't stand on its own top row?** Repeated up, its bottom row is knitted on the top row of the copy beneath, and one of its sections may have only gaps under it there. The ticket for `--repeat` doesn't mention that, but rule 4 forbids knitting it, so for now it's refused. Such a motif can still be repeated across.
+None.
 
 ## Rules that must always hold
 1. Every front stitch is knitted exactly once, in its charted color.
