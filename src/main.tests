@@ -58,6 +58,55 @@ test "nor is one that comes by a pipe" with scenarios {
   })
 }
 
+const front_chart = "yarn o #f4efe2\nyarn x #24467a\nchart\noxo\nxxo\n"
+
+fn refusal(option: Str) -> CommandResult {
+  CommandResult {
+    exit_code: 2,
+    stderr: "knitpass: {option} would overwrite a file that is neither passes nor a PNG\n",
+  }
+}
+
+test "a chart with a slip in it isn't overwritten" with scenarios {
+  with_tool(() => {
+    back = each(
+      concat([front_chart.replace("chart", "Chart")]),
+      concat([front_chart.replace("chart\n", "")]),
+      concat([front_chart.replace("\n", "\r")]),
+      concat([[0xff, 0xfe], front_chart.bytes.flat_map(byte => List.filled(1, byte) + [0])]),
+    )
+
+    scenarios.write_file("back.chart", back)
+    scenarios.write_file("front.chart", front_chart)
+    expect run_command("split -o back.chart front.chart") == refusal("--out")
+    expect run_command("split front.chart --out front.passes --preview back.chart")
+      == refusal("--preview")
+    expect read_file_bytes("back.chart") == back and read_file_bytes("front.passes") is none
+    expect run_command("split back.chart --out back.passes").exit_code == 1
+  })
+}
+
+test "nor is a note" with scenarios {
+  with_tool(() => {
+    scenarios.write_file("notes.txt", "Order more navy.\n")
+    expect run_command("split - --out notes.txt", input: front_chart) == refusal("--out")
+    expect read_file("notes.txt") == "Order more navy.\n"
+  })
+}
+
+test "a damaged pass file, an empty file and earlier outputs are replaced" with scenarios {
+  with_tool(() => {
+    scenarios.write_file("front.passes", "KNITPASS cut short")
+    scenarios.write_file("front.png", "")
+    command = "split - --out front.passes --preview front.png"
+    expect run_command(command, input: front_chart)
+      == CommandResult { stderr: "3 x 2 stitches, 4 passes, 0 empty moves\n" }
+    expect run_command(command, input: "yarn r #c23b32\nchart\nrr\n")
+      == CommandResult { stderr: "2 x 1 stitches, 1 pass, 0 empty moves\n" }
+    expect run_command("replay front.passes").stdout == "yarn r #c23b32 left\nchart\nrr\n"
+  })
+}
+
 // How a chart may look when someone keeps it.
 type Draft = finished | commented | from_windows | bad_legend | bad_row | no_rows
 
