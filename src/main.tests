@@ -1,4 +1,5 @@
 // These tests run the real main on a simulated machine.
+import file_details
 import server/scenarios {
   CommandResult, check_all_or_nothing, read_file, read_file_bytes, run_command,
 }
@@ -158,6 +159,100 @@ test "an output replaces a file that isn't a chart, even if it has that word" wi
   })
 }
 
+const png_start: [u8] = [0x89, 'P', 'N', 'G', '\r', '\n', 0x1a, '\n']
+
+// A long text is split on all cores, and saved as it's split, however few its stitches.
+fn long_stars() -> Text { "#{" ".repeat(1 << 21)}\n{stars}" }
+
+// The ways in which a split comes to write the file "kept".
+table Route | command: Str                   | option: Str = "--out" {
+  short     | "split stars -o kept"
+  long      | "split long -o kept"
+  linked    | "split stars -o link"
+  repeated  | "split stars -o kept --repeat 2x2"
+  drawn     | "split stars -o kept -p other"
+  picture   | "split stars -o other -p kept" | "--preview"
+}
+
+fn Route.prepare(self) {
+  if self is :long { scenarios.write_file("long", long_stars()) }
+  if self is :linked {
+    scenarios.main_host().run_function(() => file_details.make_symlink("kept", "link"))
+  }
+}
+
+type Prefix = Int where 0 <= it <= 8
+
+test "a file is replaced just if it's empty, or starts as passes or a PNG do" (
+  is_png: Bool,
+  prefix: Prefix,
+  rest: List<u8>,
+  route: Route,
+) with scenarios {
+  set_time_limit(120s)
+  with_tool(() => {
+    kept = concat([(if is_png { png_start } else { "KNITPASS".bytes })[..prefix], rest])
+    route.prepare()
+    scenarios.write_file("kept", kept)
+    result = run_command(route.command)
+    if kept.is_empty() or kept.starts_with("KNITPASS") or kept.starts_with(png_start) {
+      expect result.exit_code == 0 and read_file_bytes("kept") != kept
+    } else {
+      expect result == refusal(route.option)
+      expect read_file_bytes("kept") == kept and read_file_bytes("other") is none
+    }
+  })
+}
+
+fn file_names() -> List<Text> {
+  scenarios.main_host().edit_disk(disk => disk.files.keys().sorted())
+}
+
+// Runs the command once for each of its file operations. `run` gets that operation's number, and
+// returns whether the command reached it.
+fn for_each_operation(run: fn(Int) -> Bool) {
+  for operation in 1..1000 {
+    if not run(operation) { return }
+  }
+
+  panic("the command never ended")
+}
+
+fn remove_files(names: [Str]) {
+  for name in names {
+    if read_file_bytes(name) is not none { scenarios.remove_file(name) }
+  }
+}
+
+test "a file that turns up during a split is kept, until the output is whole" with scenarios {
+  set_time_limit(120s)
+  with_tool(() => {
+    route = each(Route.all)
+    route.prepare()
+    expect run_command(route.command).exit_code == 0
+    output = read_file_bytes("kept")
+    for_each_operation(operation => {
+      remove_files(["kept", "other"])
+      (result, was_whole) = sim.pause_at_file_operation(
+        operation,
+        1m,
+        () => run_command(route.command),
+        _ => {
+          is_whole = file_names().any(name => read_file_bytes(name) == output)
+          scenarios.write_file("kept", stars)
+          is_whole
+        },
+      )
+
+      if was_whole == false {
+        expect result == refusal(route.option) and read_file("kept") == stars
+      }
+
+      was_whole is not none
+    })
+  })
+}
+
 test "output that can't be saved is reported" with scenarios {
   with_tool(() => {
     expect run_command("split stars -o no/a")
@@ -175,8 +270,7 @@ test "whatever fails, the pass file is the old one or the new one" with scenario
 test "so is one that's saved as it's split" with scenarios {
   set_time_limit(120s)
   with_tool(() => {
-    // A long text is split on all cores, however few its stitches.
-    scenarios.write_file("long", "#{" ".repeat(1 << 21)}\n{stars}")
+    scenarios.write_file("long", long_stars())
     expect run_command("split long -o a --backing checks").exit_code == 0
     expect read_file_bytes("a") == splitter.file_of(chart.parse(stars), :checks)
     check_all_or_nothing("split long -o a")
