@@ -10,7 +10,7 @@ None.
 4. No loop is dropped, and nothing is knitted on air. In each row, the needles in work are exactly the charted stitches, and each is knitted once on each bed.
 5. No other order of the yarns would need fewer empty moves.
 6. A chart with a mistake in its form, or a damaged pass file, is refused with the place of the fault, and never knitted as something else.
-7. My chart is never overwritten, and I never get half a pass file.
+7. `split` never replaces a file unless it's empty, a pass file or a PNG, and I never get half a pass file.
 8. A chart with no gap line gives the same passes, text and picture as it did before pieces could be shaped, as fast.
 9. Without `--repeat`, every chart gives the same passes, text and picture as it did before that option, as fast.
 
@@ -28,7 +28,8 @@ None.
 - The numbers in `--repeat` may have leading zeros, so `01x01` is `1x1`.
 - Spaces at the end of a line, blank lines after the last row, CR LF and a byte-order mark are ignored. A blank line among the rows is refused.
 - `split` only draws a preview if `--preview` is given. It saves the passes first, so if the preview fails, they're still saved and the exit code isn't 0, and an older preview stays. Its summary goes to standard error.
-- `split` won't write over a file that has the line `chart`, unless it's a pass file or a PNG, nor over one that it can't read. It replaces any other.
+- `split` won't write over a file that it can't read (exit code 3). A file that a name such as /dev/stdout leads to is judged like any other, so `-o /dev/stdout >> notes.txt` is refused.
+- If a file that may not be replaced turns up at the preview's name once the passes are being saved, it's refused as usual, but the passes stay saved.
 - The preview shows the back turned over, and `replay --back` charts it as seen through the front. A large fabric is drawn with smaller stitches, down to one pixel each.
 - The preview shows the background at each gap, and the stitches along a shaped edge are whole. It and the summary have the chart's full width.
 - A preview is its picture: the size, the palette and every pixel. How it's compressed may change between versions.

@@ -10,6 +10,9 @@ Splits a multicolor sweater chart into packed needle selections, one for each pa
 
 `--backing` is `birdseye` (the default), `stripes` or `checks`. An input can be `-`, for standard input. The exit code is 1 for a bad chart or pass file, 2 for a bad command line, unreadable input or a repeat that's too large, and 3 if output couldn't be written.
 
+## Your files
+**An output only replaces a file that's empty, a pass file or a PNG.** Those two are known by their first bytes, so a damaged one can be replaced. For any other file, `split` exits with 2 and saves neither output. It looks before it starts, and again just before each output takes its name. Pipes and devices are simply written to.
+
 ## A chart
     # Comments may come before the line "chart".
     yarn o #f4efe2 left
@@ -174,6 +177,6 @@ The simulated machine knits each batch of every split before it's written. If an
 - The moves that the machine made of what's written add up to the plan's. The summary has the machine's counts.
 
 ## What's only tested
-All that the proofs don't cover, and also refusing a bad chart or a damaged file with the place of the fault, the listing, the preview, never overwriting a chart, noticing an input that changes while it's read, and saving safely through a crash.
+All that the proofs don't cover, and also refusing a bad chart or a damaged file with the place of the fault, the listing, the preview, which files may be replaced, noticing an input that changes while it's read, and saving safely through a crash.
 
 The tests compare the passes, the printed text, the faults and the preview's pixels with those of plain versions ([src/plain.tests](src/plain.tests), [src/preview.tests](src/preview.tests)), on real, generated and damaged input. They compare a repeat's passes, summary and preview with those of the pasted chart. They compare the number of moves with a search of every order of four yarns. Scripts also knit the built program's files with a separate reader, in Python, and run a million rows through it, with and without shaping, and repeats of the largest size.

@@ -1,14 +1,14 @@
-// The knitpass command. This is the only module that opens or saves files.
+// The knitpass command.
 import cli
 import cores
-import file_changes
 import io
 import system
 import ./backing { Backing }
 import ./chart { Chart, Invalid }
+import ./failure { Failure }
+import ./output { Output }
 import ./pace { Pace }
 import ./pass_file { Damaged }
-import ./png
 import ./preview
 import ./printer { View }
 import ./schedule { Counts }
@@ -44,11 +44,6 @@ SplitOptions is cli.Cli {
   repeat as "--repeat AxU"
 }
 
-const one_output = "--out and --preview are the same file"
-
-// Each case holds the message for the user.
-type Failure = bad_input(Text) | cannot_start(Text) | write_failed(Text)
-
 // `stat` says which file it is, even if standard input was redirected from it.
 data Input { source: Source, stat: io.Stat? }
 
@@ -66,69 +61,21 @@ fn open_path_or_stdin(file: Path?) -> Input {
   Input { source: Source.of(redirected), stat }
 }
 
-fn stat_output(path: Path) -> io.Stat? {
-  io.stat(path) catch e { fail Failure.write_failed("{e}") }
-}
+fn SplitOptions.passes(self) -> Output { Output { path: @out.path(), option: "--out" } }
 
-fn refuse_overwrite(kept: io.Stat?, output: Path, message: Str) {
-  if kept is some(file) and stat_output(output) is some(target) and file.is_same_file(target) {
-    fail Failure.cannot_start(message)
-  }
-}
-
-// A chart is known by what's in it, since nothing says which file a pipe was fed from.
-fn refuse_chart(output: Path, option: Str) {
-  if stat_output(output)?.kind != :file { return }
-
-  is_chart = holds_chart(output) catch e { fail Failure.write_failed("{e}") }
-  if is_chart {
-    fail Failure.cannot_start("{option} would overwrite a chart")
-  }
-}
-
-// One with mistakes counts too. An earlier output doesn't, though any bytes may turn up in it.
-fn holds_chart(path: Path) -> Bool {
-  var file = io.reader(path)
-  _ = file.fill(max(pass_file.magic.size, png.magic.size))
-  start = file.buffered()
-  if start.starts_with(pass_file.magic) or start.starts_with(png.magic) { return false }
-
-  while file.read_line() is some(line) {
-    if chart.opens_rows(line) { return true }
-  }
-
-  false
-}
-
-// What's written to anything else, such as a pipe, can't be taken back.
-fn is_plain_file(path: Path) -> Bool {
-  stat = io.stat_no_follow(path) catch e { fail Failure.write_failed("{e}") }
-  stat is none or stat?.kind == :file
-}
-
-// `name` is the path as it was typed.
-data Output { path: Path, name: Text }
-
-fn save(output: Output, bytes: [u8]) {
-  // `io.save` spares a copy of the bytes, but in these two folders it isn't all or nothing.
-  path = output.path
-  is_ordinary = not ["/dev/", "/sys/"].any(folder => output.name.starts_with(folder))
-  if is_ordinary and is_plain_file(path) {
-    io.save(path, bytes) catch e { fail Failure.write_failed("{e}") }
-  } else {
-    io.save_or_print(path, add => add(bytes)) catch e { fail Failure.write_failed("{e}") }
-  }
+fn SplitOptions.picture(self) -> Output? {
+  Output { path: (try @preview).path(), option: "--preview" }
 }
 
 fn split_chart(file: cli.FileOrDash, options: SplitOptions) {
   input = open_input(file)
-  out = options.out.path()
-  refuse_overwrite(input.stat, out, "--out is the chart itself")
-  refuse_chart(out, "--out")
-  if options.preview?.path() is some(path) {
-    refuse_overwrite(input.stat, path, "--preview is the chart itself")
-    refuse_chart(path, "--preview")
-    refuse_overwrite(stat_output(out), path, one_output)
+  out = options.passes()
+  out.refuse_same_file(input.stat, "--out is the chart itself")
+  out.refuse_users_file()
+  if options.picture() is some(picture) {
+    picture.refuse_same_file(input.stat, "--preview is the chart itself")
+    picture.refuse_users_file()
+    out.refuse_one_file(picture)
   }
 
   if options.repeat != tiling.once {
@@ -172,22 +119,20 @@ fn split_own_text(take text: List<u8>, options: SplitOptions) {
 fn split_tidy(text: Source, options: SplitOptions) {
   design = Sheet.of(text)
   pace = Pace(text.size())
-  out = Output { path: options.out.path(), name: options.out.text() }
+  out = options.passes()
   var counts = Counts {}
-  if pace.is_shared and options.preview is none and is_plain_file(out.path) {
-    file_changes.save_by_writer(out.path, (edit writer) => {
+  if pace.is_shared and options.preview is none and out.is_replaced() {
+    out.replace((edit writer) => {
       counts = splitter.split(text, design, options.backing, pace, bytes => writer.add(bytes))
-    }) catch io.Error(e) {
-      fail Failure.write_failed("{e}")
-    }
+    })
   } else {
     var passes = List<u8>()
     passes.reserve(text.size())
     counts = splitter.split(text, design, options.backing, pace, bytes => passes.extend(bytes))
-    if options.preview is some(picture) {
-      save_with_preview(passes, out, Output { path: picture.path(), name: picture.text() })
+    if options.picture() is some(picture) {
+      save_with_preview(passes, out, picture)
     } else {
-      save(out, passes)
+      out.save(passes)
     }
   }
 
@@ -197,19 +142,22 @@ fn split_tidy(text: Source, options: SplitOptions) {
 }
 
 fn save_with_preview(take passes: List<u8>, out: Output, picture: Output) {
+  // A file may have turned up there during a long split.
+  picture.refuse_users_file()
+
   // Another core draws while this one waits for the disk.
   made = Source.memory(passes)
   cores.at_most(2)
   results = cores.map([Job.save_passes, Job.draw], job => {
     if job is :draw { return draw(made) }
-    if made is :memory(bytes) { save(out, bytes) }
+    if made is :memory(bytes) { out.save(bytes) }
     none
   })
 
   // Two names for a new file can only be told from two files once it exists.
-  refuse_overwrite(stat_output(out.path), picture.path, one_output)
+  out.refuse_one_file(picture)
   drawn = results[1] else fail Failure.write_failed("the preview is too large for a PNG file")
-  save(picture, drawn)
+  picture.save(drawn)
 }
 
 type Job = save_passes | draw

@@ -53,8 +53,7 @@ test "the chart is never overwritten" with scenarios {
 
 test "nor is one that comes by a pipe" with scenarios {
   with_tool(() => {
-    expect run_command("split - -o stars", input: stars)
-      == CommandResult { exit_code: 2, stderr: "knitpass: --out would overwrite a chart\n" }
+    expect run_command("split - -o stars", input: stars) == refusal("--out")
     expect read_file("stars") == stars
   })
 }
@@ -139,19 +138,14 @@ test "no output replaces any chart, wherever the input comes from" (
   })
 }
 
-test "an output replaces a file that isn't a chart, even if it has that word" with scenarios {
+test "an output replaces an earlier one, even if that has the line \"chart\"" with scenarios {
   with_tool(() => {
     passes = splitter.file_of(chart.parse(stars), :birdseye)
     expect run_command("split stars -o a -p a.png").exit_code == 0
     picture = read_file_bytes("a.png") else panic("no preview was saved")
 
     // Any bytes may turn up in a selection, or among compressed pixels.
-    before = each(
-      concat([passes, "\nchart\n"]),
-      concat([picture, "\nchart\n"]),
-      concat(["a chart\ncharts\n"]),
-      List<u8>(),
-    )
+    before = each(concat([passes, "\nchart\n"]), concat([picture, "\nchart\n"]), List<u8>())
 
     for name in ["a", "a.png"] { scenarios.write_file(name, before) }
     expect run_command("split stars -o a -p a.png").exit_code == 0
