@@ -13,6 +13,8 @@ Splits a multicolor sweater chart into packed needle selections, one for each pa
 ## Your files
 **An output only replaces a file that's empty, a pass file or a PNG.** Those two are known by their first bytes, so a damaged one can be replaced. For any other file, `split` exits with 2 and saves neither output. It looks before it starts, and again just before each output takes its name. Pipes and devices are simply written to.
 
+**Let a chart finish saving before you split it.** If a file's size or time changes while `split` reads it, `split` stops with 2 and saves nothing, or reads it again if it's no more than 4 KB. But nothing in a chart says that it's half saved, and one long write in place sets the time only as it begins. So a write that's already under way when `split` starts can be missed, and then old and new rows are knitted as a mix, with exit code 0. So can one in the same tick of the disk's clock as the write before it, and one that puts the time back. Saving under another name and then renaming is always safe.
+
 ## A chart
     # Comments may come before the line "chart".
     yarn o #f4efe2 left
