@@ -332,6 +332,33 @@ test "the preview never overwrites the chart or the passes" with scenarios {
   })
 }
 
+// What a command leaves in these files when it runs alone.
+fn files_after(command: Str, names: [Str]) -> List<List<u8>?> {
+  expect run_command(command).exit_code == 0
+  names.map(name => read_file_bytes(name))
+}
+
+test "a split that's overtaken by another doesn't leave a picture of other passes" with scenarios {
+  set_time_limit(120s)
+  with_tool(() => {
+    scenarios.write_file("winter", samples.winter)
+    stripes = "split winter --out a --preview a.png --backing stripes"
+    checks = "split winter --out a --preview a.png --backing checks"
+    pairs = [stripes, checks].map(command => files_after(command, ["a", "a.png"]))
+    for_each_operation(operation => {
+      (_, second) = sim.pause_at_file_operation(
+        operation,
+        1m,
+        () => run_command(stripes),
+        _ => run_command(checks),
+      )
+
+      expect pairs.has([read_file_bytes("a"), read_file_bytes("a.png")])
+      second is not none
+    })
+  })
+}
+
 // Two versions of a chart differ in their colors and in every row, so a mix is neither of them.
 fn version(color: Str, motif: Str, height: Size) -> Chart {
   chart.parse("yarn a #{color}\nyarn b #ffffff\nchart\n{"{motif.repeat(25)}\n".repeat(height)}")
