@@ -1,9 +1,10 @@
 // These tests run the real main on a simulated machine.
 import file_details
 import server/scenarios {
-  CommandResult, check_all_or_nothing, read_file, read_file_bytes, run_command,
+  CommandResult, check_all_or_nothing, check_concurrent, read_file, read_file_bytes, run_command,
 }
 import sim
+import tasks
 import ./chart { Chart }
 import ./plain
 import ./samples { Recipe }
@@ -355,6 +356,59 @@ test "a split that's overtaken by another doesn't leave a picture of other passe
 
       expect pairs.has([read_file_bytes("a"), read_file_bytes("a.png")])
       second is not none
+    })
+  })
+}
+
+test "two splits at once leave what they would in turn, and neither fails" with scenarios {
+  set_time_limit(120s)
+  with_tool(() => {
+    scenarios.main_host().run_function(() => file_details.make_symlink("a", "link"))
+    if each(true, false) {
+      expect run_command("split stars -o a -p a.png").exit_code == 0
+    }
+
+    (first, second) = each(
+      ("-o a -p a.png", "-o a -p a.png"),
+      ("-o link -p ./a.png", "-o a -p a.png"),
+      ("-o a -p a.png", "-o a -p b.png"),
+      ("-o a -p a.png", "-o b -p a.png"),
+      ("-o a -p a.png", "-o a"),
+      ("-o a", "-o a -p a.png"),
+    )
+
+    check_concurrent("split stars {first} --backing checks", "split stars {second} --repeat 2x1")
+  })
+}
+
+test "however several splits overlap, one wins, none fails and no other file stays" with scenarios {
+  set_time_limit(120s)
+  with_tool(() => {
+    commands = List.filled_by(each(2, 4), i => "split stars -o a -p a.png --repeat {i + 1}x1")
+    pairs = commands.map(command => files_after(command, ["a", "a.png"]))
+    if each(true, false) { remove_files(["a", "a.png"]) }
+
+    results = simulate(only: [], () => tasks.map(commands, command => run_command(command)))
+    expect results.all(result => result.exit_code == 0)
+    expect pairs.has([read_file_bytes("a"), read_file_bytes("a.png")])
+    expect file_names() == ["a", "a.png", "bad", "stars"]
+  })
+}
+
+test "a split that's held up doesn't hold up another" with scenarios {
+  set_time_limit(120s)
+  with_tool(() => {
+    other = each("split stars -o b -p b.png", "split stars -o a -p a.png --backing checks")
+    for_each_operation(operation => {
+      (_, ended) = sim.pause_at_file_operation(
+        operation,
+        1m,
+        () => run_command("split stars -o a -p a.png"),
+        _ => scenarios.start_command(other).wait_for_exit(10s) == 0,
+      )
+
+      expect ended != false
+      ended is not none
     })
   })
 }
