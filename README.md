@@ -13,6 +13,8 @@ Splits a multicolor sweater chart into packed needle selections, one for each pa
 ## Your files
 **An output only replaces a file that's empty, a pass file or a PNG.** Those two are known by their first bytes, so a damaged one can be replaced. For any other file, `split` exits with 2 and saves neither output. It looks before it starts, and again just before each output takes its name. Pipes and devices are simply written to.
 
+**Splits to the same `--out` and `--preview` may run at once.** When they've all ended with 0, the passes and the picture are from one of them. None waits for another, and there's no lock file. A split that finds that just one of its two files has been replaced saves that one again.
+
 **Let a chart finish saving before you split it.** If a file's size or time changes while `split` reads it, `split` stops with 2 and saves nothing, or reads it again if it's no more than 4 KB. But nothing in a chart says that it's half saved, and one long write in place sets the time only as it begins. So a write that's already under way when `split` starts can be missed, and then old and new rows are knitted as a mix, with exit code 0. So can one in the same tick of the disk's clock as the write before it, and one that puts the time back. Saving under another name and then renaming is always safe.
 
 ## A chart
@@ -179,6 +181,6 @@ The simulated machine knits each batch of every split before it's written. If an
 - The moves that the machine made of what's written add up to the plan's. The summary has the machine's counts.
 
 ## What's only tested
-All that the proofs don't cover, and also refusing a bad chart or a damaged file with the place of the fault, the listing, the preview, which files may be replaced, noticing an input that changes while it's read, and saving safely through a crash.
+All that the proofs don't cover, and also refusing a bad chart or a damaged file with the place of the fault, the listing, the preview, which files may be replaced, splits that run at once, noticing an input that changes while it's read, and saving safely through a crash.
 
 The tests compare the passes, the printed text, the faults and the preview's pixels with those of plain versions ([src/plain.tests](src/plain.tests), [src/preview.tests](src/preview.tests)), on real, generated and damaged input. They compare a repeat's passes, summary and preview with those of the pasted chart. They compare the number of moves with a search of every order of four yarns. Scripts also knit the built program's files with a separate reader, in Python, and run a million rows through it, with and without shaping, and repeats of the largest size.

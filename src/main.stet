@@ -6,7 +6,7 @@ import system
 import ./backing { Backing }
 import ./chart { Chart, Invalid }
 import ./failure { Failure }
-import ./output { Output }
+import ./output { Output, Saved }
 import ./pace { Pace }
 import ./pass_file { Damaged }
 import ./preview
@@ -147,10 +147,11 @@ fn save_with_preview(take passes: List<u8>, out: Output, picture: Output) {
 
   // Another core draws while this one waits for the disk.
   made = Source.memory(passes)
+  :memory(bytes) = made else panic("the passes are in memory")
   cores.at_most(2)
   results = cores.map([Job.save_passes, Job.draw], job => {
     if job is :draw { return draw(made) }
-    if made is :memory(bytes) { out.save(bytes) }
+    out.save(bytes)
     none
   })
 
@@ -158,6 +159,7 @@ fn save_with_preview(take passes: List<u8>, out: Output, picture: Output) {
   out.refuse_one_file(picture)
   drawn = results[1] else fail Failure.write_failed("the preview is too large for a PNG file")
   picture.save(drawn)
+  output.keep_together(Saved { output: out, bytes }, Saved { output: picture, bytes: drawn })
 }
 
 type Job = save_passes | draw

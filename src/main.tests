@@ -200,7 +200,7 @@ test "a file is replaced just if it's empty, or starts as passes or a PNG do" (
 }
 
 fn file_names() -> List<Text> {
-  scenarios.main_host().edit_disk(disk => disk.files.keys().sorted())
+  scenarios.main_host().run_function(() => io.list_names(".") catch e { panic("{e}") })
 }
 
 // Runs the command once for each of its file operations. `run` gets that operation's number, and
@@ -386,12 +386,13 @@ test "however several splits overlap, one wins, none fails and no other file sta
   with_tool(() => {
     commands = List.filled_by(each(2, 4), i => "split stars -o a -p a.png --repeat {i + 1}x1")
     pairs = commands.map(command => files_after(command, ["a", "a.png"]))
+    names = file_names()
     if each(true, false) { remove_files(["a", "a.png"]) }
 
     results = simulate(only: [], () => tasks.map(commands, command => run_command(command)))
     expect results.all(result => result.exit_code == 0)
     expect pairs.has([read_file_bytes("a"), read_file_bytes("a.png")])
-    expect file_names() == ["a", "a.png", "bad", "stars"]
+    expect file_names() == names
   })
 }
 
@@ -410,6 +411,22 @@ test "a split that's held up doesn't hold up another" with scenarios {
       expect ended != false
       ended is not none
     })
+  })
+}
+
+test "a split needs no lock, and needn't be able to read what it saves" with scenarios {
+  with_tool(() => {
+    command = "split stars -o a -p a.png"
+    pair = files_after(command, ["a", "a.png"])
+    remove_files(["a", "a.png"])
+    scenarios.main_host().edit_disk((edit disk) => {
+      disk.has_flock = false
+      disk.fixed_mode = each(0o644, 0o200)
+    })
+
+    expect run_command(command).exit_code == 0
+    scenarios.main_host().edit_disk((edit disk) => { disk.ignores_modes = true })
+    expect [read_file_bytes("a"), read_file_bytes("a.png")] == pair
   })
 }
 

@@ -3,6 +3,7 @@
 import file_changes { Writer }
 import io
 import system { Disk }
+import tasks
 import ./failure { Failure }
 import ./pass_file
 import ./png
@@ -15,8 +16,19 @@ fn is_expendable(start: [u8]) -> Bool {
   start.is_empty() or start.starts_with(pass_file.magic) or start.starts_with(png.magic)
 }
 
+fn failed(error: io.Error) -> Failure { :write_failed("{error}") }
+
 fn Output.stat(self) -> io.Stat? {
-  io.stat(@path) catch e { fail Failure.write_failed("{e}") }
+  io.stat(@path) catch e { fail failed(e) }
+}
+
+// Returns none unless it's an ordinary file that may be read.
+fn Output.open(self) -> io.File? {
+  if @stat()?.kind != :file { return none }
+
+  io.open(@path) catch e {
+    if e.reason is :missing | :denied { return none } else { fail failed(e) }
+  }
 }
 
 pub fn Output.refuse_same_file(self, kept: io.Stat?, message: Str) {
@@ -26,14 +38,23 @@ pub fn Output.refuse_same_file(self, kept: io.Stat?, message: Str) {
 }
 
 pub fn Output.refuse_one_file(self, other: Output) {
-  other.refuse_same_file(@stat(), "{@option} and {other.option} are the same file")
+  // Another split may replace this file, and its next file could then get the same number, unless
+  // this one is held open.
+  held = @open()
+  stat = if held is some(file) {
+    file.stat() catch e { fail failed(e) }
+  } else {
+    @stat()
+  }
+
+  other.refuse_same_file(stat, "{@option} and {other.option} are the same file")
 }
 
 pub fn Output.refuse_users_file(self) {
   if @stat()?.kind != :file { return }
 
   var start = List.filled(max(pass_file.magic.size, png.magic.size), u8(0))
-  size = io.open(@path).read_at(0, edit start) catch e { fail Failure.write_failed("{e}") }
+  size = io.open(@path).read_at(0, edit start) catch e { fail failed(e) }
   if not is_expendable(start[..size]) {
     fail Failure.cannot_start("{@option} would overwrite a file that is neither passes nor a PNG")
   }
@@ -42,7 +63,7 @@ pub fn Output.refuse_users_file(self) {
 // Whether it's saved all or nothing, by a hidden file that's renamed. What's written to anything
 // else, such as a pipe or a redirected /dev/stdout, can't be taken back.
 pub fn Output.is_replaced(self) -> Bool {
-  stat = io.stat_no_follow(@path) catch e { fail Failure.write_failed("{e}") }
+  stat = io.stat_no_follow(@path) catch e { fail failed(e) }
   match stat?.kind else :file {
     :file => true
     :link => (@stat()?.kind else :file) == :file and Disk.save_target(@path) is :other(_)
@@ -53,7 +74,7 @@ pub fn Output.is_replaced(self) -> Bool {
 pub fn Output.save(self, bytes: [u8]) {
   if @is_replaced() { return @replace((edit writer) => writer.add(bytes)) }
 
-  io.save_or_print(@path, add => add(bytes)) catch e { fail Failure.write_failed("{e}") }
+  io.save_or_print(@path, add => add(bytes)) catch e { fail failed(e) }
 }
 
 // For an output that `is_replaced`.
@@ -66,6 +87,53 @@ pub fn Output.replace<E>(self, fill: fn(edit Writer) fails E | io.Error) {
     writer.sync()
     @refuse_users_file()
   }) catch io.Error(e) {
-    fail Failure.write_failed("{e}")
+    fail failed(e)
   }
+}
+
+// An output, and what this split has saved there.
+pub data Saved { output: read Output, bytes: [u8] }
+
+// Makes sure that two outputs end up from one split, though others may be saving to the same names.
+// `last` is the one that was saved second.
+//
+// After each save, a split that finds its own bytes there, and another's in the other file, saves
+// that one again. So whichever split makes the very last save has seen that both files are its own.
+// This takes no lock, since some folders can't have one, and a split that's held up would keep it.
+pub fn keep_together(first: Saved, last: Saved) {
+  if not first.output.is_replaced() or not last.output.is_replaced() { return }
+
+  var older = first, newer = last, patience = 2ms
+  while is_mixed(older, newer) {
+    // Two splits that each have one of the files mustn't trade them forever.
+    patience = min(patience * 2, 1s)
+    _ = tasks.sleep(Duration.from_ms(Random.below(patience.ms())))
+    if not is_mixed(older, newer) { return }
+
+    first.output.refuse_one_file(last.output)
+    older.output.save(older.bytes)
+    swap(edit older, edit newer)
+  }
+}
+
+fn is_mixed(older: Saved, newer: Saved) -> Bool {
+  older.is_overtaken() and not newer.is_overtaken()
+}
+
+// Whether the file now has other bytes.
+fn Saved.is_overtaken(self) -> Bool {
+  file = @output.open() else return false
+  {
+    if file.size() != @bytes.size { return true }
+
+    var buffer = List.filled(min(@bytes.size, 1 << 17), u8(0)), at = 0
+    for part in @bytes.chunks(1 << 17) {
+      if buffer[..file.read_at(at, edit buffer)] != part { return true }
+      at += part.size
+    }
+  } catch e {
+    fail failed(e)
+  }
+
+  false
 }
