@@ -70,3 +70,35 @@ for kind in SIGNALS:
     split = start("long -o saved/passes")
     wait_until(split, is_saving)
     stop(split, kind)
+
+    # While the passes are saved and the preview is drawn, and then while it's only drawn.
+    for is_ready in [is_saving, lambda: not is_old()]:
+        split = start("long -o saved/passes -p saved/picture")
+        wait_until(split, is_ready)
+        stop(split, kind)
+
+    # Under nohup, or after a script's &.
+    split = start("long -o saved/passes", ignored=[kind])
+    wait_until(split, is_saving)
+    split.send_signal(kind)
+    split.communicate()
+    assert split.returncode == 0 and os.listdir("saved") == ["passes"] and not is_old()
+
+# While it waits for input, or for a pipe's reader.
+write_chart("short", b"ab", [b"abba"])
+os.mkfifo("pipe")
+unfinished, _writer = os.pipe()
+for kind in SIGNALS:
+    for arguments in ["- -o saved/passes", "pipe -o saved/passes", "short -o pipe -p saved/picture"]:
+        split = start(arguments, stdin=unfinished)
+        time.sleep(0.1)
+        stop(split, kind)
+
+# One row of this lace takes seconds to split.
+symbols = bytes(range(34, 127))
+lace = bytearray(stitches(symbols, 15_000_000))
+lace[2::3] = b"!" * 5_000_000
+write_chart("wide", symbols, [lace], b"gap !\n")
+split = start("wide -o saved/passes")
+time.sleep(0.5)
+stop(split, signal.SIGINT)
