@@ -14,6 +14,7 @@ None.
 8. A chart with no gap line gives the same passes, text and picture as it did before pieces could be shaped, as fast.
 9. Without `--repeat`, every chart gives the same passes, text and picture as it did before that option, as fast.
 10. Once splits to the same `--out` and `--preview` have all ended with 0, the passes and the picture are from one of them. None fails because of another.
+11. After Ctrl-C, SIGTERM or SIGHUP, no temporary file stays, and each output is the old one or a whole new one.
 
 ## Other rules
 - Only the yarns that a row shows on the front make a pass in it. Each makes one, across the whole machine, and "fewest empty moves" is among the orders of those passes.

@@ -15,6 +15,10 @@ Splits a multicolor sweater chart into packed needle selections, one for each pa
 
 **Splits to the same `--out` and `--preview` may run at once.** When they've all ended with 0, the passes and the picture are from one of them. None waits for another, and there's no lock file. A split that finds that just one of its two files has been replaced saves that one again.
 
+**Ctrl-C, SIGTERM and SIGHUP leave no temporary file,** and each output is the old one or a whole new one. So new passes may be left beside an old preview. The program ends by that signal within about a second, unless the signal is ignored, as under `nohup`.
+
+A harder kill also leaves each output old or whole, but may leave a hidden file beside it, named like `.NAME.….saving~` and as large as the output. That goes for SIGKILL, Ctrl-\, a crash, a power cut, and a second Ctrl-C before the first has taken effect. It's safe to delete once no split is running, and the next split to that name usually does.
+
 **Let a chart finish saving before you split it.** If a file's size or time changes while `split` reads it, `split` stops with 2 and saves nothing, or reads it again if it's no more than 4 KB. But nothing in a chart says that it's half saved, and one long write in place sets the time only as it begins. So a write that's already under way when `split` starts can be missed, and then old and new rows are knitted as a mix, with exit code 0. So can one in the same tick of the disk's clock as the write before it, and one that puts the time back. Saving under another name and then renaming is always safe.
 
 ## A chart
@@ -134,7 +138,7 @@ On four cores, with the text going to a file:
 
 Most of a panel's time goes on starting the program and waiting for the disk, and most of the long chart's on writing. Each section takes some time of its own, so a million rows of lace, with 140 in each, take 2 s to split.
 
-Long files are handled in pieces, on all cores. Input from a pipe is held in memory, and so is a repeated piece, or a chart whose rows don't all end alike, as when some have trailing spaces. So are the passes, if they get a preview or don't go straight to an ordinary file. The preview is compressed from its stitches, without drawing its pixels ([src/bands.stet](src/bands.stet)).
+Long files are handled in pieces, on all cores. Input from a pipe is held in memory, and so is a repeated piece, or a chart whose rows don't all end alike, as when some have trailing spaces. So are the passes, if they get a preview, don't go to an ordinary file, or have rows so wide that splitting them would hold up Ctrl-C (from about 2 million stitches in two yarns, or 240,000 in 93). The preview is compressed from its stitches, without drawing its pixels ([src/bands.stet](src/bands.stet)).
 
 ## What's proved
 These are about the code that the program runs, for any width and any number of yarns. `stet prove --list-claims` has their exact words. A *batch* is some rows that are split together, and a *casting* is the columns that a row casts on and off.
@@ -181,6 +185,6 @@ The simulated machine knits each batch of every split before it's written. If an
 - The moves that the machine made of what's written add up to the plan's. The summary has the machine's counts.
 
 ## What's only tested
-All that the proofs don't cover, and also refusing a bad chart or a damaged file with the place of the fault, the listing, the preview, which files may be replaced, splits that run at once, noticing an input that changes while it's read, and saving safely through a crash.
+All that the proofs don't cover, and also refusing a bad chart or a damaged file with the place of the fault, the listing, the preview, which files may be replaced, splits that run at once, stopping at a signal, noticing an input that changes while it's read, and saving safely through a crash.
 
 The tests compare the passes, the printed text, the faults and the preview's pixels with those of plain versions ([src/plain.tests](src/plain.tests), [src/preview.tests](src/preview.tests)), on real, generated and damaged input. They compare a repeat's passes, summary and preview with those of the pasted chart. They compare the number of moves with a search of every order of four yarns. Scripts also knit the built program's files with a separate reader, in Python, and run a million rows through it, with and without shaping, and repeats of the largest size.

@@ -1,6 +1,5 @@
 // The knitpass command.
 import cli
-import cores
 import io
 import system
 import ./backing { Backing }
@@ -121,9 +120,17 @@ fn split_tidy(text: Source, options: SplitOptions) {
   pace = Pace(text.size())
   out = options.passes()
   var counts = Counts {}
-  if pace.is_shared and options.preview is none and out.is_replaced() {
-    out.replace((edit writer) => {
-      counts = splitter.split(text, design, options.backing, pace, bytes => writer.add(bytes))
+  is_streamed = pace.is_shared and options.preview is none and splitter.has_short_rounds(design)
+  if is_streamed and out.is_replaced() {
+    out.save_with((edit writer, watch) => {
+      counts = splitter.split(
+        text,
+        design,
+        options.backing,
+        pace,
+        () => watch.check(),
+        bytes => writer.add(bytes),
+      )
     })
   } else {
     var passes = List<u8>()
@@ -145,24 +152,16 @@ fn save_with_preview(take passes: List<u8>, out: Output, picture: Output) {
   // A file may have turned up there during a long split.
   picture.refuse_users_file()
 
-  // Another core draws while this one waits for the disk.
   made = Source.memory(passes)
   :memory(bytes) = made else panic("the passes are in memory")
-  cores.at_most(2)
-  results = cores.map([Job.save_passes, Job.draw], job => {
-    if job is :draw { return draw(made) }
-    out.save(bytes)
-    none
-  })
+  png = out.save_beside(bytes, () => draw(made))
 
   // Two names for a new file can only be told from two files once it exists.
   out.refuse_one_file(picture)
-  drawn = results[1] else fail Failure.write_failed("the preview is too large for a PNG file")
+  drawn = png else fail Failure.write_failed("the preview is too large for a PNG file")
   picture.save(drawn)
   output.keep_together(Saved { output: out, bytes }, Saved { output: picture, bytes: drawn })
 }
-
-type Job = save_passes | draw
 
 // Returns none if the picture is too large.
 fn draw(passes: Source) -> List<u8>? {

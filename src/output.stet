@@ -1,5 +1,6 @@
 // Saves what `split` makes. No other module writes a file.
 
+import cores
 import file_changes { Writer }
 import io
 import system { Disk }
@@ -7,6 +8,7 @@ import tasks
 import ./failure { Failure }
 import ./pass_file
 import ./png
+import ./signals { Watch }
 
 // `option` is the one that named it.
 pub data Output { path: Path, option: Text }
@@ -72,19 +74,94 @@ pub fn Output.is_replaced(self) -> Bool {
 }
 
 pub fn Output.save(self, bytes: [u8]) {
-  if @is_replaced() { return @replace((edit writer) => writer.add(bytes)) }
+  if not @is_replaced() { return @send(bytes) }
 
+  signals.hold_back(watch => @replace_by(bytes, watch))
+}
+
+// For an output that `is_replaced`. `fill` has to check its watch often, since the hidden file is
+// only removed once it has failed.
+pub fn Output.save_with<E>(self, fill: fn(edit Writer, Watch) fails E | io.Error) {
+  signals.hold_back(watch => @replace(watch, (edit writer) => fill(edit writer, watch)))
+}
+
+// Runs `draw` on another core meanwhile.
+pub fn Output.save_beside<E: Copy>(
+  self,
+  bytes: [u8],
+  draw: concurrent fn() -> List<u8>? fails E,
+) -> List<u8>? {
+  if cores.count() == 1 {
+    @save(bytes)
+    return draw()
+  }
+
+  with Easel = Canvas {} {
+    if @is_replaced() {
+      signals.hold_back(watch => beside(draw, () => {
+        @replace_by(bytes, watch) catch e {
+          wait_for_picture(watch)
+          fail e
+        }
+
+        wait_for_picture(watch)
+      }))
+    } else {
+      beside(draw, () => @send(bytes))
+    }
+
+    Easel.collect()
+  }
+}
+
+// Carries the picture from the core that drew it.
+locked port Easel = Canvas { put, is_done, collect }
+
+type Canvas { png: List<u8>? = none, has_ended: Bool = false }
+
+const drawn = tasks.Notify.new()
+
+fn Canvas.put(edit self, take png: List<u8>?) {
+  (@png, @has_ended) = (png, true)
+  drawn.wake_all()
+}
+
+fn Canvas.is_done(self) -> Bool { @has_ended }
+
+fn Canvas.collect(edit self) -> List<u8>? { @png.take() }
+
+// A map might draw on this core, which has to be free to notice a signal.
+fn beside<E: Copy>(draw: concurrent fn() -> List<u8>? fails E, save: concurrent fn() fails E) {
+  cores.each(2, core => if core == 0 { save() } else { Easel.put(draw()) })
+}
+
+// Drawing can't be stopped, so once the hidden file is gone, a signal ends the program from here.
+fn wait_for_picture(watch: Watch) {
+  watch.cancel(() => { _ = drawn.wait_until(() => Easel.is_done()) })
+  watch.obey()
+}
+
+fn Output.send(self, bytes: [u8]) {
   io.save_or_print(@path, add => add(bytes)) catch e { fail failed(e) }
 }
 
-// For an output that `is_replaced`.
-pub fn Output.replace<E>(self, fill: fn(edit Writer) fails E | io.Error) {
+fn Output.replace_by(self, bytes: [u8], watch: Watch) {
+  @replace(
+    watch,
+    (edit writer) => for part in bytes.chunks(1 << 20) {
+      watch.check()
+      writer.add(part)
+    },
+  )
+}
+
+fn Output.replace<E>(self, watch: Watch, fill: fn(edit Writer) fails E | io.Error) {
   file_changes.save_by_writer(@path, (edit writer) => {
     fill(edit writer)
 
     // Someone may have saved a file at this name meanwhile, so look again when all that's left to
     // do is the rename.
-    writer.sync()
+    watch.cancel(() => writer.sync())
     @refuse_users_file()
   }) catch io.Error(e) {
     fail failed(e)

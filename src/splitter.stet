@@ -16,12 +16,19 @@ import ./unpack { Face }
 
 const batches_per_round = 16
 
+// Whether each round of `split` takes only a fraction of a second, though it has whole rows. At
+// worst, a stitch takes as long to back as to select in ten passes.
+pub fn has_short_rounds(design: Sheet) -> Bool {
+  design.width <= 25_000_000 / (design.yarns.size + 10)
+}
+
 // Gives `add` a whole pass file in order. If the text turns out to be untidy, it's only a part.
 pub fn split<E>(
   text: Source,
   design: Sheet,
   pattern: Backing,
   pace: Pace,
+  before_round: fn() fails E = carry_on,
   add: nonblocking fn([u8]) fails E,
 ) -> Counts {
   header = Header {
@@ -47,6 +54,7 @@ pub fn split<E>(
   // time.
   var batches = List<Rows>(), packed = List<Passes>(), waiting = List<Passes>()
   for start in 0..header.height by round_rows {
+    before_round()
     count = min(round_rows, header.height - start).ceil_div(batch_rows)
     batches.truncate(count)
     batches.grow_to(count, Rows {})
@@ -81,6 +89,8 @@ pub fn split<E>(
   add(output.checksum.le_bytes())
   output.counts
 }
+
+pub fn carry_on() {}
 
 // A batch's moves. They knit its rows if everything is where `before` has it.
 data Passes {

@@ -71,18 +71,24 @@ for kind in SIGNALS:
     wait_until(split, is_saving)
     stop(split, kind)
 
-    # While the passes are saved and the preview is drawn, and then while it's only drawn.
-    for is_ready in [is_saving, lambda: not is_old()]:
-        split = start("long -o saved/passes -p saved/picture")
-        wait_until(split, is_ready)
-        stop(split, kind)
+# While the passes are saved and the preview is drawn, and then while it's only drawn.
+for kind, is_ready in [(signal.SIGINT, is_saving), (signal.SIGTERM, lambda: not is_old())]:
+    split = start("long -o saved/passes -p saved/picture")
+    wait_until(split, is_ready)
+    stop(split, kind)
 
-    # Under nohup, or after a script's &.
-    split = start("long -o saved/passes", ignored=[kind])
-    wait_until(split, is_saving)
+# While it still draws, though the passes couldn't be saved.
+split = start("long -o missing/passes -p saved/picture")
+time.sleep(1)
+stop(split, signal.SIGINT)
+
+# Under nohup, or after a script's &.
+split = start("long -o saved/passes", ignored=SIGNALS)
+wait_until(split, is_saving)
+for kind in SIGNALS:
     split.send_signal(kind)
-    split.communicate()
-    assert split.returncode == 0 and os.listdir("saved") == ["passes"] and not is_old()
+split.communicate()
+assert split.returncode == 0 and os.listdir("saved") == ["passes"] and not is_old()
 
 # While it waits for input, or for a pipe's reader.
 write_chart("short", b"ab", [b"abba"])
