@@ -135,3 +135,15 @@ test "a gap is paper on both faces, and the stitch above it is whole" {
   expect color_at(picture, 2 * margin + 2, margin + 1, scale) == paper
   expect picture.pixels.count(pixel => pixel != 0) == 6 * scale.width * scale.height
 }
+
+fn looks_alike(first: [u8; 3], second: [u8; 3]) -> Bool {
+  [0, 1, 2].all(i => (Int(first[i]) - Int(second[i])).abs() < 32)
+}
+
+test "a gray yarn doesn't look like the gap beside it" {
+  file = plain.split(chart.parse("yarn g #8a8d91\ngap .\nchart\ng.\ngg"), :birdseye)
+  picture = picture_of(file, one_pixel)
+  yarn = color_at(picture, margin, margin, one_pixel)
+  expect yarn == [0x8a, 0x8d, 0x91]
+  expect not looks_alike(color_at(picture, margin + 1, margin, one_pixel), yarn)
+}
