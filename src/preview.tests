@@ -1,5 +1,5 @@
 import ./backing { Backing }
-import ./chart { Chart }
+import ./chart { Chart, Symbol, Yarn }
 import ./deflate
 import ./plain { Fabric }
 import ./png { Picture }
@@ -146,4 +146,53 @@ test "a gray yarn doesn't look like the gap beside it" {
   yarn = color_at(picture, margin, margin, one_pixel)
   expect yarn == [0x8a, 0x8d, 0x91]
   expect not looks_alike(color_at(picture, margin + 1, margin, one_pixel), yarn)
+}
+
+const gray: [u8; 3] = [0x8a, 0x8d, 0x91]
+
+// Checks the background of a fabric that lists these colors and shows the first, and returns it.
+fn checked_background(colors: [[u8; 3]], is_shaped: Bool, scale: Scale) -> [u8; 3] {
+  design = Chart {
+    yarns: List.filled_by(colors.size, i => {
+      Yarn { symbol: Symbol(u8('~' - i)), color: colors[i], start: :left }
+    }),
+    gap: if is_shaped { '!' } else { none },
+    width: 1,
+    height: 1,
+    cells: ['~'],
+  }
+
+  background = color_at(picture_of(plain.split(design, :birdseye), scale), 0, 0, scale)
+  if is_shaped and scale == one_pixel and colors.any(color => looks_alike(color, gray)) {
+    expect not colors.any(color => looks_alike(color, background))
+  } else {
+    expect background == gray
+  }
+
+  background
+}
+
+test "the background is gray, unless a gap of one pixel would look like a yarn" (
+  others: List<[u8; 3]>,
+  offsets: [i8; 3],
+  place: u8,
+) {
+  var colors = copy others.first_items(92), grayish = gray
+  for i in 0..3 { grayish[i] = u8(Int(gray[i]) + Int(offsets[i]) % 40) }
+  colors.insert(Int(place) % (colors.size + 1), grayish)
+  for scale in every_scale {
+    for is_shaped in [true, false] { _ = checked_background(colors, is_shaped, scale) }
+  }
+}
+
+test "a yarn is near the gray up to a difference of 31" {
+  var color = gray
+  level = each(0..3)
+  color[level] = u8(Int(gray[level]) + each(-32, -31, 31, 32))
+  _ = checked_background([color], true, one_pixel)
+}
+
+test "a background is found even if each new yarn takes the last one" {
+  var colors: List<[u8; 3]> = [gray]
+  for _ in 0..93 { colors.push(checked_background(colors, true, one_pixel)) }
 }
