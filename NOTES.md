@@ -12,7 +12,7 @@ None.
 6. A chart with a mistake in its form, or a damaged pass file, is refused with the place of the fault, and never knitted as something else.
 7. `split` never replaces a file unless it's empty, a pass file or a PNG, and I never get half a pass file.
 8. A chart with no gap line gives the same passes, text and picture as it did before pieces could be shaped, as fast.
-9. Without `--repeat`, every chart gives the same passes, text and picture as it did before that option, as fast.
+9. Every chart gives the same passes and text as it did in earlier versions, as fast. Its picture is the same too, but for the background that keeps a gray yarn from looking like a gap.
 10. Once splits to the same `--out` and `--preview` have all ended with 0, the passes and the picture are from one of them. None fails because of another.
 11. After Ctrl-C, SIGTERM or SIGHUP, no temporary file stays, and each output is the old one or a whole new one.
 

@@ -90,6 +90,8 @@ Each section is backed only by the yarns that it shows, so shoulders that have t
 
 `-` is a column that's cast off, and `+` one that's cast on.
 
+The preview's background is the gray `#8a8d91`. From about 1,150 by 1,150 stitches, each stitch is one pixel with no shading. If such a chart has a gap line and lists a yarn near that gray, it gets a background that's near none of its yarns. Colors are *near* if their red, green and blue each differ by less than 32.
+
 ## Repeating a motif
 `split --repeat AxU` knits the chart A times across and U times up, as one piece. A and U are from 1 to 10000. This is [examples/motif.chart](examples/motif.chart):
 

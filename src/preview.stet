@@ -1,5 +1,6 @@
 // Draws a knitted fabric: its front on the left, and its back on the right, turned over.
 
+import arrays
 import ./bands { Bands, Stitch, margin }
 import ./chart { Yarn }
 import ./fabric
@@ -22,6 +23,15 @@ const comfortable_pixels = 32_000_000
 
 const paper: [u8; 3] = [0x8a, 0x8d, 0x91]
 
+// Two colors are near if their red, green and blue each differ by less than this.
+const apart = 32
+
+// No color is near two of these 125, and there are fewer yarns, so one is always near none.
+const spare_papers: List<[u8; 3]> = List.filled_by(
+  125,
+  i => arrays.map([i / 25, i / 5 % 5, i % 5], step => u8(step * (2 * apart - 1))),
+)
+
 // PNG can't describe a picture with a side of 2^31 pixels.
 pub data TooLarge {}
 
@@ -43,7 +53,7 @@ fn draw(file: Source, checked: Survey, scale: Scale) -> List<u8> {
   shades = min(8, 255 / yarns.size)
 
   // The gap is no yarn, so it keeps the paper's ink.
-  var palette: List<[u8; 3]> = [paper], inks = [u8(0); 256]
+  var palette: List<[u8; 3]> = [paper_for(checked.header, scale)], inks = [u8(0); 256]
   for yarn in yarns {
     inks[yarn.symbol] = u8(palette.size)
     for shade in 0..shades { palette.push(darken(yarn, shade, shades)) }
@@ -65,6 +75,30 @@ fn draw(file: Source, checked: Survey, scale: Scale) -> List<u8> {
   for _ in 0..margin { picture.add(blank, blank) }
 
   picture.finish()
+}
+
+// A stitch of one pixel has no shading, so only its color tells it from a gap.
+fn paper_for(header: Header, scale: Scale) -> [u8; 3] {
+  if header.gap is none or scale.width > 1 or clearance(paper, header.yarns) >= apart {
+    return paper
+  }
+
+  spare_papers.max_by(color => clearance(color, header.yarns)) else panic("there are spare papers")
+}
+
+// How far a color is from the nearest yarn's.
+fn clearance(color: [u8; 3], yarns: [Yarn]) -> Int {
+  var nearest = 255
+  for yarn in yarns {
+    var distance = 0
+    for i in 0..3 {
+      distance = max(distance, (Int(color[i]) - Int(yarn.color[i])).abs())
+    }
+
+    nearest = min(nearest, distance)
+  }
+
+  nearest
 }
 
 // Shade 0 is the yarn's own color, and the last is a little over half as bright.

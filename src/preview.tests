@@ -48,10 +48,10 @@ expect scale_for(1_000_000).width == 4
 expect scale_for(1_000_000_000).width == 1
 
 // The plain version, which sets every pixel.
-fn plain_draw(fabric: Fabric, scale: Scale) -> Picture {
+fn plain_draw(fabric: Fabric, scale: Scale, background: [u8; 3] = gray) -> Picture {
   Chart { yarns, width, height, .. } = fabric.front
   shades = min(8, 255 / yarns.size)
-  var palette: List<[u8; 3]> = [paper], brightest = [u8(0); 256]
+  var palette: List<[u8; 3]> = [background], brightest = [u8(0); 256]
   for yarn in yarns {
     brightest[yarn.symbol] = u8(palette.size)
     for shade in 0..shades { palette.push(darken(yarn, shade, shades)) }
@@ -122,9 +122,11 @@ test "a shaped piece's pixels match the plain version's" (
   pattern: Backing,
   scale: u8,
 ) {
-  file = plain.split(recipe.shaped(), pattern)
+  design = recipe.shaped()
+  file = plain.split(design, pattern)
   size = every_scale[scale % 4]
-  expect picture_of(file, size) == plain_draw(plain.replay(file), size)
+  background = checked_background(design.yarns.map(yarn => yarn.color), true, size)
+  expect picture_of(file, size) == plain_draw(plain.replay(file), size, background)
 }
 
 test "a gap is paper on both faces, and the stitch above it is whole" {
