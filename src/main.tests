@@ -431,6 +431,23 @@ test "a split needs no lock, and needn't be able to read what it saves" with sce
   })
 }
 
+test "splits at once agree even in a folder that can be written but not read" with scenarios {
+  set_time_limit(120s)
+  with_tool(() => {
+    scenarios.main_host().run_function(() => {
+      io.make_folders("drop")
+      file_details.chmod("drop", 0o300)
+    })
+
+    outputs: [Str] = ["drop/a", "drop/a.png"]
+    commands = [1, 2].map(up => "split stars -o drop/a -p drop/a.png --repeat 1x{up}")
+    pairs = commands.map(command => files_after(command, outputs))
+    results = simulate(only: [], () => tasks.map(commands, command => run_command(command)))
+    expect results.all(result => result.exit_code == 0)
+    expect pairs.has(outputs.map(name => read_file_bytes(name)))
+  })
+}
+
 test "a signal at any moment ends a split, and leaves each file old or whole" with scenarios {
   set_time_limit(120s)
   with_tool(() => {
