@@ -1,10 +1,10 @@
 # Reviews
 
 ## Second review of shaping and `--repeat`, 2027-01-07
-No bug was found. This one looked where the review below didn't, and that one's three questions are still open.
+No bug was found. This one looked where the review below didn't, and that one's three questions were still open.
 
 ### For the owner to decide
-No rule forbids any of these, and each was seen.
+No rule forbade any of these, and each was seen. The first three have since been fixed.
 - **Two splits at once can leave one's passes beside the other's preview.** Split examples/winter.chart with `--backing stripes` and with `checks` at the same time, to the same `-o` and `-p`. Both always exited with 0 and both files were whole, but in 57 tries of 200 the picture showed the backing that the passes don't knit. Splits to one file could take turns.
 - **An interrupted split leaves a large hidden file.** Ctrl-C, 0.08 s into a million rows of 420 stitches, left 190 MB in `.p.af63ed4c8602096f.saving~`, beside `-o p`. SIGTERM and SIGHUP did likewise. The next split to `p` removed it, but one to another name didn't. It could be removed on the way out.
 - **In a large preview, a yarn of the background's gray looks like a gap.** From about 1,150 by 1,150 stitches, each is one pixel with no shading, so `#8a8d91` is exactly the background. The background could be chosen to differ from the yarns.
@@ -24,7 +24,7 @@ No rule forbids any of these, and each was seen.
 No bug was found.
 
 ### For the owner to decide
-NOTES.md allows each of these, and each was seen.
+NOTES.md allowed each of these, and each was seen. The first has since been fixed, and the owner has settled the others as the program behaves now.
 - **A chart whose line `chart` isn't recognized can be overwritten.** With two charts in a folder, `knitpass split -o *.chart` replaces the first with passes, and exits with 0, if that one has `Chart` for `chart`, was saved as UTF-16, or ends its lines with CR alone. `split` would refuse to knit such a chart, but it's still someone's drawing. It could replace only pass files, PNGs and empty files.
 - **A chart that's already being saved in place can be knitted as a mix.** Overwrite a million rows of `a`, 420 wide, with as many of `b` in one write, and start `split` 2 ms later. In six tries of six it exited with 0, and about a third of the rows were `a`. A chart of 300 rows was never mixed. It could read the chart a second time before it saves, at some cost in speed.
 - **A shaped motif that can't stand on its own top row isn't repeated up.** That's the open question in NOTES.md. The refusals, with their lines and columns, agreed with the outline of the pasted chart.
