@@ -1,6 +1,5 @@
 // Draws a knitted fabric: its front on the left, and its back on the right, turned over.
 
-import arrays
 import ./bands { Bands, Stitch, margin }
 import ./chart { Yarn }
 import ./fabric
@@ -27,10 +26,10 @@ const paper: [u8; 3] = [0x8a, 0x8d, 0x91]
 const apart = 32
 
 // No color is near two of these 125, and there are fewer yarns, so one is always near none.
-const spare_papers: List<[u8; 3]> = List.filled_by(
-  125,
-  i => arrays.map([i / 25, i / 5 % 5, i % 5], step => u8(step * (2 * apart - 1))),
-)
+const spare_levels: [u8; 5] = [0, 63, 126, 189, 252]
+
+const spare_papers: List<[u8; 3]> =
+  List.filled_by(125, i => [spare_levels[i / 25], spare_levels[i / 5 % 5], spare_levels[i % 5]])
 
 // PNG can't describe a picture with a side of 2^31 pixels.
 pub data TooLarge {}
