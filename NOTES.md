@@ -1,7 +1,7 @@
 # Notes
 
 ## Open questions about the spec
-None.
+- **May `-o /dev/stdout >> notes.txt` add to a file that's neither passes nor a PNG?** It doesn't replace the file, but it would spoil a chart just as well. So for now, a file that such a name leads to is judged like any other, and refused.
 
 ## Rules that must always hold
 1. Every front stitch is knitted exactly once, in its charted color.
@@ -30,7 +30,7 @@ None.
 - The numbers in `--repeat` may have leading zeros, so `01x01` is `1x1`.
 - Spaces at the end of a line, blank lines after the last row, CR LF and a byte-order mark are ignored. A blank line among the rows is refused.
 - `split` only draws a preview if `--preview` is given. It saves the passes first, so if the preview fails, they're still saved and the exit code isn't 0, and an older preview stays. Its summary goes to standard error.
-- `split` won't write over a file that it can't read (exit code 3). A file that a name such as /dev/stdout leads to is judged like any other, so `-o /dev/stdout >> notes.txt` is refused.
+- `split` won't write over a file that it can't read (exit code 3).
 - If a file that may not be replaced turns up at the preview's name once the passes are being saved, it's refused as usual, but the passes stay saved.
 - The preview shows the back turned over, and `replay --back` charts it as seen through the front. A large fabric is drawn with smaller stitches, down to one pixel each.
 - The preview shows the background at each gap, and the stitches along a shaped edge are whole. It and the summary have the chart's full width.

@@ -190,3 +190,5 @@ The simulated machine knits each batch of every split before it's written. If an
 All that the proofs don't cover, and also refusing a bad chart or a damaged file with the place of the fault, the listing, the preview, which files may be replaced, splits that run at once, stopping at a signal, noticing an input that changes while it's read, and saving safely through a crash.
 
 The tests compare the passes, the printed text, the faults and the preview's pixels with those of plain versions ([src/plain.tests](src/plain.tests), [src/preview.tests](src/preview.tests)), on real, generated and damaged input. They compare a repeat's passes, summary and preview with those of the pasted chart. They compare the number of moves with a search of every order of four yarns. Scripts also knit the built program's files with a separate reader, in Python, and run a million rows through it, with and without shaping, and repeats of the largest size.
+
+On a simulated machine, a split is paused before each of its file operations, to run another split, send a signal, or put a file at its output's name. Scripts try splits at once, and signals, on the built program too.
