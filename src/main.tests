@@ -762,3 +762,85 @@ test "a section on air at a join is reported where it was written" with scenario
     expect run_command("split - -o a --repeat 3x1", input: input).exit_code == 0
   })
 }
+
+const cuff = "\u{feff}# A cuff\r\nyarn o #F4EFE2\r\nyarn u #00ff00\r\nyarn x #24467a\r\n\r\n"
+  + "chart\r\noooo  \r\nxoox\r\noxxo\r\n\r\n"
+
+test "a chart from Windows is split, and a yarn that it never uses makes no pass" with scenarios {
+  with_tool(() => {
+    scenarios.write_file("cuff.chart", cuff)
+    expect run_command("split cuff.chart --out cuff.passes --backing stripes")
+      == CommandResult { stderr: "4 x 3 stitches, 5 passes, 2 empty moves\n" }
+    expect run_command("list cuff.passes") == CommandResult {
+      stdout: """
+        yarn o #f4efe2 left
+        yarn u #00ff00 right
+        yarn x #24467a left
+        row 1
+          > o B.bf
+          < empty
+          > x .Bfb
+        row 2
+          < o bfB.
+          > empty
+          < x fb.B
+        row 3
+          > o BBBB
+
+        """,
+    }
+  })
+}
+
+const hook = "yarn a #ffffff\ngap .\nchart\na..\naaa\na.a\n"
+
+test "a command that fails saves nothing, and leaves the chart as it was" with scenarios {
+  with_tool(() => {
+    (command, exit_code, message) = each(
+      ("split cuff.chart --out ./cuff.chart", 2, "--out is the chart itself"),
+      ("replay cuff.chart", 1, "cuff.chart: byte 0: this isn't a pass file"),
+      (
+        "split hook.chart --out missing/hook.passes --preview hook.png",
+        3,
+        "\"missing/hook.passes\": no such file or folder",
+      ),
+      // The chart's fault is reported before any trouble with the output.
+      (
+        "split hook.chart --out missing/hook.passes --repeat 2x2",
+        1,
+        "hook.chart: line 6: the section that starts in column 3 has no stitch beneath it when the chart is repeated up, so that this row stands on the top row",
+      ),
+    )
+
+    scenarios.write_file("cuff.chart", cuff)
+    scenarios.write_file("hook.chart", hook)
+    names = file_names()
+    expect run_command(command) == CommandResult { exit_code, stderr: "knitpass: {message}\n" }
+    expect file_names() == names
+    expect read_file("cuff.chart") == cuff and read_file("hook.chart") == hook
+  })
+}
+
+test "a motif that can't be repeated up is repeated across, with leading zeros" with scenarios {
+  with_tool(() => {
+    scenarios.write_file("hook.chart", hook)
+    expect run_command("split hook.chart --out hook.passes --repeat 02x01")
+      == CommandResult { stderr: "6 x 3 stitches, 3 passes, 0 empty moves\n" }
+    expect run_command("list hook.passes") == CommandResult {
+      stdout: """
+        yarn a #ffffff left
+        gap .
+        row 1
+          set +.++.+
+          > a B.BB.B
+        row 2
+          set .+..+.
+          < a BBBBBB
+        row 3
+          set .--.--
+          > a B..B..
+
+        """,
+    }
+  })
+}

@@ -16,6 +16,14 @@ test $code = 2
 test "$(cat error)" = 'knitpass: --out is the chart itself'
 grep -q '^chart$' stars
 
+# A file that standard output leads to is judged like any other, even if it's only added to.
+echo 'Order more navy.' > notes
+code=0
+"$PROGRAM" split stars -o /dev/stdout >> notes 2> error || code=$?
+test $code = 2
+test "$(cat error)" = 'knitpass: --out would overwrite a file that is neither passes nor a PNG'
+test "$(cat notes)" = 'Order more navy.'
+
 # A long chart is saved as it's split. A mistake that's found late still leaves the old passes, and
 # is reported before any trouble with the output.
 { head -3 stars; yes '.x.x.xx...xxx.x..x.x.xx...xxx.x..' | head -200000; } > long
