@@ -8,7 +8,10 @@ import tasks
 import unix { SignalKind }
 import ./chart { Chart }
 import ./plain
+import ./preview
 import ./samples { Recipe }
+import ./splitter
+import ./survey
 
 const stars = "yarn . #ffffff left\nyarn x #1d3557 left\nchart\n.x.x.\nxx...\n"
 
@@ -295,7 +298,7 @@ test "list prints the moves" with scenarios {
 test "the preview is drawn from the passes that were saved" with scenarios {
   with_tool(() => {
     expect run_command("split stars -o a -p a.png --backing checks").exit_code == 0
-    passes = Source.memory(read_file_bytes("a") else panic("no passes were saved"))
+    passes = Source.of_bytes(read_file_bytes("a") else panic("no passes were saved"))
     expect read_file_bytes("a.png") == preview.to_png(passes, survey.of(passes, :knitting, Pace(1)))
   })
 }

@@ -17,9 +17,11 @@ fn file_of(moves: [u8]) -> List<u8> {
   file
 }
 
-fn read_row(file: [u8]) { _ = survey.of(:memory(copy file), :format, Pace(file.size)) }
+fn read_row(file: [u8]) {
+  _ = survey.of(Source.of_bytes(copy file), :format, Pace(file.size))
+}
 
-fn header_of(file: [u8]) -> Header { read_header(:memory(copy file)) }
+fn header_of(file: [u8]) -> Header { read_header(Source.of_bytes(copy file)) }
 
 test "each kind of step reads back" {
   var moves: List<u8> = [0, 0, 0, 0, 0b1001_0001, 0b11, row_end]
@@ -27,7 +29,7 @@ test "each kind of step reads back" {
   put_move(edit moves[2..], :right, 'x')
 
   file = file_of(moves)
-  window = Source.memory(file).window(30, file.size)
+  window = Source.of_bytes(file).window(30, file.size)
   var reader = Reader(window, header_of(file), 30)
   expect reader.next_step() is :empty(:left)
   expect reader.next_step() is :pass(Pass { from: :right, symbol: 'x', padded })

@@ -10,7 +10,7 @@ const one_pixel = Scale { width: 1, height: 1 }
 const every_scale = [scales[0], scales[1], scales[2], one_pixel]
 
 fn picture_of(file: [u8], scale: Scale) -> Picture {
-  passes = Source.memory(copy file)
+  passes = Source.of_bytes(copy file)
   png.decode(draw(passes, survey.of(passes, :knitting, samples.alone(60)), scale))
 }
 

@@ -6,7 +6,13 @@ import ./samples { Damage, Recipe, Width, outcome_of }
 import ./splitter
 
 pub fn text(file: [u8], view: View, pace: Pace = samples.alone(1000)) -> List<u8> {
-  print(:memory(copy file), view, pace, List<u8>(), (edit printed, part) => printed.extend(part))
+  print(
+    Source.of_bytes(copy file),
+    view,
+    pace,
+    List<u8>(),
+    (edit printed, part) => printed.extend(part),
+  )
 }
 
 pub fn expect_plain_text(file: [u8], piece_size: Size) {

@@ -3,7 +3,7 @@ import ./samples { Damage, Recipe }
 
 // Returns none if the text is untidy.
 fn read_whole(text: [u8], rows_at_once: Size) -> Chart? {
-  input = Source.memory(copy text)
+  input = Source.of_bytes(copy text)
   design = Sheet.of(input) catch Untidy(_) { return none }
   var cells = List<u8>(), rows = Rows {}
   for first in 0..design.height by rows_at_once {

@@ -21,15 +21,17 @@ pub fn Window.resize(edit self, size: Size) {
 }
 
 // A file is kept with its size and time from when it was opened. It can't be read once either has
-// changed, so all its parts are of one version.
-pub type Source = memory(List<u8>) | file(io.File, io.Stat)
+// changed, so all its parts are of one version. Bytes in memory can be shared without a copy.
+pub type Source = memory(Frozen<List<u8>>) | file(io.File, io.Stat)
+
+pub fn Source.of_bytes(take bytes: List<u8>) -> Source { :memory(Frozen.of(bytes)) }
 
 // A file that has no fixed size, such as a pipe or one in /proc, can only be read once.
 pub fn Source.of(take file: io.File) -> Source {
   stat = file.stat()
   if stat.kind is :file and stat.size > page { return :file(file, stat) }
 
-  :memory(file.read_all())
+  Source.of_bytes(file.read_all())
 }
 
 pub fn Source.size(self) -> Size {

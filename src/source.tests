@@ -15,7 +15,7 @@ fn on_disk(bytes: [u8]) -> Source {
 
 test "a window has the input's bytes, at its ends too" {
   bytes = List.filled_by(page + 100, i => u8(i % 251))
-  input = if each(true, false) { on_disk(bytes) } else { Source.memory(bytes) }
+  input = if each(true, false) { on_disk(bytes) } else { Source.of_bytes(bytes) }
   start = each(0, 1, slack, bytes.size - slack - 1, bytes.size)
   size = each(0, 40, 9000)
   expect input.window(start, start + size).bytes() == bytes[start..].first_items(size)

@@ -5,7 +5,7 @@ import ./samples { Recipe }
 data Split { file: List<u8>, passes: Int, empty_moves: Int }
 
 fn split_text(text: [u8], pattern: Backing, pace: Pace) -> Split {
-  input = Source.memory(copy text)
+  input = Source.of_bytes(copy text)
   var file = List<u8>()
   counts = split(input, Sheet.of(input), pattern, pace, bytes => file.extend(bytes))
   Split { file, passes: counts.passes, empty_moves: counts.empty_moves }
@@ -66,7 +66,7 @@ test "the file is the plain version's at every width up to several blocks" {
 
 // Runs the check on these moves, as if they were for this chart.
 fn check_moves(bytes: [u8], text: Str, pattern: Backing = :birdseye) -> Counts {
-  input = Source.memory(copy text.bytes)
+  input = Source.of_bytes(copy text.bytes)
   design = Sheet.of(input)
   header = Header {
     width: design.width,
@@ -75,7 +75,7 @@ fn check_moves(bytes: [u8], text: Str, pattern: Backing = :birdseye) -> Counts {
     gap: design.gap,
   }
 
-  moves = Source.memory(copy bytes).window(0, bytes.size)
+  moves = Source.of_bytes(copy bytes).window(0, bytes.size)
   var rows = Rows {}, passes = Passes { moves, before: Threading(header), after: Threading(header) }
   design.read(input, 0, design.height, edit rows)
   passes.check(design, header, pattern, rows)

@@ -7,7 +7,7 @@ const on_cores = Pace { piece_size: 300, is_shared: true }
 
 // A wrong guess only costs time, so no other test would notice one.
 fn expect_right_guesses(take passes: List<u8>) {
-  file = Source.memory(passes)
+  file = Source.of_bytes(passes)
   header = pass_file.read_header(file)
   var progress = Progress { at: header.size(), checksum: 0, threading: Threading(header) }
   for from in header.size()..file.size() - 300 by 300 {
@@ -31,7 +31,7 @@ test "a yarn that jumps across between two rows is noticed, wherever the stretch
   file.extend(">a\u{3}\n<a\u{3}\n".repeat(100))
   pass_file.put_checksum(edit file)
 
-  expect of(:memory(file), :knitting, on_cores) fails Damaged {
+  expect of(Source.of_bytes(file), :knitting, on_cores) fails Damaged {
     offset: jump,
     fault: :yarn_elsewhere,
   }
@@ -46,7 +46,7 @@ test "so is a carriage that jumps across between two rows" {
   file.extend("<b\u{3}\n>b\u{3}\n".repeat(100))
   pass_file.put_checksum(edit file)
 
-  expect of(:memory(file), :knitting, on_cores) fails Damaged {
+  expect of(Source.of_bytes(file), :knitting, on_cores) fails Damaged {
     offset: jump,
     fault: :carriage_elsewhere,
   }
@@ -67,7 +67,7 @@ test "loops that are dropped between two rows are noticed, wherever the stretche
   file.extend(">a\u{3}\n<a\u{c}\n".repeat(100))
   pass_file.put_checksum(edit file)
 
-  expect of(:memory(file), :knitting, on_cores) fails Damaged {
+  expect of(Source.of_bytes(file), :knitting, on_cores) fails Damaged {
     offset: first_end,
     fault: :missed_needle,
   }
