@@ -2,12 +2,17 @@
 
 import io
 import ./backing { Backing }
+import ./easel
 import ./failure { Failure }
-import ./output { Output, Saved }
+import ./output { Output }
+import ./overwriting
 import ./pace { Pace }
+import ./pairing { Saved }
 import ./preview
+import ./saving
 import ./schedule { Counts }
 import ./sheet { Sheet, Untidy }
+import ./signals
 import ./source { Source }
 import ./splitter
 import ./survey
@@ -27,12 +32,12 @@ pub Summary is Shown {
 
 // `chart` is the file that the chart comes from, if there is one.
 pub fn Job.check_outputs(self, chart: io.Stat?) {
-  @out.refuse_same_file(chart, "--out is the chart itself")
-  @out.refuse_users_file()
+  overwriting.refuse_chart(@out, chart)
+  overwriting.refuse_users_file(@out)
   if @picture is some(picture) {
-    picture.refuse_same_file(chart, "--preview is the chart itself")
-    picture.refuse_users_file()
-    @out.refuse_one_file(picture)
+    overwriting.refuse_chart(picture, chart)
+    overwriting.refuse_users_file(picture)
+    overwriting.refuse_same_file(@out, picture)
   }
 }
 
@@ -56,15 +61,18 @@ fn Job.split(self, text: Source) -> Summary {
 // A long chart's passes needn't be held in memory, unless the preview is drawn from them, or what's
 // written couldn't be taken back if a later row has a mistake.
 fn Job.should_stream(self, design: Sheet, pace: Pace) -> Bool {
-  pace.is_shared and @picture is none and splitter.has_short_rounds(design) and @out.is_replaced()
+  pace.is_shared
+    and @picture is none
+    and splitter.has_short_rounds(design)
+    and @out.is_saved_by_rename()
 }
 
 fn Job.save_while_splitting(self, text: Source, design: Sheet, pace: Pace) -> Counts {
   var counts = Counts {}
-  @out.save_with((edit writer, watch) => {
+  signals.hold_back(watch => saving.stream_by_rename(@out, watch, (edit writer) => {
     counts =
       splitter.split(text, design, @pattern, pace, () => watch.check(), bytes => writer.add(bytes))
-  })
+  }))
 
   counts
 }
@@ -76,7 +84,7 @@ fn Job.split_then_save(self, text: Source, design: Sheet, pace: Pace) -> Counts 
   if @picture is some(picture) {
     save_with_preview(Frozen.of(passes), @out, picture)
   } else {
-    @out.save(passes)
+    saving.save(@out, passes)
   }
 
   counts
@@ -84,15 +92,15 @@ fn Job.split_then_save(self, text: Source, design: Sheet, pace: Pace) -> Counts 
 
 fn save_with_preview(passes: Frozen<List<u8>>, out: Output, picture: Output) {
   // A file may have turned up there during a long split.
-  picture.refuse_users_file()
+  overwriting.refuse_users_file(picture)
 
-  png = out.save_beside(passes, () => draw(:memory(passes)))
+  png = easel.draw_while_saving(out, passes, () => draw(:memory(passes)))
 
   // Two names for a new file can only be told from two files once it exists.
-  out.refuse_one_file(picture)
+  overwriting.refuse_same_file(out, picture)
   drawn = png else fail Failure.write_failed("the preview is too large for a PNG file")
-  picture.save(drawn)
-  output.keep_together(
+  saving.save(picture, drawn)
+  pairing.keep_together(
     Saved { output: out, bytes: passes },
     Saved { output: picture, bytes: drawn },
   )
