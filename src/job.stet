@@ -14,7 +14,7 @@ import ./schedule { Counts }
 import ./sheet { Sheet, Untidy }
 import ./signals
 import ./source { Source }
-import ./splitter
+import ./splitter { Split }
 import ./survey
 
 // What a split was asked for. The passes go to `out`, and the preview to `picture`.
@@ -61,11 +61,13 @@ fn Job.split(self, text: Source) -> Summary {
 // A long chart's passes needn't be held in memory, unless the preview is drawn from them, or what's
 // written couldn't be taken back if a later row has a mistake.
 fn Job.should_stream(self, design: Sheet, pace: Pace) -> Bool {
-  pace.is_shared
-    and @picture is none
-    and splitter.has_short_rounds(design)
-    and @out.is_saved_by_rename()
+  pace.is_shared and @picture is none and has_short_rounds(design) and @out.is_saved_by_rename()
 }
+
+// While there's a hidden file, a signal is held back until the splitter's next round, so a long
+// round would make Ctrl-C slow. A round has whole rows, and up to this width it takes only a
+// fraction of a second. At worst, a stitch takes as long to back as to select in ten passes.
+fn has_short_rounds(design: Sheet) -> Bool { design.width <= 25_000_000 / (design.yarns.size + 10) }
 
 fn Job.save_while_splitting(self, text: Source, design: Sheet, pace: Pace) -> Counts {
   var counts = Counts {}
@@ -78,13 +80,11 @@ fn Job.save_while_splitting(self, text: Source, design: Sheet, pace: Pace) -> Co
 }
 
 fn Job.split_then_save(self, text: Source, design: Sheet, pace: Pace) -> Counts {
-  var passes = List<u8>()
-  passes.reserve(text.size())
-  counts = splitter.split(text, design, @pattern, pace, bytes => passes.extend(bytes))
+  Split { file, counts } = take splitter.split_in_memory(text, design, @pattern, pace)
   if @picture is some(picture) {
-    save_with_preview(Frozen.of(passes), @out, picture)
+    save_with_preview(Frozen.of(file), @out, picture)
   } else {
-    saving.save(@out, passes)
+    saving.save(@out, file)
   }
 
   counts

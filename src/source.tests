@@ -32,10 +32,17 @@ test "a chart that's rewritten during its split is refused" {
   input = on_disk("{legend}{"aaaa\n".repeat(2000)}")
   editor = io.open_to_write("input")
   var parts = 0
-  expect splitter.split(input, Sheet.of(input), :birdseye, samples.alone(1000), _ => {
-    parts += 1
-    if parts == 3 { editor.write_at(legend.size, "bbbb\n".repeat(2000)) }
-  }) fails Unreadable { .. }
+  expect splitter.split(
+    input,
+    Sheet.of(input),
+    :birdseye,
+    samples.alone(1000),
+    () => {},
+    _ => {
+      parts += 1
+      if parts == 3 { editor.write_at(legend.size, "bbbb\n".repeat(2000)) }
+    },
+  ) fails Unreadable { .. }
 }
 
 test "passes that change after their survey are refused" {

@@ -16,19 +16,24 @@ import ./unpack { Face }
 
 const batches_per_round = 16
 
-// Whether each round of `split` takes only a fraction of a second, though it has whole rows. At
-// worst, a stitch takes as long to back as to select in ten passes.
-pub fn has_short_rounds(design: Sheet) -> Bool {
-  design.width <= 25_000_000 / (design.yarns.size + 10)
+// A whole pass file, and how many moves it has.
+pub data Split { file: List<u8>, counts: Counts }
+
+pub fn split_in_memory(text: Source, design: Sheet, pattern: Backing, pace: Pace) -> Split {
+  var file = List<u8>()
+  file.reserve(text.size())
+  counts = split(text, design, pattern, pace, () => {}, bytes => file.extend(bytes))
+  Split { file, counts }
 }
 
 // Gives `add` a whole pass file in order. If the text turns out to be untidy, it's only a part.
+// It works in rounds of whole rows, and `before_round` can stop it by failing.
 pub fn split<E>(
   text: Source,
   design: Sheet,
   pattern: Backing,
   pace: Pace,
-  before_round: fn() fails E = carry_on,
+  before_round: fn() fails E,
   add: nonblocking fn([u8]) fails E,
 ) -> Counts {
   header = Header {
@@ -89,8 +94,6 @@ pub fn split<E>(
   add(output.checksum.le_bytes())
   output.counts
 }
-
-pub fn carry_on() {}
 
 // A batch's moves. They knit its rows if everything is where `before` has it.
 data Passes {

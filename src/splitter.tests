@@ -2,13 +2,9 @@ import ./chart { Chart }
 import ./plain
 import ./samples { Recipe }
 
-data Split { file: List<u8>, passes: Int, empty_moves: Int }
-
 fn split_text(text: [u8], pattern: Backing, pace: Pace) -> Split {
   input = Source.of_bytes(copy text)
-  var file = List<u8>()
-  counts = split(input, Sheet.of(input), pattern, pace, bytes => file.extend(bytes))
-  Split { file, passes: counts.passes, empty_moves: counts.empty_moves }
+  split_in_memory(input, Sheet.of(input), pattern, pace)
 }
 
 pub fn file_of(design: Chart, pattern: Backing) -> List<u8> {
@@ -28,8 +24,7 @@ test "a whole file, worked by hand" {
       ['<', 'x', 0b1111_1111, 0b11, '\n'],
       u32(0xa7d535ac).le_bytes(),
     ]),
-    passes: 3,
-    empty_moves: 1,
+    counts: Counts { passes: 3, empty_moves: 1 },
   }
 }
 
@@ -45,8 +40,8 @@ test "the file is the plain version's" (
   expect split.file == plain.split(design, pattern)
 
   moves = plain.list(split.file).lines().filter(line => line.starts_with("  "))
-  expect split.empty_moves == moves.count(line => line[4..] == "empty".bytes)
-  expect split.passes == moves.size - split.empty_moves
+  expect split.counts.empty_moves == moves.count(line => line[4..] == "empty".bytes)
+  expect split.counts.passes == moves.size - split.counts.empty_moves
 }
 
 test "a real chart's file is the plain version's" {
