@@ -30,8 +30,8 @@ pub spec fn Backing.turn_at(self, row_number: Int, yarns: Int, x: Int) -> Int {
 }
 
 // Sets each of `back`'s needles to the symbol of the yarn that knits it. This is the plain version.
-// The program packs from a `Repeat`, and checks a row of each batch against this. `back` may be
-// just the section that starts in column `start`.
+// The program packs from a `PackedBacking`, and checks a row of each batch against this. `back` may
+// be just the section that starts in column `start`.
 pub fn Backing.fill_row(self, row_number: Size, symbols: [u8], edit back: [u8], start: Size = 0) {
   require not symbols.is_empty()
   claim every symbol in back { symbols.has(symbol) }
@@ -42,7 +42,7 @@ pub fn Backing.fill_row(self, row_number: Size, symbols: [u8], edit back: [u8], 
     back[x] = symbols[(first_turn + (start + x) / @run) % symbols.size]
   }
 
-  // That's one whole repeat, and each copy doubles it.
+  // That's one whole period, and each copy doubles it.
   while filled < back.size {
     count = min(filled, back.size - filled)
     back.copy_items(0, filled, count)
@@ -58,7 +58,7 @@ pub const block = 32
 // In either direction, a yarn knits `run` needles in every `period`, so its passes only differ in
 // their phase. In the block for phase p, stitch i's even bit is set if (i + p) % period < run. The
 // phase moves on by `step` with each block, and is `mirror` - p from the other end of the row.
-pub type Repeat {
+pub type PackedBacking {
   pub readonly pattern: Backing,
   pub readonly yarns: Size,
   pub readonly width: Size,
@@ -71,7 +71,7 @@ pub type Repeat {
   claim @step == 4 * block % @period and @mirror == (@pattern.run - @width).floor_mod(@period)
   claim are_packed(@blocks, @period, @pattern.run)
 
-pub fn Repeat.new(pattern: Backing, yarns: Size, width: Size) -> Repeat {
+pub fn PackedBacking.new(pattern: Backing, yarns: Size, width: Size) -> PackedBacking {
   require yarns > 0
   claim result.pattern == pattern and result.yarns == yarns and result.width == width
 
@@ -86,7 +86,7 @@ pub fn Repeat.new(pattern: Backing, yarns: Size, width: Size) -> Repeat {
   }
 
   mirror = (pattern.run - width).floor_mod(period)
-  Repeat { pattern, yarns, width, period, step: 4 * block % period, mirror, blocks }
+  PackedBacking { pattern, yarns, width, period, step: 4 * block % period, mirror, blocks }
 }
 
 fn pack_block(phase: Size, period: Size, run: Int) -> [u8; block] {
@@ -128,33 +128,37 @@ inline fn set_even_bit(edit packed: [u8; block], stitch: Int) {
 }
 
 // One backing, for rows of each number of yarns from one up.
-pub type Repeats { pub readonly pattern: Backing, pub readonly width: Size, by_count: List<Repeat> }
-  claim every i, repeat in @by_count {
-    repeat.pattern == @pattern and repeat.width == @width and repeat.yarns == i + 1
+pub type PackedBackings {
+  pub readonly pattern: Backing,
+  pub readonly width: Size,
+  by_count: List<PackedBacking>,
+}
+  claim every i, backing in @by_count {
+    backing.pattern == @pattern and backing.width == @width and backing.yarns == i + 1
   }
 
-pub fn Repeats.new(pattern: Backing, most_yarns: Size, width: Size) -> Repeats {
+pub fn PackedBackings.new(pattern: Backing, most_yarns: Size, width: Size) -> PackedBackings {
   claim result.pattern == pattern and result.width == width
 
-  Repeats {
+  PackedBackings {
     pattern,
     width,
-    by_count: List.filled_by(most_yarns, i => Repeat(pattern, i + 1, width)),
+    by_count: List.filled_by(most_yarns, i => PackedBacking(pattern, i + 1, width)),
   }
 }
 
-pub inline fn Repeats.for_row(self, yarns: Size) -> read Repeat {
+pub inline fn PackedBackings.for_row(self, yarns: Size) -> read PackedBacking {
   claim result.pattern == @pattern and result.width == @width and result.yarns == yarns
 
   @by_count[yarns - 1]
 }
 
-pub spec fn Repeat.turn_at(self, first_turn: Int, x: Int) -> Int {
+pub spec fn PackedBacking.turn_at(self, first_turn: Int, x: Int) -> Int {
   (first_turn + x / @pattern.run) % @yarns
 }
 
 // Which of the row's yarns, counting in the order of the legend, has the leftmost back needle.
-pub inline fn Repeat.first_turn(self, row_number: Size) -> Size {
+pub inline fn PackedBacking.first_turn(self, row_number: Size) -> Size {
   claim result < @yarns
   claim every x in 0..@width {
     @turn_at(result, x) == @pattern.turn_at(row_number, @yarns, x)
@@ -175,7 +179,7 @@ pub spec fn Share.has(self, stitch: Int) -> Bool { is_in_run(@phase + stitch, @p
 
 pub spec fn Share.phase_of(self, number: Int) -> Int { (@phase + 4 * block * number) % @period }
 
-pub inline fn Repeat.share(self, first_turn: Size, turn: Size, from: Side) -> Share {
+pub inline fn PackedBacking.share(self, first_turn: Size, turn: Size, from: Side) -> Share {
   proved require first_turn < @yarns, turn < @yarns
 
   // A yarn gets just the needles that the pattern gives it, in either direction.

@@ -128,15 +128,15 @@ fn Bands.lay_out(edit self) {
   @pattern.stretches = [front, back]
 
   var sums = Sums {}
-  gap = Sums { size: margin * @stitch.width }
+  margin_sums = Sums { size: margin * @stitch.width }
   for y in 0..@stitch.height {
-    sums = sums.then(Sums.of([png.up_filter])).then(gap)
+    sums = sums.then(Sums.of([png.up_filter])).then(margin_sums)
     for face in @pattern.stretches {
       for part in face {
         sums = sums.then(@pattern.cells[part.look].sums[y].repeated(part.end - part.start))
       }
 
-      sums = sums.then(gap)
+      sums = sums.then(margin_sums)
     }
   }
 
@@ -206,11 +206,11 @@ simd fn take_steps_turned(inks: [u8], edit above: [u8], edit steps: [u8]) {
 
 // A step is added once in each of its stitch's columns, so its share of the sums is linear.
 fn Bands.band_sums(self) -> Sums {
-  gap = Sums { size: margin }
-  var steps = gap
+  margin_sums = Sums { size: margin }
+  var steps = margin_sums
   for face in @steps {
     for part in face[..@width].chunks(4096) { steps = steps.then(sums_of(part)) }
-    steps = steps.then(gap)
+    steps = steps.then(margin_sums)
   }
 
   columns = @stitch.width

@@ -1,4 +1,4 @@
-import ./backing { Backing, Repeat }
+import ./backing { Backing, PackedBacking }
 import ./plain
 import ./samples { Recipe }
 
@@ -12,7 +12,7 @@ fn selection(
   y: Size,
 ) -> List<u8> {
   var needles = Needles(front.size), out = List.filled(selection_size(front.size) + block, u8(0xff))
-  back = Repeat(pattern, symbols.size, front.size)
+  back = PackedBacking(pattern, symbols.size, front.size)
   edge = List.filled(slack, symbols[turn])
   share = back.share(back.first_turn(y), turn, from)
   needles.select(concat([edge, front, edge]), symbols[turn], from, share, edit out)

@@ -2,7 +2,7 @@
 
 part proofs/packer
 
-import ./backing { Backing, Repeats, Share }
+import ./backing { Backing, PackedBackings, Share }
 import ./bits { bit_of, is_set }
 import ./chart { Side, Symbol, Yarn }
 import ./needles { Needles }
@@ -10,7 +10,7 @@ import ./pass_file
 import ./planner { Order, Planner, passes_for }
 import ./schedule { Plan }
 import ./shaper { Shaper }
-import ./sheet { Rows, Sheet }
+import ./sheet { Batch, Sheet }
 import ./source { Window, slack }
 import ./yarn_set { Place, YarnSet }
 
@@ -93,7 +93,7 @@ spec fn Row.moves(self, order: Order) -> [u8] { @first_moves(order, order.moves)
 
 spec fn Row.bytes(self, order: Order) -> [u8] { @casting() + @moves(order) }
 
-spec fn row_of(design: Sheet, batch: Rows, pattern: Backing, number: Int) -> Row {
+spec fn row_of(design: Sheet, batch: Batch, pattern: Backing, number: Int) -> Row {
   require 0 <= number < batch.yarns.size
 
   Row {
@@ -109,7 +109,7 @@ spec fn row_of(design: Sheet, batch: Rows, pattern: Backing, number: Int) -> Row
 
 spec fn first_rows(
   design: Sheet,
-  batch: Rows,
+  batch: Batch,
   pattern: Backing,
   start: Planner,
   count: Int,
@@ -126,15 +126,21 @@ spec fn first_rows(
 // Another core may have read the rows, so each is fetched this many bytes before it's needed.
 const fetch_ahead = 4096
 
-pub simd fn pack(design: Sheet, batch: Rows, planned: Plan, repeats: Repeats, edit moves: Window) {
-  require repeats.width == design.width
+pub simd fn pack(
+  design: Sheet,
+  batch: Batch,
+  planned: Plan,
+  backings: PackedBackings,
+  edit moves: Window,
+) {
+  require backings.width == design.width
 
   proved require planned.counts.are_for(planned.planner, batch.yarns)
 
   // It writes just the castings that the outline needs and the moves that were planned, and every
   // bit of each selection is right.
   claim moves.bytes()
-    == first_rows(design, batch, repeats.pattern, planned.planner, batch.yarns.size)
+    == first_rows(design, batch, backings.pattern, planned.planner, batch.yarns.size)
 
   size = needles.selection_size(design.width)
 
@@ -149,10 +155,10 @@ pub simd fn pack(design: Sheet, batch: Rows, planned: Plan, repeats: Repeats, ed
   // Each call is compiled by itself, so a chart with no gap line doesn't pay for shaping.
   edit out = moves.padded[slack..]
   written = if design.gap is some(gap) {
-    shaped = Shaper(design.width, gap, design.yarns, repeats.pattern)
-    pack_rows(design, batch, planned.planner, repeats, shaped, edit out)
+    shaped = Shaper(design.width, gap, design.yarns, backings.pattern)
+    pack_rows(design, batch, planned.planner, backings, shaped, edit out)
   } else {
-    pack_rows(design, batch, planned.planner, repeats, none, edit out)
+    pack_rows(design, batch, planned.planner, backings, none, edit out)
   }
 
   moves.resize(written)
@@ -161,23 +167,23 @@ pub simd fn pack(design: Sheet, batch: Rows, planned: Plan, repeats: Repeats, ed
 // Returns how many bytes it wrote.
 inline fn pack_rows(
   design: Sheet,
-  batch: Rows,
+  batch: Batch,
   start: Planner,
-  repeats: Repeats,
+  backings: PackedBackings,
   take shaped: Shaper?,
   edit out: [u8],
 ) -> Size {
-  proved require repeats.width == design.width, is_for(shaped, design, repeats.pattern)
+  proved require backings.width == design.width, is_for(shaped, design, backings.pattern)
   claim result <= out.size
-    and out[..result] == first_rows(design, batch, repeats.pattern, start, batch.yarns.size)
+    and out[..result] == first_rows(design, batch, backings.pattern, start, batch.yarns.size)
 
   var course = start, bed = Needles(design.width), at: Size = 0
   var fetched = batch.window.padded.size
   for number, yarns in batch.yarns {
     invariant course == start.after(batch.yarns[..number]) and bed.width == design.width
     invariant at <= out.size
-      and out[..at] == first_rows(design, batch, repeats.pattern, start, number)
-    invariant is_for(shaped, design, repeats.pattern)
+      and out[..at] == first_rows(design, batch, backings.pattern, start, number)
+    invariant is_for(shaped, design, backings.pattern)
 
     while fetched > (batch.yarns.size - 1 - number) * design.stride - fetch_ahead {
       fetched -= 64
@@ -193,7 +199,7 @@ inline fn pack_rows(
       batch,
       number,
       course.plan_row(yarns),
-      repeats,
+      backings,
       shaped,
       edit bed,
       edit out,
@@ -207,7 +213,7 @@ inline fn pack_rows(
 // Writes the row's casting, if it has one, and spells it out for its passes.
 inline fn begin_shaped_row(
   design: Sheet,
-  batch: Rows,
+  batch: Batch,
   number: Size,
   edit shaped: Shaper,
   edit out: [u8],
@@ -236,10 +242,10 @@ inline fn begin_shaped_row(
 
 inline fn pack_row(
   design: Sheet,
-  batch: Rows,
+  batch: Batch,
   number: Size,
   order: Order,
-  repeats: Repeats,
+  backings: PackedBackings,
   shaped: Shaper?,
   edit bed: Needles,
   edit out: [u8],
@@ -248,17 +254,17 @@ inline fn pack_row(
   proved require number < batch.yarns.size,
     at <= out.size,
     bed.width == design.width,
-    repeats.width == design.width
+    backings.width == design.width
   proved require is_within(order, batch.yarns[number])
-  spec charted = row_of(design, batch, repeats.pattern, number)
-  proved require is_for(shaped, design, repeats.pattern)
+  spec charted = row_of(design, batch, backings.pattern, number)
+  proved require is_for(shaped, design, backings.pattern)
   proved require if shaped is some(piece) { has_spelled(piece, charted) }
   claim bed.width == design.width
   claim at <= out.size and out[..at] == (old out)[..old at] + charted.moves(order)
 
   yarns = batch.yarns[number]
   row = design.padded_row(batch, number)
-  back = repeats.for_row(yarns.count())
+  back = backings.for_row(yarns.count())
   first_turn = back.first_turn(batch.first + number)
   var left = order
   for made in 0..order.moves {

@@ -112,8 +112,8 @@ test "a real chart's pixels match the plain version's" {
 }
 
 test "a stitch isn't copied from beyond the window" {
-  gap = ".".repeat(deflate.max_distance / 4 + each(-2, -1, 0))
-  design = chart.parse("yarn . #ffffff\nyarn x #000000\nchart\nx{gap}x")
+  between = ".".repeat(deflate.max_distance / 4 + each(-2, -1, 0))
+  design = chart.parse("yarn . #ffffff\nyarn x #000000\nchart\nx{between}x")
   expect_plain_pixels(design, :birdseye, scales[2])
 }
 

@@ -204,12 +204,12 @@ inline fn take_turns(pattern: Backing, number: Size, start: Size, turns: [u8], e
     back[i] = turns[turn]
   }
 
-  // Each copy doubles the repeats that are there.
+  // Each copy doubles the periods that are there.
   var filled = period
-  spec var repeats = 1
+  spec var periods = 1
   while filled < back.size {
-    // What's filled is whole repeats of the pattern, so a copy of it carries on in step.
-    invariant repeats >= 1 and filled == min(repeats * pattern.run * turns.size, back.size)
+    // What's filled is whole periods of the pattern, so a copy of it carries on in step.
+    invariant periods >= 1 and filled == min(periods * pattern.run * turns.size, back.size)
     invariant has_turns(back[..filled], pattern, number, start, turns)
 
     count = min(filled, back.size - filled)
@@ -218,10 +218,10 @@ inline fn take_turns(pattern: Backing, number: Size, start: Size, turns: [u8], e
       pattern.turn_at(number, turns.size, start + i)
         == pattern.turn_at(number, turns.size, start + i - filled)
     } by {
-      turns_repeat(pattern, number, turns.size, start + i - filled, repeats)
+      turns_repeat(pattern, number, turns.size, start + i - filled, periods)
     }
 
     filled += count
-    spec repeats = 2 * repeats
+    spec periods = 2 * periods
   }
 }

@@ -88,25 +88,25 @@ fn read_head(text: Source) -> (List<u8>, Size) {
 
 // Some rows of a chart, from the bottom up, and the yarns that each one shows. If it's shaped, the
 // window also has the row beneath them.
-pub data Rows { first: Size = 0, yarns: List<YarnSet> = [], window: Window = Window {} }
+pub data Batch { first: Size = 0, yarns: List<YarnSet> = [], window: Window = Window {} }
 
-// Row `number` of these, with a window's slack on both sides.
-pub inline fn Sheet.padded_row(self, rows: Rows, number: Int) -> [u8] {
-  start = (rows.yarns.size - 1 - number) * @stride
-  rows.window.padded[start..start + @width + 2 * slack]
+// The batch's row `number`, with a window's slack on both sides.
+pub inline fn Sheet.padded_row(self, batch: Batch, number: Int) -> [u8] {
+  start = (batch.yarns.size - 1 - number) * @stride
+  batch.window.padded[start..start + @width + 2 * slack]
 }
 
-// The row beneath row `number` of these, in a shaped chart. The bottom row has none.
-pub inline fn Sheet.row_beneath(self, rows: Rows, number: Int) -> [u8]? {
-  if rows.first + number == 0 { return none }
+// The row beneath the batch's row `number`, in a shaped chart. The bottom row has none.
+pub inline fn Sheet.row_beneath(self, batch: Batch, number: Int) -> [u8]? {
+  if batch.first + number == 0 { return none }
 
-  start = slack + (rows.yarns.size - number) * @stride
-  rows.window.padded[start..start + @width]
+  start = slack + (batch.yarns.size - number) * @stride
+  batch.window.padded[start..start + @width]
 }
 
-// The stitches of row `number` of these.
-pub spec fn Sheet.stitches(self, rows: Rows, number: Int) -> [u8] {
-  line_of(rows.window, rows.yarns.size - 1 - number, @stride, @width)
+// The stitches of the batch's row `number`.
+pub spec fn Sheet.stitches(self, batch: Batch, number: Int) -> [u8] {
+  line_of(batch.window, batch.yarns.size - 1 - number, @stride, @width)
 }
 
 spec fn line_of(window: Window, line: Int, stride: Int, width: Int) -> [u8] {
@@ -115,33 +115,33 @@ spec fn line_of(window: Window, line: Int, stride: Int, width: Int) -> [u8] {
 
 // Whether each row's set has just the yarns that it shows, and all its stitches are yarns or
 // gaps.
-pub spec fn Sheet.has_found_yarns(self, rows: Rows) -> Bool {
-  every number, shown in rows.yarns { shown.is_shown_by(@stitches(rows, number), @yarns, @gap) }
+pub spec fn Sheet.has_found_yarns(self, batch: Batch) -> Bool {
+  every number, shown in batch.yarns { shown.is_shown_by(@stitches(batch, number), @yarns, @gap) }
 }
 
-// Replaces `rows` with the `count` from row `first` up.
-pub fn Sheet.read(self, text: Source, first: Size, count: Size, edit rows: Rows) {
+// Replaces `batch` with the `count` rows from row `first` up.
+pub fn Sheet.read(self, text: Source, first: Size, count: Size, edit batch: Batch) {
   require count > 0, first + count <= @height
   claim if succeeds {
-    rows.first == first and rows.yarns.size == count and @has_found_yarns(rows)
+    batch.first == first and batch.yarns.size == count and @has_found_yarns(batch)
   }
 
   lines = count + Int(@gap is not none and first > 0)
   start = @top + (@height - first - count) * @stride
-  text.read_into(start, start + lines * @stride, edit rows.window)
-  rows.first = first
-  rows.yarns.truncate(count)
-  rows.yarns.grow_to(count, YarnSet {})
-  @find_yarns(rows.window, first == 0, edit rows.yarns)
-  if @gap is some(gap) { @check_outline(rows, gap) }
+  text.read_into(start, start + lines * @stride, edit batch.window)
+  batch.first = first
+  batch.yarns.truncate(count)
+  batch.yarns.grow_to(count, YarnSet {})
+  @find_yarns(batch.window, first == 0, edit batch.yarns)
+  if @gap is some(gap) { @check_outline(batch, gap) }
 }
 
-simd fn Sheet.check_outline(self, rows: Rows, gap: Symbol) {
-  for number, shown in rows.yarns {
+simd fn Sheet.check_outline(self, batch: Batch, gap: Symbol) {
+  for number, shown in batch.yarns {
     if shown.count() == 0 { fail Untidy {} }
 
-    row = @padded_row(rows, number)[slack..slack + @width]
-    beneath = @row_beneath(rows, number) else continue
+    row = @padded_row(batch, number)[slack..slack + @width]
+    beneath = @row_beneath(batch, number) else continue
     if outline.differs(row, beneath, gap) and outline.first_on_air(row, beneath, gap) is not none {
       fail Untidy {}
     }

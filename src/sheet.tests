@@ -5,12 +5,12 @@ import ./samples { Damage, Recipe }
 fn read_whole(text: [u8], rows_at_once: Size) -> Chart? {
   input = Source.of_bytes(copy text)
   design = Sheet.of(input) catch Untidy(_) { return none }
-  var cells = List<u8>(), rows = Rows {}
+  var cells = List<u8>(), batch = Batch {}
   for first in 0..design.height by rows_at_once {
     count = min(rows_at_once, design.height - first)
-    design.read(input, first, count, edit rows) catch Untidy(_) { return none }
-    for number, shown in rows.yarns {
-      row = design.padded_row(rows, number)[slack..slack + design.width]
+    design.read(input, first, count, edit batch) catch Untidy(_) { return none }
+    for number, shown in batch.yarns {
+      row = design.padded_row(batch, number)[slack..slack + design.width]
       for place, yarn in design.yarns { expect shown.has(place) == row.has(yarn.symbol) }
       expect shown == shown.before(design.yarns.size)
       cells.extend(row)

@@ -2,7 +2,7 @@
 // before it's passed on.
 
 import crc
-import ./backing { Backing, Repeats }
+import ./backing { Backing, PackedBackings }
 import ./checksums
 import ./fabric
 import ./machine { Machine, Threading }
@@ -10,7 +10,7 @@ import ./pace { Pace }
 import ./packer
 import ./pass_file { Header, Reader }
 import ./schedule { Counts, Plan, Schedule }
-import ./sheet { Rows, Sheet }
+import ./sheet { Batch, Sheet }
 import ./source { Source, Window, slack }
 import ./unpack { Face }
 
@@ -48,8 +48,8 @@ pub fn split<E>(
   if not header.is_written_as(top) { panic("the header doesn't read back") }
   add(top)
 
-  repeats = Repeats(pattern, header.yarns.size, header.width)
-  var output = Output { checksum: crc.crc32(0, top), threading: Threading(header) }
+  backings = PackedBackings(pattern, header.yarns.size, header.width)
+  var written = Written { checksum: crc.crc32(0, top), threading: Threading(header) }
   var course = Schedule(header.yarns)
   batch_rows = max(pace.piece_size / design.stride, 1)
   round_rows = batch_rows * if pace.is_shared { batches_per_round } else { 1 }
@@ -57,30 +57,30 @@ pub fn split<E>(
   // One round's passes are written while the next are packed. A fold could do that too, but the
   // runtime only starts the disk early for writes from outside one, which saves a third of the
   // time.
-  var batches = List<Rows>(), packed = List<Passes>(), waiting = List<Passes>()
+  var batches = List<Batch>(), packed = List<Passes>(), waiting = List<Passes>()
   for start in 0..header.height by round_rows {
     before_round()
     count = min(round_rows, header.height - start).ceil_div(batch_rows)
     batches.truncate(count)
-    batches.grow_to(count, Rows {})
+    batches.grow_to(count, Batch {})
     packed.truncate(count)
-    packed.grow_to(count, Passes { before: copy output.threading, after: copy output.threading })
+    packed.grow_to(count, Passes { before: copy written.threading, after: copy written.threading })
 
-    pace.each(edit batches, (i, edit rows) => {
+    pace.each(edit batches, (i, edit batch) => {
       first = start + i * batch_rows
-      design.read(text, first, min(batch_rows, header.height - first), edit rows)
+      design.read(text, first, min(batch_rows, header.height - first), edit batch)
     })
 
     var plans = List<Plan>()
-    for i, rows in batches {
+    for i, batch in batches {
       invariant plans.size == i
         and every j in 0..i { plans[j].counts.are_for(plans[j].planner, batches[j].yarns) }
 
-      plans.push(course.plan(rows.yarns))
+      plans.push(course.plan(batch.yarns))
     }
 
-    pace.beside(() => output.write(waiting, add), edit packed, (i, edit passes) => {
-      packer.pack(design, batches[i], plans[i], repeats, edit passes.moves)
+    pace.beside(() => written.write(waiting, add), edit packed, (i, edit passes) => {
+      packer.pack(design, batches[i], plans[i], backings, edit passes.moves)
       passes.check(design, header, pattern, batches[i]) catch e {
         panic("the machine refused the passes: {e}")
       }
@@ -89,10 +89,13 @@ pub fn split<E>(
     swap(edit packed, edit waiting)
   }
 
-  output.write(waiting, add)
-  if output.counts != course.counts { panic("the machine didn't make the moves that were planned") }
-  add(output.checksum.le_bytes())
-  output.counts
+  written.write(waiting, add)
+  if written.counts != course.counts {
+    panic("the machine didn't make the moves that were planned")
+  }
+
+  add(written.checksum.le_bytes())
+  written.counts
 }
 
 // A batch's moves. They knit its rows if everything is where `before` has it.
@@ -105,30 +108,30 @@ data Passes {
 }
 
 // The checksum of the file so far, the moves that the machine made of it, and where they leave it.
-data Output { checksum: u32, counts: Counts = Counts {}, threading: Threading }
+data Written { checksum: u32, counts: Counts = Counts {}, threading: Threading }
 
-inline fn Output.write<E>(edit self, batches: [Passes], add: nonblocking fn([u8]) fails E) {
-  for batch in batches {
-    if not @threading.follow(batch.before, batch.after) {
+inline fn Written.write<E>(edit self, packed: [Passes], add: nonblocking fn([u8]) fails E) {
+  for passes in packed {
+    if not @threading.follow(passes.before, passes.after) {
       panic("the machine refused the passes: they don't start where the last ones stopped")
     }
 
-    @checksum = checksums.join(@checksum, batch.checksum, batch.moves.bytes().size)
-    @counts.passes += batch.counts.passes
-    @counts.empty_moves += batch.counts.empty_moves
-    add(batch.moves.bytes())
+    @checksum = checksums.join(@checksum, passes.checksum, passes.moves.bytes().size)
+    @counts.passes += passes.counts.passes
+    @counts.empty_moves += passes.counts.empty_moves
+    add(passes.moves.bytes())
   }
 }
 
 type Mistake = not_the_chart | not_the_backing | needless_move
 
 // Has the machine knit the moves, and compares what it knits with the rows.
-simd fn Passes.check(edit self, design: Sheet, header: Header, pattern: Backing, rows: Rows) {
+simd fn Passes.check(edit self, design: Sheet, header: Header, pattern: Backing, batch: Batch) {
   width = header.width
   @before = Threading.guess(@moves, header, 0)
   var reader = Reader(@moves, header, 0), knitter = Machine(width, @before)
   var front = Face(width, :front), counts = Counts {}
-  for number, yarns in rows.yarns {
+  for number, yarns in batch.yarns {
     var moves = 0, passes = 0, far = 0
     if header.gap is some(gap) { front.clear(gap) }
     knitter.knit_row(edit reader, move => {
@@ -140,7 +143,7 @@ simd fn Passes.check(edit self, design: Sheet, header: Header, pattern: Backing,
       moves += 1
     })
 
-    if front.finish_row() != design.padded_row(rows, number)[slack..slack + width] {
+    if front.finish_row() != design.padded_row(batch, number)[slack..slack + width] {
       fail Mistake.not_the_chart
     }
 
@@ -154,7 +157,9 @@ simd fn Passes.check(edit self, design: Sheet, header: Header, pattern: Backing,
   }
 
   if reader.offset() != @moves.bytes().size { fail Mistake.not_the_chart }
-  if not starts_with_backing(@moves, design, header, pattern, rows) { fail Mistake.not_the_backing }
+  if not starts_with_backing(@moves, design, header, pattern, batch) {
+    fail Mistake.not_the_backing
+  }
 
   (@after, @counts, @checksum) = (knitter.threading, counts, crc.crc32(0, @moves.bytes()))
 }
@@ -166,9 +171,9 @@ fn starts_with_backing(
   design: Sheet,
   header: Header,
   pattern: Backing,
-  rows: Rows,
+  batch: Batch,
 ) -> Bool {
-  front = design.padded_row(rows, 0)[slack..slack + design.width]
+  front = design.padded_row(batch, 0)[slack..slack + design.width]
   shown = design.yarns.map(yarn => u8(yarn.symbol)).filter(symbol => front.has(symbol))
   var wanted = copy front, start: Size = 0
 
@@ -177,7 +182,7 @@ fn starts_with_backing(
   for section in front.split(gap) {
     if not section.is_empty() {
       symbols = shown.filter(symbol => section.has(symbol))
-      pattern.fill_row(rows.first, symbols, edit wanted[start..start + section.size], start)
+      pattern.fill_row(batch.first, symbols, edit wanted[start..start + section.size], start)
     }
 
     start += section.size + 1

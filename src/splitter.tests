@@ -71,9 +71,10 @@ fn check_moves(bytes: [u8], text: Str, pattern: Backing = :birdseye) -> Counts {
   }
 
   moves = Source.of_bytes(copy bytes).window(0, bytes.size)
-  var rows = Rows {}, passes = Passes { moves, before: Threading(header), after: Threading(header) }
-  design.read(input, 0, design.height, edit rows)
-  passes.check(design, header, pattern, rows)
+  var batch = Batch {}
+  var passes = Passes { moves, before: Threading(header), after: Threading(header) }
+  design.read(input, 0, design.height, edit batch)
+  passes.check(design, header, pattern, batch)
   passes.counts
 }
 

@@ -67,7 +67,7 @@ type Progress {
 }
 
 // Rows that are good, if one does start at `start`, with everything where it is in `before`.
-data Rows {
+data CheckedRows {
   start: Size,
   end: Size,
   count: Size,
@@ -77,11 +77,11 @@ data Rows {
 }
 
 // Returns false if the rows don't follow on from here.
-fn Progress.accept(edit self, header: Header, rows: Rows) -> Bool {
+fn Progress.accept(edit self, header: Header, rows: CheckedRows) -> Bool {
   if rows.start != @at or not 0 < rows.count <= header.height - @rows { return false }
   if not @threading.follow(rows.before, rows.after) { return false }
 
-  Rows { start, end, count, checksum, .. } = rows
+  CheckedRows { start, end, count, checksum, .. } = rows
   @pieces.push(Piece { start, end, first_row: @rows, rows: count, checksum })
   (@at, @rows, @checksum) = (end, @rows + count, checksums.join(@checksum, checksum, end - start))
   true
@@ -114,7 +114,7 @@ fn longest_row(header: Header) -> Int {
 }
 
 // Checks what seem to be the rows that start from `from` up to `stop`.
-fn guess_rows(file: Source, header: Header, checks: Checks, from: Int, stop: Int) -> Rows? {
+fn guess_rows(file: Source, header: Header, checks: Checks, from: Int, stop: Int) -> CheckedRows? {
   reach = longest_row(header)
   window = file.window(max(from - reach, header.size()), stop + reach) catch _ { return none }
   start = try pass_file.guess_row_start(window, header, from)
@@ -137,7 +137,7 @@ simd fn check_rows(
   checks: Checks,
   before: Threading,
   limits: Limits,
-) -> Rows {
+) -> CheckedRows {
   var reader = Reader(window, header, limits.start), machine = Machine(header.width, before)
   var count = 0
   while count < limits.rows and reader.offset() < limits.stop {
@@ -154,5 +154,5 @@ simd fn check_rows(
 
   (start, end) = (limits.start, reader.offset())
   checksum = crc.crc32(0, window.bytes()[start - window.start..end - window.start])
-  Rows { start, end, count, checksum, before, after: machine.threading }
+  CheckedRows { start, end, count, checksum, before, after: machine.threading }
 }

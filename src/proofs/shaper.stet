@@ -55,8 +55,8 @@ spec fn has_turns(back: [u8], pattern: Backing, number: Int, start: Int, turns: 
   }
 }
 
-proof fn turns_repeat(pattern: Backing, number: Int, yarns: Int, x: Int, repeats: Int) {
-  require number >= 0, yarns > 0, x >= 0, repeats >= 0
-  claim pattern.turn_at(number, yarns, x + repeats * pattern.run * yarns)
+proof fn turns_repeat(pattern: Backing, number: Int, yarns: Int, x: Int, periods: Int) {
+  require number >= 0, yarns > 0, x >= 0, periods >= 0
+  claim pattern.turn_at(number, yarns, x + periods * pattern.run * yarns)
     == pattern.turn_at(number, yarns, x)
 }
