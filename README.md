@@ -140,7 +140,7 @@ On four cores, with the text going to a file:
 
 Most of a panel's time goes on starting the program and waiting for the disk, and most of the long chart's on writing. Each section takes some time of its own, so a million rows of lace, with 140 in each, take 2 s to split.
 
-Long files are handled in pieces, on all cores. Input from a pipe is held in memory, and so is a repeated piece, or a chart whose rows don't all end alike, as when some have trailing spaces. So are the passes, if they get a preview, don't go to an ordinary file, or have rows so wide that splitting them would hold up Ctrl-C (from about 2 million stitches in two yarns, or 240,000 in 93). The preview is compressed from its stitches, without drawing its pixels ([src/bands.stet](src/bands.stet)).
+Long files are handled in parts, on all cores. Input from a pipe is held in memory, and so is a repeated piece, or a chart whose rows don't all end alike, as when some have trailing spaces. So are the passes, if they get a preview, don't go to an ordinary file, or have rows so wide that splitting them would hold up Ctrl-C (from about 2 million stitches in two yarns, or 240,000 in 93). The preview is compressed from its stitches, without drawing its pixels ([src/bands.stet](src/bands.stet)).
 
 ## What's proved
 These are about the code that the program runs, for any width and any number of yarns. `stet prove --list-claims` has their exact words. A *batch* is some rows that are split together, and a *casting* is the columns that a row casts on and off.
@@ -164,7 +164,7 @@ These are about the code that the program runs, for any width and any number of 
 - It only accepts a row if each pass starts where that yarn last stopped, and each move, empty or not, where the carriage did. It only reports that the carriage is on the other side if some move doesn't.
 - It only accepts a row whose passes select every needle in work exactly once, and no other. It only reports a needle that's missed, doubled or out of work if the row has one.
 - Only a row's casting changes the needles in work. A row is refused if it casts on a needle in work, casts off one that isn't, or leaves none in work. Above the bottom row, it's also refused if one of its sections has no stitch beneath it ([src/in_work.stet](src/in_work.stet)).
-- A long file is checked in pieces, each on a guess of where the carriage and its yarns start, and of which needles are in work. The test of that guess passes exactly when it's right.
+- A long file is checked in parts, each on a guess of where the carriage and its yarns start, and of which needles are in work. The test of that guess passes exactly when it's right.
 
 **Replaying**
 - In a row that the machine accepted, each stitch is given the yarn of the pass that selects its needle, on either bed. In a shaped piece, a needle that no pass selects is given the gap ([src/fabric.stet](src/fabric.stet)).

@@ -78,32 +78,32 @@ expect sums_of("Wikipedia").adler32() == 0x11e6_0398
 expect symbol_codes.all(code => 1 <= size_of(code) <= max_code_size / literals_per_code)
 expect distance_codes.all(code => 1 <= size_of(code) <= 15)
 
-test "sums add up without the bytes" (first: List<u8>, piece: List<u8>, times: u8) {
-  expect sums_of(first).then(sums_of(piece).repeated(times)).adler32()
-    == plain_adler32(first + piece.repeat(times))
+test "sums add up without the bytes" (first: List<u8>, run: List<u8>, times: u8) {
+  expect sums_of(first).then(sums_of(run).repeated(times)).adler32()
+    == plain_adler32(first + run.repeat(times))
 }
 
 expect sums_of("ab").repeated(70_000) == sums_of("ab".repeat(70_000))
 
-// Writes each piece as literals, and then as a repeat of that many more bytes.
-fn expect_round_trip(pieces: [(List<u8>, Int)]) {
+// Writes each run as literals, and then as a repeat of that many more bytes.
+fn expect_round_trip(runs: [(List<u8>, Int)]) {
   var out = Writer { bytes: [], size: 0 }, bytes = List<u8>()
   out.put_all(opening)
-  for (piece, more) in pieces {
-    for part in piece.chunks(literals_per_code) { out.put_all([literals(part)]) }
-    bytes.extend(piece)
-    if piece.is_empty() or more < min_repeat { continue }
+  for (run, more) in runs {
+    for part in run.chunks(literals_per_code) { out.put_all([literals(part)]) }
+    bytes.extend(run)
+    if run.is_empty() or more < min_repeat { continue }
 
-    repeat(more, piece.size, code => out.put_all([code]))
-    for _ in 0..more { bytes.push(bytes[bytes.size - piece.size]) }
+    repeat(more, run.size, code => out.put_all([code]))
+    for _ in 0..more { bytes.push(bytes[bytes.size - run.size]) }
   }
 
   out.close(sums_of(bytes))
   expect decompress(out.bytes[..out.size]) == bytes
 }
 
-test "repeated pieces decompress to what they were" (pieces: List<(List<u8>, u16)>) {
-  expect_round_trip(pieces.first_items(8).map(((piece, more)) => (piece, Int(more) % 1100)))
+test "repeated runs decompress to what they were" (runs: List<(List<u8>, u16)>) {
+  expect_round_trip(runs.first_items(8).map(((run, more)) => (run, Int(more) % 1100)))
 }
 
 test "a repeat of every length up to several codes" {

@@ -1,21 +1,21 @@
-// How a job is cut into pieces, and whether cores share them.
+// How a job is cut into parts, and whether cores share them.
 
 import cores
 import parallel
 
-pub data Pace { piece_size: Size, is_shared: Bool } where piece_size > 0
+pub data Pace { part_size: Size, is_shared: Bool } where part_size > 0
 
 // Starting the cores takes about as long as this many bytes do.
 const worth_sharing = 1 << 21
 
-// For a job that reads this many bytes. Handing a piece to another core takes a while, so shared
+// For a job that reads this many bytes. Handing a part to another core takes a while, so shared
 // ones are large. A core that works alone is better off with small ones, as it's slow to touch
 // memory for the first time.
 pub fn Pace.new(size: Size) -> Pace {
-  if size >= worth_sharing { Pace { piece_size: 240_000, is_shared: true } } else { Pace.alone() }
+  if size >= worth_sharing { Pace { part_size: 240_000, is_shared: true } } else { Pace.alone() }
 }
 
-pub fn Pace.alone() -> Pace { Pace { piece_size: 1 << 14, is_shared: false } }
+pub fn Pace.alone() -> Pace { Pace { part_size: 1 << 14, is_shared: false } }
 
 // Passes what `work` makes of each item to `add`, in order.
 pub inline fn Pace.fold<T: Any, S: Owned, R: Copy + Owned, E: Copy>(

@@ -190,8 +190,8 @@ inline fn pack_rows(
       batch.window.padded.prefetch(fetched)
     }
 
-    if edit shaped is some(piece) {
-      begin_shaped_row(design, batch, number, edit piece, edit out, edit at)
+    if edit shaped is some(shaper) {
+      begin_shaped_row(design, batch, number, edit shaper, edit out, edit at)
     }
 
     pack_row(
@@ -258,7 +258,7 @@ inline fn pack_row(
   proved require is_within(order, batch.yarns[number])
   spec charted = row_of(design, batch, backings.pattern, number)
   proved require is_for(shaped, design, backings.pattern)
-  proved require if shaped is some(piece) { has_spelled(piece, charted) }
+  proved require if shaped is some(shaper) { has_spelled(shaper, charted) }
   claim bed.width == design.width
   claim at <= out.size and out[..at] == (old out)[..old at] + charted.moves(order)
 
@@ -279,8 +279,8 @@ inline fn pack_row(
     if yarn is some(place) {
       symbol = design.yarns[place].symbol
       pass_file.put_move(edit out[at..], from, symbol)
-      if shaped is some(piece) {
-        piece.select(symbol, from, edit out[at + 2..])
+      if shaped is some(shaper) {
+        shaper.select(symbol, from, edit out[at + 2..])
       } else {
         share = back.share(first_turn, yarns.turn_of(place), from)
         bed.select(row, symbol, from, share, edit out[at + 2..])

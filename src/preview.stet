@@ -62,11 +62,11 @@ fn draw(file: Source, checked: Survey, scale: Scale) -> List<u8> {
   blank = List.filled(width, u8(0))
   for _ in 0..margin { picture.add(blank, blank) }
 
-  for piece in reverse checked.pieces {
-    window = piece.read(file)
-    front = fabric.lines(window, checked.header, piece.rows, :front, inks)
-    back = fabric.lines(window, checked.header, piece.rows, :back, inks)
-    for line in 0..piece.rows {
+  for segment in reverse checked.segments {
+    window = segment.read(file)
+    front = fabric.lines(window, checked.header, segment.rows, :front, inks)
+    back = fabric.lines(window, checked.header, segment.rows, :back, inks)
+    for line in 0..segment.rows {
       picture.add(front.chunk(line, width + 1)[..width], back.chunk(line, width + 1)[..width])
     }
   }

@@ -1,4 +1,4 @@
-// Turns a pass file into text, a piece at a time. Nothing is shown of a file that's damaged.
+// Turns a pass file into text, a segment at a time. Nothing is shown of a file that's damaged.
 
 import ./chart
 import ./fabric
@@ -6,7 +6,7 @@ import ./listing
 import ./pace { Pace }
 import ./pass_file { Header }
 import ./source { Source }
-import ./survey { Piece }
+import ./survey { Segment }
 import ./unpack { Bed }
 
 // The chart that a bed knits, or the list of moves.
@@ -20,10 +20,10 @@ pub fn print<S: Owned, E: Copy>(
   take out: S,
   add: concurrent fn(edit S, [u8]) fails E,
 ) -> S {
-  // A listing is about twice as long as a chart, so its pieces are half the size.
+  // A listing is about twice as long as a chart, so its segments are half the size.
   checked = match view {
     :knitted(_) => survey.of(file, :knitting, pace)
-    :moves => survey.of(file, :format, Pace { ..pace, piece_size: pace.piece_size.ceil_div(2) })
+    :moves => survey.of(file, :format, Pace { ..pace, part_size: pace.part_size.ceil_div(2) })
   }
 
   add(
@@ -33,19 +33,19 @@ pub fn print<S: Owned, E: Copy>(
   )
 
   // A chart's top row is the last in the file.
-  pieces = if view is :moves { checked.pieces } else { checked.pieces.reversed() }
+  segments = if view is :moves { checked.segments } else { checked.segments.reversed() }
   pace.fold(
-    pieces,
+    segments,
     out,
-    piece => text_of(file, checked.header, view, piece),
+    segment => text_of(file, checked.header, view, segment),
     (edit so_far, take text) => add(edit so_far, text),
   )
 }
 
-fn text_of(file: Source, header: Header, view: View, piece: Piece) -> List<u8> {
-  window = piece.read(file)
+fn text_of(file: Source, header: Header, view: View, segment: Segment) -> List<u8> {
+  window = segment.read(file)
   match view {
-    :knitted(bed) => fabric.lines(window, header, piece.rows, bed, fabric.symbols)
-    :moves => listing.lines(window, header, piece.first_row, piece.rows)
+    :knitted(bed) => fabric.lines(window, header, segment.rows, bed, fabric.symbols)
+    :moves => listing.lines(window, header, segment.first_row, segment.rows)
   }
 }

@@ -15,12 +15,12 @@ pub fn text(file: [u8], view: View, pace: Pace = samples.alone(1000)) -> List<u8
   )
 }
 
-pub fn expect_plain_text(file: [u8], piece_size: Size) {
+pub fn expect_plain_text(file: [u8], part_size: Size) {
   moves = outcome_of(() => plain.list(file))
   front = outcome_of(() => plain.replay(file).front.to_text())
   back = outcome_of(() => plain.replay(file).back.to_text())
   for is_shared in [false, true] {
-    pace = Pace { piece_size, is_shared }
+    pace = Pace { part_size, is_shared }
     expect outcome_of(() => text(file, :moves, pace)) == moves
     expect outcome_of(() => text(file, :knitted(:front), pace)) == front
     expect outcome_of(() => text(file, :knitted(:back), pace)) == back
@@ -32,10 +32,10 @@ test "the text is the plain version's, even of a damaged file" (
   pattern: Backing,
   changes: List<Damage>,
   is_sealed: Bool,
-  piece_size: u8,
+  part_size: u8,
 ) {
   file = splitter.file_of(recipe.chart(), pattern)
-  expect_plain_text(samples.damage(file, changes, is_sealed), 1 + Int(piece_size))
+  expect_plain_text(samples.damage(file, changes, is_sealed), 1 + Int(part_size))
 }
 
 test "the text is the plain version's at every width up to several blocks" {
@@ -112,12 +112,12 @@ test "any moves in the right format are listed, and only refused for what they k
   width: Width,
   drawn: List<List<Move>>,
   rows_left_out: u8,
-  piece_size: u8,
+  part_size: u8,
   is_shared: Bool,
 ) {
   rows = drawn + List.filled(rows_left_out, List<Move>())
   file = file_with(width, rows)
-  pace = Pace { piece_size: 1 + Int(piece_size), is_shared }
+  pace = Pace { part_size: 1 + Int(part_size), is_shared }
 
   // There's a line for the yarn, for each row and for each move.
   expect text(file, :moves, pace).lines().size == 3 + rows.sum(row => 1 + row.size)
@@ -125,7 +125,7 @@ test "any moves in the right format are listed, and only refused for what they k
     expect damage.fault is :carriage_elsewhere | :yarn_elsewhere | :missed_needle | :doubled_needle
   }
 
-  expect_plain_text(file, pace.piece_size)
+  expect_plain_text(file, pace.part_size)
 }
 
 test "a shaped piece's text is the plain version's, even if its file is damaged" (
@@ -133,10 +133,10 @@ test "a shaped piece's text is the plain version's, even if its file is damaged"
   pattern: Backing,
   changes: List<Damage>,
   is_sealed: Bool,
-  piece_size: u8,
+  part_size: u8,
 ) {
   file = plain.split(recipe.shaped(2), pattern)
-  expect_plain_text(samples.damage(file, changes, is_sealed), 1 + Int(piece_size))
+  expect_plain_text(samples.damage(file, changes, is_sealed), 1 + Int(part_size))
 }
 
 test "so is a long one's" (seed: u32, width: u8, changes: List<Damage>, is_sealed: Bool) {

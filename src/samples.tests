@@ -92,4 +92,4 @@ pub fn outcome_of(read: fn() -> List<u8> fails Damaged | Unreadable) -> Outcome 
   :printed(read() catch Damaged(e) { return :refused(e) })
 }
 
-pub fn alone(piece_size: Int) -> Pace { Pace { piece_size, is_shared: false } }
+pub fn alone(part_size: Int) -> Pace { Pace { part_size, is_shared: false } }

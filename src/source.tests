@@ -48,15 +48,15 @@ test "a chart that's rewritten during its split is refused" {
 test "passes that change after their survey are refused" {
   design = chart.parse("yarn a #000000\nchart\n{"aaaa\n".repeat(2000)}")
   input = on_disk(splitter.file_of(design, :birdseye))
-  piece = survey.of(input, :knitting, samples.alone(1000)).pieces[1]
-  expect piece.read(input).bytes()[1] == 'a'
+  segment = survey.of(input, :knitting, samples.alone(1000)).segments[1]
+  expect segment.read(input).bytes()[1] == 'a'
 
-  // The time is put back, so only the piece's checksum can tell.
+  // The time is put back, so only the segment's checksum can tell.
   opened = io.open("input").stat()
-  io.open_to_write("input").write_at(piece.start + 1, "b")
+  io.open_to_write("input").write_at(segment.start + 1, "b")
   file_details.set_times("input", opened.modified, opened.modified)
   expect input.window(0, 1) succeeds
-  expect piece.read(input) fails Unreadable { .. }
+  expect segment.read(input) fails Unreadable { .. }
 }
 
 test "a file that's replaced by a rename is still read as it was" {

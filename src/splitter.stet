@@ -51,7 +51,7 @@ pub fn split<E>(
   backings = PackedBackings(pattern, header.yarns.size, header.width)
   var written = Written { checksum: crc.crc32(0, top), threading: Threading(header) }
   var course = Schedule(header.yarns)
-  batch_rows = max(pace.piece_size / design.stride, 1)
+  batch_rows = max(pace.part_size / design.stride, 1)
   round_rows = batch_rows * if pace.is_shared { batches_per_round } else { 1 }
 
   // One round's passes are written while the next are packed. A fold could do that too, but the

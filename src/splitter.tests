@@ -31,11 +31,11 @@ test "a whole file, worked by hand" {
 test "the file is the plain version's" (
   recipe: Recipe,
   pattern: Backing,
-  piece_size: u8,
+  part_size: u8,
   is_shared: Bool,
 ) {
   design = recipe.taller(3)
-  pace = Pace { piece_size: 1 + 4 * Int(piece_size), is_shared }
+  pace = Pace { part_size: 1 + 4 * Int(part_size), is_shared }
   split = split_text(design.to_text(), pattern, pace)
   expect split.file == plain.split(design, pattern)
 
@@ -46,7 +46,7 @@ test "the file is the plain version's" (
 
 test "a real chart's file is the plain version's" {
   pattern = each(Backing.all)
-  pace = Pace { piece_size: 200, is_shared: each(true, false) }
+  pace = Pace { part_size: 200, is_shared: each(true, false) }
   text = each(samples.winter, samples.sweater_front)
   expect split_text(text, pattern, pace).file == plain.split(chart.parse(text), pattern)
 }
@@ -129,7 +129,7 @@ test "the check counts the moves, and stops any that aren't needed" {
 
 test "a file of several rounds is the plain version's" (seed: u32, times: u8) {
   design = Recipe { width: 9, yarn_count: 4, height: 1, seed }.taller(1 + Int(times) / 2)
-  expect split_text(design.to_text(), :checks, Pace { piece_size: 20, is_shared: true }).file
+  expect split_text(design.to_text(), :checks, Pace { part_size: 20, is_shared: true }).file
     == plain.split(design, :checks)
 }
 
@@ -149,11 +149,11 @@ test "a shaped file, worked by hand" {
 test "a shaped file is the plain version's, and replays as its chart" (
   recipe: Recipe,
   pattern: Backing,
-  piece_size: u8,
+  part_size: u8,
   is_shared: Bool,
 ) {
   design = recipe.shaped(2)
-  pace = Pace { piece_size: 1 + 4 * Int(piece_size), is_shared }
+  pace = Pace { part_size: 1 + 4 * Int(part_size), is_shared }
   file = split_text(design.to_text(), pattern, pace).file
   expect file == plain.split(design, pattern)
   expect plain.replay(file).front == design

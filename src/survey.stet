@@ -1,4 +1,4 @@
-// Checks a whole pass file before any of it is shown, and notes where it can be cut into pieces.
+// Checks a whole pass file before any of it is shown, and notes where it can be cut into segments.
 
 import crc
 import ./checksums
@@ -12,11 +12,11 @@ import ./source { Source, Window }
 pub type Checks = format | knitting
 
 // Some whole rows of a file, and the CRC-32 of their bytes.
-pub data Piece { start: Size, end: Size, first_row: Size, rows: Size, checksum: u32 }
+pub data Segment { start: Size, end: Size, first_row: Size, rows: Size, checksum: u32 }
 
-pub type Survey { pub readonly header: Header, pub readonly pieces: List<Piece> }
+pub type Survey { pub readonly header: Header, pub readonly segments: List<Segment> }
 
-// Each piece has the rows that start in a stretch of the file.
+// Each segment has the rows that start in a stretch of the file.
 pub fn of(file: Source, checks: Checks, pace: Pace) -> Survey {
   header = pass_file.read_header(file)
   var progress = Progress {
@@ -27,7 +27,7 @@ pub fn of(file: Source, checks: Checks, pace: Pace) -> Survey {
 
   // A core can't know how its stretch begins until those before it are done. So it guesses, and if
   // it was wrong or found a fault, the stretch is checked again in its turn.
-  stretch = max(pace.piece_size, longest_row(header))
+  stretch = max(pace.part_size, longest_row(header))
   if pace.is_shared {
     stops =
       List.filled_by((file.size() - progress.at) / stretch, i => progress.at + (i + 1) * stretch)
@@ -47,11 +47,11 @@ pub fn of(file: Source, checks: Checks, pace: Pace) -> Survey {
   }
 
   pass_file.read_ending(file, progress.at, progress.checksum)
-  Survey { header, pieces: progress.pieces }
+  Survey { header, segments: progress.segments }
 }
 
 // Returns the very bytes that were checked, or fails.
-pub fn Piece.read(self, file: Source) -> Window {
+pub fn Segment.read(self, file: Source) -> Window {
   window = file.window(@start, @end)
   if crc.crc32(0, window.bytes()) != @checksum { fail file.changed() }
   window
@@ -63,7 +63,7 @@ type Progress {
   rows: Size = 0,
   checksum: u32,
   threading: Threading,
-  pieces: List<Piece> = [],
+  segments: List<Segment> = [],
 }
 
 // Rows that are good, if one does start at `start`, with everything where it is in `before`.
@@ -82,7 +82,7 @@ fn Progress.accept(edit self, header: Header, rows: CheckedRows) -> Bool {
   if not @threading.follow(rows.before, rows.after) { return false }
 
   CheckedRows { start, end, count, checksum, .. } = rows
-  @pieces.push(Piece { start, end, first_row: @rows, rows: count, checksum })
+  @segments.push(Segment { start, end, first_row: @rows, rows: count, checksum })
   (@at, @rows, @checksum) = (end, @rows + count, checksums.join(@checksum, checksum, end - start))
   true
 }

@@ -3,7 +3,7 @@ import ./plain
 import ./samples { Recipe }
 import ./splitter
 
-const on_cores = Pace { piece_size: 300, is_shared: true }
+const on_cores = Pace { part_size: 300, is_shared: true }
 
 // A wrong guess only costs time, so no other test would notice one.
 fn expect_right_guesses(take passes: List<u8>) {

@@ -7,11 +7,11 @@ spec fn is_within(order: Order, yarns: YarnSet) -> Bool {
 }
 
 spec fn is_for(shaped: Shaper?, design: Sheet, pattern: Backing) -> Bool {
-  piece = shaped else return design.gap is none
-  design.gap == piece.gap
-    and piece.width == design.width
-    and piece.legend == design.yarns
-    and piece.pattern == pattern
+  shaper = shaped else return design.gap is none
+  design.gap == shaper.gap
+    and shaper.width == design.width
+    and shaper.legend == design.yarns
+    and shaper.pattern == pattern
 }
 
 spec fn has_spelled(shaped: Shaper, row: Row) -> Bool {
