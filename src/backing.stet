@@ -51,7 +51,7 @@ pub fn Backing.fill_row(self, row_number: Size, symbols: [u8], edit back: [u8], 
 }
 
 // The bytes of a selection that are packed at once. They hold the needles of 128 stitches.
-pub const block = 32
+pub const block_bytes = 32
 
 // A backing's needles, ready packed, for rows of one width that show `yarns` yarns.
 //
@@ -68,7 +68,7 @@ pub type PackedBacking {
   blocks: List<u8>,
 }
   claim @yarns > 0 and @period == @pattern.run * @yarns
-  claim @step == 4 * block % @period and @mirror == (@pattern.run - @width).floor_mod(@period)
+  claim @step == 4 * block_bytes % @period and @mirror == (@pattern.run - @width).floor_mod(@period)
   claim are_packed(@blocks, @period, @pattern.run)
 
 pub fn PackedBacking.new(pattern: Backing, yarns: Size, width: Size) -> PackedBacking {
@@ -76,35 +76,37 @@ pub fn PackedBacking.new(pattern: Backing, yarns: Size, width: Size) -> PackedBa
   claim result.pattern == pattern and result.yarns == yarns and result.width == width
 
   period = pattern.run * yarns
-  var blocks = List.filled(block * period, u8(0))
+  var blocks = List.filled(block_bytes * period, u8(0))
   for phase in 0..period {
     invariant every p in 0..phase {
-      is_block(blocks[block * p..block * p + block], p, period, pattern.run)
+      is_block(blocks[block_bytes * p..block_bytes * p + block_bytes], p, period, pattern.run)
     }
 
-    blocks[block * phase..block * phase + block].copy_from(pack_block(phase, period, pattern.run))
+    blocks[block_bytes * phase..block_bytes * phase + block_bytes].copy_from(
+      pack_block(phase, period, pattern.run)
+    )
   }
 
   mirror = (pattern.run - width).floor_mod(period)
-  PackedBacking { pattern, yarns, width, period, step: 4 * block % period, mirror, blocks }
+  PackedBacking { pattern, yarns, width, period, step: 4 * block_bytes % period, mirror, blocks }
 }
 
-fn pack_block(phase: Size, period: Size, run: Int) -> [u8; block] {
+fn pack_block(phase: Size, period: Size, run: Int) -> [u8; block_bytes] {
   require phase < period, 0 < run <= period
   claim is_block(result, phase, period, run)
 
-  var packed = [u8(0); block], start = -phase
+  var packed = [u8(0); block_bytes], start = -phase
   spec var rounds = 0
-  while start < 4 * block {
+  while start < 4 * block_bytes {
     invariant start + phase == rounds * period and rounds >= 0
-    invariant every at in 0..8 * block {
+    invariant every at in 0..8 * block_bytes {
       is_set(packed, at)
         == (at % 2 == 0 and at / 2 < start and is_in_run(phase + at / 2, period, run))
     }
 
     spec before = packed
-    for i in max(start, 0)..min(start + run, 4 * block) {
-      invariant every at in 0..8 * block {
+    for i in max(start, 0)..min(start + run, 4 * block_bytes) {
+      invariant every at in 0..8 * block_bytes {
         is_set(packed, at) == (is_set(before, at) or at % 2 == 0 and start <= at / 2 < i)
       }
 
@@ -118,9 +120,9 @@ fn pack_block(phase: Size, period: Size, run: Int) -> [u8; block] {
   packed
 }
 
-inline fn set_even_bit(edit packed: [u8; block], stitch: Int) {
-  require 0 <= stitch < 4 * block
-  claim every at in 0..8 * block {
+inline fn set_even_bit(edit packed: [u8; block_bytes], stitch: Int) {
+  require 0 <= stitch < 4 * block_bytes
+  claim every at in 0..8 * block_bytes {
     is_set(packed, at) == (is_set(old packed, at) or at == 2 * stitch)
   }
 
@@ -171,13 +173,15 @@ pub inline fn PackedBacking.first_turn(self, row_number: Size) -> Size {
 
 // The back needles of one pass. It's cut into blocks, of which the first has phase `phase`.
 pub type Share { pub readonly phase: Int, run: Int, step: Size, period: Size, blocks: [u8] }
-  claim 0 <= @phase < @period and @step == 4 * block % @period
+  claim 0 <= @phase < @period and @step == 4 * block_bytes % @period
   claim are_packed(@blocks, @period, @run)
 
 // Whether the pass knits the back needle of a stitch, counting in the order that it meets them.
 pub spec fn Share.has(self, stitch: Int) -> Bool { is_in_run(@phase + stitch, @period, @run) }
 
-pub spec fn Share.phase_of(self, number: Int) -> Int { (@phase + 4 * block * number) % @period }
+pub spec fn Share.phase_of(self, number: Int) -> Int {
+  (@phase + 4 * block_bytes * number) % @period
+}
 
 pub inline fn PackedBacking.share(self, first_turn: Size, turn: Size, from: Side) -> Share {
   proved require first_turn < @yarns, turn < @yarns
@@ -205,15 +209,15 @@ pub inline fn PackedBacking.share(self, first_turn: Size, turn: Size, from: Side
 // block's.
 pub inline fn Share.next_block(self, number: Size, edit phase: Int) -> [u8] {
   proved require phase == @phase_of(number)
-  claim phase == @phase_of(number + 1) and result.size == block
-  claim every at in 0..8 * block {
-    is_set(result, at) == (at % 2 == 0 and @has(4 * block * number + at / 2))
+  claim phase == @phase_of(number + 1) and result.size == block_bytes
+  claim every at in 0..8 * block_bytes {
+    is_set(result, at) == (at % 2 == 0 and @has(4 * block_bytes * number + at / 2))
   } by {
-    remainders_add(@phase + 4 * block * number, at / 2, @period)
+    remainders_add(@phase + 4 * block_bytes * number, at / 2, @period)
   }
 
-  proof remainders_add(@phase + 4 * block * number, 4 * block, @period)
-  packed = @blocks[block * phase..block * phase + block]
+  proof remainders_add(@phase + 4 * block_bytes * number, 4 * block_bytes, @period)
+  packed = @blocks[block_bytes * phase..block_bytes * phase + block_bytes]
   phase = within_period(phase + @step - @period, @period)
   packed
 }

@@ -3,7 +3,7 @@
 import ./chart { Side, Symbol }
 import ./pass_file { Casting, Header, Pass, Reader }
 import ./source { Window }
-import ./unpack { Lanes, block }
+import ./unpack { Lanes, block_stitches }
 
 // A pass's needles are drawn from left to right whichever way it goes, so that they line up with
 // the chart. A pair is "f" if the front needle knits, "b" for the back, "B" for both, and "." if
@@ -30,11 +30,11 @@ pub simd fn lines(window: Window, header: Header, first_row: Size, rows: Size) -
   var reader = Reader(window, header, window.start), heading = Heading(first_row + 1), at: Size = 0
 
   // Lines are written in whole blocks, and the next line covers any excess.
-  room = width.round_up(block) + 2 * block
+  room = width.round_up(block_stitches) + 2 * block_stitches
   var text = List.filled(4 * window.bytes().size + rows * heading.size + room, u8(0))
   for _ in 0..rows {
     if text.size - at < room { text.grow_by(room + at / 8, 0) }
-    text[at..at + block].copy_from(heading.line)
+    text[at..at + block_stitches].copy_from(heading.line)
     at += heading.size
     heading.count_up()
 
@@ -87,7 +87,7 @@ inline fn put_pass(edit line: [u8], pass: Pass, lanes: Lanes, width: Size) -> Si
 inline fn put_marks(edit line: [u8], padded: [u8], lanes: Lanes, shown: [u8; 16], width: Size) {
   var by_bits = [u8(0); 16]
   for k in 0..16 { by_bits[k] = shown[k] }
-  lanes.unpack(padded, edit line[6..6 + width.round_up(block)], (bits, _) => {
+  lanes.unpack(padded, edit line[6..6 + width.round_up(block_stitches)], (bits, _) => {
     by_bits[(bits | (bits >> 4)) & 15]
   })
 
@@ -103,11 +103,11 @@ fn name_of(symbol: u8) -> Text {
 }
 
 // The line "row N", which is counted up as text, since formatting it takes as long as a pass.
-type Heading { number: Int, line: [u8; block], size: Size }
+type Heading { number: Int, line: [u8; block_stitches], size: Size }
 
 fn Heading.new(number: Int) -> Heading {
   text = "row {number}\n"
-  var line = [u8(0); block]
+  var line = [u8(0); block_stitches]
   line[..text.size].copy_from(text)
   Heading { number, line, size: text.size }
 }

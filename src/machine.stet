@@ -122,7 +122,7 @@ inline fn cast(edit in_work: InWork?, casting: Casting?) {
 }
 
 // Bytes of a selection that are handled at once.
-const block = 32
+const block_bytes = 32
 
 // Each list has a bit for each needle, in whole blocks. `real` has the needles that exist.
 // `knitted` has those that this row's passes from the left have selected, then a block of zeros,
@@ -133,7 +133,7 @@ pub type Machine {
   real: List<u8>,
   knitted: List<u8>,
 }
-  claim has_needles(@real, @width) and @knitted.size == 2 * (@real.size + block)
+  claim has_needles(@real, @width) and @knitted.size == 2 * (@real.size + block_bytes)
   claim if @threading.in_work is some(needles) { needles.width == @width }
 
 // True unless it has refused a row.
@@ -145,9 +145,9 @@ pub fn Machine.new(width: Size, threading: Threading) -> Machine {
 
   var real = List.filled(width / 4, u8(0xff))
   if width % 4 > 0 { real.push(u8((1 << (2 * (width % 4))) - 1)) }
-  real.grow_to(real.size.round_up(block), 0)
+  real.grow_to(real.size.round_up(block_bytes), 0)
 
-  Machine { threading, width, real, knitted: List.filled(2 * (real.size + block), u8(0)) }
+  Machine { threading, width, real, knitted: List.filled(2 * (real.size + block_bytes), u8(0)) }
 }
 
 // How many of these passes select a needle.
@@ -227,7 +227,7 @@ pub inline fn Machine.knit_row(edit self, edit reader: Reader, watch: fn(Pass?))
   casting = reader.next_casting()
   cast(edit @threading.in_work, casting) catch fault { fail Damaged { offset: row_start, fault } }
 
-  var doubled = [u8(0); block]
+  var doubled = [u8(0); block_bytes]
   spec var done = List<Pass>()
   spec var crossed = List<Side>()
   loop {
@@ -248,7 +248,7 @@ pub inline fn Machine.knit_row(edit self, edit reader: Reader, watch: fn(Pass?))
         }
         :pass(pass) => {
           @threading.carry(pass.from, pass.symbol)
-          start = Int(pass.from) * (@real.size + block)
+          start = Int(pass.from) * (@real.size + block_bytes)
           spec (knitted_before, doubled_before) = (@knitted, doubled)
           select(pass.padded[slack..], @real, edit @knitted[start..], edit doubled)
           proof pass_is_recorded(
@@ -272,9 +272,9 @@ pub inline fn Machine.knit_row(edit self, edit reader: Reader, watch: fn(Pass?))
 }
 
 // Adds a selection's needles to `knitted`, and leaves a mark in `doubled` if it had any of them.
-inline fn select(selection: [u8], real: [u8], edit knitted: [u8], edit doubled: [u8; block]) {
+inline fn select(selection: [u8], real: [u8], edit knitted: [u8], edit doubled: [u8; block_bytes]) {
   require selection.size >= real.size, knitted.size >= real.size
-  proved require real.size % block == 0
+  proved require real.size % block_bytes == 0
   claim every i in 0..knitted.size {
     knitted[i] == (old knitted)[i] | chosen_at(selection, real, i)
   }
@@ -283,10 +283,10 @@ inline fn select(selection: [u8], real: [u8], edit knitted: [u8], edit doubled: 
     == (is_clear(old doubled)
       and every i in 0..real.size { (chosen_at(selection, real, i) & (old knitted)[i]) == 0 })
 
-  for number in 0..real.size / block {
+  for number in 0..real.size / block_bytes {
     invariant every i in 0..knitted.size {
       knitted[i]
-        == if i < block * number {
+        == if i < block_bytes * number {
           (old knitted)[i] | chosen_at(selection, real, i)
         } else {
           (old knitted)[i]
@@ -294,23 +294,28 @@ inline fn select(selection: [u8], real: [u8], edit knitted: [u8], edit doubled: 
     }
 
     invariant is_clear(doubled)
-      == (is_clear(old doubled) and every i in 0..block * number {
+      == (is_clear(old doubled) and every i in 0..block_bytes * number {
         (chosen_at(selection, real, i) & (old knitted)[i]) == 0
       })
 
-    at = block * number
-    var chosen = [u8(0); block]
-    for k in 0..block { chosen[k] = selection[at + k] & real[at + k] }
-    for k in 0..block { doubled[k] |= chosen[k] & knitted[at + k] }
+    at = block_bytes * number
+    var chosen = [u8(0); block_bytes]
+    for k in 0..block_bytes { chosen[k] = selection[at + k] & real[at + k] }
+    for k in 0..block_bytes { doubled[k] |= chosen[k] & knitted[at + k] }
 
-    for k in 0..block { knitted[at + k] |= chosen[k] }
+    for k in 0..block_bytes { knitted[at + k] |= chosen[k] }
   }
 }
 
 // Turns the passes from the right around, and lays them over those from the left. `working` has
 // the needles in work.
-inline fn finish_row(width: Size, working: [u8], edit knitted: [u8], edit doubled: [u8; block]) {
-  require knitted.size == 2 * (working.size + block), width / 4 <= working.size
+inline fn finish_row(
+  width: Size,
+  working: [u8],
+  edit knitted: [u8],
+  edit doubled: [u8; block_bytes],
+) {
+  require knitted.size == 2 * (working.size + block_bytes), width / 4 <= working.size
   proved require is_on_bed(working, width) and is_within_bed(knitted, width)
   claim is_clear(knitted)
   claim succeeds
@@ -337,58 +342,60 @@ inline fn finish_row(width: Size, working: [u8], edit knitted: [u8], edit double
     }
   }
 
-  var missed = [u8(0); block], stray = [u8(0); block]
-  (end, shift) = (working.size + block + width / 4, 2 * (width % 4))
-  for number in 0..working.size / block {
+  var missed = [u8(0); block_bytes], stray = [u8(0); block_bytes]
+  (end, shift) = (working.size + block_bytes + width / 4, 2 * (width % 4))
+  for number in 0..working.size / block_bytes {
     invariant is_clear(missed)
-      == every i in 0..block * number { missed_at(working, knitted, width, i) == 0 }
+      == every i in 0..block_bytes * number { missed_at(working, knitted, width, i) == 0 }
     invariant is_clear(stray)
-      == every i in 0..block * number { stray_at(working, knitted, width, i) == 0 }
+      == every i in 0..block_bytes * number { stray_at(working, knitted, width, i) == 0 }
     invariant is_clear(doubled)
       == (is_clear(old doubled)
-        and every i in 0..block * number { doubled_at(knitted, width, i) == 0 })
+        and every i in 0..block_bytes * number { doubled_at(knitted, width, i) == 0 })
 
-    (at, far) = (block * number, end - block * (number + 1))
-    var bits = [u8(0); block], turned = [u8(0); block]
-    for k in 0..block {
+    (at, far) = (block_bytes * number, end - block_bytes * (number + 1))
+    var bits = [u8(0); block_bytes], turned = [u8(0); block_bytes]
+    for k in 0..block_bytes {
       bits[k] = u8.wrap(((u16(knitted[far + k + 1]) << 8) | u16(knitted[far + k])) >> shift)
     }
 
-    for k in 0..block { turned[k] = bits[block - 1 - k].reverse_bits() }
-    prove every k in 0..block { turned[k] == turned_at(knitted, width, at + k) }
+    for k in 0..block_bytes { turned[k] = bits[block_bytes - 1 - k].reverse_bits() }
+    prove every k in 0..block_bytes { turned[k] == turned_at(knitted, width, at + k) }
     spec (missed_before, stray_before, doubled_before) = (missed, stray, doubled)
-    for k in 0..block {
+    for k in 0..block_bytes {
       missed[k] |= working[at + k] & ~(knitted[at + k] | turned[k])
     }
 
-    for k in 0..block { stray[k] |= ~working[at + k] & (knitted[at + k] | turned[k]) }
-    for k in 0..block { doubled[k] |= knitted[at + k] & turned[k] }
-    prove every k in 0..block {
+    for k in 0..block_bytes { stray[k] |= ~working[at + k] & (knitted[at + k] | turned[k]) }
+    for k in 0..block_bytes { doubled[k] |= knitted[at + k] & turned[k] }
+    prove every k in 0..block_bytes {
       (missed[k] == 0)
         == (missed_before[k] == 0 and missed_at(working, knitted, width, at + k) == 0)
     }
 
-    prove every k in 0..block {
+    prove every k in 0..block_bytes {
       (stray[k] == 0) == (stray_before[k] == 0 and stray_at(working, knitted, width, at + k) == 0)
     }
 
-    prove every k in 0..block {
+    prove every k in 0..block_bytes {
       (doubled[k] == 0) == (doubled_before[k] == 0 and doubled_at(knitted, width, at + k) == 0)
     }
   }
 
   proof bytes_show_needles(working, knitted, width)
-  for number in 0..working.size / block {
+  for number in 0..working.size / block_bytes {
     invariant every i in 0..knitted.size {
-      if i < block * number
-          or working.size <= i < working.size + block + block * number
-          or i >= 2 * working.size + block {
+      if i < block_bytes * number
+          or working.size <= i < working.size + block_bytes + block_bytes * number
+          or i >= 2 * working.size + block_bytes {
         knitted[i] == 0
       }
     }
 
-    for k in 0..block { knitted[block * number + k] = 0 }
-    for k in 0..block { knitted[working.size + block + block * number + k] = 0 }
+    for k in 0..block_bytes { knitted[block_bytes * number + k] = 0 }
+    for k in 0..block_bytes {
+      knitted[working.size + block_bytes + block_bytes * number + k] = 0
+    }
   }
 
   if masks.bitmask_x32(k => (missed[k] | stray[k] | doubled[k]) != 0) == 0 { return }

@@ -10,7 +10,7 @@
 part proofs/needles
 
 import masks
-import ./backing { Share, block }
+import ./backing { Share, block_bytes }
 import ./bits { bit_of, is_set }
 import ./chart { Side }
 import ./source { slack }
@@ -20,13 +20,13 @@ pub fn selection_size(width: Size) -> Size { (width + 3) / 4 }
 // `real` has the bits of a selection that stand for needles, in whole blocks. `fronts` is scratch
 // space, with a bit for each stitch.
 pub type Needles { pub readonly width: Size, real: List<u8>, fronts: List<u8> }
-  where real.size == (width + 127) / 128 * block and real.size == 2 * fronts.size
+  where real.size == (width + 127) / 128 * block_bytes and real.size == 2 * fronts.size
   claim every i in 0..8 * @real.size { is_set(@real, i) == (i < 2 * @width) }
 
 pub fn Needles.new(width: Size) -> Needles {
   claim result.width == width
 
-  size = selection_size(width).round_up(block)
+  size = selection_size(width).round_up(block_bytes)
   var real = List.filled(size, u8(0))
   real[..width / 4].fill(0xff)
   if width % 4 > 0 { real[width / 4] = u8((1 << (2 * (width % 4))) - 1) }
@@ -124,16 +124,16 @@ inline fn store_word(edit bits: [u8], word: Int, mask: u32) {
 
 inline fn interleave(fronts: [u8], back: Share, real: [u8], from: Side, edit out: [u8]) {
   require 2 * fronts.size == real.size, out.size >= real.size
-  claim every i in 0..real.size / block * 8 * block {
+  claim every i in 0..real.size / block_bytes * 8 * block_bytes {
     is_set(out, i) == is_woven(fronts, back, real, from, i)
   }
 
   var phase = back.phase
-  for number in 0..real.size / block {
+  for number in 0..real.size / block_bytes {
     // The backing runs on unbroken from each block to the next.
     invariant phase == back.phase_of(number)
 
-    at = block * number
+    at = block_bytes * number
     behind = back.next_block(number, edit phase)
     var bits = [u16(0); 16]
     for k in 0..16 { bits[k] = u16(fronts[16 * number + k]) }
@@ -148,7 +148,7 @@ inline fn interleave(fronts: [u8], back: Share, real: [u8], from: Side, edit out
       out.store_le16(at + 2 * k, bits[k])
     }
 
-    prove every i in 8 * at..8 * (at + block) {
+    prove every i in 8 * at..8 * (at + block_bytes) {
       is_set(out, i) == is_woven(fronts, back, real, from, i)
     } by {
       k = (i - 8 * at) / 16

@@ -11,7 +11,8 @@ fn selection(
   pattern: Backing,
   y: Size,
 ) -> List<u8> {
-  var needles = Needles(front.size), out = List.filled(selection_size(front.size) + block, u8(0xff))
+  var needles = Needles(front.size)
+  var out = List.filled(selection_size(front.size) + block_bytes, u8(0xff))
   back = PackedBacking(pattern, symbols.size, front.size)
   edge = List.filled(slack, symbols[turn])
   share = back.share(back.first_turn(y), turn, from)

@@ -9,7 +9,7 @@ import ./pass_file { Pass }
 import ./source { slack }
 
 // Stitches that are unpacked at once.
-pub const block = 32
+pub const block_stitches = 32
 
 pub type Bed = front | back
 
@@ -21,7 +21,7 @@ pub spec fn Bed.needle(self, x: Int) -> Int {
 // How to find some needles in a pass from one side. A block's needles are among 16 bytes, which for
 // block 0 start at `first` in the padded selection, and move by `step` for each block after it. Of
 // those, stitch k has the `bits[k]` of byte `byte_of[k]`.
-pub type Lanes { first: Size, step: i8, byte_of: [u8; block], bits: [u8; block] }
+pub type Lanes { first: Size, step: i8, byte_of: [u8; block_stitches], bits: [u8; block_stitches] }
 
 // Picks the needles of one bed, or of both.
 pub fn Lanes.new(width: Size, from: Side, bed: Bed?) -> Lanes {
@@ -34,8 +34,8 @@ pub fn Lanes.new(width: Size, from: Side, bed: Bed?) -> Lanes {
   }
 
   first = if from is :left { 0 } else { (width - 1).floor_div(4) - 8 }
-  var byte_of = [u8(0); block], bits = [u8(0); block]
-  for k in 0..block {
+  var byte_of = [u8(0); block_stitches], bits = [u8(0); block_stitches]
+  for k in 0..block_stitches {
     pair = if from is :left { k } else { width - 1 - k }
     byte_of[k] = u8(pair.floor_div(4) - first)
     bits[k] = pair_bits << (2 * pair.floor_mod(4))
@@ -47,18 +47,18 @@ pub fn Lanes.new(width: Size, from: Side, bed: Bed?) -> Lanes {
 // Sets each stitch to `show(its selected bits, what it was)`. The bits aren't shifted down.
 // `padded` is a selection or a casting, and `stitches` is a row that's filled out to whole blocks.
 pub inline fn Lanes.unpack(self, padded: [u8], edit stitches: [u8], show: fn(u8, u8) -> u8) {
-  claim every x in 0..stitches.size / block * block {
+  claim every x in 0..stitches.size / block_stitches * block_stitches {
     stitches[x] == show(@picked(padded, x), (old stitches)[x])
   }
 
-  var byte_of = [u8(0); block], bits = [u8(0); block]
-  for k in 0..block { byte_of[k] = @byte_of[k] }
-  for k in 0..block { bits[k] = @bits[k] }
+  var byte_of = [u8(0); block_stitches], bits = [u8(0); block_stitches]
+  for k in 0..block_stitches { byte_of[k] = @byte_of[k] }
+  for k in 0..block_stitches { bits[k] = @bits[k] }
   (first, step) = (@first, Int(@step))
-  for number in 0..stitches.size / block {
+  for number in 0..stitches.size / block_stitches {
     invariant every x in 0..stitches.size {
       stitches[x]
-        == if x < block * number {
+        == if x < block_stitches * number {
           show(@picked(padded, x), (old stitches)[x])
         } else {
           (old stitches)[x]
@@ -67,12 +67,12 @@ pub inline fn Lanes.unpack(self, padded: [u8], edit stitches: [u8], show: fn(u8,
 
     from = first + step * number
     bytes = padded[from..from + 16]
-    var near = [u8(0); 16], picked = [u8(0); block]
+    var near = [u8(0); 16], picked = [u8(0); block_stitches]
     for k in 0..16 { near[k] = bytes[k] }
-    for k in 0..block { picked[k] = near[byte_of[k] & 15] & bits[k] }
+    for k in 0..block_stitches { picked[k] = near[byte_of[k] & 15] & bits[k] }
 
-    for k in 0..block {
-      stitches[block * number + k] = show(picked[k], stitches[block * number + k])
+    for k in 0..block_stitches {
+      stitches[block_stitches * number + k] = show(picked[k], stitches[block_stitches * number + k])
     }
   }
 }
@@ -86,7 +86,7 @@ pub type Face {
   pub readonly stitches: List<u8>,
   pub readonly is_blank: Bool = true,
 }
-  claim @stitches.size == (@width + block - 1) / block * block
+  claim @stitches.size == (@width + block_stitches - 1) / block_stitches * block_stitches
   claim @lanes[0].are_for(@width, :left, @bed) and @lanes[1].are_for(@width, :right, @bed)
 
 pub fn Face.new(width: Size, bed: Bed) -> Face {
@@ -96,7 +96,7 @@ pub fn Face.new(width: Size, bed: Bed) -> Face {
     width,
     bed: proof_only(bed),
     lanes: [Lanes(width, :left, bed), Lanes(width, :right, bed)],
-    stitches: List.filled(width.round_up(block), u8(0)),
+    stitches: List.filled(width.round_up(block_stitches), u8(0)),
   }
 }
 

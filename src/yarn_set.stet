@@ -125,8 +125,8 @@ pub fn YarnSet.of(yarns: [Yarn], is_wanted: fn(Yarn) -> Bool) -> YarnSet {
   set
 }
 
-// Symbols that are looked up at once.
-const block = 32
+// Stitches that are looked up at once.
+const block_stitches = 32
 
 // A byte's bits are those that its two halves have in common.
 data Lookup { by_low: [u8; 16] = [0; 16], by_high: [u8; 16] = [0; 16] }
@@ -167,12 +167,12 @@ pub type Finder {
   pub readonly yarns: ProofOnly<List<Yarn>>,
   eights: List<Lookup>,
   known: Lookup,
-  tail: [u8; block],
+  tail: [u8; block_stitches],
 }
   claim @width > 0 and @yarns.size <= 128 and @eights.size == (@yarns.size + 7) / 8
   claim are_eights_of(@eights, @yarns) and @known.knows(@yarns)
-  claim every k in 0..block {
-    @tail[k] == if k <= (@width - 1) % block { 0xff } else { 0 }
+  claim every k in 0..block_stitches {
+    @tail[k] == if k <= (@width - 1) % block_stitches { 0xff } else { 0 }
   }
 
 pub fn Finder.new(yarns: [Yarn], width: Size) -> Finder {
@@ -187,8 +187,8 @@ pub fn Finder.new(yarns: [Yarn], width: Size) -> Finder {
     known.add(yarn.symbol, yarn.symbol >> 4)
   }
 
-  var tail = [u8(0); block]
-  tail[..=(width - 1) % block].fill(0xff)
+  var tail = [u8(0); block_stitches]
+  tail[..=(width - 1) % block_stitches].fill(0xff)
   Finder { width, yarns: proof_only(yarns), eights, known, tail }
 }
 
@@ -244,24 +244,26 @@ inline fn Finder.scan(self, row: [u8], lookup: Lookup) -> (u8, Bool) {
   claim lookup.finds(row[..@width], result.0)
   claim result.1 == every stitch in row[..@width] { lookup.bits_of(stitch) != 0 }
 
-  var seen = [u8(0); block], least = [u8(0); block]
-  last = max(@width - 1, 0) / block
-  for k in 0..block {
-    bits = lookup.bits_of(row[block * last + k])
+  var seen = [u8(0); block_stitches], least = [u8(0); block_stitches]
+  last = max(@width - 1, 0) / block_stitches
+  for k in 0..block_stitches {
+    bits = lookup.bits_of(row[block_stitches * last + k])
     (seen[k], least[k]) = (bits & @tail[k], bits | ~@tail[k])
   }
 
   for number in 0..last {
-    invariant every k in 0..block { lookup.is_lane(row[..@width], k, number, seen[k], least[k]) }
+    invariant every k in 0..block_stitches {
+      lookup.is_lane(row[..@width], k, number, seen[k], least[k])
+    }
 
-    for k in 0..block {
-      bits = lookup.bits_of(row[block * number + k])
+    for k in 0..block_stitches {
+      bits = lookup.bits_of(row[block_stitches * number + k])
       (seen[k], least[k]) = (seen[k] | bits, min(least[k], bits))
     }
   }
 
   var all: u8 = 0
-  for k in 0..block {
+  for k in 0..block_stitches {
     invariant every b in 0..8 {
       has_bit(all, b) == any j in 0..k { has_bit(seen[j], b) }
     }

@@ -5,14 +5,14 @@ spec fn is_in_run(stitch: Int, period: Int, run: Int) -> Bool {
 }
 
 spec fn is_block(packed: [u8], phase: Int, period: Int, run: Int) -> Bool {
-  every at in 0..8 * block {
+  every at in 0..8 * block_bytes {
     is_set(packed, at) == (at % 2 == 0 and is_in_run(phase + at / 2, period, run))
   }
 }
 
 spec fn are_packed(blocks: [u8], period: Int, run: Int) -> Bool {
-  blocks.size == block * period and every phase in 0..period {
-    is_block(blocks[block * phase..block * phase + block], phase, period, run)
+  blocks.size == block_bytes * period and every phase in 0..period {
+    is_block(blocks[block_bytes * phase..block_bytes * phase + block_bytes], phase, period, run)
   }
 }
 

@@ -7,12 +7,12 @@ spec fn is_clear(bytes: [u8]) -> Bool {
 spec fn byte_at(bytes: [u8], i: Int) -> u8 { bytes.get(i) else 0 }
 
 spec fn has_needles(real: [u8], width: Int) -> Bool {
-  real.size == (width + 127) / 128 * block
+  real.size == (width + 127) / 128 * block_bytes
     and every i in 0..8 * real.size { is_set(real, i) == (i < 2 * width) }
 }
 
 spec fn is_on_bed(working: [u8], width: Int) -> Bool {
-  working.size == (width + 127) / 128 * block
+  working.size == (width + 127) / 128 * block_bytes
     and every i in 2 * width..8 * working.size { not is_set(working, i) }
 }
 
@@ -68,10 +68,10 @@ proof fn pass_is_recorded(
   knitted_after: [u8],
   doubled_after: [u8],
 ) {
-  spec start = Int(pass.from) * (real.size + block)
+  spec start = Int(pass.from) * (real.size + block_bytes)
 
   require has_needles(real, width),
-    knitted.size == 2 * (real.size + block),
+    knitted.size == 2 * (real.size + block_bytes),
     knitted_after.size == knitted.size,
     pass.padded.size >= slack + real.size
   require is_record_of(passes, width, knitted, doubled)
@@ -106,10 +106,10 @@ proof fn pass_is_recorded(
 }
 
 proof fn overlap_is_a_needle(pass: Pass, width: Size, real: [u8], knitted: [u8]) {
-  spec start = Int(pass.from) * (real.size + block)
+  spec start = Int(pass.from) * (real.size + block_bytes)
 
   require has_needles(real, width),
-    knitted.size == 2 * (real.size + block),
+    knitted.size == 2 * (real.size + block_bytes),
     pass.padded.size >= slack + real.size
 
   claim (every i in 0..real.size {
@@ -178,7 +178,7 @@ proof fn turned_has_needle(knitted: [u8], width: Size, needle: Int) {
 
 proof fn bytes_show_needles(working: [u8], knitted: [u8], width: Size) {
   require is_on_bed(working, width),
-    knitted.size == 2 * (working.size + block),
+    knitted.size == 2 * (working.size + block_bytes),
     is_within_bed(knitted, width)
   claim (every i in 0..working.size { missed_at(working, knitted, width, i) == 0 })
     == every needle in 0..2 * width {

@@ -1,7 +1,7 @@
 part of unpack
 
 spec fn Lanes.are_for(self, width: Int, from: Side, bed: Bed) -> Bool {
-  @step == (if from is :left { 8 } else { -8 }) and every k in 0..block {
+  @step == (if from is :left { 8 } else { -8 }) and every k in 0..block_stitches {
     at = 8 * slack + bit_of(bed.needle(k), width, from)
     @byte_of[k] < 16 and at >= 0 and @first + @byte_of[k] == at / 8 and @bits[k] == 1 << (at % 8)
   }
@@ -11,7 +11,8 @@ spec fn Lanes.are_for(self, width: Int, from: Side, bed: Bed) -> Bool {
 spec fn Lanes.picked(self, padded: [u8], x: Int) -> u8 {
   require x >= 0
 
-  (padded.get(@first + @step * (x / block) + @byte_of[x % block] % 16) else 0) & @bits[x % block]
+  (padded.get(@first + @step * (x / block_stitches) + @byte_of[x % block_stitches] % 16) else 0)
+    & @bits[x % block_stitches]
 }
 
 proof fn lanes_pick_needle(lanes: Lanes, pass: Pass, width: Int, bed: Bed, x: Int) {

@@ -76,7 +76,8 @@ spec fn Lookup.finds(self, stitches: [u8], bits: u8) -> Bool {
 
 // Lane k has seen its stitch of the last block, and of each of the first `blocks`.
 spec fn is_seen(x: Int, width: Int, k: Int, blocks: Int) -> Bool {
-  x % block == k and (x / block < blocks or x / block == (width - 1) / block)
+  x % block_stitches == k
+    and (x / block_stitches < blocks or x / block_stitches == (width - 1) / block_stitches)
 }
 
 spec fn Lookup.is_lane(self, stitches: [u8], k: Int, blocks: Int, seen: u8, least: u8) -> Bool {
@@ -93,25 +94,25 @@ spec fn Lookup.is_lane(self, stitches: [u8], k: Int, blocks: Int, seen: u8, leas
 proof fn lanes_cover_row(
   lookup: Lookup,
   stitches: [u8],
-  seen: [u8; block],
-  least: [u8; block],
+  seen: [u8; block_stitches],
+  least: [u8; block_stitches],
   all: u8,
 ) {
-  require every k in 0..block {
-    lookup.is_lane(stitches, k, (stitches.size - 1) / block, seen[k], least[k])
+  require every k in 0..block_stitches {
+    lookup.is_lane(stitches, k, (stitches.size - 1) / block_stitches, seen[k], least[k])
   }
 
   require every b in 0..8 {
-    has_bit(all, b) == any k in 0..block { has_bit(seen[k], b) }
+    has_bit(all, b) == any k in 0..block_stitches { has_bit(seen[k], b) }
   }
 
   claim lookup.finds(stitches, all)
-  claim (every k in 0..block { least[k] != 0 })
+  claim (every k in 0..block_stitches { least[k] != 0 })
     == every stitch in stitches { lookup.bits_of(stitch) != 0 }
 
   prove every x in 0..stitches.size {
-    is_seen(x, stitches.size, x % block, (stitches.size - 1) / block)
-      and if lookup.bits_of(stitches[x]) == 0 { least[x % block] == 0 }
+    is_seen(x, stitches.size, x % block_stitches, (stitches.size - 1) / block_stitches)
+      and if lookup.bits_of(stitches[x]) == 0 { least[x % block_stitches] == 0 }
   }
 }
 
