@@ -224,7 +224,7 @@ inline fn begin_shaped_row(
   claim is_for(shaped, design, old shaped.pattern) and has_spelled(shaped, charted)
   claim at <= out.size and out[..at] == (old out)[..old at] + charted.casting()
 
-  row = design.padded_row(batch, number)[slack..slack + design.width]
+  row = design.row(batch, number)
   is_cast = if design.row_beneath(batch, number) is some(beneath) {
     shaped.cast(row, beneath, edit out[at + 1..])
   } else {

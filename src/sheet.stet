@@ -6,6 +6,7 @@
 
 import ./chart { Symbol, Yarn }
 import ./outline
+import ./pass_file { Header }
 import ./source { Source, Window, slack }
 import ./yarn_set { Finder, YarnSet }
 
@@ -66,6 +67,11 @@ pub fn Sheet.of(text: Source) -> Sheet {
   }
 }
 
+// The header of its pass file.
+pub fn Sheet.header(self) -> Header {
+  Header { width: @width, height: @height, yarns: @yarns, gap: @gap }
+}
+
 // Returns the text to the end of the line after "chart", and where that line starts.
 fn read_head(text: Source) -> (List<u8>, Size) {
   var size = glance
@@ -90,7 +96,12 @@ fn read_head(text: Source) -> (List<u8>, Size) {
 // window also has the row beneath them.
 pub data Batch { first: Size = 0, yarns: List<YarnSet> = [], window: Window = Window {} }
 
-// The batch's row `number`, with a window's slack on both sides.
+// The batch's row `number`.
+pub inline fn Sheet.row(self, batch: Batch, number: Int) -> [u8] {
+  @padded_row(batch, number)[slack..slack + @width]
+}
+
+// The same, with a window's slack on both sides.
 pub inline fn Sheet.padded_row(self, batch: Batch, number: Int) -> [u8] {
   start = (batch.yarns.size - 1 - number) * @stride
   batch.window.padded[start..start + @width + 2 * slack]
@@ -140,7 +151,7 @@ simd fn Sheet.check_outline(self, batch: Batch, gap: Symbol) {
   for number, shown in batch.yarns {
     if shown.count() == 0 { fail Untidy {} }
 
-    row = @padded_row(batch, number)[slack..slack + @width]
+    row = @row(batch, number)
     beneath = @row_beneath(batch, number) else continue
     if outline.differs(row, beneath, gap) and outline.first_on_air(row, beneath, gap) is not none {
       fail Untidy {}

@@ -10,7 +10,7 @@ fn read_whole(text: [u8], rows_at_once: Size) -> Chart? {
     count = min(rows_at_once, design.height - first)
     design.read(input, first, count, edit batch) catch Untidy(_) { return none }
     for number, shown in batch.yarns {
-      row = design.padded_row(batch, number)[slack..slack + design.width]
+      row = design.row(batch, number)
       for place, yarn in design.yarns { expect shown.has(place) == row.has(yarn.symbol) }
       expect shown == shown.before(design.yarns.size)
       cells.extend(row)

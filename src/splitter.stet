@@ -11,7 +11,7 @@ import ./packer
 import ./pass_file { Header, Reader }
 import ./schedule { Counts, Plan, Schedule }
 import ./sheet { Batch, Sheet }
-import ./source { Source, Window, slack }
+import ./source { Source, Window }
 import ./unpack { Face }
 
 const batches_per_round = 16
@@ -36,13 +36,7 @@ pub fn split<E>(
   before_round: fn() fails E,
   add: nonblocking fn([u8]) fails E,
 ) -> Counts {
-  header = Header {
-    width: design.width,
-    height: design.height,
-    yarns: design.yarns,
-    gap: design.gap,
-  }
-
+  header = design.header()
   var top = List<u8>()
   pass_file.put_header(edit top, header)
   if not header.is_written_as(top) { panic("the header doesn't read back") }
@@ -143,9 +137,7 @@ simd fn Passes.check(edit self, design: Sheet, header: Header, pattern: Backing,
       moves += 1
     })
 
-    if front.finish_row() != design.padded_row(batch, number)[slack..slack + width] {
-      fail Mistake.not_the_chart
-    }
+    if front.finish_row() != design.row(batch, number) { fail Mistake.not_the_chart }
 
     // Each yarn needs one pass, and each pass from one side needs a round trip of its own.
     if passes != yarns.count() or moves != max(2 * (passes - far) - 1, 2 * far) {
@@ -173,7 +165,7 @@ fn starts_with_backing(
   pattern: Backing,
   batch: Batch,
 ) -> Bool {
-  front = design.padded_row(batch, 0)[slack..slack + design.width]
+  front = design.row(batch, 0)
   shown = design.yarns.map(yarn => u8(yarn.symbol)).filter(symbol => front.has(symbol))
   var wanted = copy front, start: Size = 0
 

@@ -63,13 +63,7 @@ test "the file is the plain version's at every width up to several blocks" {
 fn check_moves(bytes: [u8], text: Str, pattern: Backing = :birdseye) -> Counts {
   input = Source.of_bytes(copy text.bytes)
   design = Sheet.of(input)
-  header = Header {
-    width: design.width,
-    height: design.height,
-    yarns: design.yarns,
-    gap: design.gap,
-  }
-
+  header = design.header()
   moves = Source.of_bytes(copy bytes).window(0, bytes.size)
   var batch = Batch {}
   var passes = Passes { moves, before: Threading(header), after: Threading(header) }
@@ -80,15 +74,8 @@ fn check_moves(bytes: [u8], text: Str, pattern: Backing = :birdseye) -> Counts {
 
 // Runs the check on the passes for one chart, as if they were for another.
 fn check_against(text: Str, other: Str) {
-  design = chart.parse(text)
-  header = Header {
-    width: design.width,
-    height: design.height,
-    yarns: design.yarns,
-    gap: design.gap,
-  }
-
-  file = plain.split(design, :birdseye)
+  file = plain.split(chart.parse(text), :birdseye)
+  header = pass_file.read_header(Source.of_bytes(file))
   _ = check_moves(file[header.size()..file.size - 4], other)
 }
 
