@@ -33,20 +33,17 @@ pub simd fn lines(window: Window, header: Header, first_row: Size, rows: Size) -
   room = width.round_up(block_stitches) + 2 * block_stitches
   var text = List.filled(4 * window.bytes().size + rows * heading.size + room, u8(0))
   for _ in 0..rows {
-    if text.size - at < room { text.grow_by(room + at / 8, 0) }
-    text[at..at + block_stitches].copy_from(heading.line)
+    next_line(edit text, at, room)[..heading_room].copy_from(heading.line)
     at += heading.size
     heading.count_up()
 
     casting = reader.next_casting() catch e { panic("the survey missed a fault: {e}") }
     if casting is some(columns) {
-      if text.size - at < room { text.grow_by(room + at / 8, 0) }
-      at += put_casting(edit text[at..at + room], columns, lanes[Int(Side.left)], width)
+      at += put_casting(edit next_line(edit text, at, room), columns, lanes[Int(Side.left)], width)
     }
 
     loop {
-      if text.size - at < room { text.grow_by(room + at / 8, 0) }
-      edit line = text[at..at + room]
+      edit line = next_line(edit text, at, room)
       match reader.next_step() catch e { panic("the survey missed a fault: {e}") } {
         :pass(pass) => at += put_pass(edit line, pass, lanes[Int(pass.from)], width)
         :empty(from) => {
@@ -61,6 +58,12 @@ pub simd fn lines(window: Window, header: Header, first_row: Size, rows: Size) -
 
   text.truncate(at)
   text
+}
+
+// Returns `room` bytes of the text from `at` on, and grows it if it's too short for that.
+inline fn next_line(edit text: List<u8>, at: Size, room: Size) -> edit [u8] {
+  if text.size - at < room { text.grow_by(room + at / 8, 0) }
+  text[at..at + room]
 }
 
 // Both of these return the size of the line.
@@ -102,12 +105,15 @@ fn name_of(symbol: u8) -> Text {
   }
 }
 
+// Bytes that are enough for any row's heading.
+const heading_room = 32
+
 // The line "row N", which is counted up as text, since formatting it takes as long as a pass.
-type Heading { number: Int, line: [u8; block_stitches], size: Size }
+type Heading { number: Int, line: [u8; heading_room], size: Size }
 
 fn Heading.new(number: Int) -> Heading {
   text = "row {number}\n"
-  var line = [u8(0); block_stitches]
+  var line = [u8(0); heading_room]
   line[..text.size].copy_from(text)
   Heading { number, line, size: text.size }
 }
