@@ -1,6 +1,7 @@
 // The simulated machine's needles in work, for a shaped piece. Only a casting changes them.
 
 import ./bits { is_set }
+import ./machine { block_bytes, block_columns }
 import ./pass_file { Casting, Fault, Header, Reader }
 import ./source { Window, slack }
 import ./unpack { Face }
@@ -8,7 +9,7 @@ import ./unpack { Face }
 // `needles` is laid out like a selection from the left, and filled out to the machine's blocks. A
 // column's two needles are in work together.
 pub type InWork { pub readonly width: Size, pub readonly needles: List<u8> }
-  claim @needles.size == (@width + 127) / 128 * 32
+  claim @needles.size == (@width + block_columns - 1) / block_columns * block_bytes
   claim every i in 0..8 * @needles.size { is_set(@needles, i) == (i < 2 * @width and @has(i / 2)) }
 
 pub spec fn InWork.has(self, x: Int) -> Bool { is_set(@needles, 2 * x) }
@@ -17,7 +18,7 @@ pub spec fn InWork.has(self, x: Int) -> Bool { is_set(@needles, 2 * x) }
 pub fn InWork.new(width: Size) -> InWork {
   claim result.width == width and result.has_none()
 
-  InWork { width, needles: List.filled((width + 127) / 128 * 32, u8(0)) }
+  InWork { width, needles: List.filled(width.ceil_div(block_columns) * block_bytes, u8(0)) }
 }
 
 inline fn InWork.add(edit self, x: Size) {

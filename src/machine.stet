@@ -121,8 +121,9 @@ inline fn cast(edit in_work: InWork?, casting: Casting?) {
   if needles.is_empty() { fail Fault.only_gaps }
 }
 
-// Bytes of a selection that are handled at once.
-const block_bytes = 32
+// Bytes of a selection that are handled at once, and the columns whose needles they hold.
+pub const block_bytes = 32
+pub const block_columns = 4 * block_bytes
 
 // Each list has a bit for each needle, in whole blocks. `real` has the needles that exist.
 // `knitted` has those that this row's passes from the left have selected, then a block of zeros,

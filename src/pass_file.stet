@@ -34,6 +34,13 @@ pub const row_end: u8 = '\n'
 pub const casting_mark: u8 = '='
 const gap_mark = "\0\0\0G"
 
+// A header has the magic, the width, the height and a count of symbols, and then an entry for each.
+const fixed_size = magic.size + 8 + 8 + 1
+const entry_size = 5
+const most_symbols = 255  // The count is one byte.
+
+fn header_size(symbols: Size) -> Size { fixed_size + entry_size * symbols }
+
 pub data Header { width: Size, height: Size, yarns: List<Yarn>, gap: Symbol? = none }
 
 fn Header.symbol_count(self) -> Size { @yarns.size + Int(@gap is not none) }
@@ -114,10 +121,10 @@ Damaged is Shown {
 }
 
 // The offset of the first row.
-pub fn Header.size(self) -> Size { magic.size + 17 + 5 * @symbol_count() }
+pub fn Header.size(self) -> Size { header_size(@symbol_count()) }
 
 pub fn read_header(file: Source) -> Header {
-  top = file.window(0, magic.size + 17 + 5 * 255)
+  top = file.window(0, header_size(most_symbols))
   if not top.bytes().starts_with(magic) { fail Damaged { offset: 0, fault: :not_a_pass_file } }
 
   cut_short = Damaged { offset: file.size(), fault: :truncated }
@@ -148,7 +155,7 @@ fn read_fields(edit input: Cursor) -> Header {
   var yarns = List<Yarn>(), gap: Symbol? = none
   for number in 0..count {
     impossible = Damaged { offset: input.position(), fault: :bad_header }
-    entry = input.bytes(5)
+    entry = input.bytes(entry_size)
     symbol = Symbol.of(entry[0]) else fail impossible
     if yarns.any(yarn => yarn.symbol == symbol) { fail impossible }
     if number == count - 1 and entry.ends_with(gap_mark) {

@@ -7,12 +7,12 @@ spec fn is_clear(bytes: [u8]) -> Bool {
 spec fn byte_at(bytes: [u8], i: Int) -> u8 { bytes.get(i) else 0 }
 
 spec fn has_needles(real: [u8], width: Int) -> Bool {
-  real.size == (width + 127) / 128 * block_bytes
+  real.size == (width + block_columns - 1) / block_columns * block_bytes
     and every i in 0..8 * real.size { is_set(real, i) == (i < 2 * width) }
 }
 
 spec fn is_on_bed(working: [u8], width: Int) -> Bool {
-  working.size == (width + 127) / 128 * block_bytes
+  working.size == (width + block_columns - 1) / block_columns * block_bytes
     and every i in 2 * width..8 * working.size { not is_set(working, i) }
 }
 
