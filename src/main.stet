@@ -72,8 +72,10 @@ fn split_as_written(input: Input, job: Job) -> Summary {
   summary else split_parsed(read_chart(input), job)
 }
 
-fn split_parsed(design: Chart, job: Job) -> Summary {
-  job.split_if_tidy(Source.of_bytes(design.to_text())) else panic("a chart's own text is tidy")
+fn split_parsed(take design: Chart, job: Job) -> Summary {
+  text = Source.of_bytes(design.to_text())
+  drop(design)  // It's as large as its text, so it's freed before the split.
+  job.split_if_tidy(text) else panic("a chart's own text is tidy")
 }
 
 fn read_chart(input: Input) -> Chart { parse_chart(input, input.read_all().bytes()) }
