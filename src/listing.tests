@@ -7,7 +7,7 @@ import ./splitter
 
 test "passes in both directions line up with the chart" {
   design = chart.parse("yarn o #ffffff left\nyarn x #1d3557 left\nchart\nxxooo\nxxooo\n")
-  expect printer.text(splitter.file_of(design, :stripes), :moves).utf8() == """
+  expect printer.text(splitter.passes_of(design, :stripes), :moves).utf8() == """
     yarn o #ffffff left
     yarn x #1d3557 left
     row 1
@@ -31,33 +31,27 @@ test "headings count up through each power of ten" {
 }
 
 test "a symbol that isn't ASCII is listed as UTF-8" {
-  var file = List<u8>()
-  pass_file.put_header(edit file, Header { width: 2, height: 1, yarns: [] })
-  file.extend(['>', 0xfc, 0b0111, '<', 0, '\n'])
-  pass_file.put_checksum(edit file)
+  file =
+    pass_file.by_hand(Header { width: 2, height: 1, yarns: [] }, ['>', 0xfc, 0b0111, '<', 0, '\n'])
   expect printer.text(file, :moves).utf8() == "row 1\n  > ü Bf\n  < empty\n"
 }
 
 test "a symbol that's a control character is listed by its number" {
-  var file = List<u8>()
-  pass_file.put_header(edit file, Header { width: 2, height: 1, yarns: [] })
-  file.extend(['>', '\n', 0b0111, '<', 0x1b, 0b0111, '>', 0x9b, 0b0111, '\n'])
-  pass_file.put_checksum(edit file)
+  file = pass_file.by_hand(Header { width: 2, height: 1, yarns: [] }, [
+    '>', '\n', 0b0111, '<', 0x1b, 0b0111, '>', 0x9b, 0b0111, '\n',
+  ])
   expect printer.text(file, :moves).utf8() == "row 1\n  > \\x0a Bf\n  < \\x1b bB\n  > \\x9b Bf\n"
 }
 
 test "whatever its symbol, a pass is one line of three words that's safe to print" {
   width = each(1, 32, 33)
   row = List.filled(width, u8('a'))
-  var file = List<u8>()
-  pass_file.put_header(edit file, Header { width, height: 1, yarns: [] })
+  var moves = List<u8>()
   for symbol in 1..256 {
-    file.extend(concat([['>', u8(symbol)], plain.selection(row, row, 'a', :left)]))
+    moves.extend(concat([['>', u8(symbol)], plain.selection(row, row, 'a', :left)]))
   }
 
-  file.push('\n')
-  pass_file.put_checksum(edit file)
-
+  file = pass_file.by_hand(Header { width, height: 1, yarns: [] }, concat([moves, "\n"]))
   text = printer.text(file, :moves).utf8() else panic("the listing isn't UTF-8")
   passes = text.lines()[1..]
   expect passes.size == 255 and Set.of(passes.map(line => "{line}")).size == 255

@@ -3,7 +3,7 @@ import ./chart { Chart }
 import ./pass_file { Header }
 import ./plain { Fabric }
 import ./printer
-import ./samples { Recipe }
+import ./samples { Recipe, yarn_a, yarn_b }
 import ./splitter
 
 fn replay(file: [u8]) -> Fabric {
@@ -14,24 +14,18 @@ fn replay(file: [u8]) -> Fabric {
 }
 
 // One row of two stitches, with yarn a on the left and b on the right. Its moves start at byte 35.
-fn file_of(moves: [u8]) -> List<u8> {
-  var file = List<u8>()
-  yarns = chart.parse("yarn a #000000\nyarn b #ffffff\nchart\na").yarns
-  pass_file.put_header(edit file, Header { width: 2, height: 1, yarns })
-  file.extend(moves)
-  file.push(pass_file.row_end)
-  pass_file.put_checksum(edit file)
-  file
+fn two_stitch_file(moves: [u8]) -> List<u8> {
+  pass_file.by_hand(Header { width: 2, height: 1, yarns: [yarn_a, yarn_b] }, concat([moves, "\n"]))
 }
 
 test "a returning pass is read from the right" {
-  fabric = replay(file_of(['>', 'a', 0b0001, '<', 'b', 0b0111]))
+  fabric = replay(two_stitch_file(['>', 'a', 0b0001, '<', 'b', 0b0111]))
   expect fabric.front.cells == "ab".bytes
   expect fabric.back.cells == "bb".bytes
 }
 
 fn fault_of(moves: [u8]) -> (Int, Fault)? {
-  _ = replay(file_of(moves)) catch Damaged(e) { return (e.offset, e.fault) }
+  _ = replay(two_stitch_file(moves)) catch Damaged(e) { return (e.offset, e.fault) }
   none
 }
 
@@ -51,7 +45,7 @@ test "replaying the passes reproduces the chart and its backing" (
   pattern: Backing,
 ) {
   design = recipe.chart()
-  fabric = replay(splitter.file_of(design, pattern))
+  fabric = replay(splitter.passes_of(design, pattern))
   expect fabric.front == design
 
   var back = List.filled(design.width, u8(0))
@@ -62,14 +56,14 @@ test "replaying the passes reproduces the chart and its backing" (
 }
 
 test "a flipped bit is always noticed" (recipe: Recipe, position: u16, bit: u8) {
-  var file = splitter.file_of(recipe.chart(), :birdseye)
+  var file = splitter.passes_of(recipe.chart(), :birdseye)
   file[Int(position) % file.size] ^= u8(1) << (bit % 8)
   expect replay(file) fails Damaged { .. }
 }
 
 test "a flipped bit is noticed even if it names another yarn on the same side" {
   design = chart.parse("yarn p #000000 left\nyarn q #ffffff left\nchart\npp")
-  var file = splitter.file_of(design, :birdseye)
+  var file = splitter.passes_of(design, :birdseye)
   expect file[36] == 'p'
   file[36] = 'q'
   expect replay(file) fails Damaged { offset: 39, fault: :bad_checksum }
@@ -78,27 +72,20 @@ test "a flipped bit is noticed even if it names another yarn on the same side" {
 // Each row is its casting's marks, if it has one, and an "a" for each column that its one pass
 // knits. Returns the row, counting from 1, that's refused, and whether at its start.
 fn fault_of_shape(rows: [(Str, Str)]) -> (Int, Bool, Fault)? {
-  var file = List<u8>(), starts = List<Int>()
-  yarns = chart.parse("yarn a #000000\nchart\na").yarns
-  pass_file.put_header(edit file, Header {
-    width: rows[0].1.size,
-    height: rows.size,
-    yarns,
-    gap: '.',
-  })
-
+  header = Header { width: rows[0].1.size, height: rows.size, yarns: [yarn_a], gap: '.' }
+  var bytes = List<u8>(), starts = List<Int>()
   for number, (marks, knitted) in rows {
     from = Side.all[number % 2]
-    starts.push(file.size)
-    if not marks.is_empty() { file.extend(plain.casting(marks)) }
-    file.extend(concat([
+    starts.push(header.size() + bytes.size)
+    if not marks.is_empty() { bytes.extend(plain.casting(marks)) }
+    bytes.extend(concat([
       [pass_file.arrow(from), 'a'],
       plain.selection(knitted, knitted, 'a', from),
       "\n",
     ]))
   }
 
-  pass_file.put_checksum(edit file)
+  file = pass_file.by_hand(header, bytes)
   expect printer.text(file, :moves) == plain.list(file)
   printer.expect_plain_text(file, 1)
   _ = replay(file) catch Damaged(e) {
@@ -131,10 +118,9 @@ test "an outline is refused exactly when its chart is, for every two rows of fiv
     if x >= offset and ((bits >> (x - offset)) & 1) == 1 { u8('a') } else { '.' }
   }))
 
-  yarns = chart.parse("yarn a #000000\nchart\na").yarns
   for bottom in rows {
     for top in rows {
-      design = Chart { yarns, gap: '.', width: top.size, height: 2, cells: bottom + top }
+      design = Chart { yarns: [yarn_a], gap: '.', width: top.size, height: 2, cells: bottom + top }
       file = plain.split(design, :stripes)
       if is_chart(design.to_text()) {
         expect printer.text(file, :knitted(:front)) == design.to_text()

@@ -24,15 +24,15 @@ test "split saves the passes, with the backing that was asked for" with scenario
     summary = CommandResult { stderr: "5 x 2 stitches, 4 passes, 2 empty moves\n" }
     expect run_command("split stars -o a") == summary
     expect run_command("split - -o b --backing checks", input: stars) == summary
-    expect read_file_bytes("a") == splitter.file_of(chart.parse(stars), :birdseye)
-    expect read_file_bytes("b") == splitter.file_of(chart.parse(stars), :checks)
+    expect read_file_bytes("a") == splitter.passes_of(chart.parse(stars), :birdseye)
+    expect read_file_bytes("b") == splitter.passes_of(chart.parse(stars), :checks)
   })
 }
 
 test "a chart whose rows end in different ways is split the same" with scenarios {
   with_tool(() => {
     expect run_command("split - -o a", input: stars.replace(".x.x.", ".x.x. \t\r")).exit_code == 0
-    expect read_file_bytes("a") == splitter.file_of(chart.parse(stars), :birdseye)
+    expect read_file_bytes("a") == splitter.passes_of(chart.parse(stars), :birdseye)
   })
 }
 
@@ -145,7 +145,7 @@ test "no output replaces any chart, wherever the input comes from" (
 
 test "an output replaces an earlier one, even if that has the line \"chart\"" with scenarios {
   with_tool(() => {
-    passes = splitter.file_of(chart.parse(stars), :birdseye)
+    passes = splitter.passes_of(chart.parse(stars), :birdseye)
     expect run_command("split stars -o a -p a.png").exit_code == 0
     picture = read_file_bytes("a.png") else panic("no preview was saved")
 
@@ -271,7 +271,7 @@ test "so is one that's saved as it's split" with scenarios {
   with_tool(() => {
     scenarios.write_file("long", long_stars())
     expect run_command("split long -o a --backing checks").exit_code == 0
-    expect read_file_bytes("a") == splitter.file_of(chart.parse(stars), :checks)
+    expect read_file_bytes("a") == splitter.passes_of(chart.parse(stars), :checks)
     check_all_or_nothing("split long -o a")
   })
 }
@@ -307,7 +307,7 @@ test "the passes are saved even if the preview can't be" with scenarios {
   with_tool(() => {
     expect run_command("split stars -o a -p no/a.png")
       == CommandResult { exit_code: 3, stderr: "knitpass: \"no/a.png\": no such file or folder\n" }
-    expect read_file_bytes("a") == splitter.file_of(chart.parse(stars), :birdseye)
+    expect read_file_bytes("a") == splitter.passes_of(chart.parse(stars), :birdseye)
   })
 }
 
@@ -333,7 +333,7 @@ test "the preview never overwrites the chart or the passes" with scenarios {
 
     expect run_command("split stars -o a -p ./a") == clash
     expect run_command("split stars -o a -p ./a --backing checks") == clash
-    expect read_file_bytes("a") == splitter.file_of(chart.parse(stars), :birdseye)
+    expect read_file_bytes("a") == splitter.passes_of(chart.parse(stars), :birdseye)
   })
 }
 
@@ -538,6 +538,8 @@ test "an input that's rewritten at any moment is taken as one version, or refuse
   height = each(4, 200)
   before = version("000000", "aaab", height)
   after = version("ff0000", "abbb", each(height / 2, height, height + 2))
+  (old_passes, new_passes) =
+    (splitter.passes_of(before, :birdseye), splitter.passes_of(after, :birdseye))
   with_tool(() => match each(Reading.all) {
     :tidy => check_rewrites("split input -o out", before.to_text(), after.to_text())
     :untidy => check_rewrites(
@@ -545,12 +547,10 @@ test "an input that's rewritten at any moment is taken as one version, or refuse
       before.to_text().replace("\n", "  \n"),
       after.to_text().replace("\n", "  \n"),
     )
-    :replay => check_rewrites("replay input", passes_of(before), passes_of(after))
-    :list => check_rewrites("list input", passes_of(before), passes_of(after))
+    :replay => check_rewrites("replay input", old_passes, new_passes)
+    :list => check_rewrites("list input", old_passes, new_passes)
   })
 }
-
-fn passes_of(design: Chart) -> List<u8> { splitter.file_of(design, :birdseye) }
 
 test "a neck is split, listed and replayed, with no strand across it" with scenarios {
   with_tool(() => {

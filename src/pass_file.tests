@@ -6,15 +6,20 @@ import ./survey
 
 pub fn put_checksum(edit out: List<u8>) { out.put_le32(crc.crc32(0, out)) }
 
-const navy = Yarn { symbol: 'x', color: [0x1d, 0x35, 0x57], start: :right }
-
-// A header of 30 bytes for one row of five stitches, and then `moves` and a checksum.
-fn file_of(moves: [u8]) -> List<u8> {
+// A file with this header and the right checksum, whatever `rows` holds.
+pub fn by_hand(header: Header, rows: [u8]) -> List<u8> {
   var file = List<u8>()
-  put_header(edit file, Header { width: 5, height: 1, yarns: [navy] })
-  file.extend(moves)
+  put_header(edit file, header)
+  file.extend(rows)
   put_checksum(edit file)
   file
+}
+
+const navy = Yarn { symbol: 'x', color: [0x1d, 0x35, 0x57], start: :right }
+
+// A file of one row of five stitches, which starts at byte 30.
+fn unshaped_file(row: [u8]) -> List<u8> {
+  by_hand(Header { width: 5, height: 1, yarns: [navy] }, row)
 }
 
 fn read_row(file: [u8]) {
@@ -28,7 +33,7 @@ test "each kind of step reads back" {
   put_move(edit moves, :left, none)
   put_move(edit moves[2..], :right, 'x')
 
-  file = file_of(moves)
+  file = unshaped_file(moves)
   window = Source.of_bytes(file).window(30, file.size)
   var reader = Reader(window, header_of(file), 30)
   expect reader.next_step() is :empty(:left)
@@ -51,9 +56,9 @@ test "a header reads back" (recipe: Recipe, is_shaped: Bool) {
 }
 
 expect read_row("yarn x #000000") fails Damaged { offset: 0, fault: :not_a_pass_file }
-expect read_row(file_of("?\n")) fails Damaged { offset: 30, fault: :bad_move }
+expect read_row(unshaped_file("?\n")) fails Damaged { offset: 30, fault: :bad_move }
 
-expect read_row(file_of(['<', 'x', 0xff, 0b111, '\n'])) fails Damaged {
+expect read_row(unshaped_file(['<', 'x', 0xff, 0b111, '\n'])) fails Damaged {
   offset: 30,
   fault: :needle_past_end,
 }
@@ -67,14 +72,14 @@ expect read_row(with_byte(31, 'y')) fails Damaged { offset: 35, fault: :bad_chec
 
 test "a file that's cut anywhere is refused" {
   size = each(8..39)
-  expect read_row(file_of(['<', 'x', 0xff, 0b11, '\n'])[..size]) fails Damaged {
+  expect read_row(unshaped_file(['<', 'x', 0xff, 0b11, '\n'])[..size]) fails Damaged {
     offset: size,
     fault: :truncated,
   }
 }
 
 fn with_byte(at: Int, byte: u8) -> List<u8> {
-  var file = file_of(['<', 'x', 0xff, 0b11, '\n'])
+  var file = unshaped_file(['<', 'x', 0xff, 0b11, '\n'])
   file[at] = byte
   file
 }
@@ -90,13 +95,9 @@ test "two yarns can't share a symbol" {
   expect header_of(file) fails Damaged { offset: 30, fault: :bad_header }
 }
 
-// The same with a gap, whose entry is at byte 30. The row starts at byte 35.
+// A file of one row of five columns, with the gap's entry at byte 30. The row starts at byte 35.
 fn shaped_file(row: [u8], gap: Symbol = '.') -> List<u8> {
-  var file = List<u8>()
-  put_header(edit file, Header { width: 5, height: 1, yarns: [navy], gap })
-  file.extend(row)
-  put_checksum(edit file)
-  file
+  by_hand(Header { width: 5, height: 1, yarns: [navy], gap }, row)
 }
 
 test "the gap is listed as a yarn with no side, which older versions refuse" {
@@ -121,7 +122,7 @@ test "a casting changes some of the bed's columns, each in one way" {
 }
 
 test "a casting can only begin a shaped piece's row" {
-  expect read_row(file_of("=\u{1}\0\n")) fails Damaged { offset: 30, fault: :bad_move }
+  expect read_row(unshaped_file("=\u{1}\0\n")) fails Damaged { offset: 30, fault: :bad_move }
   expect read_row(shaped_file(">\0=\u{1}\0\n")) fails Damaged { offset: 37, fault: :bad_move }
   expect read_row(shaped_file("=\u{1}\0=\u{4}\0\n")) fails Damaged { offset: 38, fault: :bad_move }
 }

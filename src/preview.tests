@@ -16,7 +16,7 @@ fn picture_of(file: [u8], scale: Scale) -> Picture {
 
 test "each stitch is drawn in its yarn's color, with the back turned over" (recipe: Recipe) {
   design = Recipe { ..recipe, width: 1 + recipe.width % 12 }.chart()
-  file = splitter.file_of(design, :birdseye)
+  file = splitter.passes_of(design, :birdseye)
   fabric = plain.replay(file)
   for scale in every_scale {
     picture = picture_of(file, scale)
@@ -95,7 +95,7 @@ fn stitch_dots(scale: Scale, shades: Int, line_width: Int) -> List<Dot> {
 }
 
 fn expect_plain_pixels(design: Chart, pattern: Backing, scale: Scale) {
-  file = splitter.file_of(design, pattern)
+  file = splitter.passes_of(design, pattern)
   expect picture_of(file, scale) == plain_draw(plain.replay(file), scale)
 }
 

@@ -2,7 +2,7 @@ import ./backing { Backing }
 import ./chart { Side }
 import ./pass_file { Damaged, Header }
 import ./plain
-import ./samples { Damage, Recipe, Width, outcome_of }
+import ./samples { Damage, Recipe, Width, outcome_of, yarn_a }
 import ./splitter
 
 pub fn text(file: [u8], view: View, pace: Pace = samples.alone(1000)) -> List<u8> {
@@ -34,29 +34,26 @@ test "the text is the plain version's, even of a damaged file" (
   is_sealed: Bool,
   part_size: u8,
 ) {
-  file = splitter.file_of(recipe.chart(), pattern)
+  file = splitter.passes_of(recipe.chart(), pattern)
   expect_plain_text(samples.damage(file, changes, is_sealed), 1 + Int(part_size))
 }
 
 test "the text is the plain version's at every width up to several blocks" {
   for width in 1..=270 {
     design = Recipe { width, yarn_count: 3, height: 2, seed: u32(width) }.chart()
-    expect_plain_text(splitter.file_of(design, :checks), 50)
+    expect_plain_text(splitter.passes_of(design, :checks), 50)
   }
 }
 
 test "a real chart's text is the plain version's" {
-  file = splitter.file_of(chart.parse(samples.winter), :birdseye)
+  file = splitter.passes_of(chart.parse(samples.winter), :birdseye)
   expect_plain_text(file, each(1, 300, 10_000))
 }
 
 test "rows may be far longer than the splitter's, and mostly empty moves" {
-  var file = List<u8>()
-  yarns = chart.parse("yarn a #000000\nchart\na").yarns
-  pass_file.put_header(edit file, Header { width: 1, height: 2, yarns })
   wandering = ">\0<\0".repeat(200)
-  file.extend("{wandering}>a\u{1}<a\u{1}\n>a\u{3}<\0{wandering}\n")
-  pass_file.put_checksum(edit file)
+  rows = "{wandering}>a\u{1}<a\u{1}\n>a\u{3}<\0{wandering}\n"
+  file = pass_file.by_hand(Header { width: 1, height: 2, yarns: [yarn_a] }, rows)
 
   expect text(file, :knitted(:front)).ends_with("chart\na\na\n")
   expect_plain_text(file, each(1, 900))
@@ -69,15 +66,12 @@ test "a long file's text is the plain version's, even if it's damaged" (
   is_sealed: Bool,
 ) {
   design = Recipe { width: 1 + width % 20, yarn_count: 3, height: 6, seed }.taller(10)
-  expect_plain_text(samples.damage(splitter.file_of(design, :checks), changes, is_sealed), 1)
+  expect_plain_text(samples.damage(splitter.passes_of(design, :checks), changes, is_sealed), 1)
 }
 
 test "a whole file isn't called cut short because some of its rows have no pass" {
-  var file = List<u8>()
-  yarns = chart.parse("yarn a #000000\nchart\na").yarns
-  pass_file.put_header(edit file, Header { width: 40, height: 3, yarns })
-  file.extend(concat([">a", List.filled(10, u8(0xff)), "\n\n\n"]))
-  pass_file.put_checksum(edit file)
+  rows = concat([">a", List.filled(10, u8(0xff)), "\n\n\n"])
+  file = pass_file.by_hand(Header { width: 40, height: 3, yarns: [yarn_a] }, rows)
 
   expect text(file, :knitted(:front)) fails Damaged { offset: 43, fault: :missed_needle }
   expect text(file, :moves).ends_with("row 1\n  > a {"B".repeat(40)}\nrow 2\nrow 3\n")
@@ -87,25 +81,22 @@ test "a whole file isn't called cut short because some of its rows have no pass"
 type Move = empty(Side) | pass(Side)
 
 // Returns a file in the right format, of one good row and then these.
-fn file_with(width: Width, rows: [List<Move>]) -> List<u8> {
-  design = chart.parse("yarn a #000000\nchart\n{"a".repeat(width)}")
-  var file = List<u8>()
-  pass_file.put_header(edit file, Header { width, height: 1 + rows.size, yarns: design.yarns })
-  all_needles = plain.selection(design.cells, design.cells, 'a', :left)
-  file.extend(concat([">a", all_needles, "\n"]))
+fn file_of_moves(width: Width, rows: [List<Move>]) -> List<u8> {
+  stitches = "a".repeat(width)
+  all_needles = plain.selection(stitches, stitches, 'a', :left)
+  var bytes = concat([">a", all_needles, "\n"])
   for row in rows {
     for move in row {
-      file.extend(match move {
+      bytes.extend(match move {
         :empty(from) => concat([[pass_file.arrow(from), 0]])
         :pass(from) => concat([[pass_file.arrow(from), 'a'], all_needles])
       })
     }
 
-    file.push('\n')
+    bytes.push('\n')
   }
 
-  pass_file.put_checksum(edit file)
-  file
+  pass_file.by_hand(Header { width, height: 1 + rows.size, yarns: [yarn_a] }, bytes)
 }
 
 test "any moves in the right format are listed, and only refused for what they knit" (
@@ -116,7 +107,7 @@ test "any moves in the right format are listed, and only refused for what they k
   is_shared: Bool,
 ) {
   rows = drawn + List.filled(rows_left_out, List<Move>())
-  file = file_with(width, rows)
+  file = file_of_moves(width, rows)
   pace = Pace { part_size: 1 + Int(part_size), is_shared }
 
   // There's a line for the yarn, for each row and for each move.
@@ -139,7 +130,12 @@ test "a shaped piece's text is the plain version's, even if its file is damaged"
   expect_plain_text(samples.damage(file, changes, is_sealed), 1 + Int(part_size))
 }
 
-test "so is a long one's" (seed: u32, width: u8, changes: List<Damage>, is_sealed: Bool) {
+test "a long shaped piece's text is the plain version's, even if its file is damaged" (
+  seed: u32,
+  width: u8,
+  changes: List<Damage>,
+  is_sealed: Bool,
+) {
   design = Recipe { width: 1 + width % 20, yarn_count: 2, height: 6, seed }.shaped(10)
   expect_plain_text(samples.damage(plain.split(design, :checks), changes, is_sealed), 1)
 }

@@ -9,6 +9,10 @@ import ./source { Unreadable }
 pub const winter: [u8] = embed "../examples/winter.chart"
 pub const sweater_front: [u8] = embed "../examples/sweater_front.chart"
 
+// The yarns of most files that are built by hand.
+pub const yarn_a = Yarn { symbol: 'a', color: [0, 0, 0], start: :left }
+pub const yarn_b = Yarn { symbol: 'b', color: [255, 255, 255], start: :right }
+
 // A recipe for a chart. Widths reach past several vectors, and each row uses only some of the
 // yarns.
 pub data Recipe { width: Width, yarn_count: YarnCount, height: Height, seed: u32 }

@@ -47,7 +47,7 @@ test "a chart that's rewritten during its split is refused" {
 
 test "passes that change after their survey are refused" {
   design = chart.parse("yarn a #000000\nchart\n{"aaaa\n".repeat(2000)}")
-  input = on_disk(splitter.file_of(design, :birdseye))
+  input = on_disk(splitter.passes_of(design, :birdseye))
   segment = survey.of(input, :knitting, samples.alone(1000)).segments[1]
   expect segment.read(input).bytes()[1] == 'a'
 

@@ -7,7 +7,7 @@ fn split_text(text: [u8], pattern: Backing, pace: Pace) -> Split {
   split_in_memory(input, Sheet.of(input), pattern, pace)
 }
 
-pub fn file_of(design: Chart, pattern: Backing) -> List<u8> {
+pub fn passes_of(design: Chart, pattern: Backing) -> List<u8> {
   split_text(design.to_text(), pattern, samples.alone(1000)).file catch e { panic("{e}") }
 }
 
@@ -55,7 +55,7 @@ test "the file is the plain version's at every width up to several blocks" {
   for width in 1..=270 {
     design = Recipe { width, yarn_count: 5, height: 3, seed: u32(width) }.chart()
     pattern = Backing.all[width % 3]
-    expect file_of(design, pattern) == plain.split(design, pattern)
+    expect passes_of(design, pattern) == plain.split(design, pattern)
   }
 }
 
@@ -121,7 +121,7 @@ test "a file of several rounds is the plain version's" (seed: u32, times: u8) {
 }
 
 test "a shaped file, worked by hand" {
-  file = file_of(chart.parse("yarn a #ffffff\ngap .\nchart\n.aaa.\n.aaa.\naa...\n"), :birdseye)
+  file = passes_of(chart.parse("yarn a #ffffff\ngap .\nchart\n.aaa.\n.aaa.\naa...\n"), :birdseye)
   expect file[..file.size - 4] == concat([
     "KNITPASS",
     u64(5).le_bytes(),
@@ -150,7 +150,7 @@ test "a shaped file is the plain version's at every width up to several blocks" 
   for width in 1..=270 {
     design = Recipe { width, yarn_count: 1 + width % 9, height: 4, seed: u32(width) }.shaped()
     pattern = Backing.all[width / 9 % 3]
-    expect file_of(design, pattern) == plain.split(design, pattern)
+    expect passes_of(design, pattern) == plain.split(design, pattern)
   }
 }
 

@@ -1,9 +1,12 @@
 import ./chart
 import ./plain
-import ./samples { Recipe }
+import ./samples { Recipe, yarn_a, yarn_b }
 import ./splitter
 
-const on_cores = Pace { part_size: 300, is_shared: true }
+fn survey_on_cores(header: Header, rows: [u8]) -> Survey {
+  file = Source.of_bytes(pass_file.by_hand(header, rows))
+  of(file, :knitting, Pace { part_size: 300, is_shared: true })
+}
 
 // A wrong guess only costs time, so no other test would notice one.
 fn expect_right_guesses(take passes: List<u8>) {
@@ -17,37 +20,24 @@ fn expect_right_guesses(take passes: List<u8>) {
 }
 
 test "guesses about a real chart's passes are right" {
-  expect_right_guesses(splitter.file_of(chart.parse(samples.winter), :checks))
+  expect_right_guesses(splitter.passes_of(chart.parse(samples.winter), :checks))
 }
 
 // Each row is good by itself, so only the place where two cores' rows meet is wrong.
 test "a yarn that jumps across between two rows is noticed, wherever the stretches end" {
-  yarns = chart.parse("yarn a #000000\nyarn b #ffffff\nchart\na").yarns
-  var file = List<u8>()
-  pass_file.put_header(edit file, Header { width: 1, height: 122, yarns })
-  file.extend(">a\u{3}<\0\n")
-  file.extend(">\0<b\u{3}\n>b\u{3}<\0\n".repeat(each(0..60)))
-  jump = file.size
-  file.extend(">a\u{3}\n<a\u{3}\n".repeat(100))
-  pass_file.put_checksum(edit file)
-
-  expect of(Source.of_bytes(file), :knitting, on_cores) fails Damaged {
-    offset: jump,
+  header = Header { width: 1, height: 122, yarns: [yarn_a, yarn_b] }
+  before = ">a\u{3}<\0\n" + ">\0<b\u{3}\n>b\u{3}<\0\n".repeat(each(0..60))
+  expect survey_on_cores(header, before + ">a\u{3}\n<a\u{3}\n".repeat(100)) fails Damaged {
+    offset: header.size() + before.size,
     fault: :yarn_elsewhere,
   }
 }
 
-test "so is a carriage that jumps across between two rows" {
-  yarns = chart.parse("yarn a #000000\nyarn b #ffffff\nchart\na").yarns
-  var file = List<u8>()
-  pass_file.put_header(edit file, Header { width: 1, height: 120, yarns })
-  file.extend(">a\u{3}\n<a\u{3}\n".repeat(each(0..60)))
-  jump = file.size
-  file.extend("<b\u{3}\n>b\u{3}\n".repeat(100))
-  pass_file.put_checksum(edit file)
-
-  expect of(Source.of_bytes(file), :knitting, on_cores) fails Damaged {
-    offset: jump,
+test "a carriage that jumps across between two rows is noticed, wherever the stretches end" {
+  header = Header { width: 1, height: 120, yarns: [yarn_a, yarn_b] }
+  before = ">a\u{3}\n<a\u{3}\n".repeat(each(0..60))
+  expect survey_on_cores(header, before + "<b\u{3}\n>b\u{3}\n".repeat(100)) fails Damaged {
+    offset: header.size() + before.size,
     fault: :carriage_elsewhere,
   }
 }
@@ -58,17 +48,10 @@ test "guesses about a shaped piece's passes are right" {
 }
 
 test "loops that are dropped between two rows are noticed, wherever the stretches end" {
-  yarns = chart.parse("yarn a #000000\nchart\na").yarns
-  var file = List<u8>()
-  pass_file.put_header(edit file, Header { width: 2, height: 200, yarns, gap: '.' })
-  file.extend("=\u{5}")
-  file.extend(">a\u{f}\n<a\u{f}\n".repeat(each(1..80)))
-  first_end = file.size + 3
-  file.extend(">a\u{3}\n<a\u{c}\n".repeat(100))
-  pass_file.put_checksum(edit file)
-
-  expect of(Source.of_bytes(file), :knitting, on_cores) fails Damaged {
-    offset: first_end,
+  header = Header { width: 2, height: 200, yarns: [yarn_a], gap: '.' }
+  before = "=\u{5}" + ">a\u{f}\n<a\u{f}\n".repeat(each(1..80))
+  expect survey_on_cores(header, before + ">a\u{3}\n<a\u{c}\n".repeat(100)) fails Damaged {
+    offset: header.size() + before.size + 3,
     fault: :missed_needle,
   }
 }
