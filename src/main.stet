@@ -128,7 +128,7 @@ fn run(command: Command) {
   }
 }
 
-fn main() -> u8 {
+pub fn main() -> u8 {
   command = cli.read<Command>("knitpass") catch e { return cli.report(e) }
   run(command) catch failure {
     return match failure {

@@ -12,11 +12,8 @@ import ./preview
 import ./samples { Recipe }
 import ./splitter
 import ./survey
-
-const stars = "yarn . #ffffff left\nyarn x #1d3557 left\nchart\n.x.x.\nxx...\n"
-
-fn with_tool(scene: fn()) {
-  scenarios.run(main, autostart: false, files: [("stars", stars), ("bad", "chart\nx\n")], scene)
+import ./tool {
+  Route, file_names, files_after, for_each_operation, long_stars, remove_files, stars, with_tool,
 }
 
 test "split saves the passes, with the backing that was asked for" with scenarios {
@@ -160,26 +157,6 @@ test "an output replaces an earlier one, even if that has the line \"chart\"" wi
 
 const png_start: [u8] = [0x89, 'P', 'N', 'G', '\r', '\n', 0x1a, '\n']
 
-// A long text is split on all cores, and saved as it's split, however few its stitches.
-fn long_stars() -> Text { "#{" ".repeat(1 << 21)}\n{stars}" }
-
-// The ways in which a split comes to write the file "kept".
-table Route | command: Str                   | option: Str = "--out" {
-  short     | "split stars -o kept"
-  long      | "split long -o kept"
-  linked    | "split stars -o link"
-  repeated  | "split stars -o kept --repeat 2x2"
-  drawn     | "split stars -o kept -p other"
-  picture   | "split stars -o other -p kept" | "--preview"
-}
-
-fn Route.prepare(self) {
-  if self is :long { scenarios.write_file("long", long_stars()) }
-  if self is :linked {
-    scenarios.main_host().run_function(() => file_details.make_symlink("kept", "link"))
-  }
-}
-
 type Prefix = Int where 0 <= it <= 8
 
 test "a file is replaced just if it's empty, or starts as passes or a PNG do" (
@@ -191,7 +168,7 @@ test "a file is replaced just if it's empty, or starts as passes or a PNG do" (
   set_time_limit(120s)
   with_tool(() => {
     kept = concat([(if is_png { png_start } else { "KNITPASS".bytes })[..prefix], rest])
-    route.prepare()
+    route.make_files()
     scenarios.write_file("kept", kept)
     result = run_command(route.command)
     if kept.is_empty() or kept.starts_with("KNITPASS") or kept.starts_with(png_start) {
@@ -203,31 +180,11 @@ test "a file is replaced just if it's empty, or starts as passes or a PNG do" (
   })
 }
 
-fn file_names() -> List<Text> {
-  scenarios.main_host().run_function(() => io.list_names(".") catch e { panic("{e}") })
-}
-
-// Runs the command once for each of its file operations. `run` gets that operation's number, and
-// returns whether the command reached it.
-fn for_each_operation(run: fn(Int) -> Bool) {
-  for operation in 1..1000 {
-    if not run(operation) { return }
-  }
-
-  panic("the command never ended")
-}
-
-fn remove_files(names: [Str]) {
-  for name in names {
-    if read_file_bytes(name) is not none { scenarios.remove_file(name) }
-  }
-}
-
 test "a file that turns up during a split is kept, until the output is whole" with scenarios {
   set_time_limit(120s)
   with_tool(() => {
     route = each(Route.all)
-    route.prepare()
+    route.make_files()
     expect run_command(route.command).exit_code == 0
     output = read_file_bytes("kept")
     for_each_operation(operation => {
@@ -335,12 +292,6 @@ test "the preview never overwrites the chart or the passes" with scenarios {
     expect run_command("split stars -o a -p ./a --backing checks") == clash
     expect read_file_bytes("a") == splitter.passes_of(chart.parse(stars), :birdseye)
   })
-}
-
-// What a command leaves in these files when it runs alone.
-fn files_after(command: Str, names: [Str]) -> List<List<u8>?> {
-  expect run_command(command).exit_code == 0
-  names.map(name => read_file_bytes(name))
 }
 
 test "a split that's overtaken by another doesn't leave a picture of other passes" with scenarios {
@@ -455,7 +406,7 @@ test "a signal at any moment ends a split, and leaves each file old or whole" wi
   set_time_limit(120s)
   with_tool(() => {
     route = each(Route.all)
-    route.prepare()
+    route.make_files()
     outputs: [Str] = ["kept", "other"]
     new = files_after(route.command, outputs)
     for name in outputs { scenarios.write_file(name, "") }
@@ -481,74 +432,6 @@ test "a signal at any moment ends a split, and leaves each file old or whole" wi
 
       true
     })
-  })
-}
-
-// Two versions of a chart differ in their colors and in every row, so a mix is neither of them.
-fn version(color: Str, motif: Str, height: Size) -> Chart {
-  chart.parse("yarn a #{color}\nyarn b #ffffff\nchart\n{"{motif.repeat(25)}\n".repeat(height)}")
-}
-
-// Runs the command once for each of its file operations, and rewrites its input just before that
-// one. It has to give what it gives for one of the two versions, or else stop and save nothing.
-fn check_rewrites(command: Str, before: [u8], after: [u8]) {
-  answers = [after, before].map(input => {
-    prepare(input)
-    (run_command(command), read_file_bytes("out"))
-  })
-
-  expect answers.all(answer => answer.0.exit_code == 0)
-  for operation in 1..1000 {
-    prepare(before)
-    (result, rewrite) = sim.pause_at_file_operation(
-      operation,
-      1m,
-      () => run_command(command),
-      _ => { scenarios.write_file("input", after) },
-    )
-
-    saved = read_file_bytes("out")
-    if rewrite is none {
-      expect (result, saved) == answers[1]
-      return
-    }
-
-    if not answers.has((result, saved)) {
-      expect result.exit_code == 2 and saved is none
-      expect result.stderr.starts_with("knitpass: \"input\": ")
-    }
-  }
-
-  panic("the command never ended")
-}
-
-fn prepare(input: [u8]) {
-  scenarios.write_file("input", input)
-  scenarios.write_file("out", "")
-  scenarios.remove_file("out")
-  scenarios.wait(1s)
-}
-
-type Reading = tidy | untidy | replay | list
-
-test "an input that's rewritten at any moment is taken as one version, or refused" with scenarios {
-  set_time_limit(120s)
-
-  // A short file is read whole, and a long one in parts.
-  height = each(4, 200)
-  before = version("000000", "aaab", height)
-  after = version("ff0000", "abbb", each(height / 2, height, height + 2))
-  (old_passes, new_passes) =
-    (splitter.passes_of(before, :birdseye), splitter.passes_of(after, :birdseye))
-  with_tool(() => match each(Reading.all) {
-    :tidy => check_rewrites("split input -o out", before.to_text(), after.to_text())
-    :untidy => check_rewrites(
-      "split input -o out",
-      before.to_text().replace("\n", "  \n"),
-      after.to_text().replace("\n", "  \n"),
-    )
-    :replay => check_rewrites("replay input", old_passes, new_passes)
-    :list => check_rewrites("list input", old_passes, new_passes)
   })
 }
 
