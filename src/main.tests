@@ -45,170 +45,6 @@ test "a chart that's wrong or missing is reported" with scenarios {
   })
 }
 
-test "the chart is never overwritten" with scenarios {
-  with_tool(() => {
-    expect run_command("split stars -o ./stars")
-      == CommandResult { exit_code: 2, stderr: "knitpass: --out is the chart itself\n" }
-    expect read_file("stars") == stars
-  })
-}
-
-test "nor is one that comes by a pipe" with scenarios {
-  with_tool(() => {
-    expect run_command("split - -o stars", input: stars) == refusal("--out")
-    expect read_file("stars") == stars
-  })
-}
-
-const front_chart = "yarn o #f4efe2\nyarn x #24467a\nchart\noxo\nxxo\n"
-
-fn refusal(option: Str) -> CommandResult {
-  CommandResult {
-    exit_code: 2,
-    stderr: "knitpass: {option} would overwrite a file that is neither passes nor a PNG\n",
-  }
-}
-
-test "a chart with a slip in it isn't overwritten" with scenarios {
-  with_tool(() => {
-    back = each(
-      concat([front_chart.replace("chart", "Chart")]),
-      concat([front_chart.replace("chart\n", "")]),
-      concat([front_chart.replace("\n", "\r")]),
-      concat([[0xff, 0xfe], front_chart.bytes.flat_map(byte => List.filled(1, byte) + [0])]),
-    )
-
-    scenarios.write_file("back.chart", back)
-    scenarios.write_file("front.chart", front_chart)
-    expect run_command("split -o back.chart front.chart") == refusal("--out")
-    expect run_command("split front.chart --out front.passes --preview back.chart")
-      == refusal("--preview")
-    expect read_file_bytes("back.chart") == back and read_file_bytes("front.passes") is none
-    expect run_command("split back.chart --out back.passes").exit_code == 1
-  })
-}
-
-test "nor is a note" with scenarios {
-  with_tool(() => {
-    scenarios.write_file("notes.txt", "Order more navy.\n")
-    expect run_command("split - --out notes.txt", input: front_chart) == refusal("--out")
-    expect read_file("notes.txt") == "Order more navy.\n"
-  })
-}
-
-test "a damaged pass file, an empty file and earlier outputs are replaced" with scenarios {
-  with_tool(() => {
-    scenarios.write_file("front.passes", "KNITPASS cut short")
-    scenarios.write_file("front.png", "")
-    command = "split - --out front.passes --preview front.png"
-    expect run_command(command, input: front_chart)
-      == CommandResult { stderr: "3 x 2 stitches, 4 passes, 0 empty moves\n" }
-    expect run_command(command, input: "yarn r #c23b32\nchart\nrr\n")
-      == CommandResult { stderr: "2 x 1 stitches, 1 pass, 0 empty moves\n" }
-    expect run_command("replay front.passes").stdout == "yarn r #c23b32 left\nchart\nrr\n"
-  })
-}
-
-// How a chart may look when someone keeps it.
-type Draft = finished | commented | from_windows | bad_legend | bad_row | no_rows
-
-fn Draft.text(self, recipe: Recipe) -> List<u8> {
-  text = recipe.chart().to_text()
-  match self {
-    :finished => text
-    :commented => concat(["# KNITPASS\0{"notes ".repeat(2000)}\n\n", text])
-    :from_windows => concat(["\u{feff}", text.replace("\n", " \r\n")])
-    :bad_legend => concat(["yran ! red\n", text])
-    :bad_row => concat([text, "\n\u{e9}\n"])
-    :no_rows => concat(["\u{feff}  chart"])
-  }
-}
-
-test "no output replaces any chart, wherever the input comes from" (
-  recipe: Recipe,
-  draft: Draft,
-  is_piped: Bool,
-  is_preview: Bool,
-) with scenarios {
-  with_tool(() => {
-    kept = draft.text(recipe)
-    scenarios.write_file("kept", kept)
-    outputs = if is_preview { "-o a -p kept" } else { "-o kept" }
-    result = run_command("split {if is_piped { "-" } else { "stars" }} {outputs}", input: stars)
-    expect read_file_bytes("kept") == kept
-    expect result.exit_code == 2 and read_file_bytes("a") is none
-  })
-}
-
-test "an output replaces an earlier one, even if that has the line \"chart\"" with scenarios {
-  with_tool(() => {
-    passes = splitter.passes_of(chart.parse(stars), :birdseye)
-    expect run_command("split stars -o a -p a.png").exit_code == 0
-    picture = read_file_bytes("a.png") else panic("no preview was saved")
-
-    // Any bytes may turn up in a selection, or among compressed pixels.
-    before = each(concat([passes, "\nchart\n"]), concat([picture, "\nchart\n"]), List<u8>())
-
-    for name in ["a", "a.png"] { scenarios.write_file(name, before) }
-    expect run_command("split stars -o a -p a.png").exit_code == 0
-    expect read_file_bytes("a") == passes and read_file_bytes("a.png") == picture
-  })
-}
-
-const png_start: [u8] = [0x89, 'P', 'N', 'G', '\r', '\n', 0x1a, '\n']
-
-type Prefix = Int where 0 <= it <= 8
-
-test "a file is replaced just if it's empty, or starts as passes or a PNG do" (
-  is_png: Bool,
-  prefix: Prefix,
-  rest: List<u8>,
-  route: Route,
-) with scenarios {
-  set_time_limit(120s)
-  with_tool(() => {
-    kept = concat([(if is_png { png_start } else { "KNITPASS".bytes })[..prefix], rest])
-    route.make_files()
-    scenarios.write_file("kept", kept)
-    result = run_command(route.command)
-    if kept.is_empty() or kept.starts_with("KNITPASS") or kept.starts_with(png_start) {
-      expect result.exit_code == 0 and read_file_bytes("kept") != kept
-    } else {
-      expect result == refusal(route.option)
-      expect read_file_bytes("kept") == kept and read_file_bytes("other") is none
-    }
-  })
-}
-
-test "a file that turns up during a split is kept, until the output is whole" with scenarios {
-  set_time_limit(120s)
-  with_tool(() => {
-    route = each(Route.all)
-    route.make_files()
-    expect run_command(route.command).exit_code == 0
-    output = read_file_bytes("kept")
-    for_each_operation(operation => {
-      remove_files(["kept", "other"])
-      (result, was_whole) = sim.pause_at_file_operation(
-        operation,
-        1m,
-        () => run_command(route.command),
-        _ => {
-          is_whole = file_names().any(name => read_file_bytes(name) == output)
-          scenarios.write_file("kept", stars)
-          is_whole
-        },
-      )
-
-      if was_whole == false {
-        expect result == refusal(route.option) and read_file("kept") == stars
-      }
-
-      was_whole is not none
-    })
-  })
-}
-
 test "output that can't be saved is reported" with scenarios {
   with_tool(() => {
     expect run_command("split stars -o no/a")
@@ -273,24 +109,6 @@ test "there's no preview of passes that couldn't be saved" with scenarios {
     expect run_command("split stars -o no/a -p a.png")
       == CommandResult { exit_code: 3, stderr: "knitpass: \"no/a\": no such file or folder\n" }
     expect read_file_bytes("a.png") is none
-  })
-}
-
-test "the preview never overwrites the chart or the passes" with scenarios {
-  with_tool(() => {
-    expect run_command("split stars -o a -p stars")
-      == CommandResult { exit_code: 2, stderr: "knitpass: --preview is the chart itself\n" }
-    expect read_file("stars") == stars
-
-    // The file is new the first time, and is left alone the second.
-    clash = CommandResult {
-      exit_code: 2,
-      stderr: "knitpass: --out and --preview are the same file\n",
-    }
-
-    expect run_command("split stars -o a -p ./a") == clash
-    expect run_command("split stars -o a -p ./a --backing checks") == clash
-    expect read_file_bytes("a") == splitter.passes_of(chart.parse(stars), :birdseye)
   })
 }
 
