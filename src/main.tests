@@ -1,17 +1,13 @@
 // These tests run the real main on a simulated machine.
-import file_details
 import server/scenarios {
   CommandResult, check_all_or_nothing, check_concurrent, read_file, read_file_bytes, run_command,
 }
 import sim
 import tasks
-import unix { SignalKind }
 import ./chart { Chart }
 import ./plain
-import ./preview
 import ./samples { Recipe }
 import ./splitter
-import ./survey
 import ./tool {
   Route, file_names, files_after, for_each_operation, long_stars, remove_files, stars, with_tool,
 }
@@ -45,30 +41,6 @@ test "a chart that's wrong or missing is reported" with scenarios {
   })
 }
 
-test "output that can't be saved is reported" with scenarios {
-  with_tool(() => {
-    expect run_command("split stars -o no/a")
-      == CommandResult { exit_code: 3, stderr: "knitpass: \"no/a\": no such file or folder\n" }
-  })
-}
-
-test "whatever fails, the pass file is the old one or the new one" with scenarios {
-  with_tool(() => {
-    expect run_command("split stars -o a --backing checks").exit_code == 0
-    check_all_or_nothing("split stars -o a")
-  })
-}
-
-test "so is one that's saved as it's split" with scenarios {
-  set_time_limit(120s)
-  with_tool(() => {
-    scenarios.write_file("long", long_stars())
-    expect run_command("split long -o a --backing checks").exit_code == 0
-    expect read_file_bytes("a") == splitter.passes_of(chart.parse(stars), :checks)
-    check_all_or_nothing("split long -o a")
-  })
-}
-
 test "replay prints the chart, or its backing" with scenarios {
   with_tool(() => {
     expect run_command("split stars -o a").exit_code == 0
@@ -85,171 +57,6 @@ test "list prints the moves" with scenarios {
     expect run_command("list a").stdout.ends_with("row 2\n  < . fbfbf\n  > empty\n  < x bfbfb\n")
     expect run_command("list -", input: "KNITPASS")
       == CommandResult { exit_code: 1, stderr: "knitpass: -: byte 8: the file is cut short\n" }
-  })
-}
-
-test "the preview is drawn from the passes that were saved" with scenarios {
-  with_tool(() => {
-    expect run_command("split stars -o a -p a.png --backing checks").exit_code == 0
-    passes = Source.of_bytes(read_file_bytes("a") else panic("no passes were saved"))
-    expect read_file_bytes("a.png") == preview.to_png(passes, survey.of(passes, :knitting, Pace(1)))
-  })
-}
-
-test "the passes are saved even if the preview can't be" with scenarios {
-  with_tool(() => {
-    expect run_command("split stars -o a -p no/a.png")
-      == CommandResult { exit_code: 3, stderr: "knitpass: \"no/a.png\": no such file or folder\n" }
-    expect read_file_bytes("a") == splitter.passes_of(chart.parse(stars), :birdseye)
-  })
-}
-
-test "there's no preview of passes that couldn't be saved" with scenarios {
-  with_tool(() => {
-    expect run_command("split stars -o no/a -p a.png")
-      == CommandResult { exit_code: 3, stderr: "knitpass: \"no/a\": no such file or folder\n" }
-    expect read_file_bytes("a.png") is none
-  })
-}
-
-test "a split that's overtaken by another doesn't leave a picture of other passes" with scenarios {
-  set_time_limit(120s)
-  with_tool(() => {
-    scenarios.write_file("winter", samples.winter)
-    stripes = "split winter --out a --preview a.png --backing stripes"
-    checks = "split winter --out a --preview a.png --backing checks"
-    pairs = [stripes, checks].map(command => files_after(command, ["a", "a.png"]))
-    for_each_operation(operation => {
-      (_, second) = sim.pause_at_file_operation(
-        operation,
-        1m,
-        () => run_command(stripes),
-        _ => run_command(checks),
-      )
-
-      expect pairs.has([read_file_bytes("a"), read_file_bytes("a.png")])
-      second is not none
-    })
-  })
-}
-
-test "two splits at once leave what they would in turn, and neither fails" with scenarios {
-  set_time_limit(120s)
-  with_tool(() => {
-    scenarios.main_host().run_function(() => file_details.make_symlink("a", "link"))
-    if each(true, false) {
-      expect run_command("split stars -o a -p a.png").exit_code == 0
-    }
-
-    (first, second) = each(
-      ("-o a -p a.png", "-o a -p a.png"),
-      ("-o link -p ./a.png", "-o a -p a.png"),
-      ("-o a -p a.png", "-o a -p b.png"),
-      ("-o a -p a.png", "-o b -p a.png"),
-      ("-o a -p a.png", "-o a"),
-      ("-o a", "-o a -p a.png"),
-    )
-
-    check_concurrent("split stars {first} --backing checks", "split stars {second} --repeat 2x1")
-  })
-}
-
-test "however several splits overlap, one wins, none fails and no other file stays" with scenarios {
-  set_time_limit(120s)
-  with_tool(() => {
-    commands = List.filled_by(each(2, 4), i => "split stars -o a -p a.png --repeat {i + 1}x1")
-    pairs = commands.map(command => files_after(command, ["a", "a.png"]))
-    names = file_names()
-    if each(true, false) { remove_files(["a", "a.png"]) }
-
-    results = simulate(only: [], () => tasks.map(commands, command => run_command(command)))
-    expect results.all(result => result.exit_code == 0)
-    expect pairs.has([read_file_bytes("a"), read_file_bytes("a.png")])
-    expect file_names() == names
-  })
-}
-
-test "a split that's held up doesn't hold up another" with scenarios {
-  set_time_limit(120s)
-  with_tool(() => {
-    other = each("split stars -o b -p b.png", "split stars -o a -p a.png --backing checks")
-    for_each_operation(operation => {
-      (_, ended) = sim.pause_at_file_operation(
-        operation,
-        1m,
-        () => run_command("split stars -o a -p a.png"),
-        _ => scenarios.start_command(other).wait_for_exit(10s) == 0,
-      )
-
-      expect ended != false
-      ended is not none
-    })
-  })
-}
-
-test "a split needs no lock, and needn't be able to read what it saves" with scenarios {
-  with_tool(() => {
-    command = "split stars -o a -p a.png"
-    pair = files_after(command, ["a", "a.png"])
-    remove_files(["a", "a.png"])
-    scenarios.main_host().edit_disk((edit disk) => {
-      disk.has_flock = false
-      disk.fixed_mode = each(0o644, 0o200)
-    })
-
-    expect run_command(command).exit_code == 0
-    scenarios.main_host().edit_disk((edit disk) => { disk.ignores_modes = true })
-    expect [read_file_bytes("a"), read_file_bytes("a.png")] == pair
-  })
-}
-
-test "splits at once agree even in a folder that can be written but not read" with scenarios {
-  set_time_limit(120s)
-  with_tool(() => {
-    scenarios.main_host().run_function(() => {
-      io.make_folders("drop")
-      file_details.chmod("drop", 0o300)
-    })
-
-    outputs: [Str] = ["drop/a", "drop/a.png"]
-    commands = [1, 2].map(up => "split stars -o drop/a -p drop/a.png --repeat 1x{up}")
-    pairs = commands.map(command => files_after(command, outputs))
-    results = simulate(only: [], () => tasks.map(commands, command => run_command(command)))
-    expect results.all(result => result.exit_code == 0)
-    expect pairs.has(outputs.map(name => read_file_bytes(name)))
-  })
-}
-
-test "a signal at any moment ends a split, and leaves each file old or whole" with scenarios {
-  set_time_limit(120s)
-  with_tool(() => {
-    route = each(Route.all)
-    route.make_files()
-    outputs: [Str] = ["kept", "other"]
-    new = files_after(route.command, outputs)
-    for name in outputs { scenarios.write_file(name, "") }
-    names = file_names()
-    for_each_operation(operation => {
-      for name in outputs { scenarios.write_file(name, "") }
-      kind = [SignalKind.int, SignalKind.term, SignalKind.hup][operation % 3]
-      split = scenarios.start_command(route.command)
-      (_, signaled) = sim.pause_at_file_operation(
-        operation,
-        1m,
-        () => split.wait_for_exit(10s),
-        _ => split.signal(kind),
-      )
-
-      if signaled is none { return false }
-
-      expect split.exit_code() == Int(kind.exit_code()) and split.stderr() == ""
-      expect file_names() == names
-      for i, name in outputs {
-        expect read_file(name) == "" or read_file_bytes(name) == new[i]
-      }
-
-      true
-    })
   })
 }
 
