@@ -9,6 +9,9 @@ import ./source { Unreadable }
 pub const winter: [u8] = embed "../examples/winter.chart"
 pub const sweater_front: [u8] = embed "../examples/sweater_front.chart"
 
+// A good chart that can't stand on its own top row.
+pub const hook = "yarn a #ffffff\ngap .\nchart\na..\naaa\na.a\n"
+
 // The yarns of most files that are built by hand.
 pub const yarn_a = Yarn { symbol: 'a', color: [0, 0, 0], start: :left }
 pub const yarn_b = Yarn { symbol: 'b', color: [255, 255, 255], start: :right }
