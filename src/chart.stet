@@ -47,17 +47,6 @@ pub fn Chart.row(self, number: Int) -> [u8] {
   @cells[number * @width..(number + 1) * @width]
 }
 
-// Returns the symbols that a row uses, in the order of the legend.
-pub fn Chart.symbols_in(self, number: Int) -> List<u8> {
-  row = @row(number)
-  var symbols = List<u8>()
-  for yarn in @yarns {
-    if row.has(yarn.symbol) { symbols.push(yarn.symbol) }
-  }
-
-  symbols
-}
-
 pub type Problem =
   | not_a_yarn
   | bad_symbol

@@ -1,3 +1,4 @@
+import ./plain
 import ./samples { Recipe }
 
 const two_yarns = "yarn . #ffffff\nyarn x #1D3557\n"
@@ -20,8 +21,8 @@ test "comments, CR LF, a byte-order mark and trailing spaces change nothing" {
 }
 
 expect parse("yarn # #000000\nchart\n##\n").cells == "##".bytes
-expect parse("{two_yarns}chart\nx.\n..").symbols_in(0) == ".".bytes
-expect parse("{two_yarns}chart\nx.\n..").symbols_in(1) == ".x".bytes
+expect plain.symbols_in(parse("{two_yarns}chart\nx.\n.."), 0) == ".".bytes
+expect plain.symbols_in(parse("{two_yarns}chart\nx.\n.."), 1) == ".x".bytes
 
 expect parse("") fails Invalid { line: 1, problem: :no_rows }
 expect parse("{two_yarns}chart\n\n") fails Invalid { line: 4, problem: :no_rows }

@@ -50,7 +50,7 @@ test "replaying the passes reproduces the chart and its backing" (
 
   var back = List.filled(design.width, u8(0))
   for number in 0..design.height {
-    pattern.fill_row(number, design.symbols_in(number), edit back)
+    pattern.fill_row(number, plain.symbols_in(design, number), edit back)
     expect fabric.back.row(number) == back
   }
 }

@@ -2,7 +2,7 @@
 // at a time. The tests compare the real ones with these, on good input and bad.
 import crc
 import ./backing { Backing }
-import ./carriage { Carriage }
+import ./test_only/carriage { Carriage }
 import ./chart { Chart, Side, Symbol, Yarn }
 import ./pass_file { Damaged, Header }
 
@@ -39,6 +39,17 @@ pub fn casting(marks: [u8]) -> List<u8> {
   concat(["=", bytes])
 }
 
+// Returns the symbols that a row uses, in the order of the legend.
+pub fn symbols_in(design: Chart, number: Int) -> List<u8> {
+  row = design.row(number)
+  var symbols = List<u8>()
+  for yarn in design.yarns {
+    if row.has(yarn.symbol) { symbols.push(yarn.symbol) }
+  }
+
+  symbols
+}
+
 // The back of a row, with the gap's symbol at each gap.
 pub fn back_of(design: Chart, number: Size, pattern: Backing) -> List<u8> {
   var back = List<u8>()
@@ -69,7 +80,7 @@ pub fn split(design: Chart, pattern: Backing) -> List<u8> {
       in_work = wanted
     }
 
-    symbols = design.symbols_in(number)
+    symbols = symbols_in(design, number)
     back = back_of(design, number, pattern)
     var from = carriage.side
     for move in carriage.plan_row(symbols) {

@@ -1,5 +1,12 @@
-// Orders each row's yarns to limit empty travel, with sets of bits. carriage.stet explains the
-// order.
+// Orders each row's yarns to limit empty travel, with sets of bits.
+//
+// The carriage crosses the machine in every move, and can only take a yarn that's parked on its own
+// side. So a row's even moves are open to the yarns that start near the carriage, and its odd moves
+// to those on the far side. Each yarn takes the first that's free, and the rest are empty moves.
+//
+// That's also the best order for the whole chart. A row leaves its yarns on the same sides whatever
+// their order, so a longer row could only leave the carriage somewhere better, which saves at most
+// the one move that it cost.
 
 part proofs/planner
 
@@ -36,7 +43,7 @@ pub spec fn Planner.can_knit(self, yarns: YarnSet, moves: [Int?]) -> Bool {
 }
 
 // A row's moves, of which the first starts on side `from`. The `near` yarns take the even ones and
-// the `far` yarns the odd ones, and any gaps are empty moves.
+// the `far` yarns the odd ones, and the rest are empty moves.
 pub data Order { from: Side, near: YarnSet, far: YarnSet, moves: Size }
 
 pub spec fn Order.yarn_at(self, move: Int) -> Int? {

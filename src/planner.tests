@@ -1,4 +1,4 @@
-import ./carriage { Carriage, Move }
+import ./test_only/carriage { Carriage, Move }
 import ./chart { Symbol }
 import ./samples { YarnCount }
 

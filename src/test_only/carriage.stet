@@ -1,15 +1,7 @@
-// Orders each row's yarns to limit empty travel. This is the plain version.
-// The program runs planner.stet, which has its own proofs, and the tests compare the two.
-//
-// The carriage crosses the machine in every move, and can only take a yarn that's parked on its own
-// side. So a row's even moves are open to the yarns that start near the carriage, and its odd moves
-// to those on the far side. Each yarn takes the first that's free, and any gaps are empty moves.
-//
-// That's also the best order for the whole chart. A row leaves its yarns on the same sides whatever
-// their order, so a longer row could only leave the carriage somewhere better, which saves at most
-// the one move that it cost.
+// The plain version of planner.stet, which explains the order. Only tests use it, to compare the
+// two. It isn't a .tests file because `stet prove` would then leave out its claims.
 
-import ./chart { Side, Yarn }
+import ../chart { Side, Yarn }
 
 // A pass holds its yarn's symbol.
 pub type Move = empty | pass(u8)
