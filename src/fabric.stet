@@ -1,7 +1,7 @@
 // Charts what a pass file knits, once its survey has checked the knitting.
 
 import ./chart { Symbol }
-import ./pass_file { Damaged, Header, Pass, Reader }
+import ./pass_file { Header, Pass, Reader }
 import ./source { Window }
 import ./unpack { Bed, Face }
 

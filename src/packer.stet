@@ -2,17 +2,17 @@
 
 part proofs/packer
 
-import ./backing { Backing, PackedBackings, Share }
+import ./backing { Backing, PackedBackings }
 import ./bits { bit_of, is_set }
 import ./chart { Side, Symbol, Yarn }
 import ./needles { Needles }
 import ./pass_file
-import ./planner { Order, Planner, passes_for }
+import ./planner { Order, Planner }
 import ./schedule { Plan }
 import ./shaper { Shaper }
 import ./sheet { Batch, Sheet }
 import ./source { Window, slack }
-import ./yarn_set { Place, YarnSet }
+import ./yarn_set { YarnSet }
 
 // A row of the chart, and the backing that was asked for. `shown` has the yarns that it uses.
 // `beneath` is the row before it, and is empty for the bottom one.

@@ -25,9 +25,10 @@ const paper: [u8; 3] = [0x8a, 0x8d, 0x91]
 // Two colors are near if their red, green and blue each differ by less than this.
 const apart = 32
 
-// No color is near two of these 125, and there are fewer yarns, so one is always near none.
+// A spare paper's red, green and blue are each one of these. No level is near two of them.
 const spare_levels: [u8; 5] = [0, 63, 126, 189, 252]
 
+// No color is near two of these 125, and there are fewer yarns, so one is always near none.
 const spare_papers: List<[u8; 3]> =
   List.filled_by(125, i => [spare_levels[i / 25], spare_levels[i / 5 % 5], spare_levels[i % 5]])
 

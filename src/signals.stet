@@ -5,7 +5,6 @@
 // disk early, and a long split takes half as long again.
 
 import io
-import sockets
 import tasks
 import unix { SignalKind }
 

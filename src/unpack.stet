@@ -3,7 +3,7 @@
 
 part proofs/unpack
 
-import ./bits { bit_of, is_set }
+import ./bits { bit_of }
 import ./chart { Side }
 import ./pass_file { Pass }
 import ./source { slack }
