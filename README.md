@@ -1,36 +1,27 @@
 # knitpass
 
-Splits a multicolor sweater chart into packed needle selections, one for each pass of a yarn, with a patterned backing woven in. It orders the yarns for the fewest empty moves, and draws both faces of the fabric by replaying what it wrote.
+knitpass turns a color chart for a sweater into instructions for a knitting machine that has a front and a back row of needles. The machine knits one yarn at a time, so each row of the chart becomes several *passes*, and each pass selects the needles for one yarn. The front needles knit the chart, and the back ones knit a patterned backing. knitpass orders the yarns so that the machine's carriage makes the fewest empty moves.
 
-    stet build -o tmp/knitpass
-    tmp/knitpass split examples/winter.chart --out tmp/winter.passes --preview tmp/winter.png
-    tmp/knitpass list tmp/winter.passes           # each move, and the needles that it selects
-    tmp/knitpass replay tmp/winter.passes         # the chart that the passes knit
-    tmp/knitpass replay tmp/winter.passes --back  # its backing
+## A first chart
+This is [examples/first.chart](examples/first.chart). It lists two yarns, and then has a symbol for each stitch.
 
-`--backing` is `birdseye` (the default), `stripes` or `checks`. An input can be `-`, for standard input. The exit code is 1 for a bad chart or pass file, 2 for a bad command line, unreadable input or a repeat that's too large, and 3 if output couldn't be written.
-
-## Your files
-**An output only replaces a file that's empty, a pass file or a PNG.** Those two are known by their first bytes, so a damaged one can be replaced. For any other file, `split` exits with 2 and saves neither output. It looks before it starts, and again just before each output takes its name. Pipes and devices are simply written to.
-
-**Splits to the same `--out` and `--preview` may run at once.** When they've all ended with 0, the passes and the picture are from one of them. None waits for another, and there's no lock file. A split that finds that just one of its two files has been replaced saves that one again.
-
-**Ctrl-C, SIGTERM and SIGHUP leave no temporary file,** and each output is the old one or a whole new one. So new passes may be left beside an old preview. The program ends by that signal within about a second, unless the signal is ignored, as under `nohup`.
-
-A harder kill also leaves each output old or whole, but may leave a hidden file beside it, named like `.NAME.….saving~` and as large as the output. That goes for SIGKILL, Ctrl-\, a crash, a power cut, and a second Ctrl-C before the first has taken effect. It's safe to delete once no split is running, and the next split to that name usually does.
-
-**Let a chart finish saving before you split it.** If a file's size or time changes while `split` reads it, `split` stops with 2 and saves nothing, or reads it again if it's no more than 4 KB. But nothing in a chart says that it's half saved, and one long write in place sets the time only as it begins. So a write that's already under way when `split` starts can be missed, and then old and new rows are knitted as a mix, with exit code 0. So can one in the same tick of the disk's clock as the write before it, and one that puts the time back. Saving under another name and then renaming is always safe.
-
-## A chart
-    # Comments may come before the line "chart".
+    # Two rows of five stitches, in cream and navy.
     yarn o #f4efe2 left
     yarn x #24467a left
     chart
     oxoxo
     xxooo
 
-Each yarn has a symbol, which is any visible ASCII character, and a color. If it has no starting side, the first yarn starts on the left, the second on the right, and so on. The bottom row is knitted first. `list` shows that chart's passes as:
+From the project's folder, build the program with `stet build -o tmp/knitpass`. Then `split` saves the chart's passes, draws both faces of the fabric as a PNG, and prints a summary:
 
+    $ tmp/knitpass split examples/first.chart --out tmp/first.passes --preview tmp/first.png
+    5 x 2 stitches, 4 passes, 2 empty moves
+
+`list` shows each move of the carriage, starting with the bottom row, which is knitted first:
+
+    $ tmp/knitpass list tmp/first.passes
+    yarn o #f4efe2 left
+    yarn x #24467a left
     row 1
       > o b.BfB
       < empty
@@ -40,7 +31,29 @@ Each yarn has a symbol, which is any visible ASCII character, and a color. If it
       > empty
       < x bfbfb
 
-`f` is a front needle, `b` a back needle and `B` both. Starting x on the right would save both empty moves.
+A pass has its direction, its yarn and a mark for each column. The mark is `f` if it knits the front needle, `b` for the back one, `B` for both and `.` for neither. Starting x on the right would save both empty moves.
+
+`replay` knits the passes on a simulated machine, and prints the chart that comes out:
+
+    $ tmp/knitpass replay tmp/first.passes
+    yarn o #f4efe2 left
+    yarn x #24467a left
+    chart
+    oxoxo
+    xxooo
+
+Add `--back` to see the backing instead. For a larger chart, try [examples/winter.chart](examples/winter.chart).
+
+## How far you can trust it
+It's proved that each row's passes select the right needles, that a yarn always starts where it stopped, and that no other order has fewer empty moves. Every split is also knitted on the simulated machine before it's saved. Reading the chart, saving files, the listing and the preview are only tested, and there's no proof that replaying a whole file reproduces its chart. The last three sections, from [What's proved](#whats-proved) on, have the details.
+
+## Options and exit codes
+`split --backing` chooses the pattern on the back, which is `birdseye` (the default), `stripes` or `checks`. The preview is optional. Any command's input can be `-`, for standard input.
+
+The exit code is 1 for a bad chart or pass file. It's 2 for a bad command line, unreadable input or a repeat that's too large, and 3 if output couldn't be written.
+
+## Writing a chart
+Each yarn has a symbol, which is any visible ASCII character, and a color. It may also name the side where it starts. If it has none, the first yarn starts on the left, the second on the right, and so on. A comment starts with `#`, and may come anywhere before the line `chart`.
 
 **A chart that's cut off after a row knits a shorter piece,** with no error, since a chart doesn't state its height. Check the size in the summary.
 
@@ -119,8 +132,8 @@ The chart has to be good by itself, and a mistake is reported where you wrote it
 
 **To be repeated up, a shaped motif has to stand on its own top row.** Each section of its bottom row needs a stitch of the top row beneath it, or it would be knitted on air. If one has none, `split` names it and exits with 1.
 
-## The machine
-It has a front and a back row of needles, and one carriage, which starts on the left. In a pass, the carriage takes one yarn across and leaves it on the far side. If every yarn that it still needs is on the other side, it crosses empty.
+## The machine and the pass file
+The machine has a front and a back row of needles, and one carriage, which starts on the left. In a pass, the carriage takes one yarn across and leaves it on the far side. If every yarn that it still needs is on the other side, it crosses empty.
 
 A shaped piece starts with no needles in work. Before a row's moves, the machine casts on each column that gains a stitch and casts off each that loses one, on both beds, with no move and no yarn. A pass still crosses the whole machine, and the top row stays on the needles.
 
@@ -128,8 +141,19 @@ A selection has a bit for each needle, in the order that the pass meets them: fr
 
 A shaped piece's file lists the gap after the yarns, as its symbol, three zeros and `G`. Versions from before shaping refuse that as an impossible yarn. A row that casts anything on or off begins with `=` and two bits for each column from the left, which are 1 for on, 2 for off and 0 for neither.
 
-## Speed
-On four cores, with the text going to a file:
+## Your files
+**An output only replaces a file that's empty, a pass file or a PNG.** Those two are known by their first bytes, so a damaged one can be replaced. For any other file, `split` exits with 2 and saves neither output. It looks before it starts, and again just before each output takes its name. Pipes and devices are simply written to.
+
+**Splits to the same `--out` and `--preview` may run at once.** When they've all ended with 0, the passes and the picture are from one of them. None waits for another, and there's no lock file. A split that finds that just one of its two files has been replaced saves that one again.
+
+**Ctrl-C, SIGTERM and SIGHUP leave no temporary file,** and each output is the old one or a whole new one. So new passes may be left beside an old preview. The program ends by that signal within about a second, unless the signal is ignored, as under `nohup`.
+
+A harder kill also leaves each output old or whole, but may leave a hidden file beside it, named like `.NAME.….saving~` and as large as the output. That goes for SIGKILL, Ctrl-\, a crash, a power cut, and a second Ctrl-C before the first has taken effect. It's safe to delete once no split is running, and the next split to that name usually does.
+
+**Let a chart finish saving before you split it.** If a file's size or time changes while `split` reads it, `split` stops with 2 and saves nothing, or reads it again if it's no more than 4 KB. But nothing in a chart says that it's half saved, and one long write in place sets the time only as it begins. So a write that's already under way when `split` starts can be missed, and then old and new rows are knitted as a mix, with exit code 0. So can one in the same tick of the disk's clock as the write before it, and one that puts the time back. Saving under another name and then renaming is always safe.
+
+## Speed and memory
+These times were measured on four cores, with the text going to a file.
 
 | | `split` | `replay` | `list` | Memory |
 |-|-|-|-|-|
@@ -140,7 +164,9 @@ On four cores, with the text going to a file:
 
 Most of a panel's time goes on starting the program and waiting for the disk, and most of the long chart's on writing. Each section takes some time of its own, so a million rows of lace, with 140 in each, take 2 s to split.
 
-Long files are handled in parts, on all cores. Input from a pipe is held in memory, and so is a repeated piece, or a chart whose rows don't all end alike, as when some have trailing spaces. So are the passes, if they get a preview, don't go to an ordinary file, or have rows so wide that splitting them would hold up Ctrl-C (from about 2 million stitches in two yarns, or 240,000 in 93). The preview is compressed from its stitches, without drawing its pixels ([src/bands.stet](src/bands.stet)).
+Long files are handled in parts, on all cores. Input from a pipe is held in memory, and so is a repeated piece. So is a chart whose rows don't all end alike, as when some have trailing spaces, or all have more than one byte before the line feed, such as two spaces, or a space and CR LF. For 300,000 rows, that takes 261 MB instead of 14 MB.
+
+The passes are held in memory if they get a preview, don't go to an ordinary file, or have rows so wide that splitting them would hold up Ctrl-C (from about 2 million stitches in two yarns, or 240,000 in 93). The preview is compressed from its stitches, without drawing its pixels ([src/bands.stet](src/bands.stet)).
 
 ## What's proved
 These are about the code that the program runs, for any width and any number of yarns. `stet prove --list-claims` has their exact words. A *batch* is some rows that are split together, and a *casting* is the columns that a row casts on and off.
@@ -187,8 +213,10 @@ The simulated machine knits each batch of every split before it's written. If an
 - The moves that the machine made of what's written add up to the plan's. The summary has the machine's counts.
 
 ## What's only tested
-All that the proofs don't cover, and also refusing a bad chart or a damaged file with the place of the fault, the listing, the preview, which files may be replaced, splits that run at once, stopping at a signal, noticing an input that changes while it's read, and saving safely through a crash.
+All that the proofs don't cover is only tested. So is refusing a bad chart or a damaged file with the place of the fault, and so are the listing, the preview, which files may be replaced, splits that run at once, stopping at a signal, noticing an input that changes while it's read, and saving safely through a crash.
 
-The tests compare the passes, the printed text, the faults and the preview's pixels with those of plain versions ([src/plain.tests](src/plain.tests), [src/preview.tests](src/preview.tests)), on real, generated and damaged input. They compare a repeat's passes, summary and preview with those of the pasted chart. They compare the number of moves with a search of every order of four yarns. Scripts also knit the built program's files with a separate reader, in Python, and run a million rows through it, with and without shaping, and repeats of the largest size.
+The tests compare the passes, the printed text, the faults and the preview's pixels with those of plain versions ([src/plain.tests](src/plain.tests), [src/preview.tests](src/preview.tests), [src/test_only/carriage.stet](src/test_only/carriage.stet)), on real, generated and damaged input. They compare a repeat's passes, summary and preview with those of the pasted chart. They compare the number of moves with a search of every order of four yarns. Scripts also knit the built program's files with a separate reader, in Python, and run a million rows through it, with and without shaping, and repeats of the largest size.
 
 On a simulated machine, a split is paused before each of its file operations, to run another split, send a signal, or put a file at its output's name. Scripts try splits at once, and signals, on the built program too.
+
+`stet prove` checks the proofs, and `stet test --scripts` runs the tests and the scripts.
