@@ -26,7 +26,7 @@ These are the ones that neither SPEC.md nor README.md gives.
 
 ### Saving
 - `split` won't write over a file that it can't read (exit code 3). A file that `/dev/stdout` leads to is judged like any other, so `-o /dev/stdout >> notes.txt` is refused unless that file is empty, a pass file or a PNG.
-- `split` only draws a preview if `--preview` is given, and saves the passes first. If the preview then fails, the exit code isn't 0, but the new passes stay, and so does an older preview. That also goes for a file that may not be replaced, and turns up at the preview's name once the passes are being saved.
+- `split` saves the passes before the preview. If the preview then fails, the exit code isn't 0, but the new passes stay, and so does an older preview. That also goes for a file that may not be replaced, and turns up at the preview's name once the passes are being saved.
 - The summary goes to standard error.
 
 ### The preview

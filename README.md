@@ -45,10 +45,10 @@ A pass has its direction, its yarn and a mark for each column. The mark is `f` i
 Add `--back` to see the backing instead. For a larger chart, try [examples/winter.chart](examples/winter.chart).
 
 ## How far you can trust it
-It's proved that each row's passes select the right needles, that a yarn always starts where it stopped, and that no other order has fewer empty moves. Every split is also knitted on the simulated machine before it's saved. Reading the chart, saving files, the listing and the preview are only tested, and there's no proof that replaying a whole file reproduces its chart. The last three sections, from [What's proved](#whats-proved) on, have the details.
+For the rows that were read from the chart, it's proved that the passes select the right needles, that a yarn always starts where it stopped, and that no other order of the yarns has fewer empty moves. Every split is also knitted on the simulated machine before it's saved. Reading the chart, saving files, the listing and the preview are only tested, and there's no proof that replaying a whole file reproduces its chart. The last three sections, from [What's proved](#whats-proved) on, have the details.
 
 ## Options and exit codes
-`split --backing` chooses the pattern on the back, which is `birdseye` (the default), `stripes` or `checks`. The preview is optional. Any command's input can be `-`, for standard input.
+`split --backing` chooses the pattern on the back, which is `birdseye` (the default), `stripes` or `checks`. A preview is only drawn if `--preview` is given. Any command's input can be `-`, for standard input.
 
 The exit code is 1 for a bad chart or pass file. It's 2 for a bad command line, unreadable input or a repeat that's too large, and 3 if output couldn't be written.
 
